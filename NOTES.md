@@ -1,0 +1,18 @@
+# Notes
+
+## Open questions
+- **Is an empty file a copy?** The spec says that a byte-identical copy counts, so an empty public file exposes an empty secret one, even if both are only a `.gitkeep`. The same goes for a logo that every day's folder repeats, and for an old answer that's the same as a future one.
+- **Is what a private folder links to secret?** It's taken to be, since a day's folder may only link to its art. So a link from a private folder to public art makes that art an exposure.
+- **May a campaign with a link that leaves it be clear?** It may not. The link isn't followed, and what it leads to could be a copy.
+
+## Rules that must always hold
+1. If the public can get to a file that's still secret, by any links or as a byte-identical copy, I'm told.
+2. Nothing is called an exposure unless the public can get to it and it's still secret on my date.
+3. The path that I'm given works, and no public path to that file is shorter.
+4. A file under several reveal dates stays secret until the latest.
+5. The campaign is never called clear while a reachable folder remains unread.
+6. The survey changes nothing, and explores nothing outside the campaign folder.
+
+## Other rules
+- A file stops being secret on its reveal date, and not the day after.
+- A path's length is the number of names in it. Of two that tie, the first in name order is given.
