@@ -1,0 +1,57 @@
+// The list of private folders and their reveal dates. Each line has a date and then a path:
+//
+//     # Week two
+//     2027-01-09 private/day 9
+import system
+import time { Date }
+
+pub data Reveal { date: Date, folder: Text }
+
+pub type Invalid = bad_date(line_number: Int) | no_folder(line_number: Int) | empty
+
+pub Invalid is Shown {
+  fn text(self) -> LogLine {
+    match self {
+      :bad_date(line_number) => "line {line_number} doesn't begin with a date such as 2027-01-09"
+      :no_folder(line_number) => "line {line_number} has no folder after its date"
+      :empty => "it lists no private folders"
+    }
+  }
+}
+
+const blanks = ascii_set(" \t")
+const byte_order_mark = "\u{feff}"
+
+// An empty schedule is refused, since it would make any campaign clear.
+pub fn parse(contents: [u8]) -> List<Reveal> {
+  // Decoding it as a file name lets a line name a folder that isn't UTF-8.
+  text = system.decode_file_name(contents)
+  var reveals = List<Reveal>()
+  for index, untrimmed in text.trim_prefix(byte_order_mark).lines() {
+    line = untrimmed.trim()
+    if line.is_empty() or line.starts_with("#") { continue }
+    reveals.push(parse_line(line, index + 1))
+  }
+
+  if reveals.is_empty() { fail Invalid.empty }
+  reveals
+}
+
+fn parse_line(line: Str, line_number: Int) -> Reveal {
+  date_end = line.find_in(blanks) else line.size
+  date = Date.parse(line[..date_end]) else fail Invalid.bad_date(line_number)
+  folder = line[date_end..].trim()
+  if folder.is_empty() { fail Invalid.no_folder(line_number) }
+  Reveal { date, folder }
+}
+
+// Returns the reveals that are still to come on a date, the latest first.
+pub fn still_secret(reveals: [Reveal], on: Date) -> List<Reveal> {
+  claim every listed in reveals { result.has(listed) == (on < listed.date) }
+  claim every kept in result { reveals.has(kept) }
+  claim every i in 0..result.size {
+    every j in i..result.size { result[j].date <= result[i].date }
+  }
+
+  reveals.filter(each => on < each.date).sorted_by(each => -each.date.day_number())
+}

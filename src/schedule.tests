@@ -1,0 +1,32 @@
+fn january(day: Int) -> Date { Date.of(2027, 1, day) else panic("January has that day") }
+
+test "a line has a date and a folder, whose name may have spaces" {
+  expect parse("\u{feff}# Week two\r\n\r\n  2027-01-09 \t private/day 9 \r\n2027-01-10\ta#b") == [
+    Reveal { date: january(9), folder: "private/day 9" },
+    Reveal { date: january(10), folder: "a#b" },
+  ]
+}
+
+test "a folder's name needn't be UTF-8" {
+  reveals = parse(concat(["2027-01-09 caf", [0xe9]]))
+  expect system.raw_name_bytes(reveals[0].folder) == concat(["caf", [0xe9]])
+}
+
+test "a mistake is refused, with its line" {
+  expect parse("2027-01-09 a\n2027-02-30 b") fails Invalid.bad_date(2)
+  expect parse("a 2027-01-09") fails Invalid.bad_date(1)
+  expect parse("2027-01-09a") fails Invalid.bad_date(1)
+  expect parse("\n\n2027-01-09  ") fails Invalid.no_folder(3)
+  expect parse(each("", "# nothing yet\n")) fails Invalid.empty
+}
+
+test "any bytes are either read or refused" (contents: List<u8>) {
+  reveals = parse(concat(["2027-01-09 ", contents])) catch _ { return }
+  expect reveals[0].date == january(9)
+}
+
+test "a folder is secret until its date, and the latest comes first" {
+  reveals = parse("2027-01-08 b\n2027-01-07 a\n9999-12-31 z\n2027-01-08 c\n2026-12-31 old")
+  expect still_secret(reveals, january(7)).map(kept => kept.folder) == ["z", "b", "c"]
+  expect still_secret(reveals, january(8)).map(kept => kept.folder) == ["z"]
+}
