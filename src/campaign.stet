@@ -1,0 +1,96 @@
+// The campaign folder on disk. Links are followed here, one name at a time, and never by the
+// kernel, so that no link can lead a read out of the folder.
+import file_details
+import io
+import system
+import unix { Metadata }
+
+// Linux gives up on a path after following this many links.
+const max_links = 40
+
+pub type Campaign {
+  pub readonly top: io.Folder,
+  home: List<Text>,    // The names in its real, absolute path.
+  alias: List<Text>?,  // The same for the path that the user gave, if that was absolute.
+}
+
+// Where a path leads. A path that's inside starts at the campaign folder, and has no link in it.
+pub type Destination = inside(path: Text, Metadata) | outside(absolute_path: Text) | nowhere
+
+pub fn Campaign.open(path: Path) -> Campaign {
+  given = path.display()
+  Campaign {
+    top: io.Folder.open_to_read(path),
+    home: names_in(io.real_path(path)),
+    alias: if given.starts_with("/") { names_in(given) } else { none },
+  }
+}
+
+pub fn join(folder: Str, name: Str) -> Text {
+  if folder.is_empty() { name } else { "{folder}/{name}" }
+}
+
+fn names_in(path: Str) -> List<Text> { path.split('/').filter(is_name).map(name => Text(name)) }
+
+fn is_name(part: Str) -> Bool { part != "" and part != "." }
+
+// A path that's being followed.
+type Trail {
+  at: List<Text>,          // The real, absolute path so far.
+  ahead: List<Text> = [],  // The parts that are left, with the next one last.
+}
+
+// Works out where `path` leads from `folder`, which has to be a path that's inside. The path may
+// climb above the campaign and come back down, since the way down is known without looking.
+pub fn Campaign.resolve(self, folder: Str, path: Str) -> Destination {
+  var trail = Trail { at: @home + names_in(folder) }, links_followed = 0
+  @turn_onto(edit trail, path)
+  while trail.ahead.pop() is some(part) {
+    if not is_name(part) { continue }
+    if part == ".." {
+      _ = trail.at.pop()
+      continue
+    }
+
+    trail.at.push(part)
+    if trail.at.size <= @home.size {
+      if part != @home[trail.at.size - 1] { return trail.outside() }
+      continue
+    }
+
+    here = trail.at[@home.size..].join("/")
+    details = file_details.metadata_in(@top, here) else return :nowhere
+    match details.kind {
+      :folder => {}
+      :link => {
+        links_followed += 1
+        if links_followed > max_links { return :nowhere }
+        _ = trail.at.pop()
+        @turn_onto(edit trail, system.decode_file_name(file_details.link_target_in(@top, here)))
+      }
+
+      // Not even a slash may follow the name of a file.
+      else => return if trail.ahead.is_empty() { :inside(here, details) } else { :nowhere }
+    }
+  }
+
+  if trail.at.size < @home.size { return trail.outside() }
+  reached = trail.at[@home.size..].join("/")
+  :inside(reached, file_details.metadata_in(@top, reached) else return :nowhere)
+}
+
+// Makes `path` the next thing to follow.
+fn Campaign.turn_onto(self, edit trail: Trail, path: Str) {
+  var parts = path.split('/').map(part => Text(part))
+  if path.starts_with("/") {
+    trail.at = []
+    if @alias is some(alias) and parts[1..].first_items(alias.size) == alias {
+      trail.at = @home
+      parts.remove_range(0, 1 + alias.size)
+    }
+  }
+
+  trail.ahead.append(parts.reversed())
+}
+
+fn Trail.outside(self) -> Destination { :outside("/" + (@at + @ahead.reversed()).join("/")) }

@@ -1,0 +1,89 @@
+import system { FakeDisk }
+
+with Fs, Disk, FileInfo, FileControl = FakeDisk.new()
+
+// Makes /here/game, with the file private/day/answer and the folder public.
+fn game() -> Campaign {
+  Fs.files["game/private/day/answer"] = []
+  io.make_folders("game/public")
+  Campaign.open("game")
+}
+
+fn link(at: Str, target: Str) {
+  file_details.make_symlink(system.any_path(target), system.any_path(at))
+}
+
+fn Campaign.describe(self, path: Str) -> Text {
+  match @resolve("public", path) {
+    :inside(found, details) => "{details.kind} {found}"
+    :outside(found) => "outside {found}"
+    :nowhere => "nowhere"
+  }
+}
+
+test "a link leads to the same file however it's spelled" {
+  campaign = game()
+  link("game/latest", "private/day")
+  link(
+    "game/public/a",
+    each(
+      "../private/day/answer",
+      ".././/private/../private/day/answer",
+      "../latest/answer",
+      "../latest/../day/answer",
+      "../../game/private/day/answer",
+      "/here/game/private/day/answer",
+      "/../here/../here/game/latest/answer",
+    ),
+  )
+  expect campaign.describe("a") == "file private/day/answer"
+}
+
+test "a link can lead to a folder, even the campaign's own" {
+  campaign = game()
+  link("game/public/day", "../private/day/")
+  expect campaign.describe("day") == "folder private/day"
+  expect campaign.describe(each("..", "day/../..", "/here/game")) == "folder "
+}
+
+test "a broken link leads nowhere" {
+  campaign = game()
+  link("game/public/a", each("missing", "a", "missing/../../private", "../private/day/answer/"))
+  expect campaign.describe("a") == "nowhere"
+}
+
+test "a chain of 40 links is followed, and one of 41 is not" {
+  campaign = game()
+  link("game/public/1", "../private")
+  for count in 2..=41 { link("game/public/{count}", "{count - 1}") }
+  expect campaign.describe("40") == "folder private"
+  expect campaign.describe("41") == "nowhere"
+}
+
+test "a path that leaves the campaign isn't followed" {
+  campaign = game()
+  expect campaign.describe("../..") == "outside /here"
+  expect campaign.describe("/") == "outside /"
+  expect campaign.describe("../../game2/a") == "outside /here/game2/a"
+  expect campaign.describe("/etc/../here/game") == "outside /etc/../here/game"
+}
+
+test "a link may spell the campaign as the user did" {
+  _ = game()
+  link("current", "game")
+  link("game/public/a", "/here/current/private/day")
+  expect Campaign.open("/here/current/").describe("a") == "folder private/day"
+  expect Campaign.open("game").describe("a") == "outside /here/current/private/day"
+}
+
+test "a folder that can't be searched is a failure, and not a broken link" {
+  campaign = game()
+  file_details.chmod("game/private", 0o000)
+  expect campaign.resolve("", "private/day/answer") fails io.Error { reason: :denied, .. }
+}
+
+test "a folder that can be searched but not listed can be passed through" {
+  campaign = game()
+  file_details.chmod("game/private", 0o100)
+  expect campaign.describe("../private/day/answer") == "file private/day/answer"
+}
