@@ -1,4 +1,5 @@
 import system { FakeDisk }
+import ./fixtures { link }
 
 with Fs, Disk, FileInfo, FileControl = FakeDisk.new()
 
@@ -7,10 +8,6 @@ fn game() -> Campaign {
   Fs.files["game/private/day/answer"] = []
   io.make_folders("game/public")
   Campaign.open("game")
-}
-
-fn link(at: Str, target: Str) {
-  file_details.make_symlink(system.any_path(target), system.any_path(at))
 }
 
 fn Campaign.describe(self, path: Str) -> Text {

@@ -4,6 +4,8 @@
 // A position in the list of nodes.
 pub type NodeId = Size
 
+pub data Tree { nodes: List<Node>, public_folder: NodeId, private_folders: List<NodeId> }
+
 pub data Node {
   path: Text,  // A path from the campaign folder that passes through no link.
   kind: Kind,

@@ -1,0 +1,101 @@
+// Lists everything that can be reached from the public and private folders. It opens no files.
+// Whatever can't be examined becomes an unread node, so that nothing is left out silently.
+import file_details
+import io
+import unix { Metadata }
+import ./campaign { Campaign, Destination, join }
+import ./tree { Entry, Kind, Node, NodeId, Tree }
+
+// A folder is known by its path and not by its inode, since a folder that's mounted in two places
+// can have different mounts below it, and its links can lead to different files.
+type Identity = folder(path: Text) | file(device: Int, inode: Int)
+
+type Scanner { nodes: List<Node> = [], known: Map<Identity, NodeId> = Map() }
+
+pub fn scan(campaign: Campaign, public_path: Str, private_paths: [Text]) -> Tree {
+  var scanner = Scanner {}
+  public_folder = scanner.add_start(campaign, public_path)
+  private_folders = private_paths.map(path => scanner.add_start(campaign, path))
+
+  // Reading a folder adds nodes to the end of the list.
+  var next: NodeId = 0
+  while next < scanner.nodes.size {
+    if scanner.nodes[next].kind is :folder {
+      scanner.read_folder(campaign, next) catch e { scanner.nodes[next].kind = unread(e) }
+    }
+
+    next += 1
+  }
+
+  Tree { nodes: scanner.nodes, public_folder, private_folders }
+}
+
+fn unread(failure: io.Error) -> Kind { :unread("{failure.reason}") }
+
+fn Scanner.add_start(edit self, campaign: Campaign, path: Str) -> NodeId {
+  destination = campaign.resolve("", path) catch e { return @add(path, unread(e)) }
+  @add_destination(path, destination) else @add(path, :unread("it doesn't exist"))
+}
+
+fn Scanner.read_folder(edit self, campaign: Campaign, id: NodeId) {
+  path = @nodes[id].path
+  if path.is_empty() {
+    @read_entries(campaign, campaign.top, id)
+  } else {
+    @read_entries(campaign, campaign.top.subfolder(path), id)
+  }
+}
+
+fn Scanner.read_entries(edit self, campaign: Campaign, folder: io.Folder, id: NodeId) {
+  path = @nodes[id].path
+  for name in folder.list_names() {
+    found = @examine(campaign, folder, path, name) catch e {
+      Entry { name, node: @add(join(path, name), unread(e)) }
+    }
+
+    if found is some(entry) { @nodes[id].entries.push(entry) }
+  }
+}
+
+// Returns none for a broken link.
+fn Scanner.examine(
+  edit self,
+  campaign: Campaign,
+  folder: io.Folder,
+  folder_path: Str,
+  name: Str,
+) -> Entry? {
+  path = join(folder_path, name)
+  details = file_details.metadata_in(folder, name) else fail folder.error(name, :changed)
+  if details.kind is not :link { return Entry { name, node: @add_found(path, details) } }
+  node = try @add_destination(path, campaign.resolve(folder_path, name))
+  Entry { name, node, is_link: true }
+}
+
+fn Scanner.add_destination(edit self, path: Str, destination: Destination) -> NodeId? {
+  match destination {
+    :inside(real_path, details) => @add_found(real_path, details)
+    :outside(target) => @add(path, :unread("it leads outside the campaign folder, to {target}"))
+    :nowhere => none
+  }
+}
+
+fn Scanner.add_found(edit self, path: Str, details: Metadata) -> NodeId {
+  match details.kind {
+    :folder => @add_once(:folder(path), path, :folder)
+    :file => @add_once(:file(details.device, details.inode), path, :file(details.size))
+    else => @add(path, :unread("it's a pipe, a socket or a device"))
+  }
+}
+
+fn Scanner.add_once(edit self, identity: Identity, path: Str, kind: Kind) -> NodeId {
+  if @known.get(identity) is some(id) { return id }
+  id = @add(path, kind)
+  @known[identity] = id
+  id
+}
+
+fn Scanner.add(edit self, path: Str, kind: Kind) -> NodeId {
+  @nodes.push(Node { path, kind })
+  @nodes.size - 1
+}

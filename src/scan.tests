@@ -1,0 +1,50 @@
+import system { FakeDisk }
+import ./fixtures { hard_link, link, write }
+
+with Fs, Disk, FileInfo, FileControl = FakeDisk.new()
+
+// Returns a line for each node. A folder's line gives the node that each of its names leads to.
+fn scanned(private_paths: [Text] = []) -> List<Text> {
+  scan(Campaign.open("game"), "public", private_paths).nodes.map(node => match node.kind {
+    :folder => "{node.path}/ " + node.entries.map(entry => "{entry.name}={entry.node}").join(" ")
+    :file(size) => "{node.path} {size}"
+    :unread(why) => "{node.path}: {why}"
+  })
+}
+
+test "a file or a folder is one node, whatever leads to it" {
+  write("game/private/answer", "42")
+  write("game/unrelated/notes")
+  hard_link("game/public/hard", "game/private/answer")
+  link("game/public/soft", "../private/answer")
+  link("game/public/all", "../private")
+  link("game/private/back", "../public")
+  link("game/public/broken", "missing")
+  expect scanned(["private"])
+    == ["public/ all=1 hard=2 soft=2", "private/ answer=2 back=0", "public/hard 2"]
+}
+
+test "a link can lead to the campaign folder itself" {
+  link("game/public/up", "..")
+  write("game/notes", "abc")
+  expect scanned() == ["public/ up=1", "/ notes=2 public=0", "notes 3"]
+}
+
+test "whatever can't be examined is kept, with the reason" {
+  write("game/public/locked/art")
+  write("game/public/names-only/art")
+  file_details.chmod("game/public/locked", 0o000)
+  file_details.chmod("game/public/names-only", 0o400)
+  file_details.make_pipe("game/public/pipe", 0o600)
+  link("game/public/out", "/srv/art")
+  link("game/public/through", "locked/art")
+  expect scanned(["typo"]) == [
+    "public/ locked=2 names-only=3 out=4 pipe=5 through=6",
+    "typo: it doesn't exist",
+    "public/locked: access is denied",
+    "public/names-only: access is denied",
+    "public/out: it leads outside the campaign folder, to /srv/art",
+    "public/pipe: it's a pipe, a socket or a device",
+    "public/through: access is denied",
+  ]
+}
