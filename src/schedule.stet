@@ -45,13 +45,17 @@ fn parse_line(line: Str, line_number: Int) -> Reveal {
   Reveal { date, folder }
 }
 
+pub spec fn is_latest_first(reveals: [Reveal]) -> Bool {
+  every i in 0..reveals.size {
+    every j in i..reveals.size { reveals[j].date <= reveals[i].date }
+  }
+}
+
 // Returns the reveals that are still to come on a date, the latest first.
 pub fn still_secret(reveals: [Reveal], on: Date) -> List<Reveal> {
   claim every listed in reveals { result.has(listed) == (on < listed.date) }
   claim every kept in result { reveals.has(kept) }
-  claim every i in 0..result.size {
-    every j in i..result.size { result[j].date <= result[i].date }
-  }
+  claim is_latest_first(result)
 
   reveals.filter(each => on < each.date).sorted_by(each => -each.date.day_number())
 }

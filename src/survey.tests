@@ -1,0 +1,45 @@
+import ./tree { Entry, Kind, Node }
+
+fn folder(targets: [NodeId]) -> Node {
+  Node { path: "", kind: :folder, entries: targets.map(node => Entry { name: "{node}", node }) }
+}
+
+fn leaf(kind: Kind) -> Node { Node { path: "", kind } }
+
+// Node 0 is public. Node 1 is private until the 9th, and node 2 until the 8th.
+fn with_survey(nodes: [Node], check: fn(Survey)) {
+  tree = Tree { nodes, public_folder: 0, private_folders: [1, 2] }
+  reveals = schedule.parse("2027-01-09 late\n2027-01-08 soon")
+  check(Survey.new(tree, reveals))
+}
+
+test "a file that's both public and secret is exposed, until its latest date" {
+  nodes = [
+    folder([2, 5]),
+    folder([6]),
+    folder([3, 4]),
+    leaf(:file(1)),
+    leaf(:file(2)),
+    leaf(:file(3)),
+    folder([4]),
+  ]
+  with_survey(nodes, survey => {
+    expect survey.findings() == Findings { exposed: [3, 4], gaps: [] }
+    expect survey.findings().verdict() == :exposed
+    expect survey.secret_until(3).day == 8 and survey.secret_until(4).day == 9
+  })
+}
+
+test "a campaign is clear only if all that's public or secret was read" {
+  for holder, verdict in [Verdict.incomplete, :incomplete, :incomplete, :clear] {
+    var nodes: List<Node> = [
+      folder([]),
+      folder([]),
+      folder([]),
+      folder([]),
+      leaf(:unread("locked")),
+    ]
+    nodes[holder] = folder([4])
+    with_survey(nodes, survey => { expect survey.findings().verdict() == verdict })
+  }
+}
