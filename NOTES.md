@@ -16,3 +16,9 @@
 ## Other rules
 - A file stops being secret on its reveal date, and not the day after.
 - A path's length is the number of names in it. Of two that tie, the first in name order is given.
+- A private folder that the schedule doesn't list isn't secret. A schedule that lists nothing is refused.
+- A broken link, or a loop of links, leads nowhere and isn't reported.
+- A pipe, a socket or a device is never opened, and counts as not read.
+- A private folder that's missing or can't be read counts as not read, until its reveal date.
+- An absolute link is inside the campaign if it begins with the campaign's real path, or with the path on the command line.
+- In the report, a backslash is doubled, and each byte that isn't safe to print is written as `\xhh`.

@@ -1,0 +1,83 @@
+// Words the findings for a person.
+import system
+import time { Date }
+import ./campaign { join }
+import ./routes { Routes, Step }
+import ./survey { Findings, Survey }
+import ./tree { NodeId }
+
+pub data Report { survey: read Survey, public_path: Str, on: Date }
+
+pub fn Report.text(self, findings: Findings) -> Text {
+  var paragraphs = findings.exposed.map(file => @exposure(file))
+  if not findings.gaps.is_empty() {
+    lines = findings.gaps.map(gap => "  {@any_path_to(gap.node)}: {escape(gap.why)}\n")
+    paragraphs.push("Not read:\n" + lines.join(""))
+  }
+
+  paragraphs.push("{@summary(findings)}\n")
+  paragraphs.join("\n")
+}
+
+fn Report.exposure(self, file: NodeId) -> Text {
+  steps = @survey.public_routes.route_to(file)
+  "{@secret_path_to(file)} is secret until {@survey.secret_until(file)}\n"
+    + "  same file: {@public_path_to(file)}{@first_link_note(steps)}\n"
+}
+
+// Names the first link to a folder on a public route, which is likely the thing to remove.
+fn Report.first_link_note(self, steps: [Step]) -> Text {
+  found = @survey.public_routes
+  at = steps.find_where(step => found.nodes[step.folder].entries[step.entry].is_link) else return ""
+  if at == steps.size - 1 { return " (a link)" }
+  " (through the link {spell(found, @public_path, steps[..=at])})"
+}
+
+fn Report.summary(self, findings: Findings) -> Text {
+  exposures = findings.exposed.size.with_noun("early exposure")
+  unread = "{findings.gaps.size.with_noun("place")} not read"
+  match findings.verdict() {
+    :clear => "CLEAR on {@on}: nothing secret can be reached"
+    :incomplete => "INCOMPLETE on {@on}: no exposure found, but {unread}"
+    :exposed if findings.gaps.is_empty() => "EXPOSED on {@on}: {exposures}"
+    :exposed => "EXPOSED on {@on}: {exposures}, and {unread}"
+  }
+}
+
+fn Report.public_path_to(self, node: NodeId) -> Text {
+  spell(@survey.public_routes, @public_path, @survey.public_routes.route_to(node))
+}
+
+fn Report.secret_path_to(self, node: NodeId) -> Text {
+  found = @survey.secret_routes
+  spell(found, @survey.reveals[found.arrivals[node].start].folder, found.route_to(node))
+}
+
+fn Report.any_path_to(self, node: NodeId) -> Text {
+  if @survey.is_public(node) { @public_path_to(node) } else { @secret_path_to(node) }
+}
+
+fn spell(found: Routes, start: Str, steps: [Step]) -> Text {
+  if steps.is_empty() { return escape(start) }
+  names = steps.map(step => found.nodes[step.folder].entries[step.entry].name)
+  escape(join(start.trim_suffix("/"), names.join("/")))
+}
+
+// Keeps a file's name from forging a line of the report, and loses none of its bytes.
+fn escape(text: Str) -> Text {
+  var escaped = ""
+  for char in text.chars {
+    if char == '\\' {
+      escaped.add("\\\\")
+    } else if char.is_unsafe_to_print() {
+      for byte in system.raw_name_bytes("{char}") { escaped.add("\\x{byte.hex(2)}") }
+    } else {
+      escaped.push_char(char)
+    }
+  }
+
+  escaped
+}
+
+expect escape("café 1\n\\") == `café 1\x0a\\`
+expect escape(system.decode_file_name([0x1b, 0xe9])) == `\x1b\xe9`
