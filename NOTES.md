@@ -22,3 +22,5 @@
 - A private folder that's missing or can't be read counts as not read, until its reveal date.
 - An absolute link is inside the campaign if it begins with the campaign's real path, or with the path on the command line.
 - In the report, a backslash is doubled, and each byte that isn't safe to print is written as `\xhh`.
+- A file that can't be opened counts as not read only if a file on the other side has its size.
+- Secrets with the same contents are listed together, above the public files that give them away.

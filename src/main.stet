@@ -2,6 +2,7 @@ import cli
 import io
 import time { Date }
 import ./campaign { Campaign }
+import ./contents
 import ./report { Report }
 import ./scan
 import ./schedule { Reveal }
@@ -45,7 +46,8 @@ fn run(options: Options) -> Verdict {
   reveals = schedule.still_secret(read_schedule(options), options.on)
   tree = scan.scan(campaign, options.public_path, reveals.map(each => each.folder))
   survey = Survey.new(tree, reveals)
-  findings = survey.findings()
+  readings = contents.read_all(campaign.top, tree.nodes, survey.files_to_compare())
+  findings = survey.findings(readings)
   io.write_stdout(
     Report { survey, public_path: options.public_path, on: options.on }.text(findings)
   )

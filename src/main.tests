@@ -1,5 +1,6 @@
 // These tests run the real main on a simulated machine.
 import file_details
+import system
 import server/scenarios { CommandResult, run_command }
 import ./fixtures { hard_link, link, write }
 
@@ -49,6 +50,80 @@ test "one link to a folder exposes all that's beneath it, until each reveal date
       EXPOSED on 2027-01-08: 1 early exposure
       """)
     expect_clear("2027-01-09")
+  })
+}
+
+test "a byte-identical copy is an exposure, and a near miss is not" with scenarios {
+  with_game(() => {
+    write("game/public/near", "heroN")
+    write("game/public/longer", "heron\n")
+    expect_clear("2027-01-07")
+
+    write("game/public/a/deep", "heron")
+    write("game/public/teaser", "heron")
+    hard_link("game/public/z", "game/private/9/answer")
+    expect_report("2027-01-08", 1, """
+      private/9/answer is secret until 2027-01-09
+        copy: public/teaser
+        same file: public/z
+        copy: public/a/deep
+
+      EXPOSED on 2027-01-08: 3 early exposures
+      """)
+    expect_clear("2027-01-09")
+  })
+}
+
+test "a file that's been revealed is an exposure if a later day repeats it" with scenarios {
+  with_game(() => {
+    write("game/private/9/answer", "otter")
+    link("game/public/today", "../private/8")
+    expect_report("2027-01-07", 1, """
+      private/9/answer is secret until 2027-01-09
+      private/8/answer is secret until 2027-01-08
+        same file: public/today/answer (through the link public/today)
+
+      EXPOSED on 2027-01-07: 1 early exposure
+      """)
+    expect_report("2027-01-08", 1, """
+      private/9/answer is secret until 2027-01-09
+        copy: public/today/answer (through the link public/today)
+
+      EXPOSED on 2027-01-08: 1 early exposure
+      """)
+  })
+}
+
+test "an empty file is a copy of an empty secret" with scenarios {
+  with_game(() => {
+    write("game/private/9/.gitkeep")
+    write("game/public/.gitkeep")
+    expect run_command("game --on 2027-01-08").stdout.contains("  copy: public/.gitkeep\n")
+  })
+}
+
+test "a file that can't be read matters only if it could be a copy" with scenarios {
+  with_game(() => {
+    locked = each("public/index.html", "private/9/answer")
+    file_details.chmod(system.any_path("game/{locked}"), 0o200)
+    expect_report("2027-01-08", 3, """
+      Not read:
+        {locked}: access is denied
+
+      INCOMPLETE on 2027-01-08: no exposure found, but 1 place not read
+      """)
+    write("game/reveals.txt", "2027-01-09 private/long")
+    write("game/private/long/answer", "pelican")
+    expect_clear("2027-01-08")
+  })
+}
+
+test "a secret that can't be read is still matched by identity" with scenarios {
+  with_game(() => {
+    link("game/public/a", "../private/9/answer")
+    file_details.chmod("game/private/9/answer", 0o200)
+    result = run_command("game --on 2027-01-08")
+    expect result.exit_code == 1 and result.stdout.contains("  same file: public/a (a link)\n")
   })
 }
 

@@ -3,13 +3,13 @@ import system
 import time { Date }
 import ./campaign { join }
 import ./routes { Routes, Step }
-import ./survey { Findings, Survey }
+import ./survey { Findings, Leak, Survey }
 import ./tree { NodeId }
 
 pub data Report { survey: read Survey, public_path: Str, on: Date }
 
 pub fn Report.text(self, findings: Findings) -> Text {
-  var paragraphs = findings.exposed.map(file => @exposure(file))
+  var paragraphs = findings.leaks.map(leak => @leak(leak))
   if not findings.gaps.is_empty() {
     lines = findings.gaps.map(gap => "  {@any_path_to(gap.node)}: {escape(gap.why)}\n")
     paragraphs.push("Not read:\n" + lines.join(""))
@@ -19,13 +19,22 @@ pub fn Report.text(self, findings: Findings) -> Text {
   paragraphs.join("\n")
 }
 
-fn Report.exposure(self, file: NodeId) -> Text {
-  steps = @survey.public_routes.route_to(file)
-  "{@secret_path_to(file)} is secret until {@survey.secret_until(file)}\n"
-    + "  same file: {@public_path_to(file)}{@first_link_note(steps)}\n"
+fn Report.leak(self, leak: Leak) -> Text {
+  var text = ""
+  for secret in leak.secrets {
+    text.add("{@secret_path_to(secret)} is secret until {@survey.secret_until(secret)}\n")
+  }
+
+  for file in leak.exposures {
+    how = if @survey.is_secret(file) { "same file" } else { "copy" }
+    steps = @survey.public_routes.route_to(file)
+    text.add("  {how}: {@public_path_to(file)}{@first_link_note(steps)}\n")
+  }
+
+  text
 }
 
-// Names the first link to a folder on a public route, which is likely the thing to remove.
+// Names the first symbolic link on a public route, which is likely the thing to remove.
 fn Report.first_link_note(self, steps: [Step]) -> Text {
   found = @survey.public_routes
   at = steps.find_where(step => found.nodes[step.folder].entries[step.entry].is_link) else return ""
@@ -34,7 +43,7 @@ fn Report.first_link_note(self, steps: [Step]) -> Text {
 }
 
 fn Report.summary(self, findings: Findings) -> Text {
-  exposures = findings.exposed.size.with_noun("early exposure")
+  exposures = findings.leaks.sum(leak => leak.exposures.size).with_noun("early exposure")
   unread = "{findings.gaps.size.with_noun("place")} not read"
   match findings.verdict() {
     :clear => "CLEAR on {@on}: nothing secret can be reached"

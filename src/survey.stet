@@ -1,5 +1,6 @@
 // Decides what's exposed, and whether the campaign is clear. It uses no ports.
 import time { Date }
+import ./contents { Digest, Readings }
 import ./routes { Routes, Step, is_route, misses_no_route, search }
 import ./schedule { Reveal }
 import ./tree { NodeId, Tree }
@@ -18,7 +19,11 @@ pub type Survey {
 // Something that should have been read, and wasn't.
 pub data Gap { node: NodeId, why: Text }
 
-pub data Findings { exposed: List<NodeId>, gaps: List<Gap> }
+// Secret files that all have the same contents, and the public files that give them away. The
+// secrets have the latest date first, and the public files have the shortest path first.
+pub data Leak { secrets: List<NodeId>, exposures: List<NodeId> }
+
+pub data Findings { leaks: List<Leak>, gaps: List<Gap> }
 
 pub type Verdict = clear | exposed | incomplete
 
@@ -54,10 +59,79 @@ pub proof fn takes_the_latest_date(survey: Survey, folder: Size, steps: [Step], 
   misses_no_route(survey.secret_routes, folder, steps, file)
 }
 
-pub fn Survey.findings(self) -> Findings {
-  claim every node: NodeId {
-    result.exposed.has(node)
-      == (@is_public(node) and @is_secret(node) and @public_routes.nodes[node].kind is :file(_))
+pub spec fn is_file_in(found: Routes, id: NodeId) -> Bool {
+  found.arrivals.has(id) and id < found.nodes.size and found.nodes[id].kind is :file(_)
+}
+
+// Whether these are a public file and a different, secret file of the same size.
+pub spec fn Survey.may_be_copy(self, file: NodeId, secret: NodeId) -> Bool {
+  is_file_in(@public_routes, file)
+    and is_file_in(@secret_routes, secret)
+    and file != secret
+    and @public_routes.nodes[file].kind == @secret_routes.nodes[secret].kind
+}
+
+pub spec fn Survey.exposes(self, readings: Readings, file: NodeId, secret: NodeId) -> Bool {
+  is_file_in(@public_routes, file)
+    and is_file_in(@secret_routes, secret)
+    and (file == secret
+      or (readings.get(file) is some(:digest(_)) and readings.get(file) == readings.get(secret)))
+}
+
+// Most files needn't be read, as nothing on the other side has their size.
+pub fn Survey.files_to_compare(self) -> List<NodeId> {
+  claim every file: NodeId, secret: NodeId {
+    if @may_be_copy(file, secret) { result.has(file) and result.has(secret) }
+  }
+
+  public_files = files_by_size(@public_routes)
+  secret_files = files_by_size(@secret_routes)
+  var files = Set<NodeId>()
+  for size, secrets in secret_files {
+    invariant every file: NodeId, secret: NodeId {
+      if @may_be_copy(file, secret)
+          and @secret_routes.nodes[secret].kind is :file(its_size)
+          and not _rest.has(its_size) {
+        files.has(file) and files.has(secret)
+      }
+    }
+
+    candidates = public_files.get(size) else continue
+    is_only_itself = secrets.size == 1 and candidates == secrets
+    if is_only_itself { continue }
+    files.extend(candidates)
+    files.extend(secrets)
+  }
+
+  files.keys()
+}
+
+fn files_by_size(found: Routes) -> Map<Int, List<NodeId>> {
+  claim every id, node in found.nodes {
+    if found.arrivals.has(id) and node.kind is :file(size) {
+      result.has(size) and result[size].has(id)
+    }
+  }
+
+  var files = Map<Int, List<NodeId>>()
+  for id, node in found.nodes {
+    if found.arrivals.has(id) and node.kind is :file(size) {
+      files.get_or_insert(size, []).push(id)
+    }
+  }
+
+  files
+}
+
+pub fn Survey.findings(self, readings: Readings) -> Findings {
+  proved require every file: NodeId, secret: NodeId {
+    if @may_be_copy(file, secret) { readings.has(file) and readings.has(secret) }
+  }
+
+  // Every exposure is reported, and nothing else is.
+  claim every file: NodeId, secret: NodeId {
+    @exposes(readings, file, secret)
+      == any leak in result.leaks { leak.exposures.has(file) and leak.secrets.has(secret) }
   }
 
   // The campaign is never clear while a reachable folder remains unread.
@@ -67,29 +141,71 @@ pub fn Survey.findings(self) -> Findings {
     }
   }
 
-  Findings { exposed: files_in(@public_routes).filter(file => @is_secret(file)), gaps: @gaps() }
+  // Nor is it clear unless each public file is known to differ from each secret.
+  claim if result.verdict() is :clear {
+    every file: NodeId, secret: NodeId {
+      if is_file_in(@public_routes, file) and is_file_in(@secret_routes, secret) {
+        @public_routes.nodes[file].kind != @secret_routes.nodes[secret].kind
+          or (readings.get(file) is some(:digest(seen))
+            and readings.get(secret) is some(:digest(hidden))
+            and seen != hidden)
+      }
+    }
+  }
+
+  Findings { leaks: @leaks(readings), gaps: @gaps(readings) }
 }
 
-fn files_in(found: Routes) -> List<NodeId> {
-  found.arrivals.keys().filter(id => found.nodes[id].kind is :file(_))
+// What a file gives away. One that wasn't read can still match itself.
+type Material = contents(Digest) | itself(NodeId)
+
+fn material_of(readings: Readings, file: NodeId) -> Material {
+  if readings.get(file) is some(:digest(digest)) { :contents(digest) } else { :itself(file) }
 }
 
-fn Survey.gaps(self) -> List<Gap> {
+fn files_by_material(found: Routes, readings: Readings) -> Map<Material, List<NodeId>> {
+  claim every id: NodeId {
+    if is_file_in(found, id) {
+      result.get(material_of(readings, id)) is some(files) and files.has(id)
+    }
+  }
+
+  claim every material, files in result {
+    not files.is_empty() and every id in files {
+      is_file_in(found, id) and material_of(readings, id) == material
+    }
+  }
+
+  found.arrivals.keys()
+    .filter(id => found.nodes[id].kind is :file(_))
+    .group_by(id => material_of(readings, id))
+}
+
+fn Survey.leaks(self, readings: Readings) -> List<Leak> {
+  secret_files = files_by_material(@secret_routes, readings)
+  files_by_material(@public_routes, readings).filter_map((material, exposures) => Leak {
+    secrets: try secret_files.get(material),
+    exposures,
+  })
+}
+
+fn Survey.gaps(self, readings: Readings) -> List<Gap> {
+  claim result.is_empty() == every id, node in @public_routes.nodes {
+    if @is_public(id) or @is_secret(id) {
+      node.kind is not :unread(_) and readings.get(id) is not some(:failed(_))
+    }
+  }
+
   var gaps = List<Gap>()
   for id, node in @public_routes.nodes {
     if not (@is_public(id) or @is_secret(id)) { continue }
     if node.kind is :unread(why) { gaps.push(Gap { node: id, why }) }
+    if readings.get(id) is some(:failed(why)) { gaps.push(Gap { node: id, why }) }
   }
 
   gaps
 }
 
 pub fn Findings.verdict(self) -> Verdict {
-  if not @exposed.is_empty() {
-    :exposed
-  } else if not @gaps.is_empty() {
-    :incomplete
-  } else {
-    :clear
-  }
+  if not @leaks.is_empty() { :exposed } else if not @gaps.is_empty() { :incomplete } else { :clear }
 }

@@ -24,8 +24,12 @@ test "a file that's both public and secret is exposed, until its latest date" {
     folder([4]),
   ]
   with_survey(nodes, survey => {
-    expect survey.findings() == Findings { exposed: [3, 4], gaps: [] }
-    expect survey.findings().verdict() == :exposed
+    expect survey.findings(Map()) == Findings {
+      leaks: [3, 4].map(file => Leak { secrets: [file], exposures: [file] }),
+      gaps: [],
+    }
+
+    expect survey.findings(Map()).verdict() == :exposed
     expect survey.secret_until(3).day == 8 and survey.secret_until(4).day == 9
   })
 }
@@ -40,6 +44,12 @@ test "a campaign is clear only if all that's public or secret was read" {
       leaf(:unread("locked")),
     ]
     nodes[holder] = folder([4])
-    with_survey(nodes, survey => { expect survey.findings().verdict() == verdict })
+    with_survey(nodes, survey => { expect survey.findings(Map()).verdict() == verdict })
   }
+}
+
+test "a file is read only if another on the other side has its size" {
+  var nodes: List<Node> = [folder([3, 4, 5, 6]), folder([6, 7]), folder([8, 9])]
+  for size in [10, 20, 20, 30, 10, 40, 40] { nodes.push(leaf(:file(size))) }
+  with_survey(nodes, survey => { expect survey.files_to_compare().sorted() == [3, 7] })
 }
