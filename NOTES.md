@@ -24,3 +24,4 @@
 - In the report, a backslash is doubled, and each byte that isn't safe to print is written as `\xhh`.
 - A file that can't be opened counts as not read only if a file on the other side has its size.
 - Secrets with the same contents are listed together, above the public files that give them away.
+- A link back to the public folder itself isn't listed as another route.

@@ -53,6 +53,28 @@ test "one link to a folder exposes all that's beneath it, until each reveal date
   })
 }
 
+test "every other route to an exposure is listed, and harmless links are not" with scenarios {
+  with_game(() => {
+    link("game/public/a/b/old", "../../../private")
+    link("game/public/next", "../private/9")
+    link("game/public/shortcut", "a")
+    hard_link("game/public/x/y/hard", "game/private/9/answer")
+    link("game/public/help/home", "..")
+    link("game/public/faq", "help")
+    expect_report("2027-01-08", 1, """
+      private/9/answer is secret until 2027-01-09
+        same file: public/next/answer (through the link public/next)
+
+      Other routes:
+        public/shortcut also leads to public/a
+        public/x/y/hard also leads to public/next/answer
+        public/a/b/old/9 also leads to public/next
+
+      EXPOSED on 2027-01-08: 1 early exposure
+      """)
+  })
+}
+
 test "a byte-identical copy is an exposure, and a near miss is not" with scenarios {
   with_game(() => {
     write("game/public/near", "heroN")

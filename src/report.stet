@@ -2,6 +2,7 @@
 import system
 import time { Date }
 import ./campaign { join }
+import ./detours
 import ./routes { Routes, Step }
 import ./survey { Findings, Leak, Survey }
 import ./tree { NodeId }
@@ -10,11 +11,11 @@ pub data Report { survey: read Survey, public_path: Str, on: Date }
 
 pub fn Report.text(self, findings: Findings) -> Text {
   var paragraphs = findings.leaks.map(leak => @leak(leak))
-  if not findings.gaps.is_empty() {
-    lines = findings.gaps.map(gap => "  {@any_path_to(gap.node)}: {escape(gap.why)}\n")
-    paragraphs.push("Not read:\n" + lines.join(""))
-  }
-
+  exposures = findings.leaks.flat_map(leak => leak.exposures)
+  other_routes = detours.find(@survey.public_routes, exposures).map(step => @detour(step))
+  gaps = findings.gaps.map(gap => "  {@any_path_to(gap.node)}: {escape(gap.why)}\n")
+  if not other_routes.is_empty() { paragraphs.push("Other routes:\n" + other_routes.join("")) }
+  if not gaps.is_empty() { paragraphs.push("Not read:\n" + gaps.join("")) }
   paragraphs.push("{@summary(findings)}\n")
   paragraphs.join("\n")
 }
@@ -34,10 +35,16 @@ fn Report.leak(self, leak: Leak) -> Text {
   text
 }
 
+fn Report.detour(self, step: Step) -> Text {
+  found = @survey.public_routes
+  path = spell(found, @public_path, found.route_to(step.folder) + [step])
+  "  {path} also leads to {@public_path_to(found.entry_at(step).node)}\n"
+}
+
 // Names the first symbolic link on a public route, which is likely the thing to remove.
 fn Report.first_link_note(self, steps: [Step]) -> Text {
   found = @survey.public_routes
-  at = steps.find_where(step => found.nodes[step.folder].entries[step.entry].is_link) else return ""
+  at = steps.find_where(step => found.entry_at(step).is_link) else return ""
   if at == steps.size - 1 { return " (a link)" }
   " (through the link {spell(found, @public_path, steps[..=at])})"
 }
@@ -68,7 +75,7 @@ fn Report.any_path_to(self, node: NodeId) -> Text {
 
 fn spell(found: Routes, start: Str, steps: [Step]) -> Text {
   if steps.is_empty() { return escape(start) }
-  names = steps.map(step => found.nodes[step.folder].entries[step.entry].name)
+  names = steps.map(step => found.entry_at(step).name)
   escape(join(start.trim_suffix("/"), names.join("/")))
 }
 

@@ -1,6 +1,6 @@
 // Finds all that can be reached from a list of starting points, and the best route to each. A route
 // from an earlier start is better than any from a later one, and after that a shorter one is.
-import ./tree { Node, NodeId }
+import ./tree { Entry, Node, NodeId }
 
 // Taking one entry of a folder.
 pub data Step { folder: NodeId, entry: Size }
@@ -170,6 +170,8 @@ pub proof fn misses_no_route(found: Routes, start: Size, steps: [Step], to: Node
     misses_no_route(found, start, steps[..steps.size - 1], step.folder)
   }
 }
+
+pub fn Routes.entry_at(self, step: Step) -> read Entry { @nodes[step.folder].entries[step.entry] }
 
 // Returns the steps of the best route to a node that was reached.
 pub fn Routes.route_to(self, node: NodeId) -> List<Step> {

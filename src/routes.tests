@@ -1,5 +1,3 @@
-import ./tree { Entry }
-
 // Makes a folder for each list, with an entry for each number in it.
 fn folders(targets: [List<NodeId>]) -> List<Node> {
   targets.map(each => Node {
