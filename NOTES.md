@@ -25,3 +25,4 @@
 - A file that can't be opened counts as not read only if a file on the other side has its size.
 - Secrets with the same contents are listed together, above the public files that give them away.
 - A link back to the public folder itself isn't listed as another route.
+- If anything reachable changes during a survey, the campaign isn't clear, and the report names the first such place.

@@ -44,10 +44,14 @@ fn read_schedule(options: Options) -> List<Reveal> {
 fn run(options: Options) -> Verdict {
   campaign = Campaign.open(options.campaign.path())
   reveals = schedule.still_secret(read_schedule(options), options.on)
-  tree = scan.scan(campaign, options.public_path, reveals.map(each => each.folder))
+  private_paths = reveals.map(each => each.folder)
+  tree = scan.scan(campaign, options.public_path, private_paths)
   survey = Survey.new(tree, reveals)
   readings = contents.read_all(campaign.top, tree.nodes, survey.files_to_compare())
-  findings = survey.findings(readings)
+
+  // A file that moves during a scan can dodge it, so a second scan has to see just the same.
+  changed = tree.first_change(scan.scan(campaign, options.public_path, private_paths))
+  findings = survey.findings(readings, changed)
   io.write_stdout(
     Report { survey, public_path: options.public_path, on: options.on }.text(findings)
   )

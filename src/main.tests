@@ -1,7 +1,9 @@
 // These tests run the real main on a simulated machine.
 import file_details
+import io
+import sim
 import system
-import server/scenarios { CommandResult, run_command }
+import server/scenarios { CommandResult, main_host, run_command }
 import ./fixtures { hard_link, link, write }
 
 // Runs a scene with a campaign in the folder game, which starts out clear.
@@ -224,5 +226,40 @@ test "a survey that can't be made exits with 2" with scenarios {
       exit_code: 2,
       stderr: "prize-survey: the schedule is invalid: line 1 has no folder after its date\n",
     }
+  })
+}
+
+// More file operations than a survey of these small campaigns makes.
+const operations = 150
+
+test "a copy that's moved at any point in a survey can't make it clear" with scenarios {
+  with_game(() => {
+    io.make_folders("game/public/a")
+    write("game/public/z/copy", "heron")
+    operation = each(1..=operations)
+    (result, moved) = sim.pause_at_file_operation(
+      operation,
+      1m,
+      () => run_command("game --on 2027-01-08"),
+      _ => io.rename("game/public/z/copy", "game/public/a/copy"),
+    )
+
+    if operation == operations { expect moved is none }
+    expect result.exit_code == 1
+      or (result.exit_code == 3 and result.stdout.contains(": it changed during the survey\n"))
+  })
+}
+
+test "a disk that fails at any point in a survey can't hide a copy" with scenarios {
+  with_game(() => {
+    write("game/shared/copy", "heron")
+    link("game/public/art", "../shared")
+    operation = each(0..=operations)
+    main_host().edit_disk(disk => { disk.failing_calls = [operation] })
+    result = run_command("game --on 2027-01-08")
+    has_failed = main_host().edit_disk(disk => replace(edit disk.failing_calls, []).is_empty())
+
+    if operation == operations { expect not has_failed }
+    if has_failed { expect result.exit_code is 1 | 2 | 3 } else { expect result.exit_code == 1 }
   })
 }

@@ -4,7 +4,7 @@ import file_details
 import io
 import unix { Metadata }
 import ./campaign { Campaign, Destination, join }
-import ./tree { Entry, Kind, Node, NodeId, Tree }
+import ./tree { Entry, Node, NodeId, Stamp, Tree }
 
 // A folder is known by its path and not by its inode, since a folder that's mounted in two places
 // can have different mounts below it, and its links can lead to different files.
@@ -21,7 +21,9 @@ pub fn scan(campaign: Campaign, public_path: Str, private_paths: [Text]) -> Tree
   var next: NodeId = 0
   while next < scanner.nodes.size {
     if scanner.nodes[next].kind is :folder {
-      scanner.read_folder(campaign, next) catch e { scanner.nodes[next].kind = unread(e) }
+      scanner.read_folder(campaign, next) catch e {
+        scanner.nodes[next].kind = :unread("{e.reason}")
+      }
     }
 
     next += 1
@@ -30,11 +32,9 @@ pub fn scan(campaign: Campaign, public_path: Str, private_paths: [Text]) -> Tree
   Tree { nodes: scanner.nodes, public_folder, private_folders }
 }
 
-fn unread(failure: io.Error) -> Kind { :unread("{failure.reason}") }
-
 fn Scanner.add_start(edit self, campaign: Campaign, path: Str) -> NodeId {
-  destination = campaign.resolve("", path) catch e { return @add(path, unread(e)) }
-  @add_destination(path, destination) else @add(path, :unread("it doesn't exist"))
+  destination = campaign.resolve("", path) catch e { return @add_unread(path, "{e.reason}") }
+  @add_destination(path, destination) else @add_unread(path, "it doesn't exist")
 }
 
 fn Scanner.read_folder(edit self, campaign: Campaign, id: NodeId) {
@@ -50,7 +50,7 @@ fn Scanner.read_entries(edit self, campaign: Campaign, folder: io.Folder, id: No
   path = @nodes[id].path
   for name in folder.list_names() {
     found = @examine(campaign, folder, path, name) catch e {
-      Entry { name, node: @add(join(path, name), unread(e)) }
+      Entry { name, node: @add_unread(join(path, name), "{e.reason}") }
     }
 
     if found is some(entry) { @nodes[id].entries.push(entry) }
@@ -75,27 +75,33 @@ fn Scanner.examine(
 fn Scanner.add_destination(edit self, path: Str, destination: Destination) -> NodeId? {
   match destination {
     :inside(real_path, details) => @add_found(real_path, details)
-    :outside(target) => @add(path, :unread("it leads outside the campaign folder, to {target}"))
+    :outside(target) => @add_unread(path, "it leads outside the campaign folder, to {target}")
     :nowhere => none
   }
 }
 
 fn Scanner.add_found(edit self, path: Str, details: Metadata) -> NodeId {
+  Metadata { device, inode, changed, size, .. } = details
+  stamp = Stamp { device, inode, changed }
   match details.kind {
-    :folder => @add_once(:folder(path), path, :folder)
-    :file => @add_once(:file(details.device, details.inode), path, :file(details.size))
-    else => @add(path, :unread("it's a pipe, a socket or a device"))
+    :folder => @add_once(:folder(path), Node { path, kind: :folder, stamp })
+    :file => @add_once(:file(device, inode), Node { path, kind: :file(size), stamp })
+    else => @add_unread(path, "it's a pipe, a socket or a device")
   }
 }
 
-fn Scanner.add_once(edit self, identity: Identity, path: Str, kind: Kind) -> NodeId {
+fn Scanner.add_once(edit self, identity: Identity, take node: Node) -> NodeId {
   if @known.get(identity) is some(id) { return id }
-  id = @add(path, kind)
+  id = @add(node)
   @known[identity] = id
   id
 }
 
-fn Scanner.add(edit self, path: Str, kind: Kind) -> NodeId {
-  @nodes.push(Node { path, kind })
+fn Scanner.add_unread(edit self, path: Str, why: Str) -> NodeId {
+  @add(Node { path, kind: :unread(why) })
+}
+
+fn Scanner.add(edit self, take node: Node) -> NodeId {
+  @nodes.push(node)
   @nodes.size - 1
 }

@@ -1,4 +1,5 @@
 import system { FakeDisk }
+import tasks
 import ./fixtures { hard_link, link, write }
 
 with Fs, Disk, FileInfo, FileControl = FakeDisk.new()
@@ -47,4 +48,35 @@ test "whatever can't be examined is kept, with the reason" {
     "public/pipe: it's a pipe, a socket or a device",
     "public/through: access is denied",
   ]
+}
+
+test "a second scan notices what has changed" {
+  write("game/public/a/note", "one")
+  write("game/shared/1/art")
+  write("game/shared/2/art")
+  link("game/shared/latest", "1")
+  link("game/public/b", "../shared/latest")
+  campaign = Campaign.open("game")
+  first = scan(campaign, "public", [])
+  expect first.first_change(scan(campaign, "public", [])) is none
+
+  _ = tasks.sleep(1s)
+  expected = match each(0..3) {
+    0 => {
+      write("game/public/a/new")
+      "public/a"
+    }
+    1 => {
+      io.open_to_write("game/public/a/note").write_at(0, "two")
+      "public/a/note"
+    }
+    else => {
+      io.remove("game/shared/latest")
+      link("game/shared/latest", "2")
+      "shared/1"
+    }
+  }
+
+  expect first.first_change(scan(campaign, "public", [])).map(id => first.nodes[id].path)
+    == expected
 }

@@ -123,7 +123,8 @@ fn files_by_size(found: Routes) -> Map<Int, List<NodeId>> {
   files
 }
 
-pub fn Survey.findings(self, readings: Readings) -> Findings {
+// `changed` is a node that has changed since the scan, if any has.
+pub fn Survey.findings(self, readings: Readings, changed: NodeId? = none) -> Findings {
   proved require every file: NodeId, secret: NodeId {
     if @may_be_copy(file, secret) { readings.has(file) and readings.has(secret) }
   }
@@ -153,7 +154,11 @@ pub fn Survey.findings(self, readings: Readings) -> Findings {
     }
   }
 
-  Findings { leaks: @leaks(readings), gaps: @gaps(readings) }
+  claim if result.verdict() is :clear { changed is none }
+
+  var gaps = @gaps(readings)
+  if changed is some(node) { gaps.push(Gap { node, why: "it changed during the survey" }) }
+  Findings { leaks: @leaks(readings), gaps }
 }
 
 // What a file gives away. One that wasn't read can still match itself.

@@ -1,5 +1,6 @@
 // What was seen of a campaign, as plain values. Links make it a graph, which may have cycles. Each
 // folder and file is one node, however many names lead to it.
+import system { FileTime }
 
 // A position in the list of nodes.
 pub type NodeId = Size
@@ -9,6 +10,7 @@ pub data Tree { nodes: List<Node>, public_folder: NodeId, private_folders: List<
 pub data Node {
   path: Text,  // A path from the campaign folder that passes through no link.
   kind: Kind,
+  stamp: Stamp? = none,
   entries: List<Entry> = [],  // These are in name order.
 }
 
@@ -16,3 +18,20 @@ pub type Kind = folder | file(size: Int) | unread(why: Text)
 
 // A name in a folder. If it's a symbolic link, `node` is where the link finally leads.
 pub data Entry { name: Text, node: NodeId, is_link: Bool = false }
+
+// Tells one version of a file or a folder from another. No tool can set the time of a change back.
+pub data Stamp { device: Int, inode: Int, changed: FileTime }
+
+// Returns a node that a later scan saw differently. One change can renumber all the nodes after it,
+// so only the first difference means anything.
+pub fn Tree.first_change(self, later: Tree) -> NodeId? {
+  claim (result is none) == (self == later)
+
+  if self == later { return none }
+  for id, node in @nodes {
+    if id >= later.nodes.size or later.nodes[id] != node { return id }
+  }
+
+  // All that differs is where the starting paths lead.
+  @public_folder
+}
