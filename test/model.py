@@ -1,0 +1,122 @@
+#!/usr/bin/env python3
+"""Compares the built program with a slow model, on random campaigns on the real disk.
+
+The model tries every path that repeats no folder, and lets the kernel follow the links.
+"""
+import collections
+import os
+import random
+import re
+import subprocess
+from pathlib import Path
+
+FOLDERS = ["public", "public/a", "public/a/b", "public/c", "private", "private/1", "private/2",
+           "private/2/a", "shared"]
+PRIVATE = ["private", "private/1", "private/2", "private/2/a"]
+CONTENTS = ["", "otter", "heron", "heroN", "pelican"]
+DATES = ["2027-01-07", "2027-01-08", "2027-01-09", "2027-01-10"]
+
+
+def make_campaign(rng):
+    """Fills the current folder, and returns its reveals."""
+    for folder in FOLDERS:
+        os.makedirs(folder)
+    files, links = [], []
+    for number in range(rng.randrange(20)):
+        folder = rng.choice(FOLDERS)
+        path = f"{folder}/{rng.choice('abz')}{number}"
+        choice = rng.random()
+        if choice < 0.4 or not files:
+            Path(path).write_text(rng.choice(CONTENTS + [f"art {number}"] * 5))
+            files.append(path)
+        elif choice < 0.5:
+            os.link(rng.choice(files), path)
+        else:
+            target = rng.choice(FOLDERS + files + links + [".", "..", "missing", path])
+            start = rng.choice([os.getcwd(), os.path.relpath(".", folder)])
+            ending = rng.choice(["", "", "", "/", "/a", "/../a"]) if target != "." else ""
+            os.symlink(f"{start}/{target}{ending}", path)
+            links.append(path)
+
+    reveals = [(rng.choice(DATES), rng.choice(PRIVATE)) for _ in range(rng.randint(1, 4))]
+    Path("reveals.txt").write_text("".join(f"{date} {folder}\n" for date, folder in reveals))
+    return reveals
+
+
+def identity(path):
+    return os.stat(path).st_ino
+
+
+def is_outside(path):
+    return not Path(os.path.realpath(path)).is_relative_to(os.getcwd())
+
+
+def paths_from(path, above=()):
+    """Yields every path to a file, and to anything that's outside the campaign."""
+    if is_outside(path) or os.path.isfile(path):
+        yield path
+    elif os.path.isdir(path) and identity(path) not in above:
+        for name in os.listdir(path):
+            yield from paths_from(f"{path}/{name}", (*above, identity(path)))
+
+
+def entries_on(path):
+    """Returns each name on a path after the first, with the folder that holds it."""
+    names = path.split("/")
+    return {(identity("/".join(names[:at])), names[at]) for at in range(1, len(names))}
+
+
+def check(reveals, on):
+    """Surveys the current folder, and returns what kind of case it was."""
+    public = sorted(paths_from("public"), key=lambda path: (path.count("/"), path.split("/")))
+    private = [(date, path) for date, folder in sorted(reveals) if on < date
+               for path in paths_from(folder)]
+    latest = {identity(path): (date, Path(path).read_bytes())
+              for date, path in private if not is_outside(path)}
+
+    expected, shortest, routes = set(), {}, []
+    for path in public:
+        if is_outside(path):
+            continue
+        shortest.setdefault(identity(path), path)
+        for secret, (date, contents) in latest.items():
+            if Path(path).read_bytes() == contents:
+                how = "same file" if identity(path) in latest else "copy"
+                expected.add((secret, date, how, shortest[identity(path)]))
+                routes.append(path)
+
+    run = subprocess.run([os.environ["PROGRAM"], ".", "--on", on], capture_output=True, text=True)
+    reported = [
+        (identity(secret), date, how, path)
+        for paragraph in run.stdout.split("\n\n")
+        for secret, date in re.findall(r"^(\S+) is secret until (\S+)$", paragraph, re.M)
+        for how, path in re.findall(r"^  (same file|copy): (\S+)", paragraph, re.M)
+    ]
+    assert sorted(reported) == sorted(expected), (expected, run)
+
+    has_left = any(map(is_outside, public + [path for _, path in private]))
+    assert run.returncode == (1 if expected else 3 if has_left else 0), run
+    assert ("Not read:" in run.stdout) == has_left, run
+
+    # Every route to an exposure is made of entries that the report shows.
+    others = re.findall(r"^  (\S+) also leads to (\S+)$", run.stdout, re.M)
+    assert all(a != b and os.path.samefile(a, b) for a, b in others), run
+    shown = set().union(*map(entries_on, [path for *_, path in reported] + [a for a, _ in others]))
+    assert all(entries_on(route) <= shown for route in routes), run
+    assert expected or not others, run
+    return "other routes" if others else run.returncode
+
+
+cases = collections.Counter()
+top = os.getcwd()
+for seed in range(600):
+    os.mkdir(f"{top}/{seed}")
+    os.chdir(f"{top}/{seed}")
+    rng = random.Random(seed)
+    try:
+        cases[check(make_campaign(rng), rng.choice(DATES[:3]))] += 1
+    except AssertionError:
+        print(f"seed {seed} failed")
+        raise
+
+assert min(cases[0], cases[1], cases[3], cases["other routes"]) >= 10, cases
