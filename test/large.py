@@ -1,0 +1,76 @@
+#!/usr/bin/env python3
+"""Runs the built program on campaigns that are wide, deep, tangled or heavy."""
+import datetime
+import os
+import subprocess
+import time
+from pathlib import Path
+
+
+def wide():
+    """Ten years of daily folders. Every file has the same size, so each has to be read."""
+    reveals = []
+    for day in range(3650):
+        reveals.append(f"{datetime.date(2027, 1, 8) + datetime.timedelta(day)} private/{day}\n")
+        for side in "public", "private":
+            os.mkdir(f"{side}/{day}")
+            for number in range(5):
+                Path(f"{side}/{day}/{number}").write_text(f"{side:8}{day:8}{number:8}")
+    Path("reveals.txt").write_text("".join(reveals))
+    Path("public/7/copy").write_bytes(Path("private/3649/4").read_bytes())
+    return "private/3649/4 is secret until 2037-01-04\n  copy: public/7/copy\n"
+
+
+def deep():
+    """A path that's longer than the kernel takes, with a link and a copy at its end."""
+    top, name = os.getcwd(), "d" * 20
+    Path("private/answer").write_text("heron")
+    os.chdir("public")
+    for _ in range(500):
+        os.mkdir(name)
+        os.chdir(name)
+    os.symlink("../" * 501 + "private/answer", "link")
+    Path("copy").write_text("heron")
+    os.chdir(top)
+    bottom = "public" + f"/{name}" * 500
+    return f"  copy: {bottom}/copy\n  same file: {bottom}/link (a link)\n"
+
+
+def tangled():
+    """2^300 routes to one file."""
+    for number in range(300):
+        os.makedirs(f"shared/{number}")
+        for name in "ab":
+            os.symlink(f"../{number + 1}", f"shared/{number}/{name}")
+    os.symlink("../private", "shared/300")
+    os.symlink("../shared/0", "public/in")
+    Path("private/answer").write_text("heron")
+    return f"  same file: public/in{'/a' * 300}/answer (through the link public/in)\n"
+
+
+def heavy():
+    """Sparse files of 1 GiB that differ only in the last byte."""
+    for path, last in ("private/film", b"1"), ("public/copy", b"1"), ("public/other", b"2"):
+        with open(path, "wb") as file:
+            file.seek(1 << 30)
+            file.write(last)
+    return "  copy: public/copy\n\nEXPOSED on 2027-01-07: 1 early exposure\n"
+
+
+top = os.getcwd()
+for make in wide, deep, tangled, heavy:
+    campaign = f"{top}/{make.__name__}"
+    os.makedirs(f"{campaign}/public")
+    os.chdir(campaign)
+    os.mkdir("private")
+    Path("reveals.txt").write_text("2027-01-09 private\n")
+    expected = make()
+
+    started = time.monotonic()
+    run = subprocess.run([os.environ["PROGRAM"], ".", "--on", "2027-01-07"],
+                         capture_output=True, text=True)
+    print(f"{make.__name__}: {time.monotonic() - started:.2f} s")
+    assert run.returncode == 1 and expected in run.stdout and "Not read" not in run.stdout, run
+
+    os.chdir(top)
+    subprocess.run(["rm", "-r", campaign], check=True)
