@@ -8,8 +8,12 @@ import unix { Metadata }
 // Linux gives up on a path after following this many links.
 const max_links = 40
 
+// A longer path is opened a piece at a time. The library can take one whole, but in a time that
+// grows with the square of its length.
+const max_piece_bytes = 1000
+
 pub type Campaign {
-  pub readonly top: io.Folder,
+  top: io.Folder,
   home: List<Text>,    // The names in its real, absolute path.
   alias: List<Text>?,  // The same for the path that the user gave, if that was absolute.
 }
@@ -24,6 +28,41 @@ pub fn Campaign.open(path: Path) -> Campaign {
     home: names_in(io.real_path(path)),
     alias: if given.starts_with("/") { names_in(given) } else { none },
   }
+}
+
+// Calls `f` with the open folder at a path that's inside.
+pub fn Campaign.with_folder<E>(self, path: Str, f: fn(io.Folder) fails E | io.Error) {
+  if path.is_empty() { f(@top) } else { f(@near(path, (above, rest) => above.subfolder(rest))) }
+}
+
+pub fn Campaign.open_file(self, path: Str) -> io.File {
+  @near(path, (above, rest) => above.open(rest))
+}
+
+fn Campaign.metadata(self, path: Str) -> Metadata? {
+  @near(path, (above, rest) => file_details.metadata_in(above, rest))
+}
+
+fn Campaign.link_target(self, path: Str) -> Text {
+  system.decode_file_name(@near(path, (above, rest) => file_details.link_target_in(above, rest)))
+}
+
+// Calls `f` with a folder on the way to `path`, and the short rest of the way.
+fn Campaign.near<T: Owned>(self, path: Str, f: fn(io.Folder, Str) -> T fails io.Error) -> T {
+  var cut = piece_end(path, 0) else return f(@top, path)
+  var above = @top.subfolder(path[..cut])
+  while piece_end(path, cut + 1) is some(next_cut) {
+    above = above.subfolder(path[cut + 1..next_cut])
+    cut = next_cut
+  }
+
+  f(above, path[cut + 1..])
+}
+
+// Finds the slash that ends the piece that begins at `from`, unless that piece is the last.
+fn piece_end(path: Str, from: Size) -> Size? {
+  if path.size - from <= max_piece_bytes { return none }
+  from + try path.bytes[from..from + max_piece_bytes].find_last('/')
 }
 
 pub fn join(folder: Str, name: Str) -> Text {
@@ -59,14 +98,14 @@ pub fn Campaign.resolve(self, folder: Str, path: Str) -> Destination {
     }
 
     here = trail.at[@home.size..].join("/")
-    details = file_details.metadata_in(@top, here) else return :nowhere
+    details = @metadata(here) else return :nowhere
     match details.kind {
       :folder => {}
       :link => {
         links_followed += 1
         if links_followed > max_links { return :nowhere }
         _ = trail.at.pop()
-        @turn_onto(edit trail, system.decode_file_name(file_details.link_target_in(@top, here)))
+        @turn_onto(edit trail, @link_target(here))
       }
 
       // Not even a slash may follow the name of a file.
@@ -76,7 +115,7 @@ pub fn Campaign.resolve(self, folder: Str, path: Str) -> Destination {
 
   if trail.at.size < @home.size { return trail.outside() }
   reached = trail.at[@home.size..].join("/")
-  :inside(reached, file_details.metadata_in(@top, reached) else return :nowhere)
+  :inside(reached, @metadata(reached) else return :nowhere)
 }
 
 // Makes `path` the next thing to follow.

@@ -47,7 +47,7 @@ fn run(options: Options) -> Verdict {
   private_paths = reveals.map(each => each.folder)
   tree = scan.scan(campaign, options.public_path, private_paths)
   survey = Survey.new(tree, reveals)
-  readings = contents.read_all(campaign.top, tree.nodes, survey.files_to_compare())
+  readings = contents.read_all(campaign, tree.nodes, survey.files_to_compare())
 
   // A file that moves during a scan can dodge it, so a second scan has to see just the same.
   changed = tree.first_change(scan.scan(campaign, options.public_path, private_paths))

@@ -38,23 +38,16 @@ fn Scanner.add_start(edit self, campaign: Campaign, path: Str) -> NodeId {
 }
 
 fn Scanner.read_folder(edit self, campaign: Campaign, id: NodeId) {
-  path = @nodes[id].path
-  if path.is_empty() {
-    @read_entries(campaign, campaign.top, id)
-  } else {
-    @read_entries(campaign, campaign.top.subfolder(path), id)
-  }
-}
+  path = copy @nodes[id].path
+  campaign.with_folder(path, folder => {
+    for name in folder.list_names() {
+      found = @examine(campaign, folder, path, name) catch e {
+        Entry { name, node: @add_unread(join(path, name), "{e.reason}") }
+      }
 
-fn Scanner.read_entries(edit self, campaign: Campaign, folder: io.Folder, id: NodeId) {
-  path = @nodes[id].path
-  for name in folder.list_names() {
-    found = @examine(campaign, folder, path, name) catch e {
-      Entry { name, node: @add_unread(join(path, name), "{e.reason}") }
+      if found is some(entry) { @nodes[id].entries.push(entry) }
     }
-
-    if found is some(entry) { @nodes[id].entries.push(entry) }
-  }
+  })
 }
 
 // Returns none for a broken link.

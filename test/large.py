@@ -22,18 +22,20 @@ def wide():
 
 
 def deep():
-    """A path that's longer than the kernel takes, with a link and a copy at its end."""
-    top, name = os.getcwd(), "d" * 20
+    """A path that's longer than the kernel takes, with links and a copy at its end."""
+    top, name = os.getcwd(), "dd"
     Path("private/answer").write_text("heron")
     os.chdir("public")
-    for _ in range(500):
+    for _ in range(1500):
         os.mkdir(name)
         os.chdir(name)
-    os.symlink("../" * 501 + "private/answer", "link")
+    os.symlink(f"{top}/private/answer", "link")
+    os.symlink("../dd/copy", "relative")
     Path("copy").write_text("heron")
     os.chdir(top)
-    bottom = "public" + f"/{name}" * 500
-    return f"  copy: {bottom}/copy\n  same file: {bottom}/link (a link)\n"
+    bottom = "public" + f"/{name}" * 1500
+    return (f"  copy: {bottom}/copy\n  same file: {bottom}/link (a link)\n\n"
+            f"Other routes:\n  {bottom}/relative also leads to {bottom}/copy\n")
 
 
 def tangled():
