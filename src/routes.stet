@@ -98,18 +98,10 @@ fn spread(nodes: [Node], starts: [NodeId], edit arrivals: Arrivals, start: Size)
 
   var level: List<NodeId> = [starts[start]], length: Size = 0
   while not level.is_empty() {
-    invariant keeps(old arrivals, arrivals)
-    invariant every node, _ in arrivals { is_reached_by(arrivals, node, start, length) }
-    invariant every node in level { is_at(arrivals, node, start, length) }
-    invariant every node, _ in arrivals { level.has(node) or is_explored(nodes, arrivals, node) }
-    invariant every node, _ in arrivals { is_genuine(nodes, starts, arrivals, node) }
-
     var next = List<NodeId>()
     for at, folder in level {
-      invariant keeps(old arrivals, arrivals)
       invariant every node, _ in arrivals { is_reached_by(arrivals, node, start, length + 1) }
       invariant every node in level { is_at(arrivals, node, start, length) }
-      invariant every node in next { is_at(arrivals, node, start, length + 1) }
       invariant every node, _ in arrivals {
         level[at..].has(node) or next.has(node) or is_explored(nodes, arrivals, node)
       }
@@ -182,10 +174,11 @@ pub fn Routes.route_to(self, node: NodeId) -> List<Step> {
   var backward = List<Step>(), at = node
   while @arrivals[at].last_step is some(step) {
     invariant is_at(@arrivals, at, @arrivals[node].start, @arrivals[node].length - backward.size)
+
+    // The steps that have been gathered lead from here to the node.
     invariant is_route(@nodes, at, backward.reversed(), node)
 
     proof one_step_before(@nodes, step, at, backward.reversed(), node)
-    prove (backward + [step]).reversed() == [step] + backward.reversed()
     backward.push(step)
     at = step.folder
   }

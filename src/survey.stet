@@ -56,6 +56,7 @@ pub proof fn takes_the_latest_date(survey: Survey, folder: Size, steps: [Step], 
   require is_route(survey.secret_routes.nodes, survey.secret_routes.starts[folder], steps, file)
   claim survey.is_secret(file) and survey.reveals[folder].date <= survey.secret_until(file)
 
+  // The search prefers an earlier start, and that has a later date.
   misses_no_route(survey.secret_routes, folder, steps, file)
 }
 
