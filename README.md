@@ -52,7 +52,7 @@ The program scans the disk into a graph of folders and files, and then judges th
 - A public file is paired with a secret exactly when they're the same file, or were both read and have the same digest. No two that have the same size are left out of the reading.
 - The verdict is never clear if anything public or secret is marked as unread, or if a change was noticed. Nor is it clear unless each public file differs from each secret in size or digest.
 
-These are only **tested**: following links, building the graph and marking what's unread, hashing, noticing changes, parsing the schedule, listing the other routes, and the report's text and exit code. The tests compare the built program with a slow model on 600 random campaigns, where the kernel follows the links. They also move a copy, and fail the disk, at each file operation of a survey.
+These are only **tested**: following links, building the graph and marking what's unread, hashing, noticing changes, parsing the schedule, listing the other routes, the command that joins these steps, and the report's text and exit code. The tests compare the built program with a slow model on 600 random campaigns, where the kernel follows the links. They also move a copy, and fail the disk, at each file operation of a survey.
 
 Two files with the same SHA-256 digest are taken to be identical. At run time, the limits in package.stet refuse any write, and any read outside the paths on the command line.
 
