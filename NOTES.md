@@ -17,6 +17,7 @@
 - A file stops being secret on its reveal date, and not the day after.
 - A path's length is the number of names in it. Of two that tie, the first in name order is given.
 - A private folder that the schedule doesn't list isn't secret. A schedule that lists nothing is refused.
+- A schedule's lines end in LF or CR LF. One with another kind of line break inside a line, such as a lone CR, is refused.
 - A broken link, or a loop of links, leads nowhere and isn't reported.
 - A pipe, a socket or a device is never opened, and counts as not read.
 - A private folder that's missing or can't be read counts as not read, until its reveal date.

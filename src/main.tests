@@ -229,6 +229,28 @@ test "a survey that can't be made exits with 2" with scenarios {
   })
 }
 
+test "a schedule that could hide a secret is refused" with scenarios {
+  with_game(() => {
+    link("game/public/all", "../private")
+    (schedule_text, problem) = each(
+      (
+        "2027-01-08 private/8\r2027-01-09 private/9\r",
+        "line 1 has a line break that isn't LF or CR LF",
+      ),
+      (
+        "2027-01-08 private/8\n2027-1-9 private/9",
+        "line 2 doesn't begin with a date such as 2027-01-09",
+      ),
+      ("# 2027-01-09 private/9", "it lists no private folders"),
+    )
+    write("game/reveals.txt", schedule_text)
+    expect run_command("game --on 2027-01-08") == CommandResult {
+      exit_code: 2,
+      stderr: "prize-survey: the schedule is invalid: {problem}\n",
+    }
+  })
+}
+
 // More file operations than a survey of these small campaigns makes.
 const operations = 150
 

@@ -7,13 +7,18 @@ import time { Date }
 
 pub data Reveal { date: Date, folder: Text }
 
-pub type Invalid = bad_date(line_number: Int) | no_folder(line_number: Int) | empty
+pub type Invalid =
+  | bad_date(line_number: Int)
+  | no_folder(line_number: Int)
+  | odd_line_break(line_number: Int)
+  | empty
 
 pub Invalid is Shown {
   fn text(self) -> LogLine {
     match self {
       :bad_date(line_number) => "line {line_number} doesn't begin with a date such as 2027-01-09"
       :no_folder(line_number) => "line {line_number} has no folder after its date"
+      :odd_line_break(line_number) => "line {line_number} has a line break that isn't LF or CR LF"
       :empty => "it lists no private folders"
     }
   }
@@ -29,12 +34,19 @@ pub fn parse(contents: [u8]) -> List<Reveal> {
   var reveals = List<Reveal>()
   for index, untrimmed in text.trim_prefix(byte_order_mark).lines() {
     line = untrimmed.trim()
+    if has_odd_line_break(line) { fail Invalid.odd_line_break(index + 1) }
     if line.is_empty() or line.starts_with("#") { continue }
     reveals.push(parse_line(line, index + 1))
   }
 
   if reveals.is_empty() { fail Invalid.empty }
   reveals
+}
+
+// An editor may show what follows one of these as a line of its own. Read as part of a comment or
+// of a folder's name, that line would be lost.
+fn has_odd_line_break(line: Str) -> Bool {
+  line.chars.any(char => char is '\r' | '\u{b}' | '\u{c}' | '\u{85}' | '\u{2028}' | '\u{2029}')
 }
 
 fn parse_line(line: Str, line_number: Int) -> Reveal {

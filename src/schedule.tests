@@ -20,6 +20,14 @@ test "a mistake is refused, with its line" {
   expect parse(each("", "# nothing yet\n")) fails Invalid.empty
 }
 
+test "a reveal can't hide behind a line break of another kind" {
+  first = each("# Week two", "2027-01-07 private/7")
+  line_break = each("\r", "\u{b}", "\u{c}", "\u{85}", "\u{2028}", "\u{2029}")
+  expect parse(
+    "2027-01-01 old\n{first}{line_break}2027-01-09 private/9\n"
+  ) fails Invalid.odd_line_break(2)
+}
+
 test "any bytes are either read or refused" (contents: List<u8>) {
   reveals = parse(concat(["2027-01-09 ", contents])) catch _ { return }
   expect reveals[0].date == january(9)
