@@ -25,14 +25,39 @@ pub Invalid is Shown {
 }
 
 const blanks = ascii_set(" \t")
-const byte_order_mark = "\u{feff}"
+
+spec fn is_blank_or_comment(line: Str) -> Bool { line.is_empty() or line[0] == '#' }
+
+// Whether the line is this date, then blanks, and then all of this folder's name.
+spec fn spells(line: Str, listed: Reveal) -> Bool {
+  line.size > 10
+    and Date.parse(line.bytes[..10]) == listed.date
+    and line[10] is ' ' | '\t'
+    and line.bytes[10..].trim() == listed.folder.bytes
+}
 
 // An empty schedule is refused, since it would make any campaign clear.
 pub fn parse(contents: [u8]) -> List<Reveal> {
+  spec lines = system.decode_file_name(contents).lines()
+
+  // No line is lost.
+  claim if succeeds {
+    every line in lines {
+      is_blank_or_comment(line.trim()) or any listed in result { spells(line.trim(), listed) }
+    }
+  }
+
+  // No reveal is made up.
+  claim if succeeds {
+    not result.is_empty() and every listed in result {
+      any line in lines { spells(line.trim(), listed) }
+    }
+  }
+
   // Decoding it as a file name lets a line name a folder that isn't UTF-8.
   text = system.decode_file_name(contents)
   var reveals = List<Reveal>()
-  for index, untrimmed in text.trim_prefix(byte_order_mark).lines() {
+  for index, untrimmed in text.lines() {
     line = untrimmed.trim()
     if has_odd_line_break(line) { fail Invalid.odd_line_break(index + 1) }
     if line.is_empty() or line.starts_with("#") { continue }

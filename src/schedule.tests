@@ -28,6 +28,41 @@ test "a reveal can't hide behind a line break of another kind" {
   ) fails Invalid.odd_line_break(2)
 }
 
+type Day = Int where 1 <= it <= 31
+
+table FolderName | text: Str {
+  plain          | "private/9"
+  spaced         | "day 9\tlate"
+  numbered       | "#9"
+  dated          | "2027-01-09"
+  accented       | "énigme"
+}
+
+type Line = listed(Day, FolderName) | commented_out(Day, FolderName) | blank
+
+test "each line that isn't blank or a comment becomes a reveal" (lines: List<Line>) {
+  (indent, gap, ending) = each(("", " ", "\n"), ("\t", " \t ", " \r\n"))
+  var expected = List<Reveal>(), written = List<Text>()
+  for line in lines {
+    written.push(match line {
+      :listed(day, name) => "{indent}{january(day)}{gap}{name.text}"
+      :commented_out(day, name) => "{indent}#{january(day)}{gap}{name.text}"
+      :blank => indent
+    })
+
+    if line is :listed(day, name) {
+      expected.push(Reveal { date: january(day), folder: name.text })
+    }
+  }
+
+  text = written.join(ending) + each("", ending)
+  if expected.is_empty() {
+    expect parse(text) fails Invalid.empty
+  } else {
+    expect parse(text) == expected
+  }
+}
+
 test "any bytes are either read or refused" (contents: List<u8>) {
   reveals = parse(concat(["2027-01-09 ", contents])) catch _ { return }
   expect reveals[0].date == january(9)
