@@ -66,7 +66,7 @@ fn Report.public_path_to(self, node: NodeId) -> Text {
 
 fn Report.secret_path_to(self, node: NodeId) -> Text {
   found = @survey.secret_routes
-  spell(found, @survey.reveals[found.arrivals[node].start].folder, found.route_to(node))
+  spell(found, @survey.reveals[@survey.holder_of(node)].folder, found.route_to(node))
 }
 
 fn Report.any_path_to(self, node: NodeId) -> Text {

@@ -46,14 +46,29 @@ pub fn Survey.is_public(self, node: NodeId) -> Bool { @public_routes.arrivals.ha
 
 pub fn Survey.is_secret(self, node: NodeId) -> Bool { @secret_routes.arrivals.has(node) }
 
+// Whether these steps lead from one of the private folders to the node.
+pub spec fn Survey.holds(self, folder: Size, steps: [Step], node: NodeId) -> Bool {
+  folder < @reveals.size
+    and is_route(@secret_routes.nodes, @secret_routes.starts[folder], steps, node)
+}
+
+// The private folder that gives a secret its date, as a position in `reveals`.
+pub fn Survey.holder_of(self, node: NodeId) -> Size { @secret_routes.arrivals[node].start }
+
 pub fn Survey.secret_until(self, node: NodeId) -> Date {
-  @reveals[@secret_routes.arrivals[node].start].date
+  require @is_secret(node)
+
+  // The date is that of a folder that holds the file, by the route that the report shows.
+  claim if @secret_routes.route_to(node) returns steps {
+    @holds(@holder_of(node), steps, node) and result == @reveals[@holder_of(node)].date
+  }
+
+  @reveals[@holder_of(node)].date
 }
 
 // A file under a private folder is secret, and at least until that folder's date.
 pub proof fn takes_the_latest_date(survey: Survey, folder: Size, steps: [Step], file: NodeId) {
-  require folder < survey.reveals.size
-  require is_route(survey.secret_routes.nodes, survey.secret_routes.starts[folder], steps, file)
+  require survey.holds(folder, steps, file)
   claim survey.is_secret(file) and survey.reveals[folder].date <= survey.secret_until(file)
 
   // The search prefers an earlier start, and that has a later date.

@@ -94,6 +94,10 @@ def check(reveals, on):
     ]
     assert sorted(reported) == sorted(expected), (expected, run)
 
+    # Each secret is named by a path from a folder that has the date that it's given.
+    for secret, until in re.findall(r"^(\S+) is secret until (\S+)$", run.stdout, re.M):
+        assert (until, secret) in private, run
+
     has_left = any(map(is_outside, public + [path for _, path in private]))
     assert run.returncode == (1 if expected else 3 if has_left else 0), run
     assert ("Not read:" in run.stdout) == has_left, run
