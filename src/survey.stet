@@ -94,6 +94,12 @@ pub spec fn Survey.exposes(self, readings: Readings, file: NodeId, secret: NodeI
       or (readings.get(file) is some(:digest(_)) and readings.get(file) == readings.get(secret)))
 }
 
+pub spec fn Survey.is_gap(self, readings: Readings, id: NodeId) -> Bool {
+  (@is_public(id) or @is_secret(id))
+    and id < @public_routes.nodes.size
+    and (@public_routes.nodes[id].kind is :unread(_) or readings.get(id) is some(:failed(_)))
+}
+
 // Most files needn't be read, as nothing on the other side has their size.
 pub fn Survey.files_to_compare(self) -> List<NodeId> {
   claim every file: NodeId, secret: NodeId {
@@ -172,9 +178,27 @@ pub fn Survey.findings(self, readings: Readings, changed: NodeId? = none) -> Fin
 
   claim if result.verdict() is :clear { changed is none }
 
+  // There's no false alarm, and a gap doesn't drown out an exposure.
+  claim (result.verdict() is :exposed)
+    == any file: NodeId, secret: NodeId { @exposes(readings, file, secret) }
+
+  claim if result.verdict() is :incomplete {
+    changed is not none or any id, _ in @public_routes.nodes { @is_gap(readings, id) }
+  }
+
+  // All that wasn't read is listed, and nothing else is.
+  claim every id, _ in @public_routes.nodes {
+    (@is_gap(readings, id) or changed == id) == any gap in result.gaps { gap.node == id }
+  }
+
   var gaps = @gaps(readings)
   if changed is some(node) { gaps.push(Gap { node, why: "it changed during the survey" }) }
-  Findings { leaks: @leaks(readings), gaps }
+  leaks = @leaks(readings)
+  prove if not leaks.is_empty() {
+    @exposes(readings, leaks[0].exposures[0], leaks[0].secrets[0])
+  }
+
+  Findings { leaks, gaps }
 }
 
 // What a file gives away. One that wasn't read can still match itself.
@@ -203,6 +227,10 @@ fn files_by_material(found: Routes, readings: Readings) -> Map<Material, List<No
 }
 
 fn Survey.leaks(self, readings: Readings) -> List<Leak> {
+  claim every leak in result {
+    not leak.exposures.is_empty() and not leak.secrets.is_empty()
+  }
+
   secret_files = files_by_material(@secret_routes, readings)
   files_by_material(@public_routes, readings).filter_map((material, exposures) => Leak {
     secrets: try secret_files.get(material),
@@ -215,6 +243,10 @@ fn Survey.gaps(self, readings: Readings) -> List<Gap> {
     if @is_public(id) or @is_secret(id) {
       node.kind is not :unread(_) and readings.get(id) is not some(:failed(_))
     }
+  }
+
+  claim every id: NodeId {
+    @is_gap(readings, id) == any gap in result { gap.node == id }
   }
 
   var gaps = List<Gap>()
