@@ -165,11 +165,22 @@ pub proof fn misses_no_route(found: Routes, start: Size, steps: [Step], to: Node
 
 pub fn Routes.entry_at(self, step: Step) -> read Entry { @nodes[step.folder].entries[step.entry] }
 
+// The route that the search chose.
+pub spec fn best_route(arrivals: Arrivals, node: NodeId) -> [Step] {
+  decreases if arrivals.get(node) is some(arrival) { arrival.length } else { 0 }
+
+  arrival = arrivals.get(node) else return []
+  step = arrival.last_step else return []
+  before = arrivals.get(step.folder) else return []
+  if before.length < arrival.length { best_route(arrivals, step.folder) + [step] } else { [] }
+}
+
 // Returns the steps of the best route to a node that was reached.
 pub fn Routes.route_to(self, node: NodeId) -> List<Step> {
   require @arrivals.has(node)
   claim is_route(@nodes, @starts[@arrivals[node].start], result, node)
   claim result.size == @arrivals[node].length
+  claim result == best_route(@arrivals, node)
 
   var backward = List<Step>(), at = node
   while @arrivals[at].last_step is some(step) {
@@ -177,6 +188,7 @@ pub fn Routes.route_to(self, node: NodeId) -> List<Step> {
 
     // The steps that have been gathered lead from here to the node.
     invariant is_route(@nodes, at, backward.reversed(), node)
+    invariant best_route(@arrivals, at) + backward.reversed() == best_route(@arrivals, node)
 
     proof one_step_before(@nodes, step, at, backward.reversed(), node)
     backward.push(step)
@@ -186,7 +198,7 @@ pub fn Routes.route_to(self, node: NodeId) -> List<Step> {
   backward.reversed()
 }
 
-proof fn one_step_before(nodes: [Node], first: Step, from: NodeId, steps: [Step], to: NodeId) {
+pub proof fn one_step_before(nodes: [Node], first: Step, from: NodeId, steps: [Step], to: NodeId) {
   require leads_to(nodes, first, from) and is_route(nodes, from, steps, to)
   claim is_route(nodes, first.folder, [first] + steps, to)
 
