@@ -30,9 +30,27 @@ pub fn Campaign.open(path: Path) -> Campaign {
   }
 }
 
-// Calls `f` with the open folder at a path that's inside.
-pub fn Campaign.with_folder<E>(self, path: Str, f: fn(io.Folder) fails E | io.Error) {
-  if path.is_empty() { f(@top) } else { f(@near(path, (above, rest) => above.subfolder(rest))) }
+pub type Listing {
+  pub readonly names: List<Text>,  // These are in order.
+  subfolder: io.Folder?,           // This is none for the campaign folder, which is already open.
+}
+
+// Lists the folder at a path that's inside.
+pub fn Campaign.list(self, path: Str) -> Listing {
+  claim if succeeds {
+    any io.Folder.list_names returned names { names == result.names }
+  }
+
+  if path.is_empty() { return Listing { names: @top.list_names(), subfolder: none } }
+  subfolder = @near(path, (above, rest) => above.subfolder(rest))
+  names = subfolder.list_names()
+  Listing { names, subfolder }
+}
+
+// Describes one of the names that were listed, without following it if it's a link.
+pub fn Campaign.look_at(self, listing: Listing, name: Str) -> Metadata {
+  folder = listing.subfolder else @top
+  file_details.metadata_in(folder, name) else fail folder.error(name, :changed)
 }
 
 pub fn Campaign.open_file(self, path: Str) -> io.File {
@@ -40,6 +58,8 @@ pub fn Campaign.open_file(self, path: Str) -> io.File {
 }
 
 fn Campaign.metadata(self, path: Str) -> Metadata? {
+  claim if succeeds { file_details.metadata_in returned result }
+
   @near(path, (above, rest) => file_details.metadata_in(above, rest))
 }
 
@@ -82,6 +102,11 @@ type Trail {
 // Works out where `path` leads from `folder`, which has to be a path that's inside. The path may
 // climb above the campaign and come back down, since the way down is known without looking.
 pub fn Campaign.resolve(self, folder: Str, path: Str) -> Destination {
+  // A path that couldn't be followed is never taken for one that leads nowhere.
+  claim if succeeds {
+    Campaign.metadata never failed and Campaign.link_target never failed
+  }
+
   var trail = Trail { at: @home + names_in(folder) }, links_followed = 0
   @turn_onto(edit trail, path)
   while trail.ahead.pop() is some(part) {

@@ -1,5 +1,6 @@
 // Reads files to tell which are byte-identical.
 import cores
+import io
 import sha256 { Sha256 }
 import ./campaign { Campaign }
 import ./tree { Node, NodeId }
@@ -19,6 +20,9 @@ pub fn read_all(campaign: Campaign, nodes: [Node], files: [NodeId]) -> Readings 
 }
 
 fn read_one(campaign: Campaign, path: Str) -> Reading {
+  // A file has a digest only if it was read to its end.
+  claim if result is :digest(_) { io.File.read_with returned _ }
+
   var hash = Sha256.new()
   campaign.open_file(path).read_with(chunk => hash.add(chunk)) catch e {
     return :failed("{e.reason}")

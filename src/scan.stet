@@ -1,9 +1,7 @@
 // Lists everything that can be reached from the public and private folders. It opens no files.
 // Whatever can't be examined becomes an unread node, so that nothing is left out silently.
-import file_details
-import io
 import unix { Metadata }
-import ./campaign { Campaign, Destination, join }
+import ./campaign { Campaign, Destination, Listing, join }
 import ./tree { Entry, Node, NodeId, Stamp, Tree }
 
 // A folder is known by its path and not by its inode, since a folder that's mounted in two places
@@ -11,8 +9,66 @@ import ./tree { Entry, Node, NodeId, Stamp, Tree }
 type Identity = folder(path: Text) | file(device: Int, inode: Int)
 
 type Scanner { nodes: List<Node> = [], known: Map<Identity, NodeId> = Map() }
+  claim every identity, id in @known { id < @nodes.size and stands_for(@nodes[id], identity) }
+
+spec fn stands_for(node: Node, identity: Identity) -> Bool {
+  match identity {
+    :folder(path) => node.path == path and node.kind is :folder | :unread(_)
+    :file(device, inode) => node.kind is :file(_)
+      and node.stamp is some(stamp)
+      and stamp.device == device
+      and stamp.inode == inode
+  }
+}
+
+// Whether the node is what's at the path, or else is marked as unread.
+spec fn shows(node: Node, path: Str, details: Metadata) -> Bool {
+  match details.kind {
+    :folder => stands_for(node, :folder(path))
+    :file => stands_for(node, :file(details.device, details.inode))
+    else => node.kind is :unread(_)
+  }
+}
+
+spec fn arrives_at(node: Node, destination: Destination) -> Bool {
+  if destination is :inside(path, details) {
+    shows(node, path, details)
+  } else {
+    node.kind is :unread(_)
+  }
+}
+
+spec fn leads_nowhere(folder_path: Str, name: Str) -> Bool {
+  any Campaign.resolve(_, from, followed) returned found {
+    from == folder_path and followed == name and found is :nowhere
+  }
+}
+
+spec fn accounts_for(node: Node, name: Str) -> Bool {
+  (any entry in node.entries { entry.name == name }) or leads_nowhere(node.path, name)
+}
+
+// Whether the folder was listed, and each name in it became an entry or is a broken link.
+spec fn was_read(node: Node) -> Bool {
+  any Campaign.list(_, path) returned listing {
+    path == node.path and every name in listing.names { accounts_for(node, name) }
+  }
+}
+
+spec fn only_adds(before: [Node], after: [Node]) -> Bool {
+  before.size <= after.size and every id, node in before { after[id] == node }
+}
 
 pub fn scan(campaign: Campaign, public_path: Str, private_paths: [Text]) -> Tree {
+  // Each folder was either read in full or is marked as unread.
+  claim every node in result.nodes {
+    if node.kind is :folder { was_read(node) }
+  }
+
+  // A starting path isn't dropped, even if it can't be followed.
+  claim result.public_folder < result.nodes.size
+  claim result.private_folders.size == private_paths.size
+
   var scanner = Scanner {}
   public_folder = scanner.add_start(campaign, public_path)
   private_folders = private_paths.map(path => scanner.add_start(campaign, path))
@@ -20,6 +76,11 @@ pub fn scan(campaign: Campaign, public_path: Str, private_paths: [Text]) -> Tree
   // Reading a folder adds nodes to the end of the list.
   var next: NodeId = 0
   while next < scanner.nodes.size {
+    invariant next <= scanner.nodes.size and public_folder < scanner.nodes.size
+    invariant every id in 0..next {
+      if scanner.nodes[id].kind is :folder { was_read(scanner.nodes[id]) }
+    }
+
     if scanner.nodes[next].kind is :folder {
       scanner.read_folder(campaign, next) catch e {
         scanner.nodes[next].kind = :unread("{e.reason}")
@@ -33,39 +94,74 @@ pub fn scan(campaign: Campaign, public_path: Str, private_paths: [Text]) -> Tree
 }
 
 fn Scanner.add_start(edit self, campaign: Campaign, path: Str) -> NodeId {
+  claim only_adds(old @nodes, @nodes) and result < @nodes.size
+
   destination = campaign.resolve("", path) catch e { return @add_unread(path, "{e.reason}") }
   @add_destination(path, destination) else @add_unread(path, "it doesn't exist")
 }
 
 fn Scanner.read_folder(edit self, campaign: Campaign, id: NodeId) {
-  path = copy @nodes[id].path
-  campaign.with_folder(path, folder => {
-    for name in folder.list_names() {
-      found = @examine(campaign, folder, path, name) catch e {
-        Entry { name, node: @add_unread(join(path, name), "{e.reason}") }
-      }
+  proved require id < @nodes.size and @nodes[id].kind is :folder
+  claim @nodes.size >= (old @nodes).size and @nodes[id].kind is :folder
+  claim every other in 0..id { @nodes[other] == (old @nodes)[other] }
+  claim if succeeds { was_read(@nodes[id]) }
 
-      if found is some(entry) { @nodes[id].entries.push(entry) }
+  path = copy @nodes[id].path
+  listing = campaign.list(path)
+  for at, name in listing.names {
+    invariant @nodes.size >= (old @nodes).size
+      and @nodes[id].kind is :folder
+      and @nodes[id].path == path
+    invariant every other in 0..id { @nodes[other] == (old @nodes)[other] }
+    invariant every done in listing.names[..at] { accounts_for(@nodes[id], done) }
+
+    found = @examine(campaign, listing, path, name) catch e {
+      Entry { name, node: @add_unread(join(path, name), "{e.reason}") }
     }
-  })
+
+    if found is some(entry) { @nodes[id].entries.push(entry) }
+  }
 }
 
 // Returns none for a broken link.
 fn Scanner.examine(
   edit self,
   campaign: Campaign,
-  folder: io.Folder,
+  listing: Listing,
   folder_path: Str,
   name: Str,
 ) -> Entry? {
+  claim only_adds(old @nodes, @nodes)
+  claim if succeeds {
+    if result is some(entry) { entry.name == name } else { leads_nowhere(folder_path, name) }
+  }
+
+  // The entry leads to what the name is, or to what it links to, or else is marked as unread.
+  claim if succeeds and result is some(entry) {
+    entry.node < @nodes.size
+      and if entry.is_link {
+        any Campaign.resolve(_, from, followed) returned found {
+          from == folder_path and followed == name and arrives_at(@nodes[entry.node], found)
+        }
+      } else {
+        any Campaign.look_at(_, _, asked) returned details {
+          asked == name and shows(@nodes[entry.node], join(folder_path, name), details)
+        }
+      }
+  }
+
   path = join(folder_path, name)
-  details = file_details.metadata_in(folder, name) else fail folder.error(name, :changed)
+  details = campaign.look_at(listing, name)
   if details.kind is not :link { return Entry { name, node: @add_found(path, details) } }
   node = try @add_destination(path, campaign.resolve(folder_path, name))
   Entry { name, node, is_link: true }
 }
 
 fn Scanner.add_destination(edit self, path: Str, destination: Destination) -> NodeId? {
+  claim only_adds(old @nodes, @nodes)
+  claim (result is none) == (destination is :nowhere)
+  claim if result is some(id) { id < @nodes.size and arrives_at(@nodes[id], destination) }
+
   match destination {
     :inside(real_path, details) => @add_found(real_path, details)
     :outside(target) => @add_unread(path, "it leads outside the campaign folder, to {target}")
@@ -74,6 +170,9 @@ fn Scanner.add_destination(edit self, path: Str, destination: Destination) -> No
 }
 
 fn Scanner.add_found(edit self, path: Str, details: Metadata) -> NodeId {
+  claim only_adds(old @nodes, @nodes)
+  claim result < @nodes.size and shows(@nodes[result], path, details)
+
   Metadata { device, inode, changed, size, .. } = details
   stamp = Stamp { device, inode, changed }
   match details.kind {
@@ -84,6 +183,8 @@ fn Scanner.add_found(edit self, path: Str, details: Metadata) -> NodeId {
 }
 
 fn Scanner.add_once(edit self, identity: Identity, take node: Node) -> NodeId {
+  proved require stands_for(node, identity)
+
   if @known.get(identity) is some(id) { return id }
   id = @add(node)
   @known[identity] = id

@@ -1,3 +1,5 @@
+import file_details
+import io
 import system { FakeDisk }
 import tasks
 import ./fixtures { hard_link, link, write }
