@@ -1,4 +1,5 @@
 import cli
+import file_details
 import io
 import time { Date }
 import ./campaign { Campaign }
@@ -25,6 +26,21 @@ Options is cli.Cli {
   reveals as "--reveals FILE"
 }
 
+// Apart from the schedule, the disk is reached only through the one folder that's opened, by calls
+// that change nothing, follow no link and can't climb out of it.
+claim never uses files except [
+  read_schedule,
+  Campaign.open,
+  io.Folder.subfolder,
+  io.Folder.list_names,
+  io.Folder.open,
+  io.File.read_with,
+  file_details.metadata_in,
+  file_details.link_target_in,
+]
+
+claim before Campaign.open(_) { not Campaign.open called }
+
 table exit_code(verdict: Verdict) -> u8 {
   :clear      => 0
   :exposed    => 1
@@ -42,6 +58,33 @@ fn read_schedule(options: Options) -> List<Reveal> {
 }
 
 fn run(options: Options) -> Verdict {
+  // What's judged is a scan of the public folder and of those that are secret on the chosen date.
+  claim before Survey.new(judged, secret) {
+    (any schedule.still_secret(listed, on) returned kept {
+      on == options.on
+        and kept == secret
+        and any schedule.parse returned parsed { parsed == listed }
+    })
+      and any scan.scan(_, public_path, paths) returned scanned {
+        scanned == judged
+          and public_path == options.public_path
+          and paths == secret.map(each => each.folder)
+      }
+  }
+
+  // The verdict is that of the findings, and a report was delivered.
+  claim if succeeds {
+    io.write_stdout returned _
+      and any Survey.findings returned findings { result == findings.verdict() }
+  }
+
+  // It's clear only if a second scan saw just what the first did.
+  claim if succeeds and result is :clear {
+    scan.scan.calls.size == 2 and every scan.scan returned first {
+      every scan.scan returned second { first == second }
+    }
+  }
+
   campaign = Campaign.open(options.campaign.path())
   reveals = schedule.still_secret(read_schedule(options), options.on)
   private_paths = reveals.map(each => each.folder)
@@ -59,6 +102,13 @@ fn run(options: Options) -> Verdict {
 }
 
 fn main() -> u8 {
+  // Once a survey has begun, the exit code is its verdict, or 2 if it has none.
+  claim every run returned verdict {
+    (result == 0) == (verdict is :clear) and (result == 1) == (verdict is :exposed)
+  }
+
+  claim if run failed _ { result == 2 }
+
   options = cli.read<Options>("prize-survey") catch e { return cli.report(e) }
   verdict = run(options) catch e {
     return match e {
