@@ -7,6 +7,7 @@ import collections
 import os
 import random
 import re
+import shutil
 import subprocess
 from pathlib import Path
 
@@ -66,8 +67,22 @@ def entries_on(path):
     return {(identity("/".join(names[:at])), names[at]) for at in range(1, len(names))}
 
 
+def place_to_cut(path):
+    """Returns the first link on a path, or else the whole path. Either is in the public folder."""
+    names = path.split("/")
+    beginnings = ("/".join(names[:end]) for end in range(1, len(names) + 1))
+    return next(filter(os.path.islink, beginnings), path)
+
+
+def remove(path):
+    if os.path.islink(path) or os.path.isfile(path):
+        os.unlink(path)
+    else:
+        shutil.rmtree(path)
+
+
 def check(reveals, on):
-    """Surveys the current folder, and returns what kind of case it was."""
+    """Surveys the current folder, mends what's exposed, and returns what kind of case it was."""
     public = sorted(paths_from("public"), key=lambda path: (path.count("/"), path.split("/")))
     private = [(date, path) for date, folder in sorted(reveals) if on < date
                for path in paths_from(folder)]
@@ -108,6 +123,20 @@ def check(reveals, on):
     shown = set().union(*map(entries_on, [path for *_, path in reported] + [a for a, _ in others]))
     assert all(entries_on(route) <= shown for route in routes), run
     assert expected or not others, run
+
+    # Each other route is listed once, and goes on to an exposure without returning to the start.
+    exposed = set(map(identity, routes))
+    assert len(set(others)) == len(others), run
+    for other, _ in others:
+        onward = paths_from(other, above=(identity("public"),))
+        assert any(not is_outside(path) and identity(path) in exposed for path in onward), run
+
+    # Removing what the report names closes every route, in one round.
+    if expected:
+        named = [path for *_, path in reported] + [other for other, _ in others]
+        for path in sorted(set(map(place_to_cut, named)), reverse=True):
+            remove(path)
+        assert check(reveals, on) in (0, 3), run
     return "other routes" if others else run.returncode
 
 
