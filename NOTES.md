@@ -19,6 +19,8 @@
 - A private folder that the schedule doesn't list isn't secret. A schedule that lists nothing is refused.
 - A schedule's lines end in LF or CR LF. One with another kind of line break inside a line, such as a lone CR, is refused.
 - A broken link, or a loop of links, leads nowhere and isn't reported.
+- A link in a folder that can be passed through but not listed counts as not read.
+- A link may climb out of a locked folder by `..`, which Linux would refuse. The public may have rights that the survey lacks.
 - A pipe, a socket or a device is never opened, and counts as not read.
 - A private folder that's missing or can't be read counts as not read, until its reveal date.
 - An absolute link is inside the campaign if it begins with the campaign's real path, or with the path on the command line.

@@ -3,45 +3,13 @@
 
 The model tries every path that repeats no folder, and lets the kernel follow the links.
 """
-import collections
 import os
-import random
 import re
 import shutil
 import subprocess
 from pathlib import Path
 
-FOLDERS = ["public", "public/a", "public/a/b", "public/c", "private", "private/1", "private/2",
-           "private/2/a", "shared"]
-PRIVATE = ["private", "private/1", "private/2", "private/2/a"]
-CONTENTS = ["", "otter", "heron", "heroN", "pelican"]
-DATES = ["2027-01-07", "2027-01-08", "2027-01-09", "2027-01-10"]
-
-
-def make_campaign(rng):
-    """Fills the current folder, and returns its reveals."""
-    for folder in FOLDERS:
-        os.makedirs(folder)
-    files, links = [], []
-    for number in range(rng.randrange(20)):
-        folder = rng.choice(FOLDERS)
-        path = f"{folder}/{rng.choice('abz')}{number}"
-        choice = rng.random()
-        if choice < 0.4 or not files:
-            Path(path).write_text(rng.choice(CONTENTS + [f"art {number}"] * 5))
-            files.append(path)
-        elif choice < 0.5:
-            os.link(rng.choice(files), path)
-        else:
-            target = rng.choice(FOLDERS + files + links + [".", "..", "missing", path])
-            start = rng.choice([os.getcwd(), os.path.relpath(".", folder)])
-            ending = rng.choice(["", "", "", "/", "/a", "/../a"]) if target != "." else ""
-            os.symlink(f"{start}/{target}{ending}", path)
-            links.append(path)
-
-    reveals = [(rng.choice(DATES), rng.choice(PRIVATE)) for _ in range(rng.randint(1, 4))]
-    Path("reveals.txt").write_text("".join(f"{date} {folder}\n" for date, folder in reveals))
-    return reveals
+from campaigns import check_many
 
 
 def identity(path):
@@ -140,16 +108,5 @@ def check(reveals, on):
     return "other routes" if others else run.returncode
 
 
-cases = collections.Counter()
-top = os.getcwd()
-for seed in range(600):
-    os.mkdir(f"{top}/{seed}")
-    os.chdir(f"{top}/{seed}")
-    rng = random.Random(seed)
-    try:
-        cases[check(make_campaign(rng), rng.choice(DATES[:3]))] += 1
-    except AssertionError:
-        print(f"seed {seed} failed")
-        raise
-
+cases = check_many(range(600), lambda _, reveals, on: check(reveals, on))
 assert min(cases[0], cases[1], cases[3], cases["other routes"]) >= 10, cases

@@ -1,0 +1,159 @@
+#!/usr/bin/env python3
+"""Compares the built program with a model, on random campaigns that have locked folders and files.
+
+The kernel does the refusing. Root would be let through, so this script gives up its capabilities,
+and then modes bind it and the program as they bind an ordinary user.
+"""
+import collections
+import ctypes
+import errno
+import os
+import re
+import stat
+import subprocess
+from pathlib import Path
+
+from campaigns import FOLDERS, check_many
+
+# What a path leads to. `key` is the same for all paths that lead to one thing.
+Found = collections.namedtuple("Found", "kind key real", defaults=[None])
+
+
+def give_up_capabilities():
+    libc = ctypes.CDLL(None)
+    no_new_privileges, version = 38, 0x20080522
+    assert libc.prctl(no_new_privileges, *map(ctypes.c_ulong, (1, 0, 0, 0))) == 0
+    assert libc.capset((ctypes.c_uint32 * 2)(version, 0), (ctypes.c_uint32 * 6)()) == 0
+
+    os.mkdir("probe", 0)
+    assert subprocess.run(["ls", "probe"], capture_output=True).returncode != 0, "modes don't bind"
+    os.rmdir("probe")
+
+
+def real_path(at, path, depth=0):
+    """Follows a path from a folder. Raises PermissionError for a lock, or for leaving the campaign.
+
+    It differs from the kernel where NOTES.md says so: `..` needs no permission, and a link is read
+    only in a folder that can be listed.
+    """
+    if depth > 40:
+        raise OSError(errno.ELOOP, path)
+    at = "/" if path.startswith("/") else at
+    for name in path.split("/"):
+        if not os.path.isdir(at):
+            raise NotADirectoryError(at)
+        at = os.path.normpath(os.path.join(at, name))
+        if not (Path(at).is_relative_to(os.getcwd()) or Path.cwd().is_relative_to(at)):
+            raise PermissionError(at)
+        if stat.S_ISLNK(os.lstat(at).st_mode):
+            os.listdir(os.path.dirname(at))
+            at = real_path(os.path.dirname(at), os.readlink(at), depth + 1)
+    return at
+
+
+def look(folder, name):
+    """Returns what a name leads to, or None if it leads nowhere."""
+    unread = Found("unread", (folder, name))
+    try:
+        real = real_path(folder, name)
+    except PermissionError:
+        return unread
+    except OSError:
+        return None
+    if not Path(real).is_relative_to(os.getcwd()):
+        return unread
+    if os.path.isfile(real):
+        return Found("file", os.stat(real).st_ino, real)
+    if not os.path.isdir(real):
+        return unread
+    return Found("folder" if os.access(real, os.R_OK | os.X_OK) else "unread", real, real)
+
+
+def walk(path, found, above=()):
+    """Yields every path that repeats no folder, with what it leads to."""
+    if found and found.key not in above:
+        yield path, found
+        if found.kind == "folder":
+            for name in os.listdir(found.real):
+                yield from walk(f"{path}/{name}", look(found.real, name), (*above, found.key))
+
+
+def best_paths(starts):
+    """Returns the best path to each thing that the starts lead to. An earlier start is better."""
+    best = {}
+    for number, start in enumerate(starts):
+        found = look(os.getcwd(), start)
+        if found.real is None:
+            found = Found("unread", (start, number))
+        paths = sorted(walk(start, found), key=lambda it: (it[0].count("/"), it[0].split("/")))
+        for path, each in paths:
+            best.setdefault(each.key, (path, each))
+    return best
+
+
+def model(reveals, on):
+    """Returns the pairs of a secret and its exposure, and the paths that can't be read."""
+    public = best_paths(["public"])
+    latest_first = sorted(reveals, key=lambda reveal: reveal[0], reverse=True)
+    private = best_paths([folder for date, folder in latest_first if on < date])
+    shown = {key: path for key, (path, _) in (private | public).items()}
+    gaps = {key for key, (_, found) in (private | public).items() if found.kind == "unread"}
+
+    exposures = []
+    for path, file in public.values():
+        for secret_path, secret in private.values():
+            if not file.kind == secret.kind == "file":
+                continue
+            if file.key == secret.key:
+                exposures.append((secret_path, path))
+            elif os.path.getsize(file.real) == os.path.getsize(secret.real):
+                locked = {each.key for each in (file, secret) if not os.access(each.real, os.R_OK)}
+                gaps |= locked
+                if not locked and Path(file.real).read_bytes() == Path(secret.real).read_bytes():
+                    exposures.append((secret_path, path))
+    return sorted(exposures), sorted(shown[key] for key in gaps)
+
+
+def survey(on):
+    return subprocess.run([os.environ["PROGRAM"], ".", "--on", on],
+                          capture_output=True, text=True, timeout=60)
+
+
+def check(rng, reveals, on):
+    """Locks parts of the current folder, surveys it, and returns what kind of case it was."""
+    if rng.random() < 0.1:
+        os.mkfifo(f"{rng.choice(FOLDERS)}/pipe")
+    unlocked = survey(on)
+
+    files = [path for folder in FOLDERS for path in sorted(Path(folder).iterdir())
+             if path.is_file() and not path.is_symlink()]
+    for file in rng.sample(files, min(len(files), rng.randrange(4))):
+        file.chmod(0o200)
+    locked_folders = sorted(rng.sample(FOLDERS, rng.randrange(3)))
+    for folder in reversed(locked_folders):
+        os.chmod(folder, rng.choice([0o000, 0o100, 0o400]))
+    try:
+        exposures, gaps = model(reveals, on)
+        run = survey(on)
+    finally:
+        for folder in locked_folders:
+            os.chmod(folder, 0o700)
+
+    reported = [
+        (secret, path)
+        for paragraph in run.stdout.split("\n\n")
+        for secret in re.findall(r"^(\S+) is secret until ", paragraph, re.M)
+        for path in re.findall(r"^  (?:same file|copy): (\S+)", paragraph, re.M)
+    ]
+    not_read = re.findall(r"^  (\S+): ", run.stdout.partition("Not read:\n")[2], re.M)
+    assert (sorted(reported), sorted(not_read)) == (exposures, gaps), (exposures, gaps, run)
+    assert run.returncode == (1 if exposures else 3 if gaps else 0), run
+
+    # Whatever the model says, no lock can make a campaign clear, or make one exposed.
+    assert run.returncode in (unlocked.returncode, 3), (unlocked, run)
+    return unlocked.returncode, run.returncode
+
+
+give_up_capabilities()
+cases = check_many(range(1000), check)
+assert min(cases[0, 0], cases[0, 3], cases[1, 1], cases[1, 3]) >= 10, cases
