@@ -272,6 +272,32 @@ test "a copy that's moved at any point in a survey can't make it clear" with sce
   })
 }
 
+test "a folder that's swapped for a link at any point can't lead a survey outside" with scenarios {
+  with_game(() => {
+    write("game/public/art/sketch", "robin")
+    write("elsewhere/sketch", "heron")
+    write("elsewhere/unseen", "heron")
+    operation = each(1..=operations)
+    (result, swapped) = sim.pause_at_file_operation(
+      operation,
+      1m,
+      () => run_command("game --on 2027-01-08"),
+      _ => {
+        io.rename("game/public/art", "game/old-art")
+        link("game/public/art", "../../elsewhere")
+      },
+    )
+
+    if operation == operations { expect swapped is none }
+
+    // Reading either file out there would show a copy. A swap after the last look goes unseen.
+    expect result.exit_code is 0 | 3 and not result.stdout.contains("unseen")
+    if operation == 1 {
+      expect result.stdout.contains("public/art: it leads outside")
+    }
+  })
+}
+
 test "a disk that fails at any point in a survey can't hide a copy" with scenarios {
   with_game(() => {
     write("game/shared/copy", "heron")
