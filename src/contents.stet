@@ -1,5 +1,6 @@
 // Reads files to tell which are byte-identical.
 import cores
+import file_details
 import io
 import sha256 { Sha256 }
 import ./campaign { Campaign }
@@ -13,20 +14,33 @@ pub type Readings = Map<NodeId, Reading>
 pub fn read_all(campaign: Campaign, nodes: [Node], files: [NodeId]) -> Readings {
   claim every file in files { result.has(file) }
 
-  in_order = cores.map(files, file => read_one(campaign, nodes[file].path))
+  in_order = cores.map(files, file => read_one(campaign, nodes[file]))
   var readings = Map<NodeId, Reading>()
   for at, file in files { readings[file] = in_order[at] }
   readings
 }
 
-fn read_one(campaign: Campaign, path: Str) -> Reading {
-  // A file has a digest only if it was read to its end.
-  claim if result is :digest(_) { io.File.read_with returned _ }
-
-  var hash = Sha256.new()
-  campaign.open_file(path).read_with(chunk => hash.add(chunk)) catch e {
-    return :failed("{e.reason}")
+fn read_one(campaign: Campaign, node: Node) -> Reading {
+  // A file has a digest only if it's the one that was scanned, and it was read to its end.
+  claim if result is :digest(_) {
+    io.File.read_with returned _ and any file_details.metadata_of returned opened {
+      node.stamp is some(stamp) and stamp.device == opened.device and stamp.inode == opened.inode
+    }
   }
 
+  hash_file(campaign, node) catch e { :failed("{e.reason}") }
+}
+
+fn hash_file(campaign: Campaign, node: Node) -> Reading {
+  file = campaign.open_file(node.path)
+
+  // The second scan would miss a folder above the file that was swapped and then put back.
+  opened = file_details.metadata_of(file)
+  is_same =
+    node.stamp is some(stamp) and stamp.device == opened.device and stamp.inode == opened.inode
+  if not is_same { return :failed("it was replaced during the survey") }
+
+  var hash = Sha256.new()
+  file.read_with(chunk => hash.add(chunk))
   :digest(hash.digest())
 }

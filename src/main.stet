@@ -36,6 +36,7 @@ claim never uses files except [
   io.Folder.open,
   io.File.read_with,
   file_details.metadata_in,
+  file_details.metadata_of,
   file_details.link_target_in,
 ]
 
