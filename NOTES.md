@@ -21,7 +21,7 @@
 - A broken link, or a loop of links, leads nowhere and isn't reported.
 - A link in a folder that can be passed through but not listed counts as not read.
 - A link may climb out of a locked folder by `..`, which Linux would refuse. The public may have rights that the survey lacks.
-- A pipe, a socket or a device is never opened, and counts as not read.
+- A pipe, a socket or a device is never opened, and counts as not read. CAMPAIGN/reveals.txt is refused if it's one of those, or a link out of the campaign.
 - A private folder that's missing or can't be read counts as not read, until its reveal date.
 - An absolute link is inside the campaign if it begins with the campaign's real path, or with the path on the command line.
 - In the report, a backslash is doubled, and each byte that isn't safe to print is written as `\xhh`.

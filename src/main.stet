@@ -49,13 +49,11 @@ table exit_code(verdict: Verdict) -> u8 {
 }
 
 fn read_schedule(options: Options) -> List<Reveal> {
-  path: Path = if options.reveals is some(file) {
-    file.path()
-  } else {
-    "{options.campaign.path()}/reveals.txt"
-  }
+  if options.reveals is some(file) { return schedule.parse(io.read(file.path())) }
 
-  schedule.parse(io.read(path))
+  // Others fill the campaign folder, and a pipe with this name would hang the survey.
+  file = file_details.open_regular_file("{options.campaign.path()}/reveals.txt")
+  schedule.parse(file.read_all())
 }
 
 fn run(options: Options) -> Verdict {

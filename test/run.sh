@@ -40,6 +40,17 @@ expect_exit 1 "$PROGRAM" game --on 2027-01-07
 expect_text out 'same file: public/caf\xe9/9/answer'
 expect_exit 0 "$PROGRAM" game --on 2027-01-09
 
+# The campaign's schedule has to be a file that's inside it. The user can name one elsewhere.
+mv game/reveals.txt elsewhere/
+mkfifo game/reveals.txt
+expect_exit 2 timeout 20 "$PROGRAM" game --on 2027-01-09
+rm game/reveals.txt
+ln -s ../elsewhere/reveals.txt game/reveals.txt
+expect_exit 2 "$PROGRAM" game --on 2027-01-09
+expect_text err 'access is denied'
+expect_exit 1 "$PROGRAM" game --on 2027-01-07 --reveals elsewhere/reveals.txt
+mv elsewhere/reveals.txt game/
+
 # A report that's lost isn't a clear one.
 expect_exit 2 sh -c '"$0" game --on 2027-01-09 > /dev/full' "$PROGRAM"
 

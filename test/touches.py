@@ -40,10 +40,11 @@ def touched(call):
     name, folder, path, rest = parts.groups()
     assert not re.search("O_WRONLY|O_RDWR|O_CREAT|O_TRUNC|O_TMPFILE", rest), call
 
+    path = path.removeprefix("./")
     whole = os.path.normpath(os.path.join(folder, path))
     if not RUNTIME.match(whole):
         is_one_name = "/" not in path and (name == "readlinkat" or "NOFOLLOW" in rest)
-        has_no_name = set(path.split("/")) <= {"", "."}
+        has_no_name = path in ("", ".")
         assert has_no_name or is_one_name or "RESOLVE_NO_SYMLINKS" in rest, call
     return whole
 
