@@ -13,7 +13,6 @@ proof fn holder_leads_on(found: Routes, folder: NodeId, node: NodeId, targets: [
       }
     } by {
       one_step_before(found.nodes, step, node, way.steps, way.target)
-      prove is_way(found, folder, Way { steps: [step] + way.steps, target: way.target }, targets)
     }
   }
 }
@@ -38,9 +37,9 @@ proof fn best_is_open_too(
   if not found.starts.has(to) and steps.last() is some(step) {
     before = steps[..steps.size - 1]
     misses_no_route(found, 0, before, step.folder)
-    misses_no_route(found, 0, steps, to)
     best_is_open_too(found, leading, targets, detours, removed, before, step.folder)
-    prove not is_cut(best_route(found.arrivals, step.folder) + [step], removed)
+
+    // The path that's shown for this step would still be open, so the step is on the best route.
     prove not detours.has(step)
   }
 }

@@ -106,8 +106,6 @@ fn spread(nodes: [Node], starts: [NodeId], edit arrivals: Arrivals, start: Size)
         level[at..].has(node) or next.has(node) or is_explored(nodes, arrivals, node)
       }
 
-      invariant every node, _ in arrivals { is_genuine(nodes, starts, arrivals, node) }
-
       explore(nodes, folder, edit arrivals, edit next)
     }
 

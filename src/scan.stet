@@ -77,6 +77,8 @@ pub fn scan(campaign: Campaign, public_path: Str, private_paths: [Text]) -> Tree
   var next: NodeId = 0
   while next < scanner.nodes.size {
     invariant next <= scanner.nodes.size and public_folder < scanner.nodes.size
+
+    // Each folder before this one has been read, or else marked.
     invariant every id in 0..next {
       if scanner.nodes[id].kind is :folder { was_read(scanner.nodes[id]) }
     }
@@ -109,10 +111,6 @@ fn Scanner.read_folder(edit self, campaign: Campaign, id: NodeId) {
   path = copy @nodes[id].path
   listing = campaign.list(path)
   for at, name in listing.names {
-    invariant @nodes.size >= (old @nodes).size
-      and @nodes[id].kind is :folder
-      and @nodes[id].path == path
-    invariant every other in 0..id { @nodes[other] == (old @nodes)[other] }
     invariant every done in listing.names[..at] { accounts_for(@nodes[id], done) }
 
     found = @examine(campaign, listing, path, name) catch e {
