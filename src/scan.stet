@@ -44,14 +44,33 @@ spec fn leads_nowhere(folder_path: Str, name: Str) -> Bool {
   }
 }
 
-spec fn accounts_for(node: Node, name: Str) -> Bool {
-  (any entry in node.entries { entry.name == name }) or leads_nowhere(node.path, name)
+// Whether the entry leads to what its name is, or to what that links to, or is marked as unread.
+spec fn is_true(nodes: [Node], folder_path: Str, entry: Entry) -> Bool {
+  nodes.get(entry.node) is some(node)
+    and (node.kind is :unread(_) or was_seen(node, folder_path, entry))
+}
+
+spec fn was_seen(node: Node, folder_path: Str, entry: Entry) -> Bool {
+  if entry.is_link {
+    any Campaign.resolve(_, from, followed) returned found {
+      from == folder_path and followed == entry.name and arrives_at(node, found)
+    }
+  } else {
+    any Campaign.look_at(_, _, asked) returned details {
+      asked == entry.name and shows(node, join(folder_path, entry.name), details)
+    }
+  }
+}
+
+spec fn accounts_for(nodes: [Node], folder: Node, name: Str) -> Bool {
+  leads_nowhere(folder.path, name)
+    or any entry in folder.entries { entry.name == name and is_true(nodes, folder.path, entry) }
 }
 
 // Whether the folder was listed, and each name in it became an entry or is a broken link.
-spec fn was_read(node: Node) -> Bool {
+spec fn was_read(nodes: [Node], node: Node) -> Bool {
   any Campaign.list(_, path) returned listing {
-    path == node.path and every name in listing.names { accounts_for(node, name) }
+    path == node.path and every name in listing.names { accounts_for(nodes, node, name) }
   }
 }
 
@@ -59,10 +78,20 @@ spec fn only_adds(before: [Node], after: [Node]) -> Bool {
   before.size <= after.size and every id, node in before { after[id] == node }
 }
 
+// The same, but one folder may gain entries.
+spec fn only_fills(before: [Node], after: [Node], folder: NodeId) -> Bool {
+  before.size <= after.size and every id, node in before {
+    after[id].path == node.path
+      and after[id].kind == node.kind
+      and after[id].stamp == node.stamp
+      and (id == folder or after[id].entries == node.entries)
+  }
+}
+
 pub fn scan(campaign: Campaign, public_path: Str, private_paths: [Text]) -> Tree {
   // Each folder was either read in full or is marked as unread.
   claim every node in result.nodes {
-    if node.kind is :folder { was_read(node) }
+    if node.kind is :folder { was_read(result.nodes, node) }
   }
 
   // A starting path isn't dropped, even if it can't be followed.
@@ -80,7 +109,7 @@ pub fn scan(campaign: Campaign, public_path: Str, private_paths: [Text]) -> Tree
 
     // Each folder before this one has been read, or else marked.
     invariant every id in 0..next {
-      if scanner.nodes[id].kind is :folder { was_read(scanner.nodes[id]) }
+      if scanner.nodes[id].kind is :folder { was_read(scanner.nodes, scanner.nodes[id]) }
     }
 
     if scanner.nodes[next].kind is :folder {
@@ -104,14 +133,14 @@ fn Scanner.add_start(edit self, campaign: Campaign, path: Str) -> NodeId {
 
 fn Scanner.read_folder(edit self, campaign: Campaign, id: NodeId) {
   proved require id < @nodes.size and @nodes[id].kind is :folder
-  claim @nodes.size >= (old @nodes).size and @nodes[id].kind is :folder
-  claim every other in 0..id { @nodes[other] == (old @nodes)[other] }
-  claim if succeeds { was_read(@nodes[id]) }
+  claim only_fills(old @nodes, @nodes, id)
+  claim if succeeds { was_read(@nodes, @nodes[id]) }
 
   path = copy @nodes[id].path
   listing = campaign.list(path)
   for at, name in listing.names {
-    invariant every done in listing.names[..at] { accounts_for(@nodes[id], done) }
+    invariant only_fills(old @nodes, @nodes, id)
+    invariant every done in listing.names[..at] { accounts_for(@nodes, @nodes[id], done) }
 
     found = @examine(campaign, listing, path, name) catch e {
       Entry { name, node: @add_unread(join(path, name), "{e.reason}") }
@@ -134,19 +163,7 @@ fn Scanner.examine(
     if result is some(entry) { entry.name == name } else { leads_nowhere(folder_path, name) }
   }
 
-  // The entry leads to what the name is, or to what it links to, or else is marked as unread.
-  claim if succeeds and result is some(entry) {
-    entry.node < @nodes.size
-      and if entry.is_link {
-        any Campaign.resolve(_, from, followed) returned found {
-          from == folder_path and followed == name and arrives_at(@nodes[entry.node], found)
-        }
-      } else {
-        any Campaign.look_at(_, _, asked) returned details {
-          asked == name and shows(@nodes[entry.node], join(folder_path, name), details)
-        }
-      }
-  }
+  claim if succeeds and result is some(entry) { is_true(@nodes, folder_path, entry) }
 
   path = join(folder_path, name)
   details = campaign.look_at(listing, name)
