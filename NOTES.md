@@ -4,6 +4,8 @@
 - **Is an empty file a copy?** The spec says that a byte-identical copy counts, so an empty public file exposes an empty secret one, even if both are only a `.gitkeep`. The same goes for a logo that every day's folder repeats, and for an old answer that's the same as a future one.
 - **Is what a private folder links to secret?** It's taken to be, since a day's folder may only link to its art. So a link from a private folder to public art makes that art an exposure.
 - **May a campaign with a link that leaves it be clear?** It may not. The link isn't followed, and what it leads to could be a copy.
+- **Is a path through more than 40 links, or of more than 4,095 bytes, a route?** It's reported as one. Linux refuses such a path whole, but it works a folder at a time.
+- **Should a misspelled private folder be refused after its date?** It's ignored from then on. So two reveals that are run together on one line read as one missing folder, and the second is unprotected once the first date has come.
 
 ## Rules that must always hold
 1. If the public can get to a file that's still secret, by any links or as a byte-identical copy, I'm told.
@@ -28,4 +30,4 @@
 - A file that can't be opened counts as not read only if a file on the other side has its size.
 - Secrets with the same contents are listed together, above the public files that give them away.
 - A link back to the public folder itself isn't listed as another route.
-- If anything reachable changes during a survey, the campaign isn't clear, and the report names the first such place.
+- If anything reachable changes during a survey, the campaign isn't clear, and the report names the first such place, and each file that was replaced before it was read.

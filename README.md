@@ -45,15 +45,32 @@ Half a million small files take about 5 seconds and 300 MB. A file is read only 
 
 ## How far to trust it
 
-The program scans the disk into a graph of folders and files, and then judges that graph. These are **proved** of the judging, for any graph:
+The program reads the schedule, scans the disk into a graph of folders and files, and then judges that graph.
 
-- Everything that some route leads to is found. The route that's chosen is a real one, and none from the public folder is shorter.
-- A private folder counts exactly when its reveal date is after the chosen date, and a file under several stays secret at least until the latest.
-- A public file is paired with a secret exactly when they're the same file, or were both read and have the same digest. No two that have the same size are left out of the reading.
-- The verdict is never clear if anything public or secret is marked as unread, or if a change was noticed. Nor is it clear unless each public file differs from each secret in size or digest.
+### Proved
 
-These are only **tested**: following links, building the graph and marking what's unread, hashing, noticing changes, parsing the schedule, listing the other routes, the command that joins these steps, and the report's text and exit code. The tests compare the built program with a slow model on 600 random campaigns, where the kernel follows the links. They also move a copy, and fail the disk, at each file operation of a survey.
+- **The schedule.** If it's accepted, each line that isn't blank or a comment became a reveal with that line's date and folder, and there's no other reveal. A private folder counts exactly when its date is after the chosen one.
+- **The scan.** Each folder in the graph was listed, or is marked as unread. Each name in a listing leads to the file or folder that was found for it, or is marked as unread, or is a link that was found to lead nowhere. A lookup that fails along a link's path is never taken for a broken link. The proof stops at where a link or a starting path leads, and at whether the right folder was opened.
+- **The reading.** No public file and secret of the same size are left out of it. A file gets a digest only if it's the one that was scanned, and reading it didn't fail.
+- **Routes, in any graph.** Everything that some route leads to is found. The route that's chosen is a real one, and none from the public folder is shorter.
+- **Dates.** A secret's date is that of a private folder that holds it, and no folder that holds it has a later one.
+- **Exposures.** A public file is paired with a secret exactly when they're the same file, or were both read and have the same digest.
+- **Other routes.** Each can be reached and leads on to an exposure. Removing any one name from each of them, and from each exposure's shortest path, leaves no route in the graph to those exposures. The proof stops at the report, which has to pass in every exposure and print every path.
+- **The verdict.** It's EXPOSED exactly when there's such a pair. Otherwise it's CLEAR exactly when nothing public or secret is marked as unread, no reading failed, and no change was noticed. It's never CLEAR unless each public file differs from each secret in size or digest.
+- **The command.** It judges the scan that it made, for the schedule that it parsed and the chosen date. A survey exits with 0 only for CLEAR, after a second scan has matched the first and a report has been written, and with 1 only for EXPOSED. (`--help` exits with 0 too.)
+- **What it touches.** Apart from reading the schedule, it opens one folder, and reaches the disk only by reading calls below that. That those calls follow no link and can't climb out is the promise of Stet's library.
 
-Two files with the same SHA-256 digest are taken to be identical. At run time, the limits in package.stet refuse any write, and any read outside the paths on the command line.
+### Only tested
+
+These have no proof: where a link leads, that a valid schedule is accepted, that each digest is of the file's bytes, that a change shows in a second scan, which of two routes that tie is given, and the report's text.
+
+- test/model.py compares the built program with a slow model on 600 random campaigns, where the kernel follows the links. It then removes what each report names, and surveys again.
+- test/locked.py compares it with a model on 1,000 that have locked folders and files, on the real disk. It gives up root's capabilities first, so modes bind it as they bind an ordinary user. It owns all the files, so other users' files and ACLs aren't tried.
+- test/touches.py watches the system calls of 100 surveys of campaigns with links that lead out. Each call that names a file has to be a read inside the campaign, apart from the runtime's look at /proc, /sys and standard output. It's skipped where strace can't run.
+- On a simulated disk, tests move a copy, swap a folder for a link that leads out, and fail the disk, at each file operation of a survey.
+
+### Checked at run time, or assumed
+
+The limits in package.stet refuse any write, and any read outside the paths on the command line. Two files with the same SHA-256 digest are taken to be identical.
 
 NOTES.md has the open questions, and the choices that were made where the spec is silent.
