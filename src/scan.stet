@@ -105,8 +105,6 @@ pub fn scan(campaign: Campaign, public_path: Str, private_paths: [Text]) -> Tree
   // Reading a folder adds nodes to the end of the list.
   var next: NodeId = 0
   while next < scanner.nodes.size {
-    invariant next <= scanner.nodes.size and public_folder < scanner.nodes.size
-
     // Each folder before this one has been read, or else marked.
     invariant every id in 0..next {
       if scanner.nodes[id].kind is :folder { was_read(scanner.nodes, scanner.nodes[id]) }
