@@ -215,6 +215,24 @@ test "another folder can be the public one" with scenarios {
   })
 }
 
+test "an option that's given twice is refused, and not half surveyed" with scenarios {
+  with_game(() => {
+    write("game/public/teaser", "heron")
+    write("game/www/index.html", "hello")
+    write("8.txt", "2027-01-08 private/8")
+    write("9.txt", "2027-01-09 private/9")
+    (option, arguments) = each(
+      ("--public", "--on 2027-01-07 --public public --public www"),
+      ("--reveals", "--on 2027-01-07 --reveals 9.txt --reveals 8.txt"),
+      ("--on", "--on 2027-01-07 --on 2027-01-09"),
+    )
+    expect run_command("game {arguments}") == CommandResult {
+      exit_code: 2,
+      stderr: "prize-survey: {option} was given twice (see --help)\n",
+    }
+  })
+}
+
 test "a survey that can't be made exits with 2" with scenarios {
   with_game(() => {
     expect run_command("game").exit_code == 2
