@@ -17,6 +17,7 @@
 
 ## Other rules
 - A file stops being secret on its reveal date, and not the day after.
+- An option that's given twice is refused. A survey has one date, one public folder and one schedule.
 - A path's length is the number of names in it. Of two that tie, the first in name order is given.
 - A private folder that the schedule doesn't list isn't secret. A schedule that lists nothing is refused.
 - A schedule's lines end in LF or CR LF. One with another kind of line break inside a line, such as a lone CR, is refused.

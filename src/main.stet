@@ -108,7 +108,7 @@ fn main() -> u8 {
 
   claim if run failed _ { result == 2 }
 
-  options = cli.read<Options>("prize-survey") catch e { return cli.report(e) }
+  options = cli.read<Options>("prize-survey", reject_repeats: true) catch e { return cli.report(e) }
   verdict = run(options) catch e {
     return match e {
       schedule.Invalid(problem) => io.report(2, "prize-survey: the schedule is invalid: {problem}")
