@@ -269,6 +269,22 @@ test "a schedule that could hide a secret is refused" with scenarios {
   })
 }
 
+test "a reveal that's run into the line above isn't lost on that line's date" with scenarios {
+  with_game(() => {
+    write("game/public/teaser", "heron")
+
+    // This is what `cat` makes of two schedules, if the first has no line break at its end.
+    write("game/reveals.txt", "2027-01-08 private/82027-01-09 private/9\n")
+    expect run_command("game --on 2027-01-08") == CommandResult {
+      exit_code: 2,
+      stderr: "prize-survey: the schedule is invalid: \"private/82027-01-09 private/9\" "
+        + "can't be found, and may be two lines run together\n",
+    }
+
+    expect_clear("2027-01-09")
+  })
+}
+
 // More file operations than a survey of these small campaigns makes.
 const operations = 150
 
