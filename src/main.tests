@@ -285,6 +285,46 @@ test "a reveal that's run into the line above isn't lost on that line's date" wi
   })
 }
 
+type Day = Int where 1 <= it <= 4
+
+// What may be left between two reveals, once a schedule has been pasted, joined or converted.
+table Separator | text: Str {
+  line_feed     | "\n"
+  windows       | "\r\n"
+  old_mac       | "\r"
+  nothing       | ""
+  space         | " "
+  tab           | "\t"
+  comma         | ", "
+  slash         | "/"
+  escaped       | `\n`
+  nul           | "\u{0}"
+}
+
+test "a listed folder is never clear before its date, whatever comes between the reveals" (
+  lines: [(Day, Separator); 3],
+  on: Day,
+) with scenarios {
+  with_game(() => {
+    var text = ""
+    for number, (day, separator) in lines {
+      write("game/private/{number}/answer", "answer {number}")
+      text.add("2027-01-0{day} private/{number}{separator.text}")
+    }
+
+    write("game/reveals.txt", text)
+    copied = each(0..3)
+    write("game/public/teaser", "answer {copied}")
+    code = run_command("game --on 2027-01-0{on}").exit_code
+    is_early = on < lines[copied].0
+    if lines.all(line => line.1 is :line_feed | :windows) {
+      expect code == if is_early { 1 } else { 0 }
+    } else if is_early {
+      expect code is 1 | 2 | 3
+    }
+  })
+}
+
 // More file operations than a survey of these small campaigns makes.
 const operations = 150
 
