@@ -5,7 +5,7 @@
 - **Is what a private folder links to secret?** It's taken to be, since a day's folder may only link to its art. So a link from a private folder to public art makes that art an exposure.
 - **May a campaign with a link that leaves it be clear?** It may not. The link isn't followed, and what it leads to could be a copy.
 - **Is a path through more than 40 links, or of more than 4,095 bytes, a route?** It's reported as one. Linux refuses such a path whole, but it works a folder at a time.
-- **Should a misspelled private folder be refused after its date?** It's ignored from then on. So two reveals that are run together on one line read as one missing folder, and the second is unprotected once the first date has come.
+- **Should a misspelled private folder be refused after its date?** It's ignored from then on, since a revealed folder may have been moved or removed.
 
 ## Rules that must always hold
 1. If the public can get to a file that's still secret, by any links or as a byte-identical copy, I'm told.
@@ -21,6 +21,7 @@
 - A path's length is the number of names in it. Of two that tie, the first in name order is given.
 - A private folder that the schedule doesn't list isn't secret. A schedule that lists nothing is refused.
 - A schedule's lines end in LF or CR LF. One with another kind of line break inside a line, such as a lone CR, is refused.
+- A schedule is refused if a past reveal's folder can't be found, and its name has a date that's still to come and then a blank. That's how two lines read when they're run together.
 - A broken link, or a loop of links, leads nowhere and isn't reported.
 - A link in a folder that can be passed through but not listed counts as not read.
 - A link may climb out of a locked folder by `..`, which Linux would refuse. The public may have rights that the survey lacks.

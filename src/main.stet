@@ -56,6 +56,17 @@ fn read_schedule(options: Options) -> List<Reveal> {
   schedule.parse(file.read_all())
 }
 
+// A missing folder stops mattering on its date, and so would a later reveal that was run into its
+// line. Only the disk can tell that from a folder with a date in its name.
+fn check_past_reveals(campaign: Campaign, reveals: [Reveal], on: Date) {
+  for listed in reveals {
+    if on < listed.date or not listed.may_hide_another(on) { continue }
+    if campaign.resolve("", listed.folder) is not :inside(_, _) {
+      fail schedule.Invalid.run_together(listed.folder)
+    }
+  }
+}
+
 fn run(options: Options) -> Verdict {
   // What's judged is a scan of the public folder and of those that are secret on the chosen date.
   claim before Survey.new(judged, secret) {
@@ -85,7 +96,9 @@ fn run(options: Options) -> Verdict {
   }
 
   campaign = Campaign.open(options.campaign.path())
-  reveals = schedule.still_secret(read_schedule(options), options.on)
+  all_reveals = read_schedule(options)
+  check_past_reveals(campaign, all_reveals, options.on)
+  reveals = schedule.still_secret(all_reveals, options.on)
   private_paths = reveals.map(each => each.folder)
   tree = scan.scan(campaign, options.public_path, private_paths)
   survey = Survey.new(tree, reveals)

@@ -285,6 +285,23 @@ test "a reveal that's run into the line above isn't lost on that line's date" wi
   })
 }
 
+test "a folder's name may have a later date in it" with scenarios {
+  with_game(() => {
+    write("game/private/2027-01-09 preview/art", "robin")
+    write("game/public/teaser", "robin")
+    write(
+      "game/reveals.txt",
+      """
+        2027-01-08 private/2027-01-09 preview
+        2027-01-01 removed/2027-01-09
+        2027-01-01 removed/2027-01-02 preview
+        """,
+    )
+    expect run_command("game --on 2027-01-07").exit_code == 1
+    expect_clear("2027-01-08")
+  })
+}
+
 type Day = Int where 1 <= it <= 4
 
 // What may be left between two reveals, once a schedule has been pasted, joined or converted.

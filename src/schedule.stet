@@ -11,6 +11,7 @@ pub type Invalid =
   | bad_date(line_number: Int)
   | no_folder(line_number: Int)
   | odd_line_break(line_number: Int)
+  | run_together(folder: Text)
   | empty
 
 pub Invalid is Shown {
@@ -19,6 +20,7 @@ pub Invalid is Shown {
       :bad_date(line_number) => "line {line_number} doesn't begin with a date such as 2027-01-09"
       :no_folder(line_number) => "line {line_number} has no folder after its date"
       :odd_line_break(line_number) => "line {line_number} has a line break that isn't LF or CR LF"
+      :run_together(folder) => "{folder} can't be found, and may be two lines run together"
       :empty => "it lists no private folders"
     }
   }
@@ -80,6 +82,18 @@ fn parse_line(line: Str, line_number: Int) -> Reveal {
   folder = line[date_end..].trim()
   if folder.is_empty() { fail Invalid.no_folder(line_number) }
   Reveal { date, folder }
+}
+
+// Whether the folder's name reads as if a reveal that's later than `on` had been run into it.
+pub fn Reveal.may_hide_another(self, on: Date) -> Bool {
+  name = @folder.bytes
+  for at, byte in name {
+    if blanks.has(byte) and Date.parse(name[..at].last_items(10)) is some(date) and on < date {
+      return true
+    }
+  }
+
+  false
 }
 
 pub spec fn is_latest_first(reveals: [Reveal]) -> Bool {
