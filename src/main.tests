@@ -389,6 +389,26 @@ test "a folder that's swapped for a link at any point can't lead a survey outsid
   })
 }
 
+test "a release isn't judged by the next one's schedule" with scenarios {
+  with_game(() => {
+    write("game/public/teaser", "heron")
+    write("next/reveals.txt", "2027-01-09 private/8\n2027-01-08 private/9\n")
+    write("next/private/8/answer", "otter")
+    write("next/public/teaser", "otter")
+    (result, _) = sim.pause_at_file_operation(
+      each(1..=10),
+      1m,
+      () => run_command("game --on 2027-01-08"),
+      _ => {
+        io.rename("game", "old")
+        io.rename("next", "game")
+      },
+    )
+
+    expect result.exit_code is 1 | 2 | 3
+  })
+}
+
 test "a disk that fails at any point in a survey can't hide a copy" with scenarios {
   with_game(() => {
     write("game/shared/copy", "heron")
