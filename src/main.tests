@@ -409,6 +409,65 @@ test "a release isn't judged by the next one's schedule" with scenarios {
   })
 }
 
+// Ways for the release in `next` to take over from the one in `game`, which `live` links to.
+type Rollout = rename_folder | switch_link | write_over
+
+fn roll_out(rollout: Rollout) {
+  match rollout {
+    :rename_folder => {
+      io.rename("game", "old")
+      io.rename("next", "game")
+    }
+    :switch_link => {
+      io.remove("live")
+      link("live", "next")
+    }
+    :write_over => for name in ["reveals.txt", "public/teaser"] {
+      io.rename(system.any_path("next/{name}"), system.any_path("game/{name}"))
+    }
+  }
+}
+
+test "two releases that aren't clear can't make a clear one, whenever they switch" with scenarios {
+  with_game(() => {
+    link("live", "game")
+    write("next/reveals.txt", "2027-01-09 private/8\n2027-01-08 private/9\n")
+    write("next/private/8/answer", "otter")
+    write("next/public/teaser", "otter")
+    (rollout, option, has_copy) = each(
+      (Rollout.rename_folder, "", true),
+      (Rollout.switch_link, "", true),
+      (Rollout.write_over, "", true),
+      (Rollout.switch_link, " --reveals live/reveals.txt", true),
+      (Rollout.write_over, " --reveals live/reveals.txt", true),
+      (Rollout.switch_link, "", false),
+    )
+
+    // The old release has a copy of its secret, or else a link that leaves it for the new one.
+    if has_copy {
+      write("game/public/teaser", "heron")
+    } else {
+      write("next/draft", "heron")
+      link("game/public/teaser", io.real_path("next/draft"))
+    }
+
+    operation = each(1..=operations)
+    (result, switched) = sim.pause_at_file_operation(
+      operation,
+      1m,
+      () => run_command("live --on 2027-01-08{option}"),
+      _ => roll_out(rollout),
+    )
+
+    if operation == operations { expect switched is none }
+    if switched is none {
+      expect result.exit_code == if has_copy { 1 } else { 3 }
+    }
+
+    expect result.exit_code is 1 | 2 | 3
+  })
+}
+
 test "a disk that fails at any point in a survey can't hide a copy" with scenarios {
   with_game(() => {
     write("game/shared/copy", "heron")
