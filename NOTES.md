@@ -33,3 +33,4 @@
 - Secrets with the same contents are listed together, above the public files that give them away.
 - A link back to the public folder itself isn't listed as another route.
 - If anything reachable changes during a survey, the campaign isn't clear, and the report names the first such place, and each file that was replaced before it was read.
+- If the schedule changes during a survey, or the campaign folder is moved or replaced, there's no report, and the exit code is 2.

@@ -38,7 +38,7 @@ This prints each exposed file's shortest public path, below the secret that it g
 |-|-|
 | 0 | CLEAR: all that's reachable was examined, and nothing is exposed |
 | 1 | EXPOSED |
-| 2 | No survey was made, or its report was lost: a wrong option, a bad schedule, no such campaign |
+| 2 | No survey was made, or its report was lost: a wrong option, a bad schedule, no such campaign, a new release during the survey |
 | 3 | INCOMPLETE: no exposure was found, but something wasn't read |
 
 Half a million small files take about 5 seconds and 300 MB. A file is read only if one on the other side has its size.
@@ -57,17 +57,17 @@ The program reads the schedule, scans the disk into a graph of folders and files
 - **Exposures.** A public file is paired with a secret exactly when they're the same file, or were both read and have the same digest.
 - **Other routes.** Each can be reached and leads on to an exposure. Removing any one name from each of them, and from each exposure's shortest path, leaves no route in the graph to those exposures. The proof stops at the report, which has to pass in every exposure and print every path.
 - **The verdict.** It's EXPOSED exactly when there's such a pair. Otherwise it's CLEAR exactly when nothing public or secret is marked as unread, no reading failed, and no change was noticed. It's never CLEAR unless each public file differs from each secret in size or digest.
-- **The command.** It judges the scan that it made, for the schedule that it parsed and the chosen date. A survey exits with 0 only for CLEAR, after a second scan has matched the first and a report has been written, and with 1 only for EXPOSED. (`--help` exits with 0 too.)
-- **What it touches.** Apart from reading the schedule, it opens one folder, and reaches the disk only by reading calls below that. That those calls follow no link and can't climb out is the promise of Stet's library.
+- **The command.** It judges the scan that it made, for the schedule that it parsed and the chosen date. A survey exits with 0 only for CLEAR, after a second scan has matched the first and a report has been written, and with 1 only for EXPOSED. (`--help` exits with 0 too.) There's no verdict if its checks find that the campaign has moved or the schedule has changed.
+- **What it touches.** Apart from looking at the schedule, and checking that the campaign hasn't moved, it opens one folder, and reaches the disk only by reading calls below that. That those calls follow no link and can't climb out is the promise of Stet's library.
 
 ### Only tested
 
-These have no proof: where a link leads, that a valid schedule is accepted, that each digest is of the file's bytes, that a change shows in a second scan, which of two routes that tie is given, and the report's text.
+These have no proof: where a link leads, that a valid schedule is accepted, that each digest is of the file's bytes, that a change shows in a second scan or in those checks, which of two routes that tie is given, and the report's text.
 
 - test/model.py compares the built program with a slow model on 600 random campaigns, where the kernel follows the links. It then removes what each report names, and surveys again.
 - test/locked.py compares it with a model on 1,000 that have locked folders and files, on the real disk. It gives up root's capabilities first, so modes bind it as they bind an ordinary user. It owns all the files, so other users' files and ACLs aren't tried.
 - test/touches.py watches the system calls of 100 surveys of campaigns with links that lead out. Each call that names a file has to be a read inside the campaign, apart from the runtime's look at /proc, /sys and standard output. It's skipped where strace can't run.
-- On a simulated disk, tests move a copy, swap a folder for a link that leads out, and fail the disk, at each file operation of a survey.
+- On a simulated disk, tests move a copy, swap a folder for a link that leads out, switch to a new release, and fail the disk, at each file operation of a survey.
 
 ### Checked at run time, or assumed
 

@@ -30,6 +30,12 @@ pub fn Campaign.open(path: Path) -> Campaign {
   }
 }
 
+// Whether the path that was opened still leads to this folder, by the same real path.
+pub fn Campaign.is_still_at(self, path: Path) -> Bool {
+  now = file_details.metadata(path, follow: true) else return false
+  now.is_same_file(file_details.metadata_of(@top)) and names_in(io.real_path(path)) == @home
+}
+
 pub type Listing {
   pub readonly names: List<Text>,  // These are in order.
   subfolder: io.Folder?,           // This is none for the campaign folder, which is already open.
@@ -51,6 +57,17 @@ pub fn Campaign.list(self, path: Str) -> Listing {
 pub fn Campaign.look_at(self, listing: Listing, name: Str) -> Metadata {
   folder = listing.subfolder else @top
   file_details.metadata_in(folder, name) else fail folder.error(name, :changed)
+}
+
+// Follows a path that has to lead to a regular file that's inside. A pipe could hang its reader.
+pub fn Campaign.find_file(self, path: Str) -> (Text, Metadata) {
+  match @resolve("", path) {
+    :inside(real_path, details) if details.kind is :file => (real_path, details)
+    :inside(_, details) if details.kind is :folder => fail @top.error(path, :is_folder)
+    :inside(_, _) => fail @top.error(path, :not_file)
+    :outside(_) => fail @top.error(path, :denied)
+    :nowhere => fail @top.error(path, :missing)
+  }
 }
 
 pub fn Campaign.open_file(self, path: Str) -> io.File {

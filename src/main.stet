@@ -7,6 +7,7 @@ import ./contents
 import ./report { Report }
 import ./scan
 import ./schedule { Reveal }
+import ./schedule_file
 import ./survey { Survey, Verdict }
 
 // Finds every route from a campaign's public folder to files that are still secret.
@@ -26,11 +27,14 @@ Options is cli.Cli {
   reveals as "--reveals FILE"
 }
 
-// Apart from the schedule, the disk is reached only through the one folder that's opened, by calls
-// that change nothing, follow no link and can't climb out of it.
+// Apart from the schedule, and a check that the campaign hasn't moved, the disk is reached only
+// through the one folder that's opened, by calls that change nothing, follow no link and can't
+// climb out of it.
 claim never uses files except [
-  read_schedule,
+  schedule_file.read_all,
+  schedule_file.stamp,
   Campaign.open,
+  Campaign.is_still_at,
   io.Folder.subfolder,
   io.Folder.list_names,
   io.Folder.open,
@@ -48,12 +52,9 @@ table exit_code(verdict: Verdict) -> u8 {
   :incomplete => 3
 }
 
-fn read_schedule(options: Options) -> List<Reveal> {
-  if options.reveals is some(file) { return schedule.parse(io.read(file.path())) }
-
-  // Others fill the campaign folder, and a pipe with this name would hang the survey.
-  file = file_details.open_regular_file("{options.campaign.path()}/reveals.txt")
-  schedule.parse(file.read_all())
+table Unsettled     | message: LogLine {
+  campaign_replaced | "the campaign folder was moved or replaced during the survey"
+  schedule_changed  | "the schedule changed during the survey"
 }
 
 // A missing folder stops mattering on its date, and so would a later reveal that was run into its
@@ -95,8 +96,19 @@ fn run(options: Options) -> Verdict {
     }
   }
 
+  // There's a verdict only if the campaign was still in place, and its schedule looked the same.
+  claim if succeeds {
+    Campaign.is_still_at returned true
+      and schedule_file.stamp.calls.size == 2
+      and every schedule_file.stamp returned first {
+        every schedule_file.stamp returned second { first == second }
+      }
+  }
+
   campaign = Campaign.open(options.campaign.path())
-  all_reveals = read_schedule(options)
+  named_schedule = options.reveals?.path()
+  schedule_stamp = schedule_file.stamp(campaign, named_schedule)
+  all_reveals = schedule.parse(schedule_file.read_all(campaign, named_schedule))
   check_past_reveals(campaign, all_reveals, options.on)
   reveals = schedule.still_secret(all_reveals, options.on)
   private_paths = reveals.map(each => each.folder)
@@ -106,6 +118,13 @@ fn run(options: Options) -> Verdict {
 
   // A file that moves during a scan can dodge it, so a second scan has to see just the same.
   changed = tree.first_change(scan.scan(campaign, options.public_path, private_paths))
+
+  // A new release mustn't leave one version's files to be judged by another's schedule.
+  if not campaign.is_still_at(options.campaign.path()) { fail Unsettled.campaign_replaced }
+  if schedule_file.stamp(campaign, named_schedule) != schedule_stamp {
+    fail Unsettled.schedule_changed
+  }
+
   findings = survey.findings(readings, changed)
   io.write_stdout(
     Report { survey, public_path: options.public_path, on: options.on }.text(findings)
@@ -125,6 +144,7 @@ fn main() -> u8 {
   verdict = run(options) catch e {
     return match e {
       schedule.Invalid(problem) => io.report(2, "prize-survey: the schedule is invalid: {problem}")
+      Unsettled(change) => io.report(2, "prize-survey: {change.message}")
       io.Error(failure) => io.report(2, "prize-survey: {failure}")
     }
   }

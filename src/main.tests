@@ -428,6 +428,28 @@ fn roll_out(rollout: Rollout) {
   }
 }
 
+test "a survey that a new release overtakes gives no verdict" with scenarios {
+  with_game(() => {
+    link("live", "game")
+    write("next/reveals.txt", "2027-01-09 private")
+    write("next/public/teaser", "heron")
+    (rollout, problem) = each(
+      (Rollout.rename_folder, "the campaign folder was moved or replaced"),
+      (Rollout.switch_link, "the campaign folder was moved or replaced"),
+      (Rollout.write_over, "the schedule changed"),
+    )
+    (result, _) = sim.pause_at_file_operation(
+      20,
+      1m,
+      () => run_command("live --on 2027-01-08"),
+      _ => roll_out(rollout),
+    )
+
+    expect result
+      == CommandResult { exit_code: 2, stderr: "prize-survey: {problem} during the survey\n" }
+  })
+}
+
 test "two releases that aren't clear can't make a clear one, whenever they switch" with scenarios {
   with_game(() => {
     link("live", "game")

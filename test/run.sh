@@ -49,7 +49,10 @@ ln -s ../elsewhere/reveals.txt game/reveals.txt
 expect_exit 2 "$PROGRAM" game --on 2027-01-09
 expect_text err 'access is denied'
 expect_exit 1 "$PROGRAM" game --on 2027-01-07 --reveals elsewhere/reveals.txt
-mv elsewhere/reveals.txt game/
+cat elsewhere/reveals.txt | expect_exit 1 "$PROGRAM" game --on 2027-01-07 --reveals /dev/stdin
+mv elsewhere/reveals.txt game/dates.txt
+ln -sf dates.txt game/reveals.txt
+expect_exit 1 "$PROGRAM" game --on 2027-01-07
 
 # A report that's lost isn't a clear one.
 expect_exit 2 sh -c '"$0" game --on 2027-01-09 > /dev/full' "$PROGRAM"
