@@ -50,8 +50,8 @@ The program reads the schedule, scans the disk into a graph of folders and files
 ### Proved
 
 - **The schedule.** If it's accepted, each line that isn't blank or a comment became a reveal with that line's date and folder, and there's no other reveal. A private folder counts exactly when its date is after the chosen one.
-- **The scan.** Each folder in the graph was listed, or is marked as unread. Each name in a listing leads to the file or folder that was found for it, or is marked as unread, or is a link that was found to lead nowhere. A lookup that fails along a link's path is never taken for a broken link. The proof stops at where a link or a starting path leads, and at whether the right folder was opened.
-- **The reading.** No public file and secret of the same size are left out of it. A file gets a digest only if it's the one that was scanned, and reading it didn't fail.
+- **The scan.** Each folder in the graph was listed, or is marked as unread. Each name in a listing leads to the file or folder that was found for it, or is marked as unread, or is a link that was found to lead nowhere. A lookup that fails along a link's path is never taken for a broken link. The proof stops at where a link leads, at which folder each starting path and date is given, at each file's size, and at whether the right folder was opened.
+- **The reading.** No public file and secret of the same size are left out of it. A reading gives a digest only if the file is the one that was scanned, and reading it didn't fail. The proof stops at filing each digest under the right file.
 - **Routes, in any graph.** Everything that some route leads to is found. The route that's chosen is a real one, and none from the public folder is shorter.
 - **Dates.** A secret's date is that of a private folder that holds it, and no folder that holds it has a later one.
 - **Exposures.** A public file is paired with a secret exactly when they're the same file, or were both read and have the same digest.
@@ -62,7 +62,7 @@ The program reads the schedule, scans the disk into a graph of folders and files
 
 ### Only tested
 
-These have no proof: where a link leads, that a valid schedule is accepted, that each digest is of the file's bytes, that a change shows in a second scan or in those checks, which of two routes that tie is given, and the report's text.
+These have no proof: where a link leads, that a valid schedule is accepted, that two lines run together are caught, that each size and digest is the file's own, that the scan adds no name of its own and marks nothing as unread without cause, that a change shows in a second scan or in those checks, which of two routes that tie is given, and the report's text.
 
 - test/model.py compares the built program with a slow model on 600 random campaigns, where the kernel follows the links. It then removes what each report names, and surveys again.
 - test/locked.py compares it with a model on 1,000 that have locked folders and files, on the real disk. It gives up root's capabilities first, so modes bind it as they bind an ordinary user. It owns all the files, so other users' files and ACLs aren't tried.
