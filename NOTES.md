@@ -1,10 +1,12 @@
 # Notes
 
 ## Open questions
+- **Should a private folder that the schedule leaves out stop a CLEAR?** It doesn't, since only the schedule says what's private. So a forgotten line leaves a day unprotected with no warning, and so does a reveal that's run into a comment, as `cat` does if a schedule ends in a comment with no line break. The alternative is an option that names a folder, all of whose contents must be listed.
+- **Is a link to a secret that isn't there yet an exposure?** It isn't. A public link to a private folder that has no files, or to a private file that's still to be made, is CLEAR today and exposes the file as soon as it's saved. The alternative is to report any route into a folder that's still secret.
 - **Is an empty file a copy?** The spec says that a byte-identical copy counts, so an empty public file exposes an empty secret one, even if both are only a `.gitkeep`. The same goes for a logo that every day's folder repeats, and for an old answer that's the same as a future one.
-- **Is what a private folder links to secret?** It's taken to be, since a day's folder may only link to its art. So a link from a private folder to public art makes that art an exposure.
+- **Is what a private folder links to secret?** It's taken to be, since a day's folder may only link to its art. So a link from a private folder to public art makes that art an exposure, and a link from each day to the day before keeps every past day secret until the last date. The alternative is to count only what's stored in the folder.
 - **May a campaign with a link that leaves it be clear?** It may not. The link isn't followed, and what it leads to could be a copy.
-- **Is a path through more than 40 links, or of more than 4,095 bytes, a route?** It's reported as one. Linux refuses such a path whole, but it works a folder at a time.
+- **Is a path through more than 40 links, or of more than 4,095 bytes, a route?** It's reported as one. Linux refuses such a path whole, but it works a folder at a time. It's given as the shortest even if a longer path would open whole, which then appears under "Other routes".
 - **Should a misspelled private folder be refused after its date?** It's ignored from then on, since a revealed folder may have been moved or removed.
 
 ## Rules that must always hold
@@ -19,10 +21,12 @@
 - A file stops being secret on its reveal date, and not the day after.
 - An option that's given twice is refused. A survey has one date, one public folder and one schedule.
 - A path's length is the number of names in it. Of two that tie, the first in name order is given.
-- A private folder that the schedule doesn't list isn't secret. A schedule that lists nothing is refused.
+- A schedule that lists nothing is refused.
+- The public path, or a private one, may name a single file.
+- A file's mode and owner don't make it private. Whatever the survey can reach, the public is taken to reach too.
 - A schedule's lines end in LF or CR LF. One with another kind of line break inside a line, such as a lone CR, is refused.
 - A schedule is refused if a past reveal's folder can't be found, and its name has a date that's still to come and then a blank. That's how two lines read when they're run together.
-- A broken link, or a loop of links, leads nowhere and isn't reported.
+- A broken link, or a loop of links, leads nowhere and isn't reported. A link to a name that's too long for the disk counts as not read.
 - A link in a folder that can be passed through but not listed counts as not read.
 - A link may climb out of a locked folder by `..`, which Linux would refuse. The public may have rights that the survey lacks.
 - A pipe, a socket or a device is never opened, and counts as not read. CAMPAIGN/reveals.txt is refused if it's one of those, or a link out of the campaign.
