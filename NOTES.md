@@ -3,11 +3,6 @@
 ## Open questions
 - **Should a private folder that the schedule leaves out stop a CLEAR?** It doesn't, since only the schedule says what's private. So a forgotten line leaves a day unprotected with no warning, and so does a reveal that's run into a comment, as `cat` does if a schedule ends in a comment with no line break. The alternative is an option that names a folder, all of whose contents must be listed.
 - **Is a link to a secret that isn't there yet an exposure?** It isn't. A public link to a private folder that has no files, or to a private file that's still to be made, is CLEAR today and exposes the file as soon as it's saved. The alternative is to report any route into a folder that's still secret.
-- **Is an empty file a copy?** The spec says that a byte-identical copy counts, so an empty public file exposes an empty secret one, even if both are only a `.gitkeep`. The same goes for a logo that every day's folder repeats, and for an old answer that's the same as a future one.
-- **Is what a private folder links to secret?** It's taken to be, since a day's folder may only link to its art. So a link from a private folder to public art makes that art an exposure, and a link from each day to the day before keeps every past day secret until the last date. The alternative is to count only what's stored in the folder.
-- **May a campaign with a link that leaves it be clear?** It may not. The link isn't followed, and what it leads to could be a copy.
-- **Is a path through more than 40 links, or of more than 4,095 bytes, a route?** It's reported as one. Linux refuses such a path whole, but it works a folder at a time. It's given as the shortest even if a longer path would open whole, which then appears under "Other routes".
-- **Should a misspelled private folder be refused after its date?** It's ignored from then on, since a revealed folder may have been moved or removed.
 
 ## Rules that must always hold
 1. If the public can get to a file that's still secret, by any links or as a byte-identical copy, I'm told.
@@ -19,6 +14,10 @@
 
 ## Other rules
 - A file stops being secret on its reveal date, and not the day after.
+- An empty file is a copy of an empty secret, even if both are only a `.gitkeep`. So is a logo that every day's folder repeats, and an old answer that's the same as a future one.
+- What a private folder links to is secret. So a link from it to public art makes that art an exposure, and a link from each day to the day before keeps every past day secret until the last date.
+- A link that leaves the campaign isn't followed, and counts as not read, since what it leads to could be a copy.
+- A path through more than 40 links, or of more than 4,095 bytes, is a route. Linux refuses it whole, but it works a folder at a time. It's given as the shortest even if a longer path would open whole, which then appears under "Other routes".
 - An option that's given twice is refused. A survey has one date, one public folder and one schedule.
 - A path's length is the number of names in it. Of two that tie, the first in name order is given.
 - A schedule that lists nothing is refused.
@@ -30,7 +29,7 @@
 - A link in a folder that can be passed through but not listed counts as not read.
 - A link may climb out of a locked folder by `..`, which Linux would refuse. The public may have rights that the survey lacks.
 - A pipe, a socket or a device is never opened, and counts as not read. CAMPAIGN/reveals.txt is refused if it's one of those, or a link out of the campaign.
-- A private folder that's missing or can't be read counts as not read, until its reveal date.
+- A private folder that's missing or can't be read counts as not read, until its reveal date. From then on a missing one is ignored, since it may have been moved or removed.
 - An absolute link is inside the campaign if it begins with the campaign's real path, or with the path on the command line.
 - In the report, a backslash is doubled, and each byte that isn't safe to print is written as `\xhh`.
 - A file that can't be opened counts as not read only if a file on the other side has its size.
