@@ -11,6 +11,13 @@ CONTENTS = ["", "otter", "heron", "heroN", "pelican"]
 DATES = ["2027-01-07", "2027-01-08", "2027-01-09", "2027-01-10"]
 
 
+def odd_path(rng, names):
+    """Returns a path for the schedule that may wander, go through links or lead nowhere."""
+    start = rng.choice(["", "", "./", "private/1/../../", f"{os.getcwd()}/"])
+    name = rng.choice(PRIVATE + [name for name in names if name.startswith("private/")])
+    return start + name + rng.choice(["", "", "", "/", "/.", "/a", "/gone"])
+
+
 def make_campaign(rng):
     """Fills the current folder, and returns its reveals."""
     for folder in FOLDERS:
@@ -33,6 +40,10 @@ def make_campaign(rng):
             links.append(path)
 
     reveals = [(rng.choice(DATES), rng.choice(PRIVATE)) for _ in range(rng.randint(1, 4))]
+    if rng.random() < 0.3:
+        reveals.append((DATES[0], "private"))
+    for _ in range(rng.randrange(3)):
+        reveals.append((rng.choice(DATES[:2]), odd_path(rng, files + links)))
     Path("reveals.txt").write_text("".join(f"{date} {folder}\n" for date, folder in reveals))
     return reveals
 

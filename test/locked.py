@@ -30,32 +30,37 @@ def give_up_capabilities():
     os.rmdir("probe")
 
 
-def real_path(at, path, depth=0):
+def real_path(at, path, depth=0, met=None, is_last=True):
     """Follows a path from a folder. Raises PermissionError for a lock, or for leaving the campaign.
 
     It differs from the kernel where NOTES.md says so: `..` needs no permission, and a link is read
-    only in a folder that can be listed.
+    only in a folder that can be listed. `met` gets each name on the way, and whether it ends the path.
     """
     if depth > 40:
         raise OSError(errno.ELOOP, path)
     at = "/" if path.startswith("/") else at
-    for name in path.split("/"):
+    names = path.split("/")
+    for number, name in enumerate(names):
         if not os.path.isdir(at):
             raise NotADirectoryError(at)
         at = os.path.normpath(os.path.join(at, name))
         if not (Path(at).is_relative_to(os.getcwd()) or Path.cwd().is_relative_to(at)):
             raise PermissionError(at)
-        if stat.S_ISLNK(os.lstat(at).st_mode):
+        mode = os.lstat(at).st_mode
+        ends = is_last and set(names[number + 1:]) <= {"", "."}
+        if met is not None and Path(at).is_relative_to(os.getcwd()):
+            met.add((at, ends))
+        if stat.S_ISLNK(mode):
             os.listdir(os.path.dirname(at))
-            at = real_path(os.path.dirname(at), os.readlink(at), depth + 1)
+            at = real_path(os.path.dirname(at), os.readlink(at), depth + 1, met, ends)
     return at
 
 
-def look(folder, name):
+def look(folder, name, met=None):
     """Returns what a name leads to, or None if it leads nowhere."""
     unread = Found("unread", (folder, name))
     try:
-        real = real_path(folder, name)
+        real = real_path(folder, name, met=met)
     except PermissionError:
         return unread
     except OSError:
@@ -75,7 +80,7 @@ def walk(path, found, above=()):
         yield path, found
         if found.kind == "folder":
             for name in os.listdir(found.real):
-                yield from walk(f"{path}/{name}", look(found.real, name), (*above, found.key))
+                yield from walk(os.path.join(path, name), look(found.real, name), (*above, found.key))
 
 
 def best_paths(starts):
@@ -83,7 +88,7 @@ def best_paths(starts):
     best = {}
     for number, start in enumerate(starts):
         found = look(os.getcwd(), start)
-        if found.real is None:
+        if found is None or found.real is None:
             found = Found("unread", (start, number))
         paths = sorted(walk(start, found), key=lambda it: (it[0].count("/"), it[0].split("/")))
         for path, each in paths:
@@ -91,8 +96,41 @@ def best_paths(starts):
     return best
 
 
+def undated(reveals):
+    """Returns the paths in the private folder that have no date, and what couldn't be checked."""
+    lines = set()
+    for _, path in reveals:
+        look(os.getcwd(), path, lines)
+
+    at_risk, unread, checked, queue = [], {}, set(), [(os.getcwd(), "private", "private")]
+    for folder, name, path in queue:
+        met = set()
+        found = look(folder, name, met)
+        names = [at for at, ends in met if ends]
+        if any(Path(at).is_relative_to(top) for at in names for top, ends in lines if ends):
+            continue
+        is_passed = path == "private" or any((at, False) in lines for at in names if at != os.getcwd())
+        if found and found.kind == "unread" and (is_passed or is_refused(folder, name)):
+            unread.setdefault(found.key, path)
+        elif not (found and found.kind == "folder" and is_passed):
+            at_risk.append(path)
+        elif found.key not in checked:
+            checked.add(found.key)
+            queue += [(found.real, each, f"{path}/{each}") for each in sorted(os.listdir(found.real))]
+    return at_risk, unread
+
+
+def is_refused(folder, name):
+    """Whether a lock keeps a name from being followed."""
+    try:
+        real_path(folder, name)
+    except OSError as error:
+        return error.errno == errno.EACCES
+    return False
+
+
 def model(reveals, on):
-    """Returns the pairs of a secret and its exposure, and the paths that can't be read."""
+    """Returns the pairs of a secret and its exposure, the paths not read and those at risk."""
     public = best_paths(["public"])
     latest_first = sorted(reveals, key=lambda reveal: reveal[0], reverse=True)
     private = best_paths([folder for date, folder in latest_first if on < date])
@@ -111,7 +149,10 @@ def model(reveals, on):
                 gaps |= locked
                 if not locked and Path(file.real).read_bytes() == Path(secret.real).read_bytes():
                     exposures.append((secret_path, path))
-    return sorted(exposures), sorted(shown[key] for key in gaps)
+
+    at_risk, unchecked = undated(reveals)
+    not_read = unchecked | {key: shown[key] for key in gaps}
+    return sorted(exposures), sorted(not_read.values()), sorted(at_risk)
 
 
 def survey(on):
@@ -133,7 +174,7 @@ def check(rng, reveals, on):
     for folder in reversed(locked_folders):
         os.chmod(folder, rng.choice([0o000, 0o100, 0o400]))
     try:
-        exposures, gaps = model(reveals, on)
+        exposures, gaps, risks = model(reveals, on)
         run = survey(on)
     finally:
         for folder in locked_folders:
@@ -147,7 +188,9 @@ def check(rng, reveals, on):
     ]
     not_read = re.findall(r"^  (\S+): ", run.stdout.partition("Not read:\n")[2], re.M)
     assert (sorted(reported), sorted(not_read)) == (exposures, gaps), (exposures, gaps, run)
-    assert run.returncode == (1 if exposures else 3 if gaps else 0), run
+    at_risk = re.findall(r"^  (\S+): it (?:has no reveal date|leads into)", run.stdout, re.M)
+    assert sorted(at_risk) == risks, (risks, run)
+    assert run.returncode == (1 if exposures else 3 if gaps or risks else 0), run
 
     # Whatever the model says, no lock can make a campaign clear, or make one exposed.
     assert run.returncode in (unlocked.returncode, 3), (unlocked, run)

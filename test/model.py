@@ -10,14 +10,11 @@ import subprocess
 from pathlib import Path
 
 from campaigns import check_many
+from risks import is_outside, undated
 
 
 def identity(path):
     return os.stat(path).st_ino
-
-
-def is_outside(path):
-    return not Path(os.path.realpath(path)).is_relative_to(os.getcwd())
 
 
 def paths_from(path, above=()):
@@ -26,7 +23,7 @@ def paths_from(path, above=()):
         yield path
     elif os.path.isdir(path) and identity(path) not in above:
         for name in os.listdir(path):
-            yield from paths_from(f"{path}/{name}", (*above, identity(path)))
+            yield from paths_from(os.path.join(path, name), (*above, identity(path)))
 
 
 def entries_on(path):
@@ -82,8 +79,21 @@ def check(reveals, on):
         assert (until, secret) in private, run
 
     has_left = any(map(is_outside, public + [path for _, path in private]))
-    assert run.returncode == (1 if expected else 3 if has_left else 0), run
-    assert ("Not read:" in run.stdout) == has_left, run
+    has_missing = any(on < date and not os.path.exists(path) for date, path in reveals)
+    no_date, unchecked = undated(reveals)
+    has_gaps = bool(has_left or has_missing or unchecked)
+    risks = sorted(f"  {path}: it has no reveal date" for path in no_date)
+    assert run.returncode == (1 if expected else 3 if has_gaps or risks else 0), (risks, run)
+    assert ("Not read:" in run.stdout) == has_gaps, run
+    assert run.stdout.partition("At risk:\n")[2].partition("\n\n")[0] == "\n".join(risks), (risks, run)
+
+    # Whatever the model says, each file that's stored in a clear campaign's private folder is one
+    # that some line leads to.
+    if run.returncode == 0:
+        scheduled = {identity(path) for _, folder in reveals for path in paths_from(folder)
+                     if not is_outside(path)}
+        stored = [f"{folder}/{name}" for folder, _, names in os.walk("private") for name in names]
+        assert all(os.path.islink(path) or identity(path) in scheduled for path in stored), run
 
     # Every route to an exposure is made of entries that the report shows.
     others = re.findall(r"^  (\S+) also leads to (\S+)$", run.stdout, re.M)
@@ -104,9 +114,9 @@ def check(reveals, on):
         named = [path for *_, path in reported] + [other for other, _ in others]
         for path in sorted(set(map(place_to_cut, named)), reverse=True):
             remove(path)
-        assert check(reveals, on) in (0, 3), run
-    return "other routes" if others else run.returncode
+        assert check(reveals, on) in (0, 3, "at risk"), run
+    return "other routes" if others else "at risk" if risks else run.returncode
 
 
 cases = check_many(range(600), lambda _, reveals, on: check(reveals, on))
-assert min(cases[0], cases[1], cases[3], cases["other routes"]) >= 10, cases
+assert min(cases[0], cases[1], cases[3], cases["other routes"], cases["at risk"]) >= 10, cases

@@ -1,0 +1,58 @@
+"""A slow model of what's at risk in the current folder. The kernel follows the links."""
+import os
+import re
+from pathlib import Path
+
+
+def is_outside(path):
+    return not Path(os.path.realpath(path)).is_relative_to(os.getcwd())
+
+
+def without_ending(path):
+    return re.sub(r"(/\.?)+$", "", path)
+
+
+def target_of(link):
+    return os.path.join(os.path.dirname(link), os.readlink(link))
+
+
+def names_of(path, earlier=()):
+    """Returns where a path's last name really is, and then each name that links lead on to."""
+    path = without_ending(path)
+    folder, name = os.path.split(path)
+    real = os.path.normpath(os.path.join(os.path.realpath(folder), name))
+    if not (os.path.lexists(path) and Path(real).is_relative_to(os.getcwd())) or real in earlier:
+        return []
+    return [real] + (names_of(target_of(real), (*earlier, real)) if os.path.islink(real) else [])
+
+
+def passed_by(path, links=()):
+    """Yields each name that a path, or the target of a link on it, goes on from."""
+    parts = without_ending(path).split("/")
+    for end in range(1, len(parts) + 1):
+        names = names_of("/".join(parts[:end]))
+        if end < len(parts):
+            yield from names
+        if names and os.path.islink(names[0]) and names[0] not in links:
+            yield from passed_by(target_of(names[0]), (*links, names[0]))
+
+
+def undated(reveals):
+    """Returns the paths in the private folder that have no date, and those that can't be checked."""
+    dated = [name for _, path in reveals for name in names_of(path)]
+    passed = {name for _, path in reveals for name in passed_by(path)} - {os.getcwd()}
+
+    at_risk, unread, checked, queue = [], [], set(), ["private"]
+    for path in queue:
+        names = names_of(path)
+        if any(Path(name).is_relative_to(top) for name in names for top in dated):
+            continue
+        is_passed = path == "private" or any(name in passed for name in names)
+        if is_passed and is_outside(path):
+            unread.append(path)
+        elif not (is_passed and os.path.isdir(path)):
+            at_risk.append(path)
+        elif names[-1] not in checked:
+            checked.add(names[-1])
+            queue += [f"{path}/{name}" for name in sorted(os.listdir(path))]
+    return at_risk, unread
