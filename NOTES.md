@@ -1,7 +1,7 @@
 # Notes
 
 ## Open questions
-- **Should a private folder that the schedule leaves out stop a CLEAR?** It doesn't, since only the schedule says what's private. So a forgotten line leaves a day unprotected with no warning, and so does a reveal that's run into a comment, as `cat` does if a schedule ends in a comment with no line break. The alternative is an option that names a folder, all of whose contents must be listed.
+- **Does a hard link or a broken link in the private folder have a date?** Only if a line names it, or a folder above it. So a hard link to a dated file is at risk, and so is a link to a day's art that isn't saved yet. The alternative is to give each the date of what it stands for.
 - **Is a link to a secret that isn't there yet an exposure?** It isn't. A public link to a private folder that has no files, or to a private file that's still to be made, is CLEAR today and exposes the file as soon as it's saved. The alternative is to report any route into a folder that's still secret.
 
 ## Rules that must always hold
@@ -11,6 +11,7 @@
 4. A file under several reveal dates stays secret until the latest.
 5. The campaign is never called clear while a reachable folder remains unread.
 6. The survey changes nothing, and explores nothing outside the campaign folder.
+7. The campaign is never clear while something in the private folder has no reveal date.
 
 ## Other rules
 - A file stops being secret on its reveal date, and not the day after.
@@ -18,7 +19,10 @@
 - What a private folder links to is secret. So a link from it to public art makes that art an exposure, and a link from each day to the day before keeps every past day secret until the last date.
 - A link that leaves the campaign isn't followed, and counts as not read, since what it leads to could be a copy.
 - A path through more than 40 links, or of more than 4,095 bytes, is a route. Linux refuses it whole, but it works a folder at a time. It's given as the shortest even if a longer path would open whole, which then appears under "Other routes".
-- An option that's given twice is refused. A survey has one date, one public folder and one schedule.
+- A name in the private folder has a date if a line of the schedule, past or future, names or leads to it or to a folder above it. So does a symbolic link to something that has one. A folder that a line passes through, or a link to one, is checked name by name. Any other name is at risk. Nothing beneath it is listed, and it doesn't become secret.
+- A line passes through each folder that its path enters and goes on from, even if it then turns back by `..` or leads nowhere. A folder that has several names is checked once, by its shortest path.
+- A folder that this check can't read counts as not read, once, after the other such places. So does a link that it can't follow, and a missing private folder if `--private` was given. If the private folder is a file, that file needs a date.
+- An option that's given twice is refused. A survey has one date, one public folder, one private folder and one schedule.
 - A path's length is the number of names in it. Of two that tie, the first in name order is given.
 - A schedule that lists nothing is refused.
 - The public path, or a private one, may name a single file.

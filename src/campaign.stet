@@ -21,6 +21,8 @@ pub type Campaign {
 // Where a path leads. A path that's inside starts at the campaign folder, and has no link in it.
 pub type Destination = inside(path: Text, Metadata) | outside(absolute_path: Text) | nowhere
 
+pub fn leads_outside(target: Str) -> Text { "it leads outside the campaign folder, to {target}" }
+
 pub fn Campaign.open(path: Path) -> Campaign {
   given = path.display()
   Campaign {
@@ -124,6 +126,12 @@ pub fn Campaign.resolve(self, folder: Str, path: Str) -> Destination {
     Campaign.metadata never failed and Campaign.link_target never failed
   }
 
+  @follow(folder, path, (_, _) => {})
+}
+
+// The same, and it tells `meet` the path of each name that it finds inside the campaign, and
+// whether that's the last that was left to follow. The last may be a link, and then there are more.
+pub fn Campaign.follow(self, folder: Str, path: Str, meet: fn(Str, Bool)) -> Destination {
   var trail = Trail { at: @home + names_in(folder) }, links_followed = 0
   @turn_onto(edit trail, path)
   while trail.ahead.pop() is some(part) {
@@ -141,6 +149,7 @@ pub fn Campaign.resolve(self, folder: Str, path: Str) -> Destination {
 
     here = trail.at[@home.size..].join("/")
     details = @metadata(here) else return :nowhere
+    meet(here, not trail.ahead.any(is_name))
     match details.kind {
       :folder => {}
       :link => {

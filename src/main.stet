@@ -2,6 +2,7 @@ import cli
 import file_details
 import io
 import time { Date }
+import ./audit
 import ./campaign { Campaign }
 import ./contents
 import ./report { Report }
@@ -11,12 +12,13 @@ import ./schedule_file
 import ./survey { Survey, Verdict }
 
 // Finds every route from a campaign's public folder to files that are still secret.
-// Exits with 0 if it's clear, 1 if something is exposed, 3 if none was found but something couldn't
-// be read, and 2 if the survey couldn't be made.
+// Exits with 0 if it's clear, 1 if something is exposed, 3 if none was found but something is at
+// risk or couldn't be read, and 2 if the survey couldn't be made.
 data Options {
   campaign: cli.File,
   on: Date,                      // the date to check, such as 2027-01-07
   public_path: Text = "public",  // the public folder, from the campaign folder
+  private_path: Text?,           // where each name needs a reveal date, if not CAMPAIGN/private
   reveals: cli.File?,            // the reveal dates, if they aren't in CAMPAIGN/reveals.txt
 }
 
@@ -24,6 +26,7 @@ Options is cli.Cli {
   campaign as "CAMPAIGN",
   on as "--on DATE",
   public_path as "--public FOLDER",
+  private_path as "--private FOLDER",
   reveals as "--reveals FILE"
 }
 
@@ -113,11 +116,13 @@ fn run(options: Options) -> Verdict {
   reveals = schedule.still_secret(all_reveals, options.on)
   private_paths = reveals.map(each => each.folder)
   tree = scan.scan(campaign, options.public_path, private_paths)
+  var names = audit.check(campaign, all_reveals, options.private_path)
   survey = Survey.new(tree, reveals)
   readings = contents.read_all(campaign, tree.nodes, survey.files_to_compare())
 
   // A file that moves during a scan can dodge it, so a second scan has to see just the same.
   changed = tree.first_change(scan.scan(campaign, options.public_path, private_paths))
+  names.confirm(audit.check(campaign, all_reveals, options.private_path), options.private_path)
 
   // A new release mustn't leave one version's files to be judged by another's schedule.
   if not campaign.is_still_at(options.campaign.path()) { fail Unsettled.campaign_replaced }
@@ -125,7 +130,7 @@ fn run(options: Options) -> Verdict {
     fail Unsettled.schedule_changed
   }
 
-  findings = survey.findings(readings, changed)
+  findings = survey.findings(readings, changed, names)
   io.write_stdout(
     Report { survey, public_path: options.public_path, on: options.on }.text(findings)
   )

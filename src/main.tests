@@ -137,7 +137,7 @@ test "a file that can't be read matters only if it could be a copy" with scenari
 
       INCOMPLETE on 2027-01-08: no exposure found, but 1 place not read
       """)
-    write("game/reveals.txt", "2027-01-09 private/long")
+    write("game/reveals.txt", "2027-01-01 private\n2027-01-09 private/long")
     write("game/private/long/answer", "pelican")
     expect_clear("2027-01-08")
   })
@@ -197,7 +197,7 @@ test "a folder that can't be read keeps the campaign from being clear" with scen
 
 test "a missing private folder matters only until its date" with scenarios {
   with_game(() => {
-    write("other.txt", "2027-01-08 privat/8")
+    write("other.txt", "2027-01-01 private\n2027-01-08 privat/8")
     expect run_command("game --on 2027-01-07 --reveals other.txt") == CommandResult {
       exit_code: 3,
       stdout: "Not read:\n  privat/8: it doesn't exist\n\n"
@@ -225,6 +225,7 @@ test "an option that's given twice is refused, and not half surveyed" with scena
     (option, arguments) = each(
       ("--public", "--on 2027-01-07 --public public --public www"),
       ("--reveals", "--on 2027-01-07 --reveals 9.txt --reveals 8.txt"),
+      ("--private", "--on 2027-01-07 --private private --private www"),
       ("--on", "--on 2027-01-07 --on 2027-01-09"),
     )
     expect run_command("game {arguments}") == CommandResult {
@@ -282,7 +283,13 @@ test "a reveal that's run into the line above isn't lost on that line's date" wi
         + "can't be found, and may be two lines run together\n",
     }
 
-    expect_clear("2027-01-09")
+    expect_report("2027-01-09", 3, """
+      At risk:
+        private/8: it has no reveal date
+        private/9: it has no reveal date
+
+      INCOMPLETE on 2027-01-09: no exposure found, but 2 places at risk
+      """)
   })
 }
 
@@ -294,6 +301,7 @@ test "a folder's name may have a later date in it" with scenarios {
       "game/reveals.txt",
       """
         2027-01-08 private/2027-01-09 preview
+        2027-01-01 private
         2027-01-01 removed/2027-01-09
         2027-01-01 removed/2027-01-02 preview
         """,
@@ -416,6 +424,36 @@ test "the private folder may be missing, unless the option names it" with scenar
   })
 }
 
+test "the lines at risk are escaped, and in byte order" with scenarios {
+  with_game(() => {
+    for name in ["a", "a.txt", "B", "\nCLEAR"] { write("game/private/{name}") }
+    expect_report("2027-01-07", 3, """
+      At risk:
+        private/B: it has no reveal date
+        private/\\x0aCLEAR: it has no reveal date
+        private/a.txt: it has no reveal date
+        private/a: it has no reveal date
+
+      INCOMPLETE on 2027-01-07: no exposure found, but 4 places at risk
+      """)
+  })
+}
+
+test "a private folder that can't be listed is one place not read, whoever needs it"
+    with scenarios {
+  with_game(() => {
+    file_details.chmod("game/private", 0o100)
+    shown = each("private", "public/all")
+    if shown == "public/all" { link("game/public/all", "../private") }
+    expect_report("2027-01-07", 3, """
+      Not read:
+        {shown}: access is denied
+
+      INCOMPLETE on 2027-01-07: no exposure found, but 1 place not read
+      """)
+  })
+}
+
 type Day = Int where 1 <= it <= 4
 
 // What may be left between two reveals, once a schedule has been pasted, joined or converted.
@@ -436,7 +474,7 @@ test "a listed folder is never clear before its date, whatever comes between the
   lines: [(Day, Separator); 3],
   on: Day,
 ) with scenarios {
-  with_game(() => {
+  with_files("", [], () => {
     var text = ""
     for number, (day, separator) in lines {
       write("game/private/{number}/answer", "answer {number}")
@@ -474,6 +512,39 @@ test "a copy that's moved at any point in a survey can't make it clear" with sce
     if operation == operations { expect moved is none }
     expect result.exit_code == 1
       or (result.exit_code == 3 and result.stdout.contains(": it changed during the survey\n"))
+  })
+}
+
+// Runs a scene with a campaign whose only fault is that private/z/9 has no date.
+fn with_forgotten_day(scene: fn()) {
+  files = [("private/a/1", "stoat"), ("private/z/9", "heron"), ("public/teaser", "heron")]
+  with_files("2027-01-01 private/a/1\n2027-01-01 private/z/2", files, scene)
+}
+
+test "a day with no date that's moved at any point in a survey can't make it clear" with scenarios {
+  with_forgotten_day(() => {
+    operation = each(1..=operations)
+    (result, moved) = sim.pause_at_file_operation(
+      operation,
+      1m,
+      () => run_command("game --on 2027-01-08"),
+      _ => io.rename("game/private/z/9", "game/private/a/9"),
+    )
+
+    if operation == operations { expect moved is none }
+    expect result.exit_code == 3
+  })
+}
+
+test "a disk that fails at any point in a survey can't hide a day with no date" with scenarios {
+  with_forgotten_day(() => {
+    operation = each(0..=operations)
+    main_host().edit_disk(disk => { disk.failing_calls = [operation] })
+    code = run_command("game --on 2027-01-08").exit_code
+    has_failed = main_host().edit_disk(disk => replace(edit disk.failing_calls, []).is_empty())
+
+    if operation == operations { expect not has_failed }
+    if has_failed { expect code is 2 | 3 } else { expect code == 3 }
   })
 }
 

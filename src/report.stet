@@ -4,7 +4,7 @@ import time { Date }
 import ./campaign { join }
 import ./detours
 import ./routes { Routes, Step }
-import ./survey { Findings, Leak, Survey }
+import ./survey { Findings, Leak, Risk, Survey }
 import ./tree { NodeId }
 
 pub data Report { survey: read Survey, public_path: Str, on: Date }
@@ -13,8 +13,11 @@ pub fn Report.text(self, findings: Findings) -> Text {
   var paragraphs = findings.leaks.map(leak => @leak(leak))
   exposures = findings.leaks.flat_map(leak => leak.exposures)
   other_routes = detours.find(@survey.public_routes, exposures).map(step => @detour(step))
-  gaps = findings.gaps.map(gap => "  {@any_path_to(gap.node)}: {escape(gap.why)}\n")
+  risks = findings.risks.map(risk => @risk(risk)).sorted()
+  gaps = findings.gaps.map(gap => line(@any_path_to(gap.node), gap.why))
+    + findings.unaudited.map(unread => line(escape(unread.place.shown), unread.why))
   if not other_routes.is_empty() { paragraphs.push("Other routes:\n" + other_routes.join("")) }
+  if not risks.is_empty() { paragraphs.push("At risk:\n" + risks.join("")) }
   if not gaps.is_empty() { paragraphs.push("Not read:\n" + gaps.join("")) }
   paragraphs.push("{@summary(findings)}\n")
   paragraphs.join("\n")
@@ -41,6 +44,14 @@ fn Report.detour(self, step: Step) -> Text {
   "  {path} also leads to {@public_path_to(found.entry_at(step).node)}\n"
 }
 
+fn Report.risk(self, risk: Risk) -> Text {
+  match risk {
+    :undated(path) => line(escape(path), "it has no reveal date")
+  }
+}
+
+fn line(escaped_path: Str, why: Str) -> Text { "  {escaped_path}: {escape(why)}\n" }
+
 // Names the first symbolic link on a public route, which is likely the thing to remove.
 fn Report.first_link_note(self, steps: [Step]) -> Text {
   found = @survey.public_routes
@@ -50,13 +61,20 @@ fn Report.first_link_note(self, steps: [Step]) -> Text {
 }
 
 fn Report.summary(self, findings: Findings) -> Text {
-  exposures = findings.leaks.sum(leak => leak.exposures.size).with_noun("early exposure")
-  unread = "{findings.gaps.size.with_noun("place")} not read"
+  exposures = findings.leaks.sum(leak => leak.exposures.size)
+  unread = findings.gaps.size + findings.unaudited.size
+  var counts = List<Text>()
+  if exposures > 0 { counts.push(exposures.with_noun("early exposure")) }
+  if findings.risks.size > 0 {
+    counts.push("{findings.risks.size.with_noun("place")} at risk")
+  }
+
+  if unread > 0 { counts.push("{unread.with_noun("place")} not read") }
+  counted = counts.join(", and ")
   match findings.verdict() {
     :clear => "CLEAR on {@on}: nothing secret can be reached"
-    :incomplete => "INCOMPLETE on {@on}: no exposure found, but {unread}"
-    :exposed if findings.gaps.is_empty() => "EXPOSED on {@on}: {exposures}"
-    :exposed => "EXPOSED on {@on}: {exposures}, and {unread}"
+    :incomplete => "INCOMPLETE on {@on}: no exposure found, but {counted}"
+    :exposed => "EXPOSED on {@on}: {counted}"
   }
 }
 

@@ -1,8 +1,8 @@
 // Lists everything that can be reached from the public and private folders. It opens no files.
 // Whatever can't be examined becomes an unread node, so that nothing is left out silently.
 import unix { Metadata }
-import ./campaign { Campaign, Destination, Listing, join }
-import ./tree { Entry, Node, NodeId, Stamp, Tree }
+import ./campaign { Campaign, Destination, Listing, join, leads_outside }
+import ./tree { Entry, Node, NodeId, Tree, stamp_of }
 
 // A folder is known by its path and not by its inode, since a folder that's mounted in two places
 // can have different mounts below it, and its links can lead to different files.
@@ -177,7 +177,7 @@ fn Scanner.add_destination(edit self, path: Str, destination: Destination) -> No
 
   match destination {
     :inside(real_path, details) => @add_found(real_path, details)
-    :outside(target) => @add_unread(path, "it leads outside the campaign folder, to {target}")
+    :outside(target) => @add_unread(path, leads_outside(target))
     :nowhere => none
   }
 }
@@ -186,8 +186,8 @@ fn Scanner.add_found(edit self, path: Str, details: Metadata) -> NodeId {
   claim only_adds(old @nodes, @nodes)
   claim result < @nodes.size and shows(@nodes[result], path, details)
 
-  Metadata { device, inode, changed, size, .. } = details
-  stamp = Stamp { device, inode, changed }
+  Metadata { device, inode, size, .. } = details
+  stamp = stamp_of(details)
   match details.kind {
     :folder => @add_once(:folder(path), Node { path, kind: :folder, stamp })
     :file => @add_once(:file(device, inode), Node { path, kind: :file(size), stamp })

@@ -2,7 +2,7 @@
 import file_details
 import io
 import ./campaign { Campaign }
-import ./tree { Stamp }
+import ./tree { Stamp, stamp_of }
 
 const own_name = "reveals.txt"
 
@@ -20,5 +20,5 @@ pub fn stamp(campaign: Campaign, named: Path?) -> Stamp? {
   }
 
   if details.kind is not :file { return none }
-  Stamp { device: details.device, inode: details.inode, changed: details.changed }
+  stamp_of(details)
 }

@@ -1,5 +1,6 @@
 // Decides what's exposed, and whether the campaign is clear. It uses no ports.
 import time { Date }
+import ./audit { Audit, Unread }
 import ./contents { Digest, Readings }
 import ./routes { Routes, Step, is_route, misses_no_route, search }
 import ./schedule { Reveal }
@@ -23,7 +24,15 @@ pub data Gap { node: NodeId, why: Text }
 // secrets have the latest date first, and the public files have the shortest path first.
 pub data Leak { secrets: List<NodeId>, exposures: List<NodeId> }
 
-pub data Findings { leaks: List<Leak>, gaps: List<Gap> }
+// A place where nothing is exposed yet, but something may get out.
+pub type Risk = undated(path: Text)
+
+pub data Findings {
+  leaks: List<Leak>,
+  risks: List<Risk> = [],
+  gaps: List<Gap>,
+  unaudited: List<Unread> = [],  // What the audit couldn't read, if it isn't a gap already.
+}
 
 pub type Verdict = clear | exposed | incomplete
 
@@ -146,7 +155,12 @@ fn files_by_size(found: Routes) -> Map<Int, List<NodeId>> {
 }
 
 // `changed` is a node that has changed since the scan, if any has.
-pub fn Survey.findings(self, readings: Readings, changed: NodeId? = none) -> Findings {
+pub fn Survey.findings(
+  self,
+  readings: Readings,
+  changed: NodeId? = none,
+  audit: Audit = Audit {},
+) -> Findings {
   proved require every file: NodeId, secret: NodeId {
     if @may_be_copy(file, secret) { readings.has(file) and readings.has(secret) }
   }
@@ -178,12 +192,18 @@ pub fn Survey.findings(self, readings: Readings, changed: NodeId? = none) -> Fin
 
   claim if result.verdict() is :clear { changed is none }
 
+  // Nor while something in the private folder has no reveal date, or may have none.
+  claim if result.verdict() is :clear { audit.undated.is_empty() and audit.unread.is_empty() }
+
   // There's no false alarm, and a gap doesn't drown out an exposure.
   claim (result.verdict() is :exposed)
     == any file: NodeId, secret: NodeId { @exposes(readings, file, secret) }
 
   claim if result.verdict() is :incomplete {
-    changed is not none or any id, _ in @public_routes.nodes { @is_gap(readings, id) }
+    changed is not none
+      or not result.risks.is_empty()
+      or not audit.unread.is_empty()
+      or any id, _ in @public_routes.nodes { @is_gap(readings, id) }
   }
 
   // All that wasn't read is listed, and nothing else is.
@@ -198,7 +218,13 @@ pub fn Survey.findings(self, readings: Readings, changed: NodeId? = none) -> Fin
     @exposes(readings, leaks[0].exposures[0], leaks[0].secrets[0])
   }
 
-  Findings { leaks, gaps }
+  gap_paths = Set.of(gaps.map(gap => @public_routes.nodes[gap.node].path))
+  Findings {
+    leaks,
+    risks: audit.undated.map(path => Risk.undated(path)),
+    gaps,
+    unaudited: audit.unread.filter(unread => not gap_paths.has(unread.place.path)),
+  }
 }
 
 // What a file gives away. One that wasn't read can still match itself.
@@ -260,5 +286,10 @@ fn Survey.gaps(self, readings: Readings) -> List<Gap> {
 }
 
 pub fn Findings.verdict(self) -> Verdict {
-  if not @leaks.is_empty() { :exposed } else if not @gaps.is_empty() { :incomplete } else { :clear }
+  if not @leaks.is_empty() { return :exposed }
+  if @risks.is_empty() and @gaps.is_empty() and @unaudited.is_empty() {
+    :clear
+  } else {
+    :incomplete
+  }
 }

@@ -1,6 +1,7 @@
 // What was seen of a campaign, as plain values. Links make it a graph, which may have cycles. Each
 // folder and file is one node, however many names lead to it.
 import system { FileTime }
+import unix { Metadata }
 
 // A position in the list of nodes.
 pub type NodeId = Size
@@ -21,6 +22,10 @@ pub data Entry { name: Text, node: NodeId, is_link: Bool = false }
 
 // Tells one version of a file or a folder from another. No tool can set the time of a change back.
 pub data Stamp { device: Int, inode: Int, changed: FileTime }
+
+pub fn stamp_of(details: Metadata) -> Stamp {
+  Stamp { device: details.device, inode: details.inode, changed: details.changed }
+}
 
 // Returns a node that a later scan saw differently. One change can renumber all the nodes after it,
 // so only the first difference means anything.

@@ -1,0 +1,134 @@
+// Checks that each name in the private folder has a reveal date. It opens no files, and makes
+// nothing secret.
+import ./campaign { Campaign, Destination, join, leads_outside }
+import ./schedule { Reveal }
+import ./tree { Stamp, stamp_of }
+
+const default_folder = "private"
+
+// `shown` is a path from the private folder as the user spelled it. `path` is where that really is.
+pub data Place { shown: Text, path: Text }
+
+pub data Unread { place: Place, why: Text }
+
+pub data Audit {
+  undated: List<Text> = [],
+  unread: List<Unread> = [],
+  folders: Map<Text, Stamp> = Map(),  // Those that were looked into, for a second audit to compare.
+}
+
+// The names that were met in following a path. Each is a path from the campaign folder, with no
+// link before its last name.
+data Way {
+  passed: List<Text>,  // The folders and links that the path goes on from.
+  named: List<Text>,   // The path's last name, and each that links lead on to.
+  end: End,
+}
+
+type End = reached(Destination) | failed(why: Text)
+
+fn way_of(campaign: Campaign, folder: Str, path: Str) -> Way {
+  var passed = List<Text>(), named = List<Text>()
+  destination = campaign.follow(folder, path, (name, is_last) => {
+    if is_last { named.push(name) } else { passed.push(name) }
+  }) catch e {
+    return Way { passed, named, end: :failed("{e.reason}") }
+  }
+
+  // A path such as `.` or `a/..` leads to a folder without ending in its name.
+  if destination is :inside(real_path, _) { named.push_unique(real_path) }
+  Way { passed, named, end: :reached(destination) }
+}
+
+// What the schedule's lines name or lead to, and what they pass through.
+data Lines { dated: Set<Text> = Set(), passed: Set<Text> = Set() }
+
+fn follow_lines(campaign: Campaign, reveals: [Reveal]) -> Lines {
+  var lines = Lines {}
+  for listed in reveals {
+    way = way_of(campaign, "", listed.folder)
+    lines.dated.extend(way.named)
+    lines.passed.extend(way.passed)
+  }
+
+  lines
+}
+
+// Whether a line gives a date to the path, or to a folder above it.
+fn Lines.gives_date(self, path: Str) -> Bool {
+  for at, byte in path.bytes {
+    if byte == '/' and @dated.has(path[..at]) { return true }
+  }
+
+  @dated.has(path) or @dated.has("")
+}
+
+type Standing = dated | undated | look_inside(path: Text, Stamp) | unread(why: Text)
+
+// The private folder itself is looked into whether or not a line passes through it.
+fn Lines.standing_of(self, way: Way, is_top: Bool = false) -> Standing {
+  if way.named.any(name => @gives_date(name)) { return :dated }
+  is_passed = is_top or way.named.any(name => @passed.has(name))
+  match way.end {
+    :failed(why) => :unread(why)
+    :reached(:inside(path, details)) if is_passed and details.kind is :folder =>
+      :look_inside(path, stamp_of(details))
+    :reached(:outside(target)) if is_passed => :unread(leads_outside(target))
+    :reached(_) => :undated
+  }
+}
+
+// `reveals` are all of the schedule's, past or future. `named_folder` is the private folder, if the
+// user gave one. Each folder is looked into once, by its shortest path.
+pub fn check(campaign: Campaign, reveals: [Reveal], named_folder: Text?) -> Audit {
+  top = named_folder else default_folder
+  top_place = Place { shown: top, path: top }
+  top_way = way_of(campaign, "", top)
+  if top_way.end is :reached(:nowhere) {
+    if named_folder is none { return Audit {} }
+    return Audit { unread: [Unread { place: top_place, why: "it doesn't exist" }] }
+  }
+
+  lines = follow_lines(campaign, reveals)
+  var audit = Audit {}, waiting = Deque<Place>()
+  audit.record(top_place, lines.standing_of(top_way, is_top: true), edit waiting)
+  while waiting.pop_front() is some(folder) {
+    listing = campaign.list(folder.path) catch e {
+      audit.unread.push(Unread { place: folder, why: "{e.reason}" })
+      continue
+    }
+
+    for name in listing.names {
+      place = Place {
+        shown: join(folder.shown.trim_suffix("/"), name),
+        path: join(folder.path, name),
+      }
+
+      audit.record(place, lines.standing_of(way_of(campaign, folder.path, name)), edit waiting)
+    }
+  }
+
+  audit
+}
+
+// A name that moves during an audit can dodge it, so a later one has to see just the same.
+pub fn Audit.confirm(edit self, later: Audit, named_folder: Text?) {
+  if self == later { return }
+  top = named_folder else default_folder
+  @unread.push(Unread {
+    place: Place { shown: top, path: top },
+    why: "it changed during the survey",
+  })
+}
+
+fn Audit.record(edit self, take place: Place, standing: Standing, edit waiting: Deque<Place>) {
+  match standing {
+    :dated => {}
+    :undated => @undated.push(place.shown)
+    :unread(why) => @unread.push(Unread { place, why })
+    :look_inside(path, stamp) => if not @folders.has(path) {
+      @folders[path] = stamp
+      waiting.push_back(Place { shown: place.shown, path })
+    }
+  }
+}
