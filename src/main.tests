@@ -454,6 +454,64 @@ test "a private folder that can't be listed is one place not read, whoever needs
   })
 }
 
+// Runs a scene with a campaign whose only day is private/9, which starts out empty.
+fn with_one_day(scene: fn()) {
+  with_files("2027-01-09 private/9", [], () => {
+    io.make_folders("game/private/9")
+    scene()
+  })
+}
+
+fn expect_lead(path: Str) {
+  expect_report("2027-01-07", 3, """
+    At risk:
+      {path}: it leads into a folder that's secret until 2027-01-09
+
+    INCOMPLETE on 2027-01-07: no exposure found, but 1 place at risk
+    """)
+}
+
+test "a link to art that isn't saved yet is at risk, until its date" with scenarios {
+  with_one_day(() => {
+    write("game/private/9/answer", "heron")
+    link("game/public/a", each("../private/9/art.png", "../private/9/art/big.png"))
+    expect_lead("public/a")
+    expect_clear("2027-01-09")
+  })
+}
+
+test "only the first name that leads into an empty secret folder is at risk" with scenarios {
+  with_one_day(() => {
+    io.make_folders("game/private/9/art")
+    (target, path) = each(("../private/9", "public/a"), ("../private", "public/a/9"))
+    link("game/public/a", target)
+    expect_lead(path)
+  })
+}
+
+test "a link that already exposes a file isn't also at risk" with scenarios {
+  with_one_day(() => {
+    write("game/private/9/answer", "heron")
+    io.make_folders("game/private/9/art")
+    link("game/public/a", "../private/9")
+    expect_report("2027-01-07", 1, """
+      private/9/answer is secret until 2027-01-09
+        same file: public/a/answer (through the link public/a)
+
+      EXPOSED on 2027-01-07: 1 early exposure
+      """)
+  })
+}
+
+test "a broken link that no secret can mend isn't at risk" with scenarios {
+  with_one_day(() => {
+    write("game/private/9/answer", "heron")
+    link("game/private/today", "9")
+    link("game/public/a", each("missing.png", "../private/9/answer/a", "../private/9/../10", "a"))
+    expect_clear("2027-01-07")
+  })
+}
+
 type Day = Int where 1 <= it <= 4
 
 // What may be left between two reveals, once a schedule has been pasted, joined or converted.
