@@ -7,6 +7,7 @@ from pathlib import Path
 FOLDERS = ["public", "public/a", "public/a/b", "public/c", "private", "private/1", "private/2",
            "private/2/a", "shared"]
 PRIVATE = ["private", "private/1", "private/2", "private/2/a"]
+UNSAVED = ["private/1/new", "private/2/new", "private/2/a/new"]
 CONTENTS = ["", "otter", "heron", "heroN", "pelican"]
 DATES = ["2027-01-07", "2027-01-08", "2027-01-09", "2027-01-10"]
 
@@ -33,7 +34,7 @@ def make_campaign(rng):
         elif choice < 0.5:
             os.link(rng.choice(files), path)
         else:
-            target = rng.choice(FOLDERS + files + links + [".", "..", "missing", path])
+            target = rng.choice(FOLDERS + files + links + UNSAVED + [".", "..", "missing", path])
             start = rng.choice([os.getcwd(), os.path.relpath(".", folder)])
             ending = rng.choice(["", "", "", "/", "/a", "/../a"]) if target != "." else ""
             os.symlink(f"{start}/{target}{ending}", path)

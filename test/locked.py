@@ -110,7 +110,7 @@ def undated(reveals):
         if any(Path(at).is_relative_to(top) for at in names for top, ends in lines if ends):
             continue
         is_passed = path == "private" or any((at, False) in lines for at in names if at != os.getcwd())
-        if found and found.kind == "unread" and (is_passed or is_refused(folder, name)):
+        if found and found.kind == "unread" and (is_passed or failure(folder, name, errno.EACCES)):
             unread.setdefault(found.key, path)
         elif not (found and found.kind == "folder" and is_passed):
             at_risk.append(path)
@@ -120,13 +120,24 @@ def undated(reveals):
     return at_risk, unread
 
 
-def is_refused(folder, name):
-    """Whether a lock keeps a name from being followed."""
+def failure(folder, name, code):
+    """Returns the path at which following a name fails with an error code, if it does."""
     try:
         real_path(folder, name)
     except OSError as error:
-        return error.errno == errno.EACCES
-    return False
+        return error.filename if error.errno == code else None
+
+
+def leads(public, private):
+    """Yields each public path that leads into a secret folder, and to nothing that's there."""
+    names = [(os.getcwd(), "public", "public")] + [
+        (found.real, name, f"{path}/{name}") for path, found in public.values()
+        if found.kind == "folder" and found.key not in private for name in os.listdir(found.real)]
+    for folder, name, path in names:
+        found, missing = look(folder, name), failure(folder, name, errno.ENOENT)
+        key = os.path.dirname(missing) if missing else found and found.key
+        if key in private and all(each.kind == "folder" for _, each in walk(path, found)):
+            yield path
 
 
 def model(reveals, on):
@@ -152,7 +163,7 @@ def model(reveals, on):
 
     at_risk, unchecked = undated(reveals)
     not_read = unchecked | {key: shown[key] for key in gaps}
-    return sorted(exposures), sorted(not_read.values()), sorted(at_risk)
+    return sorted(exposures), sorted(not_read.values()), sorted([*at_risk, *leads(public, private)])
 
 
 def survey(on):

@@ -10,7 +10,7 @@ import subprocess
 from pathlib import Path
 
 from campaigns import check_many
-from risks import is_outside, undated
+from risks import is_outside, leads, secret_folders, undated
 
 
 def identity(path):
@@ -44,6 +44,19 @@ def remove(path):
         os.unlink(path)
     else:
         shutil.rmtree(path)
+
+
+def saving_exposes(folders):
+    """Whether the public can get to a new file in one of the folders, under any name that links use."""
+    paths = [Path(folder, name) for folder in folders for name in ["a", "new", "missing"]]
+    new_files = [path for path in paths if not os.path.lexists(path)]
+    for path in new_files:
+        path.write_text("unseen")
+    is_exposed = any(not is_outside(path) and Path(path).read_text() == "unseen"
+                     for path in paths_from("public"))
+    for path in new_files:
+        path.unlink()
+    return is_exposed
 
 
 def check(reveals, on):
@@ -82,7 +95,11 @@ def check(reveals, on):
     has_missing = any(on < date and not os.path.exists(path) for date, path in reveals)
     no_date, unchecked = undated(reveals)
     has_gaps = bool(has_left or has_missing or unchecked)
-    risks = sorted(f"  {path}: it has no reveal date" for path in no_date)
+    risks = sorted([f"  {path}: it has no reveal date" for path in no_date]
+                   + [f"  {path}: it leads into a folder that's secret until {date}"
+                      for path, date in leads(reveals, on)])
+    if run.returncode == 0:
+        assert not saving_exposes(secret_folders(reveals, on)), run
     assert run.returncode == (1 if expected else 3 if has_gaps or risks else 0), (risks, run)
     assert ("Not read:" in run.stdout) == has_gaps, run
     assert run.stdout.partition("At risk:\n")[2].partition("\n\n")[0] == "\n".join(risks), (risks, run)
@@ -114,9 +131,11 @@ def check(reveals, on):
         named = [path for *_, path in reported] + [other for other, _ in others]
         for path in sorted(set(map(place_to_cut, named)), reverse=True):
             remove(path)
-        assert check(reveals, on) in (0, 3, "at risk"), run
-    return "other routes" if others else "at risk" if risks else run.returncode
+        assert check(reveals, on) in (0, 3, "leads", "no date"), run
+    if others:
+        return "other routes"
+    return "leads" if len(risks) > len(no_date) else "no date" if risks else run.returncode
 
 
 cases = check_many(range(600), lambda _, reveals, on: check(reveals, on))
-assert min(cases[0], cases[1], cases[3], cases["other routes"], cases["at risk"]) >= 10, cases
+assert min(cases[kind] for kind in (0, 1, 3, "other routes", "leads", "no date")) >= 10, cases

@@ -56,3 +56,49 @@ def undated(reveals):
             checked.add(names[-1])
             queue += [f"{path}/{name}" for name in sorted(os.listdir(path))]
     return at_risk, unread
+
+
+def folders_from(start):
+    """Returns the shortest path to each folder that can be reached, by its real path."""
+    folders, queue = {}, [start]
+    for path in queue:
+        if os.path.isdir(path) and not is_outside(path) and os.path.realpath(path) not in folders:
+            folders[os.path.realpath(path)] = path
+            queue += [f"{path}/{name}" for name in sorted(os.listdir(path))]
+    return folders
+
+
+def secret_folders(reveals, on):
+    """Returns the latest date of each folder that's still secret, by its real path."""
+    return {real: date for date, path in sorted(reveals) if on < date
+            for real in folders_from(path)}
+
+
+def missing_in(path, links=()):
+    """Returns the folder that would hold the first missing name on a path's way, if any would."""
+    parts = path.split("/")
+    for end in range(1, len(parts) + 1):
+        so_far = "/".join(parts[:end]) or "/"
+        if os.path.exists(so_far):
+            continue
+        folder = os.path.realpath(os.path.dirname(so_far))
+        if not os.path.islink(so_far):
+            return folder if os.path.isdir(folder) else None
+        link = os.path.join(folder, parts[end - 1])
+        return None if link in links else missing_in(target_of(link), (*links, link))
+
+
+def is_hollow(path):
+    names = [f"{folder}/{name}" for folder in folders_from(path) for name in os.listdir(folder)]
+    return not any(os.path.isfile(name) or is_outside(name) for name in names)
+
+
+def leads(reveals, on):
+    """Returns each public path that leads into a secret folder and exposes nothing, with its date."""
+    secret = secret_folders(reveals, on)
+    paths = ["public"] + [f"{path}/{name}" for real, path in folders_from("public").items()
+                          if real not in secret for name in os.listdir(path)]
+    into = {path: os.path.realpath(path) if os.path.isdir(path) else missing_in(path)
+            for path in paths}
+    return [(path, secret[folder]) for path, folder in into.items()
+            if folder in secret and is_hollow(path)]
