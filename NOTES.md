@@ -2,7 +2,7 @@
 
 ## Open questions
 - **Does a hard link or a broken link in the private folder have a date?** Only if a line names it, or a folder above it. So a hard link to a dated file is at risk, and so is a link to a day's art that isn't saved yet. The alternative is to give each the date of what it stands for.
-- **Is a link to a secret that isn't there yet an exposure?** It isn't. A public link to a private folder that has no files, or to a private file that's still to be made, is CLEAR today and exposes the file as soon as it's saved. The alternative is to report any route into a folder that's still secret.
+- **Is a broken link that points out of a secret folder at risk?** It isn't, since other broken links stay unreported. But if private/9/art.png links to public/art.png, which isn't there yet, then saving to the first name makes the file in the public folder. The alternative is to report a secret link whose first missing name would be public.
 
 ## Rules that must always hold
 1. If the public can get to a file that's still secret, by any links or as a byte-identical copy, I'm told.
@@ -12,6 +12,7 @@
 5. The campaign is never called clear while a reachable folder remains unread.
 6. The survey changes nothing, and explores nothing outside the campaign folder.
 7. The campaign is never clear while something in the private folder has no reveal date.
+8. If the campaign is clear, saving a new file with new contents in a still-secret folder can't expose that file.
 
 ## Other rules
 - A file stops being secret on its reveal date, and not the day after.
@@ -22,6 +23,8 @@
 - A name in the private folder has a date if a line of the schedule, past or future, names or leads to it or to a folder above it. So does a symbolic link to something that has one. A folder that a line passes through, or a link to one, is checked name by name. Any other name is at risk. Nothing beneath it is listed, and it doesn't become secret.
 - A line passes through each folder that its path enters and goes on from, even if it then turns back by `..` or leads nowhere. A folder that has several names is checked once, by its shortest path.
 - A folder that this check can't read counts as not read, once, after the other such places. So does a link that it can't follow, and a missing private folder if `--private` was given. If the private folder is a file, that file needs a date.
+- A public name in a folder that isn't secret is at risk if it's a broken link whose first missing name would lie in a secret folder, or if it is or links to a secret folder from which no file and nothing unread can be reached. So is the public folder itself, which also counts as not read if it's a broken link.
+- Any other broken link, or a loop of links, leads nowhere and isn't reported. A link to a name that's too long for the disk counts as not read.
 - An option that's given twice is refused. A survey has one date, one public folder, one private folder and one schedule.
 - A path's length is the number of names in it. Of two that tie, the first in name order is given.
 - A schedule that lists nothing is refused.
@@ -29,7 +32,6 @@
 - A file's mode and owner don't make it private. Whatever the survey can reach, the public is taken to reach too.
 - A schedule's lines end in LF or CR LF. One with another kind of line break inside a line, such as a lone CR, is refused.
 - A schedule is refused if a past reveal's folder can't be found, and its name has a date that's still to come and then a blank. That's how two lines read when they're run together.
-- A broken link, or a loop of links, leads nowhere and isn't reported. A link to a name that's too long for the disk counts as not read.
 - A link in a folder that can be passed through but not listed counts as not read.
 - A link may climb out of a locked folder by `..`, which Linux would refuse. The public may have rights that the survey lacks.
 - A pipe, a socket or a device is never opened, and counts as not read. CAMPAIGN/reveals.txt is refused if it's one of those, or a link out of the campaign.

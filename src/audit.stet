@@ -84,7 +84,7 @@ pub fn check(campaign: Campaign, reveals: [Reveal], named_folder: Text?) -> Audi
   top = named_folder else default_folder
   top_place = Place { shown: top, path: top }
   top_way = way_of(campaign, "", top)
-  if top_way.end is :reached(:nowhere) {
+  if top_way.end is :reached(:missing(_) | :nowhere) {
     if named_folder is none { return Audit {} }
     return Audit { unread: [Unread { place: top_place, why: "it doesn't exist" }] }
   }

@@ -19,7 +19,11 @@ pub type Campaign {
 }
 
 // Where a path leads. A path that's inside starts at the campaign folder, and has no link in it.
-pub type Destination = inside(path: Text, Metadata) | outside(absolute_path: Text) | nowhere
+pub type Destination =
+  | inside(path: Text, Metadata)
+  | outside(absolute_path: Text)
+  | missing(folder: Text)  // A name on the way is missing from this folder, which is inside.
+  | nowhere                // It loops, or goes on from a file.
 
 pub fn leads_outside(target: Str) -> Text { "it leads outside the campaign folder, to {target}" }
 
@@ -68,7 +72,7 @@ pub fn Campaign.find_file(self, path: Str) -> (Text, Metadata) {
     :inside(_, details) if details.kind is :folder => fail @top.error(path, :is_folder)
     :inside(_, _) => fail @top.error(path, :not_file)
     :outside(_) => fail @top.error(path, :denied)
-    :nowhere => fail @top.error(path, :missing)
+    :missing(_) | :nowhere => fail @top.error(path, :missing)
   }
 }
 
@@ -148,7 +152,8 @@ pub fn Campaign.follow(self, folder: Str, path: Str, meet: fn(Str, Bool)) -> Des
     }
 
     here = trail.at[@home.size..].join("/")
-    details = @metadata(here) else return :nowhere
+    details =
+      @metadata(here) else return :missing(trail.at[@home.size..trail.at.size - 1].join("/"))
     meet(here, not trail.ahead.any(is_name))
     match details.kind {
       :folder => {}

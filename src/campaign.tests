@@ -14,6 +14,7 @@ fn Campaign.describe(self, path: Str) -> Text {
   match @resolve("public", path) {
     :inside(found, details) => "{details.kind} {found}"
     :outside(found) => "outside {found}"
+    :missing(folder) => "missing in {folder}"
     :nowhere => "nowhere"
   }
 }
@@ -43,10 +44,19 @@ test "a link can lead to a folder, even the campaign's own" {
   expect campaign.describe(each("..", "day/../..", "/here/game")) == "folder "
 }
 
-test "a broken link leads nowhere" {
+test "a broken link stops at its first missing name, or else leads nowhere" {
   campaign = game()
-  link("game/public/a", each("missing", "a", "missing/../../private", "../private/day/answer/"))
-  expect campaign.describe("a") == "nowhere"
+  link("game/latest", "private/day")
+  (target, expected) = each(
+    ("missing", "missing in public"),
+    ("missing/../../private", "missing in public"),
+    ("../missing", "missing in "),
+    ("../latest/art/big.png", "missing in private/day"),
+    ("a", "nowhere"),
+    ("../private/day/answer/", "nowhere"),
+  )
+  link("game/public/a", target)
+  expect campaign.describe("a") == expected
 }
 
 test "a chain of 40 links is followed, and one of 41 is not" {

@@ -121,7 +121,7 @@ spec fn has_its_holders(found: Routes, nodes: Set<NodeId>) -> Bool {
 
 // Returns the targets and the folders that lead to them. A route that returns to its start adds
 // nothing, so the start is left out.
-fn leading_to(found: Routes, targets: [NodeId]) -> Set<NodeId> {
+pub fn leading_to(found: Routes, targets: [NodeId]) -> Set<NodeId> {
   claim every target in targets { result.has(target) or found.starts.has(target) }
   claim has_its_holders(found, result)
   claim every node in result {

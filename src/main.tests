@@ -489,6 +489,49 @@ test "only the first name that leads into an empty secret folder is at risk" wit
   })
 }
 
+test "the public folder itself may be at risk" with scenarios {
+  with_one_day(() => {
+    link("game/public", "private/9")
+    expect_lead("public")
+
+    link("game/www", "private/9/site")
+    expect_report("2027-01-07 --public www", 3, """
+      At risk:
+        www: it leads into a folder that's secret until 2027-01-09
+
+      Not read:
+        www: it doesn't exist
+
+      INCOMPLETE on 2027-01-07: no exposure found, but 1 place at risk, and 1 place not read
+      """)
+    expect not run_command("game --on 2027-01-07 --public private/9/site").stdout.contains("risk")
+  })
+}
+
+test "each name at risk has its shortest path, and its folder's latest date" with scenarios {
+  with_one_day(() => {
+    write("game/reveals.txt", "2027-01-08 private/8\n2027-01-09 private/9")
+    write("game/private/notes")
+    io.make_folders("game/private/8")
+    io.make_folders("game/public/uploads")
+    link("game/private/9/before", "../8")
+    link("game/private/9/uploads", "../../public/uploads")
+    link("game/private/9/later", "art.png")
+    link("game/public/a/b/day", "../../../private/9")
+    link("game/public/a/b/old", "../../../private/8/art.png")
+    link("game/public/z", "a/b")
+    expect_report("2027-01-07", 3, """
+      At risk:
+        private/notes: it has no reveal date
+        public/uploads: it leads into a folder that's secret until 2027-01-09
+        public/z/day: it leads into a folder that's secret until 2027-01-09
+        public/z/old: it leads into a folder that's secret until 2027-01-09
+
+      INCOMPLETE on 2027-01-07: no exposure found, but 4 places at risk
+      """)
+  })
+}
+
 test "a link that already exposes a file isn't also at risk" with scenarios {
   with_one_day(() => {
     write("game/private/9/answer", "heron")

@@ -39,14 +39,17 @@ fn Report.leak(self, leak: Leak) -> Text {
 }
 
 fn Report.detour(self, step: Step) -> Text {
-  found = @survey.public_routes
-  path = spell(found, @public_path, found.route_to(step.folder) + [step])
-  "  {path} also leads to {@public_path_to(found.entry_at(step).node)}\n"
+  node = @survey.public_routes.entry_at(step).node
+  "  {@public_path_of(step)} also leads to {@public_path_to(node)}\n"
 }
 
 fn Report.risk(self, risk: Risk) -> Text {
   match risk {
     :undated(path) => line(escape(path), "it has no reveal date")
+    :lead(lead) => line(
+      if lead.step is some(step) { @public_path_of(step) } else { escape(@public_path) },
+      "it leads into a folder that's secret until {@survey.secret_until(lead.secret_folder)}",
+    )
   }
 }
 
@@ -80,6 +83,11 @@ fn Report.summary(self, findings: Findings) -> Text {
 
 fn Report.public_path_to(self, node: NodeId) -> Text {
   spell(@survey.public_routes, @public_path, @survey.public_routes.route_to(node))
+}
+
+// The shortest public path that ends with this step.
+fn Report.public_path_of(self, step: Step) -> Text {
+  spell(@survey.public_routes, @public_path, @survey.public_routes.route_to(step.folder) + [step])
 }
 
 fn Report.secret_path_to(self, node: NodeId) -> Text {

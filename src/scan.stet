@@ -31,10 +31,10 @@ spec fn shows(node: Node, path: Str, details: Metadata) -> Bool {
 }
 
 spec fn arrives_at(node: Node, destination: Destination) -> Bool {
-  if destination is :inside(path, details) {
-    shows(node, path, details)
-  } else {
-    node.kind is :unread(_)
+  match destination {
+    :inside(path, details) => shows(node, path, details)
+    :missing(folder) => node.kind == :missing(folder)
+    :outside(_) | :nowhere => node.kind is :unread(_)
   }
 }
 
@@ -67,7 +67,8 @@ spec fn accounts_for(nodes: [Node], folder: Node, name: Str) -> Bool {
     or any entry in folder.entries { entry.name == name and is_true(nodes, folder.path, entry) }
 }
 
-// Whether the folder was listed, and each name in it became an entry or is a broken link.
+// Whether the folder was listed, and each name in it became an entry or is a link that leads
+// nowhere.
 spec fn was_read(nodes: [Node], node: Node) -> Bool {
   any Campaign.list(_, path) returned listing {
     path == node.path and every name in listing.names { accounts_for(nodes, node, name) }
@@ -119,14 +120,33 @@ pub fn scan(campaign: Campaign, public_path: Str, private_paths: [Text]) -> Tree
     next += 1
   }
 
-  Tree { nodes: scanner.nodes, public_folder, private_folders }
+  Tree {
+    nodes: scanner.nodes,
+    public_folder,
+    private_folders,
+    public_missing_in: missing_in(campaign, public_path),
+  }
 }
 
 fn Scanner.add_start(edit self, campaign: Campaign, path: Str) -> NodeId {
   claim only_adds(old @nodes, @nodes) and result < @nodes.size
 
   destination = campaign.resolve("", path) catch e { return @add_unread(path, "{e.reason}") }
-  @add_destination(path, destination) else @add_unread(path, "it doesn't exist")
+  found = if destination is :missing(_) { none } else { @add_destination(path, destination) }
+  found else @add_unread(path, "it doesn't exist")
+}
+
+// If a starting path names a broken link, returns the folder that its first missing name would lie
+// in. A path that can't be followed is already marked as unread.
+fn missing_in(campaign: Campaign, path: Str) -> Text? {
+  var has_last_name = false
+  destination = campaign.follow("", path, (_, is_last) => {
+    if is_last { has_last_name = true }
+  }) catch _ {
+    return none
+  }
+
+  if has_last_name and destination is :missing(folder) { folder } else { none }
 }
 
 fn Scanner.read_folder(edit self, campaign: Campaign, id: NodeId) {
@@ -148,7 +168,7 @@ fn Scanner.read_folder(edit self, campaign: Campaign, id: NodeId) {
   }
 }
 
-// Returns none for a broken link.
+// Returns none for a link that leads nowhere. One that only lacks a name is kept.
 fn Scanner.examine(
   edit self,
   campaign: Campaign,
@@ -178,6 +198,7 @@ fn Scanner.add_destination(edit self, path: Str, destination: Destination) -> No
   match destination {
     :inside(real_path, details) => @add_found(real_path, details)
     :outside(target) => @add_unread(path, leads_outside(target))
+    :missing(folder) => @add(Node { path, kind: :missing(folder) })
     :nowhere => none
   }
 }

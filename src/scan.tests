@@ -12,6 +12,7 @@ fn scanned(private_paths: [Text] = []) -> List<Text> {
     :folder => "{node.path}/ " + node.entries.map(entry => "{entry.name}={entry.node}").join(" ")
     :file(size) => "{node.path} {size}"
     :unread(why) => "{node.path}: {why}"
+    :missing(folder) => "{node.path}: missing in {folder}"
   })
 }
 
@@ -23,8 +24,13 @@ test "a file or a folder is one node, whatever leads to it" {
   link("game/public/all", "../private")
   link("game/private/back", "../public")
   link("game/public/broken", "missing")
-  expect scanned(["private"])
-    == ["public/ all=1 hard=2 soft=2", "private/ answer=2 back=0", "public/hard 2"]
+  link("game/public/loop", "loop")
+  expect scanned(["private"]) == [
+    "public/ all=1 broken=2 hard=3 soft=3",
+    "private/ answer=3 back=0",
+    "public/broken: missing in public",
+    "public/hard 2",
+  ]
 }
 
 test "a link can lead to the campaign folder itself" {

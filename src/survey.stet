@@ -2,6 +2,7 @@
 import time { Date }
 import ./audit { Audit, Unread }
 import ./contents { Digest, Readings }
+import ./leads { Lead }
 import ./routes { Routes, Step, is_route, misses_no_route, search }
 import ./schedule { Reveal }
 import ./tree { NodeId, Tree }
@@ -12,6 +13,7 @@ pub type Survey {
   pub readonly public_routes: Routes,
   pub readonly secret_routes: Routes,
   pub readonly reveals: [Reveal],
+  pub readonly public_missing_in: Text?,
 }
   claim @public_routes.nodes == @secret_routes.nodes
   claim @public_routes.starts.size == 1 and @secret_routes.starts.size == @reveals.size
@@ -25,7 +27,7 @@ pub data Gap { node: NodeId, why: Text }
 pub data Leak { secrets: List<NodeId>, exposures: List<NodeId> }
 
 // A place where nothing is exposed yet, but something may get out.
-pub type Risk = undated(path: Text)
+pub type Risk = undated(path: Text) | lead(Lead)
 
 pub data Findings {
   leaks: List<Leak>,
@@ -43,11 +45,13 @@ pub fn Survey.new(tree: Tree, reveals: [Reveal]) -> Survey {
   claim result.public_routes.nodes == tree.nodes and result.reveals == reveals
   claim result.public_routes.starts == [tree.public_folder]
   claim result.secret_routes.starts == tree.private_folders
+  claim result.public_missing_in == tree.public_missing_in
 
   Survey {
     public_routes: search(tree.nodes, [tree.public_folder]),
     secret_routes: search(tree.nodes, tree.private_folders),
     reveals,
+    public_missing_in: tree.public_missing_in,
   }
 }
 
@@ -221,7 +225,8 @@ pub fn Survey.findings(
   gap_paths = Set.of(gaps.map(gap => @public_routes.nodes[gap.node].path))
   Findings {
     leaks,
-    risks: audit.undated.map(path => Risk.undated(path)),
+    risks: audit.undated.map(path => Risk.undated(path))
+      + leads.find(self).map(lead => Risk.lead(lead)),
     gaps,
     unaudited: audit.unread.filter(unread => not gap_paths.has(unread.place.path)),
   }

@@ -6,7 +6,14 @@ import unix { Metadata }
 // A position in the list of nodes.
 pub type NodeId = Size
 
-pub data Tree { nodes: List<Node>, public_folder: NodeId, private_folders: List<NodeId> }
+pub data Tree {
+  nodes: List<Node>,
+  public_folder: NodeId,
+  private_folders: List<NodeId>,
+
+  // If the public folder is a broken link, its node is unread. This is where a name is missing.
+  public_missing_in: Text? = none,
+}
 
 pub data Node {
   path: Text,  // A path from the campaign folder that passes through no link.
@@ -15,7 +22,17 @@ pub data Node {
   entries: List<Entry> = [],  // These are in name order.
 }
 
-pub type Kind = folder | file(size: Int) | unread(why: Text)
+pub type Kind =
+  | folder
+  | file(size: Int)
+  | unread(why: Text)
+  // It's a broken link, and its first missing name would lie in this folder.
+  | missing(folder: Text)
+
+// A folder that couldn't be listed is unread, but it's the only such node that has a stamp.
+pub fn Node.is_folder(self) -> Bool {
+  @kind is :folder or (@kind is :unread(_) and @stamp is not none)
+}
 
 // A name in a folder. If it's a symbolic link, `node` is where the link finally leads.
 pub data Entry { name: Text, node: NodeId, is_link: Bool = false }
