@@ -17,6 +17,8 @@ pub data Audit {
   folders: Map<Text, Stamp> = Map(),  // Those that were looked into, for a second audit to compare.
 }
 
+pub spec fn Audit.is_clean(self) -> Bool { @undated.is_empty() and @unread.is_empty() }
+
 // The names that were met in following a path. Each is a path from the campaign folder, with no
 // link before its last name.
 data Way {
@@ -54,8 +56,16 @@ fn follow_lines(campaign: Campaign, reveals: [Reveal]) -> Lines {
   lines
 }
 
+spec fn is_within(path: Str, folder: Str) -> Bool {
+  folder.is_empty() or path == folder or (path.starts_with(folder) and path.get(folder.size) == '/')
+}
+
 // Whether a line gives a date to the path, or to a folder above it.
 fn Lines.gives_date(self, path: Str) -> Bool {
+  claim if result {
+    any dated in @dated { is_within(path, dated) }
+  }
+
   for at, byte in path.bytes {
     if byte == '/' and @dated.has(path[..at]) { return true }
   }
@@ -78,9 +88,38 @@ fn Lines.standing_of(self, way: Way, is_top: Bool = false) -> Standing {
   }
 }
 
+// Whether the name was found to have a date, or to lead to one of these folders.
+spec fn is_covered(lines: Lines, folders: Map<Text, Stamp>, folder: Str, name: Str) -> Bool {
+  any way_of(_, from, followed) returned way {
+    from == folder
+      and followed == name
+      and (way.named.any(each => lines.gives_date(each))
+        or (way.end is :reached(:inside(path, _)) and folders.has(path)))
+  }
+}
+
+spec fn was_checked(lines: Lines, folders: Map<Text, Stamp>, folder: Str) -> Bool {
+  any Campaign.list(_, path) returned listing {
+    path == folder and every name in listing.names { is_covered(lines, folders, folder, name) }
+  }
+}
+
 // `reveals` are all of the schedule's, past or future. `named_folder` is the private folder, if the
 // user gave one. Each folder is looked into once, by its shortest path.
 pub fn check(campaign: Campaign, reveals: [Reveal], named_folder: Text?) -> Audit {
+  // If it finds nothing, the private folder has a date or was listed, and so has each name in a
+  // folder that was listed. Only the default folder may be missing.
+  claim if result.is_clean() {
+    (named_folder is none and any way_of(_, _, path) returned way {
+      path == default_folder and way.end is :reached(:missing(_) | :nowhere)
+    })
+      or any follow_lines(_, followed) returned lines {
+        followed == reveals
+          and is_covered(lines, result.folders, "", named_folder else default_folder)
+          and every folder, _ in result.folders { was_checked(lines, result.folders, folder) }
+      }
+  }
+
   top = named_folder else default_folder
   top_place = Place { shown: top, path: top }
   top_way = way_of(campaign, "", top)
@@ -93,22 +132,64 @@ pub fn check(campaign: Campaign, reveals: [Reveal], named_folder: Text?) -> Audi
   var audit = Audit {}, waiting = Deque<Place>()
   audit.record(top_place, lines.standing_of(top_way, is_top: true), edit waiting)
   while waiting.pop_front() is some(folder) {
-    listing = campaign.list(folder.path) catch e {
-      audit.unread.push(Unread { place: folder, why: "{e.reason}" })
-      continue
-    }
-
-    for name in listing.names {
-      place = Place {
-        shown: join(folder.shown.trim_suffix("/"), name),
-        path: join(folder.path, name),
+    invariant if audit.is_clean() { is_covered(lines, audit.folders, "", top) }
+    invariant if audit.is_clean() {
+      every path, _ in audit.folders {
+        is_waiting(waiting, path) or was_checked(lines, audit.folders, path)
       }
-
-      audit.record(place, lines.standing_of(way_of(campaign, folder.path, name)), edit waiting)
     }
+
+    audit.look_inside(campaign, lines, folder, edit waiting)
   }
 
   audit
+}
+
+spec fn is_waiting(waiting: Deque<Place>, path: Str) -> Bool {
+  any place in waiting { place.path == path }
+}
+
+// Whether nothing was lost, and each folder that's new is waiting.
+spec fn only_adds(
+  before: Audit,
+  waited: Deque<Place>,
+  after: Audit,
+  waiting: Deque<Place>,
+) -> Bool {
+  (before.is_clean() or not after.is_clean())
+    and (every path, _ in before.folders { after.folders.has(path) })
+    and (every place in waited { is_waiting(waiting, place.path) })
+    and every path, _ in after.folders { before.folders.has(path) or is_waiting(waiting, path) }
+}
+
+fn Audit.look_inside(
+  edit self,
+  campaign: Campaign,
+  lines: Lines,
+  folder: Place,
+  edit waiting: Deque<Place>,
+) {
+  claim only_adds(old self, old waiting, self, waiting)
+  claim if @is_clean() { was_checked(lines, @folders, folder.path) }
+
+  listing = campaign.list(folder.path) catch e {
+    @unread.push(Unread { place: folder, why: "{e.reason}" })
+    return
+  }
+
+  for at, name in listing.names {
+    invariant only_adds(old self, old waiting, self, waiting)
+    invariant if @is_clean() {
+      every done in listing.names[..at] { is_covered(lines, @folders, folder.path, done) }
+    }
+
+    place = Place {
+      shown: join(folder.shown.trim_suffix("/"), name),
+      path: join(folder.path, name),
+    }
+
+    @record(place, lines.standing_of(way_of(campaign, folder.path, name)), edit waiting)
+  }
 }
 
 // A name that moves during an audit can dodge it, so a later one has to see just the same.
@@ -122,6 +203,11 @@ pub fn Audit.confirm(edit self, later: Audit, named_folder: Text?) {
 }
 
 fn Audit.record(edit self, take place: Place, standing: Standing, edit waiting: Deque<Place>) {
+  claim only_adds(old self, old waiting, self, waiting)
+  claim if @is_clean() {
+    standing is :dated or (standing is :look_inside(path, _) and @folders.has(path))
+  }
+
   match standing {
     :dated => {}
     :undated => @undated.push(place.shown)

@@ -13,10 +13,40 @@ data Secrets {
   filled: Set<NodeId>,         // The public ones that are, or lead to, a file or something unread.
 }
 
+// Whether the public can reach a secret that's a file, or is unread.
+pub spec fn has_contents(survey: Survey) -> Bool {
+  any id, node in survey.public_routes.nodes {
+    survey.is_public(id) and survey.is_secret(id) and node.kind is :file(_) | :unread(_)
+  }
+}
+
+pub spec fn is_secret_folder(survey: Survey, path: Str) -> Bool {
+  any id, node in survey.secret_routes.nodes {
+    survey.is_secret(id) and node.is_folder() and node.path == path
+  }
+}
+
+// Whether the node is a secret, or a broken link that a new name in a secret folder could mend.
+pub spec fn touches_secret(survey: Survey, id: NodeId) -> Bool {
+  survey.is_secret(id)
+    or (survey.public_routes.nodes.get(id) is some(node)
+      and node.kind is :missing(path)
+      and is_secret_folder(survey, path))
+}
+
+// Whether nothing that's saved in a secret folder could become public.
+pub spec fn is_sealed(survey: Survey) -> Bool {
+  (every id, _ in survey.public_routes.arrivals { not touches_secret(survey, id) })
+    and not (survey.public_missing_in is some(path) and is_secret_folder(survey, path))
+}
+
 pub fn find(survey: Survey) -> List<Lead> {
+  // Wherever the public touches a secret, there's a lead, an exposure or something unread.
+  claim if not has_contents(survey) { result.is_empty() == is_sealed(survey) }
+
   found = survey.public_routes
   secrets = Secrets { folders: secret_folders(survey), filled: filled_secrets(survey) }
-  var leads = List<Lead>()
+  var leads = secrets.leads_by_name(survey)
   if secrets.behind(survey, found.starts[0]) is some(secret_folder) {
     leads.push(Lead { step: none, secret_folder })
   }
@@ -25,10 +55,53 @@ pub fn find(survey: Survey) -> List<Lead> {
     leads.push(Lead { step: none, secret_folder })
   }
 
-  for folder, _ in found.arrivals {
+  prove if leads.is_empty() and not has_contents(survey) {
+    every id, _ in found.arrivals { not touches_secret(survey, id) }
+  } by {
+    prove every id, _ in found.arrivals { not touches_secret(survey, id) } by {
+      stays_outside(survey, id)
+    }
+  }
+
+  leads
+}
+
+// Whether a name in a folder that isn't secret touches a secret.
+spec fn has_opening(survey: Survey, folder: NodeId) -> Bool {
+  not survey.is_secret(folder)
+    and survey.public_routes.nodes.get(folder) is some(node)
+    and any entry in node.entries { touches_secret(survey, entry.node) }
+}
+
+spec fn Secrets.knows_folders(self, survey: Survey) -> Bool {
+  every path: Text { @folders.has(path) == is_secret_folder(survey, path) }
+}
+
+fn Secrets.leads_by_name(self, survey: Survey) -> List<Lead> {
+  proved require @knows_folders(survey)
+  claim if @filled.is_empty() {
+    result.is_empty()
+      == every folder, _ in survey.public_routes.arrivals { not has_opening(survey, folder) }
+  }
+
+  var leads = List<Lead>()
+  for folder, _ in survey.public_routes.arrivals {
+    invariant if @filled.is_empty() {
+      leads.is_empty() == every done, _ in survey.public_routes.arrivals {
+        _rest.has(done) or not has_opening(survey, done)
+      }
+    }
+
     if survey.is_secret(folder) { continue }
-    for index, entry in found.nodes[folder].entries {
-      secret_folder = secrets.behind(survey, entry.node) else continue
+    entries = survey.public_routes.nodes[folder].entries
+    spec had_none = leads.is_empty()
+    for index, entry in entries {
+      invariant if @filled.is_empty() {
+        leads.is_empty()
+          == (had_none and every done in entries[..index] { not touches_secret(survey, done.node) })
+      }
+
+      secret_folder = @behind(survey, entry.node) else continue
       leads.push(Lead { step: Step { folder, entry: index }, secret_folder })
     }
   }
@@ -36,8 +109,23 @@ pub fn find(survey: Survey) -> List<Lead> {
   leads
 }
 
+// The first node on a route that touches a secret is the public folder, or is behind an opening.
+proof fn stays_outside(survey: Survey, node: NodeId) {
+  require survey.is_public(node) and not touches_secret(survey, survey.public_routes.starts[0])
+  require every folder, _ in survey.public_routes.arrivals { not has_opening(survey, folder) }
+  claim not touches_secret(survey, node)
+  decreases survey.public_routes.arrivals[node].length
+
+  if survey.public_routes.arrivals[node].last_step is some(step) {
+    stays_outside(survey, step.folder)
+  }
+}
+
 // Returns the secret folder that puts a name at risk, if the name leads to this public node.
 fn Secrets.behind(self, survey: Survey, node: NodeId) -> NodeId? {
+  proved require @knows_folders(survey)
+  claim if @filled.is_empty() { (result is not none) == touches_secret(survey, node) }
+
   if survey.is_secret(node) {
     return if @filled.has(node) { none } else { node }
   }
@@ -47,6 +135,8 @@ fn Secrets.behind(self, survey: Survey, node: NodeId) -> NodeId? {
 }
 
 fn secret_folders(survey: Survey) -> Map<Text, NodeId> {
+  claim every path: Text { result.has(path) == is_secret_folder(survey, path) }
+
   var folders = Map<Text, NodeId>()
   for id, node in survey.secret_routes.nodes {
     if node.is_folder() and survey.is_secret(id) { folders[node.path] = id }
@@ -56,6 +146,8 @@ fn secret_folders(survey: Survey) -> Map<Text, NodeId> {
 }
 
 fn filled_secrets(survey: Survey) -> Set<NodeId> {
+  claim has_contents(survey) or result.is_empty()
+
   found = survey.public_routes
   contents = found.arrivals.keys()
     .filter(id => survey.is_secret(id) and found.nodes[id].kind is :file(_) | :unread(_))

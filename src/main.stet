@@ -99,6 +99,18 @@ fn run(options: Options) -> Verdict {
     }
   }
 
+  // The findings include an audit of the chosen private folder, against the whole schedule.
+  claim before audit.check(_, listed, folder) {
+    folder == options.private_path and any schedule.parse returned parsed { parsed == listed }
+  }
+
+  // It's clear only if two audits saw the same, and found a date for everything.
+  claim if succeeds and result is :clear {
+    audit.check.calls.size == 2 and every audit.check returned first {
+      first.is_clean() and every audit.check returned second { first == second }
+    }
+  }
+
   // There's a verdict only if the campaign was still in place, and its schedule looked the same.
   claim if succeeds {
     Campaign.is_still_at returned true

@@ -197,7 +197,10 @@ pub fn Survey.findings(
   claim if result.verdict() is :clear { changed is none }
 
   // Nor while something in the private folder has no reveal date, or may have none.
-  claim if result.verdict() is :clear { audit.undated.is_empty() and audit.unread.is_empty() }
+  claim if result.verdict() is :clear { audit.is_clean() }
+
+  // Nor while a file that's saved in a secret folder could become public.
+  claim if result.verdict() is :clear { leads.is_sealed(self) }
 
   // There's no false alarm, and a gap doesn't drown out an exposure.
   claim (result.verdict() is :exposed)
@@ -205,8 +208,8 @@ pub fn Survey.findings(
 
   claim if result.verdict() is :incomplete {
     changed is not none
-      or not result.risks.is_empty()
-      or not audit.unread.is_empty()
+      or not leads.is_sealed(self)
+      or not audit.is_clean()
       or any id, _ in @public_routes.nodes { @is_gap(readings, id) }
   }
 
