@@ -30,24 +30,43 @@ Options is cli.Cli {
   reveals as "--reveals FILE"
 }
 
-// Apart from the schedule, and a check that the campaign hasn't moved, the disk is reached only
-// through the one folder that's opened, by calls that change nothing, follow no link and can't
-// climb out of it.
+// The disk is reached only by these library calls, none of which changes it. List no function of
+// this program here, since that would let off all that it calls.
 claim never uses files except [
-  schedule_file.read_all,
-  schedule_file.stamp,
-  Campaign.open,
-  Campaign.is_still_at,
+  // These take a whole path and follow links, so the rules below say which paths they may be given.
+  io.Folder.open_to_read,
+  io.real_path,
+  file_details.metadata,
+  io.read,
+
+  // These stay below the folder that's open, and follow no link.
   io.Folder.subfolder,
   io.Folder.list_names,
   io.Folder.open,
+  io.File.read_all,
   io.File.read_with,
   file_details.metadata_in,
   file_details.metadata_of,
   file_details.link_target_in,
 ]
 
-claim before Campaign.open(_) { not Campaign.open called }
+spec fn is_campaign(path: Path) -> Bool {
+  any cli.read<Options> returned options { identical(path, options.campaign.path()) }
+}
+
+spec fn is_named_schedule(path: Path) -> Bool {
+  any cli.read<Options> returned options {
+    options.reveals is some(file) and identical(path, file.path())
+  }
+}
+
+claim before io.Folder.open_to_read(path) {
+  is_campaign(path) and not io.Folder.open_to_read called
+}
+
+claim before io.real_path(path) { is_campaign(path) }
+claim before file_details.metadata(path, _) { is_campaign(path) or is_named_schedule(path) }
+claim before io.read(path, _) { is_named_schedule(path) }
 
 table exit_code(verdict: Verdict) -> u8 {
   :clear      => 0
