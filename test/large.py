@@ -1,5 +1,5 @@
 #!/usr/bin/env python3
-"""Runs the built program on campaigns that are wide, deep, tangled or heavy."""
+"""Runs the built program on campaigns that are wide, deep, tangled, risky or heavy."""
 import datetime
 import os
 import subprocess
@@ -50,6 +50,24 @@ def tangled():
     return f"  same file: public/in{'/a' * 300}/answer (through the link public/in)\n"
 
 
+def risky():
+    """Ten years of days that are empty or forgotten, a link to each, and a deep line."""
+    bottom = "private" + "/d" * 1500
+    reveals = [f"2027-01-09 {bottom}/answer\n"]
+    for day in range(3650):
+        os.mkdir(f"private/{day}")
+        Path(f"private/{day}.txt").touch()
+        reveals.append(f"2027-01-09 private/{day}\n")
+        os.symlink(f"../private/{day}", f"public/{day}")
+        os.symlink(f"../private/{day}/art.png", f"public/{day}.png")
+    for depth in range(1500):
+        os.mkdir(bottom[:len("private/d") + 2 * depth])
+    for path in f"{bottom}/answer", f"{bottom}/forgotten", "public/copy":
+        Path(path).write_text("heron")
+    Path("reveals.txt").write_text("".join(reveals))
+    return f"EXPOSED on 2027-01-07: 1 early exposure, and {3 * 3650 + 1:,} places at risk\n"
+
+
 def heavy():
     """Sparse files of 1 GiB that differ only in the last byte."""
     for path, last in ("private/film", b"1"), ("public/copy", b"1"), ("public/other", b"2"):
@@ -60,7 +78,7 @@ def heavy():
 
 
 top = os.getcwd()
-for make in wide, deep, tangled, heavy:
+for make in wide, deep, tangled, risky, heavy:
     campaign = f"{top}/{make.__name__}"
     os.makedirs(f"{campaign}/public")
     os.chdir(campaign)
