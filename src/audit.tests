@@ -38,6 +38,11 @@ test "a line doesn't date a name that only begins like its own" {
   expect findings(["private/9"]) == ["private/90"]
 }
 
+test "a line that takes a file for a folder leads nowhere, and doesn't date it" {
+  write("game/private/winner")
+  expect findings([each("private/winner/", "private/winner/.")]) == ["private/winner"]
+}
+
 test "a link has a date if a line names it, or if what it links to has one" {
   write("game/private/9/answer")
   write("game/shared/art")

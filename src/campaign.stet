@@ -154,7 +154,8 @@ pub fn Campaign.follow(self, folder: Str, path: Str, meet: fn(Str, Bool)) -> Des
     here = trail.at[@home.size..].join("/")
     details =
       @metadata(here) else return :missing(trail.at[@home.size..trail.at.size - 1].join("/"))
-    meet(here, not trail.ahead.any(is_name))
+    allows_slash = details.kind is :folder | :link
+    meet(here, if allows_slash { not trail.ahead.any(is_name) } else { trail.ahead.is_empty() })
     match details.kind {
       :folder => {}
       :link => {

@@ -30,7 +30,7 @@ def give_up_capabilities():
     os.rmdir("probe")
 
 
-def real_path(at, path, depth=0, met=None, is_last=True):
+def real_path(at, path, depth=0, met=None, after=()):
     """Follows a path from a folder. Raises PermissionError for a lock, or for leaving the campaign.
 
     It differs from the kernel where NOTES.md says so: `..` needs no permission, and a link is read
@@ -47,12 +47,13 @@ def real_path(at, path, depth=0, met=None, is_last=True):
         if not (Path(at).is_relative_to(os.getcwd()) or Path.cwd().is_relative_to(at)):
             raise PermissionError(at)
         mode = os.lstat(at).st_mode
-        ends = is_last and set(names[number + 1:]) <= {"", "."}
+        rest = [*names[number + 1:], *after]
+        ends = set(rest) <= {"", "."} if stat.S_ISDIR(mode) or stat.S_ISLNK(mode) else not rest
         if met is not None and Path(at).is_relative_to(os.getcwd()):
             met.add((at, ends))
         if stat.S_ISLNK(mode):
             os.listdir(os.path.dirname(at))
-            at = real_path(os.path.dirname(at), os.readlink(at), depth + 1, met, ends)
+            at = real_path(os.path.dirname(at), os.readlink(at), depth + 1, met, rest)
     return at
 
 

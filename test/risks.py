@@ -18,12 +18,14 @@ def target_of(link):
 
 def names_of(path, earlier=()):
     """Returns where a path's last name really is, and then each name that links lead on to."""
-    path = without_ending(path)
-    folder, name = os.path.split(path)
+    bare = without_ending(path)
+    folder, name = os.path.split(bare)
     real = os.path.normpath(os.path.join(os.path.realpath(folder), name))
-    if not (os.path.lexists(path) and Path(real).is_relative_to(os.getcwd())) or real in earlier:
+    if real in earlier or not Path(real).is_relative_to(os.getcwd()):
         return []
-    return [real] + (names_of(target_of(real), (*earlier, real)) if os.path.islink(real) else [])
+    if os.path.islink(bare):
+        return [real] + names_of(target_of(real) + path[len(bare):], (*earlier, real))
+    return [real] if os.path.exists(path) else []
 
 
 def passed_by(path, links=()):
