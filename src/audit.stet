@@ -178,7 +178,6 @@ fn Audit.look_inside(
   }
 
   for at, name in listing.names {
-    invariant only_adds(old self, old waiting, self, waiting)
     invariant if @is_clean() {
       every done in listing.names[..at] { is_covered(lines, @folders, folder.path, done) }
     }

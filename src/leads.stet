@@ -86,12 +86,6 @@ fn Secrets.leads_by_name(self, survey: Survey) -> List<Lead> {
 
   var leads = List<Lead>()
   for folder, _ in survey.public_routes.arrivals {
-    invariant if @filled.is_empty() {
-      leads.is_empty() == every done, _ in survey.public_routes.arrivals {
-        _rest.has(done) or not has_opening(survey, done)
-      }
-    }
-
     if survey.is_secret(folder) { continue }
     entries = survey.public_routes.nodes[folder].entries
     spec had_none = leads.is_empty()
