@@ -21,6 +21,7 @@
 - A link that leaves the campaign isn't followed, and counts as not read, since what it leads to could be a copy.
 - A path through more than 40 links, or of more than 4,095 bytes, is a route. Linux refuses it whole, but it works a folder at a time. It's given as the shortest even if a longer path would open whole, which then appears under "Other routes".
 - A name in the private folder has a date if a line of the schedule, past or future, names or leads to it or to a folder above it. So does a symbolic link to something that has one. A folder that a line passes through, or a link to one, is checked name by name. Any other name is at risk. Nothing beneath it is listed, and it doesn't become secret.
+- A name that a dated folder only links to is secret, but still needs a line of its own.
 - A line passes through each folder that its path enters and goes on from, even if it then turns back by `..` or leads nowhere. A slash after a file's name leads nowhere, so such a line doesn't date the file. A folder that has several names is checked once, by its shortest path.
 - A folder that this check can't read counts as not read, once, after the other such places. So does a link that it can't follow, and a missing private folder if `--private` was given. If the private folder is a file, that file needs a date.
 - A public name in a folder that isn't secret is at risk if it's a broken link whose first missing name would lie in a secret folder, or if it is or links to a secret folder from which no file and nothing unread can be reached. So is the public folder itself, which also counts as not read if it's a broken link.

@@ -63,7 +63,7 @@ The program reads the schedule, scans the disk into a graph of folders and files
 - **Exposures.** A public file is paired with a secret exactly when they're the same file, or were both read and have the same digest.
 - **Other routes.** Each can be reached and leads on to an exposure. Removing any one name from each of them, and from each exposure's shortest path, leaves no route in the graph to those exposures. The proof stops at the report, which has to pass in every exposure and print every path.
 - **Names with no date.** If the audit finds nothing, the private folder has a date or was listed, and so has each name in a folder that it listed. Only the default folder may be missing. The proof stops at which names a line or a link leads to and passes through.
-- **Links made before the art.** In a clear campaign's graph, the public reaches nothing secret, not even an empty folder, and no broken link whose first missing name would lie in a secret folder. The proof stops at which folder that name would lie in.
+- **Links made before the art.** In a clear campaign's graph, the public reaches nothing secret, not even an empty folder, and no broken link whose first missing name would lie in a secret folder. The proof stops at which folder that name would lie in, and at whether the public folder is itself a broken link.
 - **The verdict.** It's EXPOSED exactly when there's such a pair. Otherwise it's CLEAR exactly when nothing public or secret is marked as unread, no reading failed, no change was noticed, the audit found nothing, and the public reaches no such folder or link. It's never CLEAR unless each public file differs from each secret in size or digest.
 - **The command.** It judges the scan that it made, for the schedule that it parsed and the chosen date. A survey exits with 0 only for CLEAR, after a second scan has matched the first, two audits of the chosen private folder against the whole schedule have agreed and found nothing, and a report has been written, and with 1 only for EXPOSED. (`--help` exits with 0 too.) There's no verdict if its checks find that the campaign has moved or the schedule has changed.
 - **What it touches.** It opens one folder, the campaign's, and reaches the disk by reading calls below that. Otherwise it only looks up the campaign's own path, and looks up and reads the `--reveals` file, each exactly as the command line gave it. No function of the program is exempt. That the calls below the folder follow no link and can't climb out is the promise of Stet's library.

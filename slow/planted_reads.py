@@ -1,5 +1,5 @@
 #!/usr/bin/env python3
-"""Plants reads that could leave the campaign in a copy of the program. `stet prove` has to refuse each.
+"""Plants reads that could leave the campaign in a copy of the program, for `stet prove` to refuse.
 
 Run it after changing the claims about what's touched, or the functions that take a whole path.
 """

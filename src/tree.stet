@@ -31,6 +31,8 @@ pub type Kind =
 
 // A folder that couldn't be listed is unread, but it's the only such node that has a stamp.
 pub fn Node.is_folder(self) -> Bool {
+  claim if @kind is :folder { result }
+
   @kind is :folder or (@kind is :unread(_) and @stamp is not none)
 }
 

@@ -34,7 +34,7 @@ def real_path(at, path, depth=0, met=None, after=()):
     """Follows a path from a folder. Raises PermissionError for a lock, or for leaving the campaign.
 
     It differs from the kernel where NOTES.md says so: `..` needs no permission, and a link is read
-    only in a folder that can be listed. `met` gets each name on the way, and whether it ends the path.
+    only in a folder that can be listed. `met` gets each name on the way, and whether it's last.
     """
     if depth > 40:
         raise OSError(errno.ELOOP, path)
@@ -110,14 +110,16 @@ def undated(reveals):
         names = [at for at, ends in met if ends]
         if any(Path(at).is_relative_to(top) for at in names for top, ends in lines if ends):
             continue
-        is_passed = path == "private" or any((at, False) in lines for at in names if at != os.getcwd())
+        is_passed = path == "private" or any((at, False) in lines and at != os.getcwd()
+                                             for at in names)
         if found and found.kind == "unread" and (is_passed or failure(folder, name, errno.EACCES)):
             unread.setdefault(found.key, path)
         elif not (found and found.kind == "folder" and is_passed):
             at_risk.append(path)
         elif found.key not in checked:
             checked.add(found.key)
-            queue += [(found.real, each, f"{path}/{each}") for each in sorted(os.listdir(found.real))]
+            queue += [(found.real, each, f"{path}/{each}")
+                      for each in sorted(os.listdir(found.real))]
     return at_risk, unread
 
 

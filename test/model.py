@@ -47,7 +47,7 @@ def remove(path):
 
 
 def saving_exposes(folders):
-    """Whether the public can get to a new file in one of the folders, under any name that links use."""
+    """Whether the public can get to a new file in these folders, by any name that links use."""
     paths = [Path(folder, name) for folder in folders for name in ["a", "new", "missing"]]
     new_files = [path for path in paths if not os.path.lexists(path)]
     for path in new_files:
@@ -98,15 +98,15 @@ def check(reveals, on):
     risks = sorted([f"  {path}: it has no reveal date" for path in no_date]
                    + [f"  {path}: it leads into a folder that's secret until {date}"
                       for path, date in leads(reveals, on)])
-    if run.returncode == 0:
-        assert not saving_exposes(secret_folders(reveals, on)), run
     assert run.returncode == (1 if expected else 3 if has_gaps or risks else 0), (risks, run)
     assert ("Not read:" in run.stdout) == has_gaps, run
-    assert run.stdout.partition("At risk:\n")[2].partition("\n\n")[0] == "\n".join(risks), (risks, run)
+    section = run.stdout.partition("At risk:\n")[2].partition("\n\n")[0]
+    assert section == "\n".join(risks), (risks, run)
 
     # Whatever the model says, each file that's stored in a clear campaign's private folder is one
-    # that some line leads to.
+    # that some line leads to, and it's safe to save another in any secret folder.
     if run.returncode == 0:
+        assert not saving_exposes(secret_folders(reveals, on)), run
         scheduled = {identity(path) for _, folder in reveals for path in paths_from(folder)
                      if not is_outside(path)}
         stored = [f"{folder}/{name}" for folder, _, names in os.walk("private") for name in names]

@@ -40,7 +40,7 @@ def passed_by(path, links=()):
 
 
 def undated(reveals):
-    """Returns the paths in the private folder that have no date, and those that can't be checked."""
+    """Returns the paths in the private folder that have no date, and those that are unread."""
     dated = [name for _, path in reveals for name in names_of(path)]
     passed = {name for _, path in reveals for name in passed_by(path)} - {os.getcwd()}
 
@@ -96,7 +96,7 @@ def is_hollow(path):
 
 
 def leads(reveals, on):
-    """Returns each public path that leads into a secret folder and exposes nothing, with its date."""
+    """Returns each public path that leads into a secret folder but to no file, with its date."""
     secret = secret_folders(reveals, on)
     paths = ["public"] + [f"{path}/{name}" for real, path in folders_from("public").items()
                           if real not in secret for name in os.listdir(path)]
