@@ -18,12 +18,15 @@ pub type Campaign {
   alias: List<Text>?,  // The same for the path that the user gave, if that was absolute.
 }
 
+// A name, and the path of the folder that has it or would have it. That folder is inside.
+pub data Name { folder: Text, name: Text }
+
 // Where a path leads. A path that's inside starts at the campaign folder, and has no link in it.
 pub type Destination =
   | inside(path: Text, Metadata)
   | outside(absolute_path: Text)
-  | missing(folder: Text)  // A name on the way is missing from this folder, which is inside.
-  | nowhere                // It loops, or goes on from a file.
+  | missing(Name)  // This is the first name on the way that's missing.
+  | nowhere        // It loops, or goes on from a file.
 
 pub fn leads_outside(target: Str) -> Text { "it leads outside the campaign folder, to {target}" }
 
@@ -112,6 +115,11 @@ pub fn join(folder: Str, name: Str) -> Text {
   if folder.is_empty() { name } else { "{folder}/{name}" }
 }
 
+fn name_at(path: Str) -> Name {
+  (folder, some(name)) = path.cut_last('/') else return Name { folder: "", name: path }
+  Name { folder, name }
+}
+
 fn names_in(path: Str) -> List<Text> { path.split('/').filter(is_name).map(name => Text(name)) }
 
 fn is_name(part: Str) -> Bool { part != "" and part != "." }
@@ -152,8 +160,7 @@ pub fn Campaign.follow(self, folder: Str, path: Str, meet: fn(Str, Bool)) -> Des
     }
 
     here = trail.at[@home.size..].join("/")
-    details =
-      @metadata(here) else return :missing(trail.at[@home.size..trail.at.size - 1].join("/"))
+    details = @metadata(here) else return :missing(name_at(here))
     allows_slash = details.kind is :folder | :link
     meet(here, if allows_slash { not trail.ahead.any(is_name) } else { trail.ahead.is_empty() })
     match details.kind {

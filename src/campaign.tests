@@ -14,7 +14,7 @@ fn Campaign.describe(self, path: Str) -> Text {
   match @resolve("public", path) {
     :inside(found, details) => "{details.kind} {found}"
     :outside(found) => "outside {found}"
-    :missing(folder) => "missing in {folder}"
+    :missing(first) => "no {first.name} in {first.folder}"
     :nowhere => "nowhere"
   }
 }
@@ -48,10 +48,10 @@ test "a broken link stops at its first missing name, or else leads nowhere" {
   campaign = game()
   link("game/latest", "private/day")
   (target, expected) = each(
-    ("missing", "missing in public"),
-    ("missing/../../private", "missing in public"),
-    ("../missing", "missing in "),
-    ("../latest/art/big.png", "missing in private/day"),
+    ("missing", "no missing in public"),
+    ("missing/../../private", "no missing in public"),
+    ("../missing", "no missing in "),
+    ("../latest/art/big.png", "no art in private/day"),
     ("a", "nowhere"),
     ("../private/day/answer/", "nowhere"),
   )

@@ -21,23 +21,21 @@ pub spec fn has_contents(survey: Survey) -> Bool {
 }
 
 pub spec fn is_secret_folder(survey: Survey, path: Str) -> Bool {
-  any id, node in survey.secret_routes.nodes {
-    survey.is_secret(id) and node.is_folder() and node.path == path
-  }
+  survey.secret_routes.reaches_folder(path)
 }
 
 // Whether the node is a secret, or a broken link that a new name in a secret folder could mend.
 pub spec fn touches_secret(survey: Survey, id: NodeId) -> Bool {
   survey.is_secret(id)
     or (survey.public_routes.nodes.get(id) is some(node)
-      and node.kind is :missing(path)
-      and is_secret_folder(survey, path))
+      and node.kind is :missing(name)
+      and is_secret_folder(survey, name.folder))
 }
 
 // Whether nothing that's saved in a secret folder could become public.
 pub spec fn is_sealed(survey: Survey) -> Bool {
   (every id, _ in survey.public_routes.arrivals { not touches_secret(survey, id) })
-    and not (survey.public_missing_in is some(path) and is_secret_folder(survey, path))
+    and not (survey.public_missing is some(name) and is_secret_folder(survey, name.folder))
 }
 
 pub fn find(survey: Survey) -> List<Lead> {
@@ -45,13 +43,18 @@ pub fn find(survey: Survey) -> List<Lead> {
   claim if not has_contents(survey) { result.is_empty() == is_sealed(survey) }
 
   found = survey.public_routes
-  secrets = Secrets { folders: secret_folders(survey), filled: filled_secrets(survey) }
+  secrets = Secrets {
+    folders: survey.secret_routes.folders_by_path(),
+    filled: filled_secrets(survey),
+  }
+
   var leads = secrets.leads_by_name(survey)
   if secrets.behind(survey, found.starts[0]) is some(secret_folder) {
     leads.push(Lead { step: none, secret_folder })
   }
 
-  if survey.public_missing_in is some(path) and secrets.folders.get(path) is some(secret_folder) {
+  if survey.public_missing is some(name)
+      and secrets.folders.get(name.folder) is some(secret_folder) {
     leads.push(Lead { step: none, secret_folder })
   }
 
@@ -124,19 +127,8 @@ fn Secrets.behind(self, survey: Survey, node: NodeId) -> NodeId? {
     return if @filled.has(node) { none } else { node }
   }
 
-  :missing(path) = survey.public_routes.nodes[node].kind else return none
-  try @folders.get(path)
-}
-
-fn secret_folders(survey: Survey) -> Map<Text, NodeId> {
-  claim every path: Text { result.has(path) == is_secret_folder(survey, path) }
-
-  var folders = Map<Text, NodeId>()
-  for id, node in survey.secret_routes.nodes {
-    if node.is_folder() and survey.is_secret(id) { folders[node.path] = id }
-  }
-
-  folders
+  :missing(name) = survey.public_routes.nodes[node].kind else return none
+  try @folders.get(name.folder)
 }
 
 fn filled_secrets(survey: Survey) -> Set<NodeId> {

@@ -522,12 +522,13 @@ test "each name at risk has its shortest path, and its folder's latest date" wit
     link("game/public/z", "a/b")
     expect_report("2027-01-07", 3, """
       At risk:
+        private/9/later: it leads to a name that would be public
         private/notes: it has no reveal date
         public/uploads: it leads into a folder that's secret until 2027-01-09
         public/z/day: it leads into a folder that's secret until 2027-01-09
         public/z/old: it leads into a folder that's secret until 2027-01-09
 
-      INCOMPLETE on 2027-01-07: no exposure found, but 4 places at risk
+      INCOMPLETE on 2027-01-07: no exposure found, but 5 places at risk
       """)
   })
 }
@@ -552,6 +553,55 @@ test "a broken link that no secret can mend isn't at risk" with scenarios {
     link("game/private/today", "9")
     link("game/public/a", each("missing.png", "../private/9/answer/a", "../private/9/../10", "a"))
     expect_clear("2027-01-07")
+  })
+}
+
+fn expect_outlet(path: Str) {
+  expect_report("2027-01-07", 3, """
+    At risk:
+      {path}: it leads to a name that would be public
+
+    INCOMPLETE on 2027-01-07: no exposure found, but 1 place at risk
+    """)
+}
+
+test "a broken secret link into a public folder is at risk, until its date" with scenarios {
+  with_one_day(() => {
+    io.make_folders("game/shared")
+    link("game/public/shared", "../shared")
+    target = each("public/art.png", "public/art/big.png", "shared/art.png")
+    link("game/private/9/art.png", "../../{target}")
+    expect_outlet("private/9/art.png")
+    expect_clear("2027-01-09")
+  })
+}
+
+test "a broken secret link is at risk if a public one lacks the same name" with scenarios {
+  with_one_day(() => {
+    io.make_folders("game/shared")
+    link("game/private/9/art.png", "../../shared/art.png")
+    link("game/public/b", "../shared/other.png")
+    link("game/public/c", "../art.png")
+    expect_clear("2027-01-07")
+
+    link("game/public/a", each("../shared/art.png", "../private/9/art.png"))
+    expect_outlet("private/9/art.png")
+  })
+}
+
+test "the public folder may be the broken link that lacks the same name" with scenarios {
+  with_one_day(() => {
+    link("game/public", "site")
+    link("game/private/9/page", "../../site/index.html")
+    expect_report("2027-01-07", 3, """
+      At risk:
+        private/9/page: it leads to a name that would be public
+
+      Not read:
+        public: it doesn't exist
+
+      INCOMPLETE on 2027-01-07: no exposure found, but 1 place at risk, and 1 place not read
+      """)
   })
 }
 

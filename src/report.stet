@@ -50,6 +50,7 @@ fn Report.risk(self, risk: Risk) -> Text {
       if lead.step is some(step) { @public_path_of(step) } else { escape(@public_path) },
       "it leads into a folder that's secret until {@survey.secret_until(lead.secret_folder)}",
     )
+    :outlet(link) => line(@secret_path_to(link), "it leads to a name that would be public")
   }
 }
 

@@ -163,6 +163,22 @@ pub proof fn misses_no_route(found: Routes, start: Size, steps: [Step], to: Node
 
 pub fn Routes.entry_at(self, step: Step) -> read Entry { @nodes[step.folder].entries[step.entry] }
 
+pub spec fn Routes.reaches_folder(self, path: Str) -> Bool {
+  any id, node in @nodes { @arrivals.has(id) and node.is_folder() and node.path == path }
+}
+
+// The folders that were reached, including those that couldn't be listed.
+pub fn Routes.folders_by_path(self) -> Map<Text, NodeId> {
+  claim every path: Text { result.has(path) == @reaches_folder(path) }
+
+  var folders = Map<Text, NodeId>()
+  for id, node in @nodes {
+    if node.is_folder() and @arrivals.has(id) { folders[node.path] = id }
+  }
+
+  folders
+}
+
 // The route that the search chose.
 pub spec fn best_route(arrivals: Arrivals, node: NodeId) -> [Step] {
   decreases if arrivals.get(node) is some(arrival) { arrival.length } else { 0 }

@@ -1,7 +1,7 @@
 // Lists everything that can be reached from the public and private folders. It opens no files.
 // Whatever can't be examined becomes an unread node, so that nothing is left out silently.
 import unix { Metadata }
-import ./campaign { Campaign, Destination, Listing, join, leads_outside }
+import ./campaign { Campaign, Destination, Listing, Name, join, leads_outside }
 import ./tree { Entry, Node, NodeId, Tree, stamp_of }
 
 // A folder is known by its path and not by its inode, since a folder that's mounted in two places
@@ -33,7 +33,7 @@ spec fn shows(node: Node, path: Str, details: Metadata) -> Bool {
 spec fn arrives_at(node: Node, destination: Destination) -> Bool {
   match destination {
     :inside(path, details) => shows(node, path, details)
-    :missing(folder) => node.kind == :missing(folder)
+    :missing(name) => node.kind == :missing(name)
     :outside(_) | :nowhere => node.kind is :unread(_)
   }
 }
@@ -124,7 +124,7 @@ pub fn scan(campaign: Campaign, public_path: Str, private_paths: [Text]) -> Tree
     nodes: scanner.nodes,
     public_folder,
     private_folders,
-    public_missing_in: missing_in(campaign, public_path),
+    public_missing: missing_name(campaign, public_path),
   }
 }
 
@@ -136,9 +136,9 @@ fn Scanner.add_start(edit self, campaign: Campaign, path: Str) -> NodeId {
   found else @add_unread(path, "it doesn't exist")
 }
 
-// If a starting path names a broken link, returns the folder that its first missing name would lie
-// in. A path that can't be followed is already marked as unread.
-fn missing_in(campaign: Campaign, path: Str) -> Text? {
+// If a starting path names a broken link, returns its first missing name. A path that can't be
+// followed is already marked as unread.
+fn missing_name(campaign: Campaign, path: Str) -> Name? {
   var has_last_name = false
   destination = campaign.follow("", path, (_, is_last) => {
     if is_last { has_last_name = true }
@@ -146,7 +146,7 @@ fn missing_in(campaign: Campaign, path: Str) -> Text? {
     return none
   }
 
-  if has_last_name and destination is :missing(folder) { folder } else { none }
+  if has_last_name and destination is :missing(name) { name } else { none }
 }
 
 fn Scanner.read_folder(edit self, campaign: Campaign, id: NodeId) {
@@ -198,7 +198,7 @@ fn Scanner.add_destination(edit self, path: Str, destination: Destination) -> No
   match destination {
     :inside(real_path, details) => @add_found(real_path, details)
     :outside(target) => @add_unread(path, leads_outside(target))
-    :missing(folder) => @add(Node { path, kind: :missing(folder) })
+    :missing(name) => @add(Node { path, kind: :missing(name) })
     :nowhere => none
   }
 }

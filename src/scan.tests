@@ -12,7 +12,7 @@ fn scanned(private_paths: [Text] = []) -> List<Text> {
     :folder => "{node.path}/ " + node.entries.map(entry => "{entry.name}={entry.node}").join(" ")
     :file(size) => "{node.path} {size}"
     :unread(why) => "{node.path}: {why}"
-    :missing(folder) => "{node.path}: missing in {folder}"
+    :missing(first) => "{node.path}: {first.name} in {first.folder}"
   })
 }
 

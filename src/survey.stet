@@ -1,8 +1,10 @@
 // Decides what's exposed, and whether the campaign is clear. It uses no ports.
 import time { Date }
 import ./audit { Audit, Unread }
+import ./campaign { Name }
 import ./contents { Digest, Readings }
 import ./leads { Lead }
+import ./outlets
 import ./routes { Routes, Step, is_route, misses_no_route, search }
 import ./schedule { Reveal }
 import ./tree { NodeId, Tree }
@@ -13,7 +15,7 @@ pub type Survey {
   pub readonly public_routes: Routes,
   pub readonly secret_routes: Routes,
   pub readonly reveals: [Reveal],
-  pub readonly public_missing_in: Text?,
+  pub readonly public_missing: Name?,
 }
   claim @public_routes.nodes == @secret_routes.nodes
   claim @public_routes.starts.size == 1 and @secret_routes.starts.size == @reveals.size
@@ -27,7 +29,7 @@ pub data Gap { node: NodeId, why: Text }
 pub data Leak { secrets: List<NodeId>, exposures: List<NodeId> }
 
 // A place where nothing is exposed yet, but something may get out.
-pub type Risk = undated(path: Text) | lead(Lead)
+pub type Risk = undated(path: Text) | lead(Lead) | outlet(broken_link: NodeId)
 
 pub data Findings {
   leaks: List<Leak>,
@@ -45,13 +47,13 @@ pub fn Survey.new(tree: Tree, reveals: [Reveal]) -> Survey {
   claim result.public_routes.nodes == tree.nodes and result.reveals == reveals
   claim result.public_routes.starts == [tree.public_folder]
   claim result.secret_routes.starts == tree.private_folders
-  claim result.public_missing_in == tree.public_missing_in
+  claim result.public_missing == tree.public_missing
 
   Survey {
     public_routes: search(tree.nodes, [tree.public_folder]),
     secret_routes: search(tree.nodes, tree.private_folders),
     reveals,
-    public_missing_in: tree.public_missing_in,
+    public_missing: tree.public_missing,
   }
 }
 
@@ -201,6 +203,9 @@ pub fn Survey.findings(
 
   // Nor while a file that's saved in a secret folder could become public.
   claim if result.verdict() is :clear { leads.is_sealed(self) }
+  claim if result.verdict() is :clear {
+    every id, _ in @public_routes.nodes { not outlets.is_outlet(self, id) }
+  }
 
   // There's no false alarm, and a gap doesn't drown out an exposure.
   claim (result.verdict() is :exposed)
@@ -210,7 +215,7 @@ pub fn Survey.findings(
     changed is not none
       or not leads.is_sealed(self)
       or not audit.is_clean()
-      or any id, _ in @public_routes.nodes { @is_gap(readings, id) }
+      or any id, _ in @public_routes.nodes { @is_gap(readings, id) or outlets.is_outlet(self, id) }
   }
 
   // All that wasn't read is listed, and nothing else is.
@@ -229,7 +234,8 @@ pub fn Survey.findings(
   Findings {
     leaks,
     risks: audit.undated.map(path => Risk.undated(path))
-      + leads.find(self).map(lead => Risk.lead(lead)),
+      + leads.find(self).map(lead => Risk.lead(lead))
+      + outlets.find(self).map(link => Risk.outlet(link)),
     gaps,
     unaudited: audit.unread.filter(unread => not gap_paths.has(unread.place.path)),
   }

@@ -2,6 +2,7 @@
 // folder and file is one node, however many names lead to it.
 import system { FileTime }
 import unix { Metadata }
+import ./campaign { Name }
 
 // A position in the list of nodes.
 pub type NodeId = Size
@@ -11,8 +12,8 @@ pub data Tree {
   public_folder: NodeId,
   private_folders: List<NodeId>,
 
-  // If the public folder is a broken link, its node is unread. This is where a name is missing.
-  public_missing_in: Text? = none,
+  // If the public folder is a broken link, its node is unread. This is its first missing name.
+  public_missing: Name? = none,
 }
 
 pub data Node {
@@ -26,8 +27,7 @@ pub type Kind =
   | folder
   | file(size: Int)
   | unread(why: Text)
-  // It's a broken link, and its first missing name would lie in this folder.
-  | missing(folder: Text)
+  | missing(Name)  // It's a broken link, and this is its first missing name.
 
 // A folder that couldn't be listed is unread, but it's the only such node that has a stamp.
 pub fn Node.is_folder(self) -> Bool {

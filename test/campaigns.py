@@ -7,7 +7,7 @@ from pathlib import Path
 FOLDERS = ["public", "public/a", "public/a/b", "public/c", "private", "private/1", "private/2",
            "private/2/a", "shared"]
 PRIVATE = ["private", "private/1", "private/2", "private/2/a"]
-UNSAVED = ["private/1/new", "private/2/new", "private/2/a/new"]
+UNSAVED = ["private/1/new", "private/2/new", "private/2/a/new", "public/new", "shared/new"]
 CONTENTS = ["", "otter", "heron", "heroN", "pelican"]
 DATES = ["2027-01-07", "2027-01-08", "2027-01-09", "2027-01-10"]
 

@@ -143,6 +143,19 @@ def leads(public, private):
             yield path
 
 
+def outlets(public, private):
+    """Yields the secret path of each broken link whose first missing name would be public."""
+    def missing_names(reached):
+        return {os.path.join(path, name): failure(found.real, name, errno.ENOENT)
+                for path, found in reached.values() if found.kind == "folder"
+                for name in os.listdir(found.real)}
+
+    awaited = set(missing_names(public).values())
+    for path, missing in missing_names(private).items():
+        if missing and (os.path.dirname(missing) in public or missing in awaited):
+            yield path
+
+
 def model(reveals, on):
     """Returns the pairs of a secret and its exposure, the paths not read and those at risk."""
     public = best_paths(["public"])
@@ -166,7 +179,8 @@ def model(reveals, on):
 
     at_risk, unchecked = undated(reveals)
     not_read = unchecked | {key: shown[key] for key in gaps}
-    return sorted(exposures), sorted(not_read.values()), sorted([*at_risk, *leads(public, private)])
+    at_risk += [*leads(public, private), *outlets(public, private)]
+    return sorted(exposures), sorted(not_read.values()), sorted(at_risk)
 
 
 def survey(on):
@@ -202,7 +216,7 @@ def check(rng, reveals, on):
     ]
     not_read = re.findall(r"^  (\S+): ", run.stdout.partition("Not read:\n")[2], re.M)
     assert (sorted(reported), sorted(not_read)) == (exposures, gaps), (exposures, gaps, run)
-    at_risk = re.findall(r"^  (\S+): it (?:has no reveal date|leads into)", run.stdout, re.M)
+    at_risk = re.findall(r"^  (\S+): it (?:has no reveal date|leads into|leads to)", run.stdout, re.M)
     assert sorted(at_risk) == risks, (risks, run)
     assert run.returncode == (1 if exposures else 3 if gaps or risks else 0), run
 

@@ -3,6 +3,7 @@
 
 The model tries every path that repeats no folder, and lets the kernel follow the links.
 """
+import contextlib
 import os
 import re
 import shutil
@@ -10,7 +11,7 @@ import subprocess
 from pathlib import Path
 
 from campaigns import check_many
-from risks import is_outside, leads, secret_folders, undated
+from risks import is_outside, leads, names_in, outlets, secret_folders, undated
 
 
 def identity(path):
@@ -47,15 +48,19 @@ def remove(path):
 
 
 def saving_exposes(folders):
-    """Whether the public can get to a new file in these folders, by any name that links use."""
-    paths = [Path(folder, name) for folder in folders for name in ["a", "new", "missing"]]
-    new_files = [path for path in paths if not os.path.lexists(path)]
-    for path in new_files:
-        path.write_text("unseen")
+    """Whether the public can get to a new file that's saved in these folders, by any name that
+    links use. Saving to a broken link makes the file where that link leads."""
+    paths = [f"{folder}/{name}" for folder in folders for name in ["a", "new", "missing"]]
+    new_files = []
+    for path in paths + names_in(folders):
+        if not (os.path.exists(path) or is_outside(path)):
+            with contextlib.suppress(OSError):
+                Path(path).write_text("unseen")
+                new_files.append(os.path.realpath(path))
     is_exposed = any(not is_outside(path) and Path(path).read_text() == "unseen"
                      for path in paths_from("public"))
     for path in new_files:
-        path.unlink()
+        os.unlink(path)
     return is_exposed
 
 
@@ -97,7 +102,9 @@ def check(reveals, on):
     has_gaps = bool(has_left or has_missing or unchecked)
     risks = sorted([f"  {path}: it has no reveal date" for path in no_date]
                    + [f"  {path}: it leads into a folder that's secret until {date}"
-                      for path, date in leads(reveals, on)])
+                      for path, date in leads(reveals, on)]
+                   + [f"  {path}: it leads to a name that would be public"
+                      for path in outlets(reveals, on)])
     assert run.returncode == (1 if expected else 3 if has_gaps or risks else 0), (risks, run)
     assert ("Not read:" in run.stdout) == has_gaps, run
     section = run.stdout.partition("At risk:\n")[2].partition("\n\n")[0]
@@ -131,11 +138,14 @@ def check(reveals, on):
         named = [path for *_, path in reported] + [other for other, _ in others]
         for path in sorted(set(map(place_to_cut, named)), reverse=True):
             remove(path)
-        assert check(reveals, on) in (0, 3, "leads", "no date"), run
+        assert check(reveals, on) in (0, 3, "outlets", "leads", "no date"), run
     if others:
         return "other routes"
+    if "would be public" in section:
+        return "outlets"
     return "leads" if len(risks) > len(no_date) else "no date" if risks else run.returncode
 
 
 cases = check_many(range(600), lambda _, reveals, on: check(reveals, on))
-assert min(cases[kind] for kind in (0, 1, 3, "other routes", "leads", "no date")) >= 10, cases
+kinds = 0, 1, 3, "other routes", "outlets", "leads", "no date"
+assert min(cases[kind] for kind in kinds) >= 10, cases

@@ -60,13 +60,17 @@ def undated(reveals):
     return at_risk, unread
 
 
+def names_in(folders):
+    return [os.path.join(folder, name) for folder in folders for name in sorted(os.listdir(folder))]
+
+
 def folders_from(start):
     """Returns the shortest path to each folder that can be reached, by its real path."""
     folders, queue = {}, [start]
     for path in queue:
         if os.path.isdir(path) and not is_outside(path) and os.path.realpath(path) not in folders:
             folders[os.path.realpath(path)] = path
-            queue += [f"{path}/{name}" for name in sorted(os.listdir(path))]
+            queue += names_in([path])
     return folders
 
 
@@ -76,18 +80,23 @@ def secret_folders(reveals, on):
             for real in folders_from(path)}
 
 
-def missing_in(path, links=()):
-    """Returns the folder that would hold the first missing name on a path's way, if any would."""
+def first_missing(path, links=()):
+    """Returns the real path of the first missing name on a path's way, if a folder could hold it."""
     parts = path.split("/")
     for end in range(1, len(parts) + 1):
         so_far = "/".join(parts[:end]) or "/"
         if os.path.exists(so_far):
             continue
         folder = os.path.realpath(os.path.dirname(so_far))
+        name = os.path.join(folder, parts[end - 1])
         if not os.path.islink(so_far):
-            return folder if os.path.isdir(folder) else None
-        link = os.path.join(folder, parts[end - 1])
-        return None if link in links else missing_in(target_of(link), (*links, link))
+            return name if os.path.isdir(folder) else None
+        return None if name in links else first_missing(target_of(name), (*links, name))
+
+
+def missing_in(path):
+    name = first_missing(path)
+    return name and os.path.dirname(name)
 
 
 def is_hollow(path):
@@ -104,3 +113,14 @@ def leads(reveals, on):
             for path in paths}
     return [(path, secret[folder]) for path, folder in into.items()
             if folder in secret and is_hollow(path)]
+
+
+def outlets(reveals, on):
+    """Returns the secret path of each broken link whose first missing name would be public."""
+    public, secret = folders_from("public"), {}
+    for date, start in sorted(reveals, key=lambda reveal: reveal[0], reverse=True):
+        if on < date:
+            secret = folders_from(start) | secret
+    awaited = set(map(first_missing, names_in(public))) - {None}
+    return [link for link in names_in(secret.values()) if not is_outside(link)
+            and (missing_in(link) in public or first_missing(link) in awaited)]
