@@ -26,9 +26,9 @@ pub Invalid is Shown {
   }
 }
 
-const blanks = ascii_set(" \t")
+pub const blanks = ascii_set(" \t")
 
-spec fn is_blank_or_comment(line: Str) -> Bool { line.is_empty() or line[0] == '#' }
+pub spec fn is_blank_or_comment(line: Str) -> Bool { line.is_empty() or line[0] == '#' }
 
 // Whether the line is this date, then blanks, and then all of this folder's name.
 spec fn spells(line: Str, listed: Reveal) -> Bool {
@@ -72,7 +72,7 @@ pub fn parse(contents: [u8]) -> List<Reveal> {
 
 // An editor may show what follows one of these as a line of its own. Read as part of a comment or
 // of a folder's name, that line would be lost.
-fn has_odd_line_break(line: Str) -> Bool {
+pub fn has_odd_line_break(line: Str) -> Bool {
   line.chars.any(char => char is '\r' | '\u{b}' | '\u{c}' | '\u{85}' | '\u{2028}' | '\u{2029}')
 }
 
