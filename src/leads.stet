@@ -10,13 +10,20 @@ pub data Lead { step: Step?, secret_folder: NodeId }
 // What decides whether a name is at risk.
 data Secrets {
   folders: Map<Text, NodeId>,  // These are by path, and include those that couldn't be listed.
-  filled: Set<NodeId>,         // The public ones that are, or lead to, a file or something unread.
+  filled: Set<NodeId>,  // The public ones that are or lead to an exposure or something unread.
 }
 
-// Whether the public can reach a secret that's a file, or is unread.
-pub spec fn has_contents(survey: Survey) -> Bool {
+// Whether the node is a secret, other than one of the files that are approved.
+pub fn is_withheld(survey: Survey, approved: Set<NodeId>, id: NodeId) -> Bool {
+  survey.is_secret(id) and not approved.has(id)
+}
+
+// Whether the public can reach such a secret that's a file, or is unread.
+pub spec fn has_contents(survey: Survey, approved: Set<NodeId>) -> Bool {
   any id, node in survey.public_routes.nodes {
-    survey.is_public(id) and survey.is_secret(id) and node.kind is :file(_) | :unread(_)
+    survey.is_public(id)
+      and is_withheld(survey, approved, id)
+      and node.kind is :file(_) | :unread(_)
   }
 }
 
@@ -24,32 +31,32 @@ pub spec fn is_secret_folder(survey: Survey, path: Str) -> Bool {
   survey.secret_routes.reaches_folder(path)
 }
 
-// Whether the node is a secret, or a broken link that a new name in a secret folder could mend.
-pub spec fn touches_secret(survey: Survey, id: NodeId) -> Bool {
-  survey.is_secret(id)
+// Whether the node is withheld, or is a broken link that a new name in a secret folder could mend.
+pub spec fn touches_secret(survey: Survey, approved: Set<NodeId>, id: NodeId) -> Bool {
+  is_withheld(survey, approved, id)
     or (survey.public_routes.nodes.get(id) is some(node)
       and node.kind is :missing(name)
       and is_secret_folder(survey, name.folder))
 }
 
-// Whether nothing that's saved in a secret folder could become public.
-pub spec fn is_sealed(survey: Survey) -> Bool {
-  (every id, _ in survey.public_routes.arrivals { not touches_secret(survey, id) })
+// Whether the public reaches nothing that's withheld, and no broken link into a secret folder.
+pub spec fn is_sealed(survey: Survey, approved: Set<NodeId>) -> Bool {
+  (every id, _ in survey.public_routes.arrivals { not touches_secret(survey, approved, id) })
     and not (survey.public_missing is some(name) and is_secret_folder(survey, name.folder))
 }
 
-pub fn find(survey: Survey) -> List<Lead> {
+pub fn find(survey: Survey, approved: Set<NodeId>) -> List<Lead> {
   // Wherever the public touches a secret, there's a lead, an exposure or something unread.
-  claim if not has_contents(survey) { result.is_empty() == is_sealed(survey) }
+  claim if not has_contents(survey, approved) { result.is_empty() == is_sealed(survey, approved) }
 
   found = survey.public_routes
   secrets = Secrets {
     folders: survey.secret_routes.folders_by_path(),
-    filled: filled_secrets(survey),
+    filled: filled_secrets(survey, approved),
   }
 
-  var leads = secrets.leads_by_name(survey)
-  if secrets.behind(survey, found.starts[0]) is some(secret_folder) {
+  var leads = secrets.leads_by_name(survey, approved)
+  if secrets.behind(survey, approved, found.starts[0]) is some(secret_folder) {
     leads.push(Lead { step: none, secret_folder })
   }
 
@@ -58,11 +65,11 @@ pub fn find(survey: Survey) -> List<Lead> {
     leads.push(Lead { step: none, secret_folder })
   }
 
-  prove if leads.is_empty() and not has_contents(survey) {
-    every id, _ in found.arrivals { not touches_secret(survey, id) }
+  prove if leads.is_empty() and not has_contents(survey, approved) {
+    every id, _ in found.arrivals { not touches_secret(survey, approved, id) }
   } by {
-    prove every id, _ in found.arrivals { not touches_secret(survey, id) } by {
-      stays_outside(survey, id)
+    prove every id, _ in found.arrivals { not touches_secret(survey, approved, id) } by {
+      stays_outside(survey, approved, id)
     }
   }
 
@@ -70,35 +77,37 @@ pub fn find(survey: Survey) -> List<Lead> {
 }
 
 // Whether a name in a folder that isn't secret touches a secret.
-spec fn has_opening(survey: Survey, folder: NodeId) -> Bool {
-  not survey.is_secret(folder)
+spec fn has_opening(survey: Survey, approved: Set<NodeId>, folder: NodeId) -> Bool {
+  not is_withheld(survey, approved, folder)
     and survey.public_routes.nodes.get(folder) is some(node)
-    and any entry in node.entries { touches_secret(survey, entry.node) }
+    and any entry in node.entries { touches_secret(survey, approved, entry.node) }
 }
 
 spec fn Secrets.knows_folders(self, survey: Survey) -> Bool {
   every path: Text { @folders.has(path) == is_secret_folder(survey, path) }
 }
 
-fn Secrets.leads_by_name(self, survey: Survey) -> List<Lead> {
+fn Secrets.leads_by_name(self, survey: Survey, approved: Set<NodeId>) -> List<Lead> {
   proved require @knows_folders(survey)
   claim if @filled.is_empty() {
-    result.is_empty()
-      == every folder, _ in survey.public_routes.arrivals { not has_opening(survey, folder) }
+    result.is_empty() == every folder, _ in survey.public_routes.arrivals {
+      not has_opening(survey, approved, folder)
+    }
   }
 
   var leads = List<Lead>()
   for folder, _ in survey.public_routes.arrivals {
-    if survey.is_secret(folder) { continue }
+    if is_withheld(survey, approved, folder) { continue }
     entries = survey.public_routes.nodes[folder].entries
     spec had_none = leads.is_empty()
     for index, entry in entries {
       invariant if @filled.is_empty() {
         leads.is_empty()
-          == (had_none and every done in entries[..index] { not touches_secret(survey, done.node) })
+          == (had_none
+            and every done in entries[..index] { not touches_secret(survey, approved, done.node) })
       }
 
-      secret_folder = @behind(survey, entry.node) else continue
+      secret_folder = @behind(survey, approved, entry.node) else continue
       leads.push(Lead { step: Step { folder, entry: index }, secret_folder })
     }
   }
@@ -107,23 +116,29 @@ fn Secrets.leads_by_name(self, survey: Survey) -> List<Lead> {
 }
 
 // The first node on a route that touches a secret is the public folder, or is behind an opening.
-proof fn stays_outside(survey: Survey, node: NodeId) {
-  require survey.is_public(node) and not touches_secret(survey, survey.public_routes.starts[0])
-  require every folder, _ in survey.public_routes.arrivals { not has_opening(survey, folder) }
-  claim not touches_secret(survey, node)
+proof fn stays_outside(survey: Survey, approved: Set<NodeId>, node: NodeId) {
+  require survey.is_public(node)
+    and not touches_secret(survey, approved, survey.public_routes.starts[0])
+  require every folder, _ in survey.public_routes.arrivals {
+    not has_opening(survey, approved, folder)
+  }
+
+  claim not touches_secret(survey, approved, node)
   decreases survey.public_routes.arrivals[node].length
 
   if survey.public_routes.arrivals[node].last_step is some(step) {
-    stays_outside(survey, step.folder)
+    stays_outside(survey, approved, step.folder)
   }
 }
 
 // Returns the secret folder that puts a name at risk, if the name leads to this public node.
-fn Secrets.behind(self, survey: Survey, node: NodeId) -> NodeId? {
+fn Secrets.behind(self, survey: Survey, approved: Set<NodeId>, node: NodeId) -> NodeId? {
   proved require @knows_folders(survey)
-  claim if @filled.is_empty() { (result is not none) == touches_secret(survey, node) }
+  claim if @filled.is_empty() {
+    (result is not none) == touches_secret(survey, approved, node)
+  }
 
-  if survey.is_secret(node) {
+  if is_withheld(survey, approved, node) {
     return if @filled.has(node) { none } else { node }
   }
 
@@ -131,12 +146,13 @@ fn Secrets.behind(self, survey: Survey, node: NodeId) -> NodeId? {
   try @folders.get(name.folder)
 }
 
-fn filled_secrets(survey: Survey) -> Set<NodeId> {
-  claim has_contents(survey) or result.is_empty()
+fn filled_secrets(survey: Survey, approved: Set<NodeId>) -> Set<NodeId> {
+  claim has_contents(survey, approved) or result.is_empty()
 
   found = survey.public_routes
-  contents = found.arrivals.keys()
-    .filter(id => survey.is_secret(id) and found.nodes[id].kind is :file(_) | :unread(_))
+  contents = found.arrivals.keys().filter(
+    id => is_withheld(survey, approved, id) and found.nodes[id].kind is :file(_) | :unread(_)
+  )
   if contents.is_empty() { return Set() }
 
   // That search leaves out the public folder, which leads to all of them. No other secret leads

@@ -1,5 +1,6 @@
 // Decides what's exposed, and whether the campaign is clear. It uses no ports.
 import time { Date }
+import ./approvals { Approvals }
 import ./audit { Audit, Unread }
 import ./campaign { Name }
 import ./contents { Digest, Readings }
@@ -28,6 +29,13 @@ pub data Gap { node: NodeId, why: Text }
 // secrets have the latest date first, and the public files have the shortest path first.
 pub data Leak { secrets: List<NodeId>, exposures: List<NodeId> }
 
+spec fn Leak.pairs(self, file: NodeId, secret: NodeId) -> Bool {
+  @exposures.has(file) and @secrets.has(secret)
+}
+
+// What would have been a leak, but for the approval with this note.
+pub data Spared { note: Text, files: Leak }
+
 // A place where nothing is exposed yet, but something may get out.
 pub type Risk = undated(path: Text) | lead(Lead) | outlet(broken_link: NodeId)
 
@@ -36,6 +44,7 @@ pub data Findings {
   risks: List<Risk> = [],
   gaps: List<Gap>,
   unaudited: List<Unread> = [],  // What the audit couldn't read, if it isn't a gap already.
+  spared: List<Spared> = [],
 }
 
 pub type Verdict = clear | exposed | incomplete
@@ -102,11 +111,29 @@ pub spec fn Survey.may_be_copy(self, file: NodeId, secret: NodeId) -> Bool {
     and @public_routes.nodes[file].kind == @secret_routes.nodes[secret].kind
 }
 
-pub spec fn Survey.exposes(self, readings: Readings, file: NodeId, secret: NodeId) -> Bool {
+// Whether these are a public file and a secret, and are the same file or have the same digest.
+pub spec fn Survey.matches(self, readings: Readings, file: NodeId, secret: NodeId) -> Bool {
   is_file_in(@public_routes, file)
     and is_file_in(@secret_routes, secret)
     and (file == secret
       or (readings.get(file) is some(:digest(_)) and readings.get(file) == readings.get(secret)))
+}
+
+// Whether this is a public file that was read, and has contents that are approved.
+pub spec fn Survey.is_approved(self, readings: Readings, approvals: Approvals, id: NodeId) -> Bool {
+  is_file_in(@public_routes, id)
+    and readings.get(id) is some(:digest(digest))
+    and approvals.has(digest)
+}
+
+pub spec fn Survey.exposes(
+  self,
+  readings: Readings,
+  approvals: Approvals,
+  file: NodeId,
+  secret: NodeId,
+) -> Bool {
+  @matches(readings, file, secret) and not @is_approved(readings, approvals, file)
 }
 
 pub spec fn Survey.is_gap(self, readings: Readings, id: NodeId) -> Bool {
@@ -143,6 +170,29 @@ pub fn Survey.files_to_compare(self) -> List<NodeId> {
   files.keys()
 }
 
+// The files that may need no comparing, but whose approval would change the report.
+pub fn Survey.files_to_identify(self) -> List<NodeId> {
+  claim every id: NodeId {
+    if is_file_in(@public_routes, id) and @is_secret(id) { result.has(id) }
+  }
+
+  found = @public_routes
+  found.arrivals.keys().filter(id => found.nodes[id].kind is :file(_) and @is_secret(id))
+}
+
+fn Survey.approved_files(self, readings: Readings, approvals: Approvals) -> Set<NodeId> {
+  claim every id: NodeId { result.has(id) == @is_approved(readings, approvals, id) }
+
+  var files = Set<NodeId>()
+  for id, reading in readings {
+    if reading is :digest(digest) and approvals.has(digest) and @is_public(id) {
+      if @public_routes.nodes[id].kind is :file(_) { files.add(id) }
+    }
+  }
+
+  files
+}
+
 fn files_by_size(found: Routes) -> Map<Int, List<NodeId>> {
   claim every id, node in found.nodes {
     if found.arrivals.has(id) and node.kind is :file(size) {
@@ -166,6 +216,7 @@ pub fn Survey.findings(
   readings: Readings,
   changed: NodeId? = none,
   audit: Audit = Audit {},
+  approvals: Approvals = Map(),
 ) -> Findings {
   proved require every file: NodeId, secret: NodeId {
     if @may_be_copy(file, secret) { readings.has(file) and readings.has(secret) }
@@ -173,8 +224,14 @@ pub fn Survey.findings(
 
   // Every exposure is reported, and nothing else is.
   claim every file: NodeId, secret: NodeId {
-    @exposes(readings, file, secret)
+    @exposes(readings, approvals, file, secret)
       == any leak in result.leaks { leak.exposures.has(file) and leak.secrets.has(secret) }
+  }
+
+  // So is all that an approval spared.
+  claim every file: NodeId, secret: NodeId {
+    (@matches(readings, file, secret) and @is_approved(readings, approvals, file))
+      == any each in result.spared { each.files.pairs(file, secret) }
   }
 
   // The campaign is never clear while a reachable folder remains unread.
@@ -184,11 +241,12 @@ pub fn Survey.findings(
     }
   }
 
-  // Nor is it clear unless each public file is known to differ from each secret.
+  // Nor is it clear unless each public file is approved, or is known to differ from each secret.
   claim if result.verdict() is :clear {
     every file: NodeId, secret: NodeId {
       if is_file_in(@public_routes, file) and is_file_in(@secret_routes, secret) {
         @public_routes.nodes[file].kind != @secret_routes.nodes[secret].kind
+          or @is_approved(readings, approvals, file)
           or (readings.get(file) is some(:digest(seen))
             and readings.get(secret) is some(:digest(hidden))
             and seen != hidden)
@@ -202,18 +260,21 @@ pub fn Survey.findings(
   claim if result.verdict() is :clear { audit.is_clean() }
 
   // Nor while a file that's saved in a secret folder could become public.
-  claim if result.verdict() is :clear { leads.is_sealed(self) }
+  claim if result.verdict() is :clear {
+    leads.is_sealed(self, @approved_files(readings, approvals))
+  }
+
   claim if result.verdict() is :clear {
     every id, _ in @public_routes.nodes { not outlets.is_outlet(self, id) }
   }
 
   // There's no false alarm, and a gap doesn't drown out an exposure.
   claim (result.verdict() is :exposed)
-    == any file: NodeId, secret: NodeId { @exposes(readings, file, secret) }
+    == any file: NodeId, secret: NodeId { @exposes(readings, approvals, file, secret) }
 
   claim if result.verdict() is :incomplete {
     changed is not none
-      or not leads.is_sealed(self)
+      or not leads.is_sealed(self, @approved_files(readings, approvals))
       or not audit.is_clean()
       or any id, _ in @public_routes.nodes { @is_gap(readings, id) or outlets.is_outlet(self, id) }
   }
@@ -225,19 +286,21 @@ pub fn Survey.findings(
 
   var gaps = @gaps(readings)
   if changed is some(node) { gaps.push(Gap { node, why: "it changed during the survey" }) }
-  leaks = @leaks(readings)
+  (leaks, spared) = @matching_files(readings, approvals)
   prove if not leaks.is_empty() {
-    @exposes(readings, leaks[0].exposures[0], leaks[0].secrets[0])
+    @exposes(readings, approvals, leaks[0].exposures[0], leaks[0].secrets[0])
   }
 
+  approved = @approved_files(readings, approvals)
   gap_paths = Set.of(gaps.map(gap => @public_routes.nodes[gap.node].path))
   Findings {
     leaks,
     risks: audit.undated.map(path => Risk.undated(path))
-      + leads.find(self).map(lead => Risk.lead(lead))
+      + leads.find(self, approved).map(lead => Risk.lead(lead))
       + outlets.find(self).map(link => Risk.outlet(link)),
     gaps,
     unaudited: audit.unread.filter(unread => not gap_paths.has(unread.place.path)),
+    spared,
   }
 }
 
@@ -266,16 +329,31 @@ fn files_by_material(found: Routes, readings: Readings) -> Map<Material, List<No
     .group_by(id => material_of(readings, id))
 }
 
-fn Survey.leaks(self, readings: Readings) -> List<Leak> {
-  claim every leak in result {
+fn Survey.matching_files(
+  self,
+  readings: Readings,
+  approvals: Approvals,
+) -> (List<Leak>, List<Spared>) {
+  claim every leak in result.0 {
     not leak.exposures.is_empty() and not leak.secrets.is_empty()
   }
 
   secret_files = files_by_material(@secret_routes, readings)
-  files_by_material(@public_routes, readings).filter_map((material, exposures) => Leak {
-    secrets: try secret_files.get(material),
-    exposures,
+  public_files = files_by_material(@public_routes, readings)
+  leaks = public_files.filter_map((material, exposures) => {
+    if material is :contents(digest) and approvals.has(digest) { return none }
+    Leak { secrets: try secret_files.get(material), exposures }
   })
+
+  spared = approvals.filter_map((digest, note) => Spared {
+    note,
+    files: Leak {
+      secrets: try secret_files.get(:contents(digest)),
+      exposures: try public_files.get(:contents(digest)),
+    },
+  })
+
+  (leaks, spared)
 }
 
 fn Survey.gaps(self, readings: Readings) -> List<Gap> {

@@ -53,3 +53,37 @@ test "a file is read only if another on the other side has its size" {
   for size in [10, 20, 20, 30, 10, 40, 40] { nodes.push(leaf(:file(size))) }
   with_survey(nodes, survey => { expect survey.files_to_compare().sorted() == [3, 7] })
 }
+
+test "an approval spares the files with its digest, but none that couldn't be read" {
+  var nodes: List<Node> = [folder([3, 4, 5, 6]), folder([3, 4, 7]), folder([8])]
+  for size in [1, 2, 3, 4, 3, 4] { nodes.push(leaf(:file(size))) }
+  var readings = Readings(), approvals = Approvals()
+  for (file, byte) in [(3, 1), (5, 2), (7, 2), (6, 3), (8, 3)] {
+    readings[file] = :digest([u8(byte); 32])
+  }
+
+  for byte in [2, 9, 1] { approvals[[u8(byte); 32]] = "note {byte}" }
+  with_survey(nodes, survey => {
+    expect survey.files_to_identify() == [3, 4]
+    expect survey.findings(readings, approvals: approvals) == Findings {
+      leaks: [Leak { secrets: [4], exposures: [4] }, Leak { secrets: [8], exposures: [6] }],
+      gaps: [],
+      spared: [
+        Spared { note: "note 2", files: Leak { secrets: [7], exposures: [5] } },
+        Spared { note: "note 1", files: Leak { secrets: [3], exposures: [3] } },
+      ],
+    }
+  })
+}
+
+test "a public name for a secret folder is at risk if all that it holds is approved" {
+  nodes = [folder([1]), folder([3]), folder([]), leaf(:file(0))]
+  var readings = Readings(), approvals = Approvals()
+  readings[3] = :digest([0; 32])
+  approvals[[0; 32]] = "empty"
+  with_survey(nodes, survey => {
+    expect survey.findings(readings).risks.is_empty()
+    expect survey.findings(readings, approvals: approvals).risks
+      == [Risk.lead(Lead { step: Step { folder: 0, entry: 0 }, secret_folder: 1 })]
+  })
+}
