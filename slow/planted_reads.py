@@ -13,8 +13,8 @@ PROJECT = Path(__file__).resolve().parent.parent
 # Each has a module, a line in it, and what's put in before that line.
 OPEN = "campaign", "  given = path.display()\n"
 STILL_AT = "campaign", "  now = file_details.metadata(path, follow: true) else return false\n"
-READ_ALL = "schedule_file", "  if named is some(path) { return io.read(path) }\n"
-STAMP = "schedule_file", "  details = match named {\n"
+READ_ALL = "input_files", "  if named is some(path) { return io.read(path) }\n"
+STAMP = "input_files", "  details = match named {\n"
 PLANTS = [
     (*STILL_AT, '_ = io.read("{path}/public/a")'),
     (*STILL_AT, '_ = io.read_text("{path}/public/a")'),

@@ -20,6 +20,18 @@ pub fn read_all(campaign: Campaign, nodes: [Node], files: [NodeId]) -> Readings 
   readings
 }
 
+// Adds the digest of each of these files that hasn't been tried, and can be read. One that can't is
+// left out, since it only misses an approval, and isn't a place that should have been read.
+pub fn add_digests(campaign: Campaign, nodes: [Node], files: [NodeId], edit readings: Readings) {
+  claim every file, reading in old readings { readings.get(file) == reading }
+  claim every file, reading in readings { (old readings).has(file) or reading is :digest(_) }
+
+  untried = files.filter(file => not readings.has(file))
+  for file, reading in read_all(campaign, nodes, untried) {
+    if reading is :digest(_) and not readings.has(file) { readings[file] = reading }
+  }
+}
+
 fn read_one(campaign: Campaign, node: Node) -> Reading {
   // A file has a digest only if it's the one that was scanned, and it was read to its end.
   claim if result is :digest(_) {

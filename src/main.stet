@@ -2,13 +2,14 @@ import cli
 import file_details
 import io
 import time { Date }
+import ./approvals
 import ./audit
 import ./campaign { Campaign }
 import ./contents
+import ./input_files
 import ./report { Report }
 import ./scan
 import ./schedule { Reveal }
-import ./schedule_file
 import ./survey { Survey, Verdict }
 
 // Finds every route from a campaign's public folder to files that are still secret.
@@ -20,6 +21,7 @@ data Options {
   public_path: Text = "public",  // the public folder, from the campaign folder
   private_path: Text?,           // where each name needs a reveal date, if not CAMPAIGN/private
   reveals: cli.File?,            // the reveal dates, if they aren't in CAMPAIGN/reveals.txt
+  approved: cli.File?,           // what's harmless to share, if it isn't in CAMPAIGN/approved.txt
 }
 
 Options is cli.Cli {
@@ -27,7 +29,8 @@ Options is cli.Cli {
   on as "--on DATE",
   public_path as "--public FOLDER",
   private_path as "--private FOLDER",
-  reveals as "--reveals FILE"
+  reveals as "--reveals FILE",
+  approved as "--approved FILE"
 }
 
 // The disk is reached only by these library calls, none of which changes it. List no function of
@@ -54,9 +57,10 @@ spec fn is_campaign(path: Path) -> Bool {
   any cli.read<Options> returned options { identical(path, options.campaign.path()) }
 }
 
-spec fn is_named_schedule(path: Path) -> Bool {
+spec fn is_named_input(path: Path) -> Bool {
   any cli.read<Options> returned options {
-    options.reveals is some(file) and identical(path, file.path())
+    (options.reveals is some(reveals) and identical(path, reveals.path()))
+      or (options.approved is some(approved) and identical(path, approved.path()))
   }
 }
 
@@ -65,8 +69,8 @@ claim before io.Folder.open_to_read(path) {
 }
 
 claim before io.real_path(path) { is_campaign(path) }
-claim before file_details.metadata(path, _) { is_campaign(path) or is_named_schedule(path) }
-claim before io.read(path, _) { is_named_schedule(path) }
+claim before file_details.metadata(path, _) { is_campaign(path) or is_named_input(path) }
+claim before io.read(path, _) { is_named_input(path) }
 
 table exit_code(verdict: Verdict) -> u8 {
   :clear      => 0
@@ -77,6 +81,7 @@ table exit_code(verdict: Verdict) -> u8 {
 table Unsettled     | message: LogLine {
   campaign_replaced | "the campaign folder was moved or replaced during the survey"
   schedule_changed  | "the schedule changed during the survey"
+  approvals_changed | "the approvals changed during the survey"
 }
 
 // A missing folder stops mattering on its date, and so would a later reveal that was run into its
@@ -105,6 +110,15 @@ fn run(options: Options) -> Verdict {
       }
   }
 
+  // It's judged by the approvals that were parsed, and are in force on that date.
+  claim before Survey.findings(_, _, _, _, applied) {
+    any approvals.in_force(listed, on) returned kept {
+      on == options.on
+        and kept == applied
+        and any approvals.parse returned parsed { parsed == listed }
+    }
+  }
+
   // The verdict is that of the findings, and a report was delivered.
   claim if succeeds {
     io.write_stdout returned _
@@ -130,26 +144,33 @@ fn run(options: Options) -> Verdict {
     }
   }
 
-  // There's a verdict only if the campaign was still in place, and its schedule looked the same.
+  // There's a verdict only if the campaign was still in place, and its schedule and approvals
+  // looked the same.
   claim if succeeds {
     Campaign.is_still_at returned true
-      and schedule_file.stamp.calls.size == 2
-      and every schedule_file.stamp returned first {
-        every schedule_file.stamp returned second { first == second }
+      and input_files.stamps.calls.size == 2
+      and every input_files.stamps returned first {
+        every input_files.stamps returned second { first == second }
       }
   }
 
   campaign = Campaign.open(options.campaign.path())
   named_schedule = options.reveals?.path()
-  schedule_stamp = schedule_file.stamp(campaign, named_schedule)
-  all_reveals = schedule.parse(schedule_file.read_all(campaign, named_schedule))
+  named_approvals = options.approved?.path()
+  stamps = input_files.stamps(campaign, named_schedule, named_approvals)
+  all_reveals = schedule.parse(input_files.read_schedule(campaign, named_schedule))
   check_past_reveals(campaign, all_reveals, options.on)
+  all_approvals = approvals.parse(input_files.read_approvals(campaign, named_approvals, stamps))
+  approved = approvals.in_force(all_approvals, options.on)
   reveals = schedule.still_secret(all_reveals, options.on)
   private_paths = reveals.map(each => each.folder)
   tree = scan.scan(campaign, options.public_path, private_paths)
   var names = audit.check(campaign, all_reveals, options.private_path)
   survey = Survey.new(tree, reveals)
-  readings = contents.read_all(campaign, tree.nodes, survey.files_to_compare())
+  var readings = contents.read_all(campaign, tree.nodes, survey.files_to_compare())
+  if not approved.is_empty() {
+    contents.add_digests(campaign, tree.nodes, survey.files_to_identify(), edit readings)
+  }
 
   // A file that moves during a scan can dodge it, so a second scan has to see just the same.
   changed = tree.first_change(scan.scan(campaign, options.public_path, private_paths))
@@ -157,11 +178,11 @@ fn run(options: Options) -> Verdict {
 
   // A new release mustn't leave one version's files to be judged by another's schedule.
   if not campaign.is_still_at(options.campaign.path()) { fail Unsettled.campaign_replaced }
-  if schedule_file.stamp(campaign, named_schedule) != schedule_stamp {
-    fail Unsettled.schedule_changed
-  }
+  stamps_now = input_files.stamps(campaign, named_schedule, named_approvals)
+  if stamps_now.schedule != stamps.schedule { fail Unsettled.schedule_changed }
+  if stamps_now.approvals != stamps.approvals { fail Unsettled.approvals_changed }
 
-  findings = survey.findings(readings, changed, names)
+  findings = survey.findings(readings, changed, names, approved)
   io.write_stdout(
     Report { survey, public_path: options.public_path, on: options.on }.text(findings)
   )
@@ -180,6 +201,8 @@ fn main() -> u8 {
   verdict = run(options) catch e {
     return match e {
       schedule.Invalid(problem) => io.report(2, "prize-survey: the schedule is invalid: {problem}")
+      approvals.Invalid(problem) =>
+        io.report(2, "prize-survey: the approvals are invalid: {problem}")
       Unsettled(change) => io.report(2, "prize-survey: {change.message}")
       io.Error(failure) => io.report(2, "prize-survey: {failure}")
     }

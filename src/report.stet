@@ -4,7 +4,7 @@ import time { Date }
 import ./campaign { join }
 import ./detours
 import ./routes { Routes, Step }
-import ./survey { Findings, Leak, Risk, Survey }
+import ./survey { Findings, Leak, Risk, Spared, Survey }
 import ./tree { NodeId }
 
 pub data Report { survey: read Survey, public_path: Str, on: Date }
@@ -19,7 +19,11 @@ pub fn Report.text(self, findings: Findings) -> Text {
   if not other_routes.is_empty() { paragraphs.push("Other routes:\n" + other_routes.join("")) }
   if not risks.is_empty() { paragraphs.push("At risk:\n" + risks.join("")) }
   if not gaps.is_empty() { paragraphs.push("Not read:\n" + gaps.join("")) }
-  paragraphs.push("{@summary(findings)}\n")
+  if not findings.spared.is_empty() {
+    paragraphs.push("Approved:\n" + findings.spared.map(spared => approval(spared)).join(""))
+  }
+
+  paragraphs.push("{@summary(findings)}{approved_total(findings.spared)}\n")
   paragraphs.join("\n")
 }
 
@@ -55,6 +59,17 @@ fn Report.risk(self, risk: Risk) -> Text {
 }
 
 fn line(escaped_path: Str, why: Str) -> Text { "  {escaped_path}: {escape(why)}\n" }
+
+fn approval(spared: Spared) -> Text {
+  public_files = spared.files.exposures.size.with_noun("public file")
+  secret_files = spared.files.secrets.size.with_noun("secret file")
+  line(escape(spared.note), "{public_files}, {secret_files}")
+}
+
+fn approved_total(spared: [Spared]) -> Text {
+  if spared.is_empty() { return "" }
+  " ({spared.sum(each => each.files.exposures.size).with_noun("public file")} approved)"
+}
 
 // Names the first symbolic link on a public route, which is likely the thing to remove.
 fn Report.first_link_note(self, steps: [Step]) -> Text {

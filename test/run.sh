@@ -54,6 +54,25 @@ mv elsewhere/reveals.txt game/dates.txt
 ln -sf dates.txt game/reveals.txt
 expect_exit 1 "$PROGRAM" game --on 2027-01-07
 
+# The same goes for its approvals, which sha256sum can write. It needn't have any.
+mkdir -p shown/public shown/private/9
+echo '2027-01-09 private/9' > shown/reveals.txt
+echo wing | tee shown/private/9/art > shown/public/art
+sha256sum shown/public/art > elsewhere/approved.txt
+mkfifo shown/approved.txt
+expect_exit 2 timeout 20 "$PROGRAM" shown --on 2027-01-07
+rm shown/approved.txt
+ln -s ../elsewhere/approved.txt shown/approved.txt
+expect_exit 2 "$PROGRAM" shown --on 2027-01-07
+expect_text err 'access is denied'
+expect_exit 0 "$PROGRAM" shown --on 2027-01-07 --approved elsewhere/approved.txt
+sha256sum shown/public/art | expect_exit 0 "$PROGRAM" shown --on 2027-01-07 --approved /dev/stdin
+ln -sf ok.txt shown/approved.txt
+expect_exit 1 "$PROGRAM" shown --on 2027-01-07
+mv elsewhere/approved.txt shown/ok.txt
+expect_exit 0 "$PROGRAM" shown --on 2027-01-07
+expect_text out 'shown/public/art: 1 public file, 1 secret file'
+
 # A report that's lost isn't a clear one.
 expect_exit 2 sh -c '"$0" game --on 2027-01-09 > /dev/full' "$PROGRAM"
 

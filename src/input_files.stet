@@ -1,0 +1,49 @@
+// The schedule and the approvals on disk. Each is the file that the user named, if any, or else the
+// campaign's own.
+import file_details
+import io
+import ./campaign { Campaign }
+import ./tree { Stamp, stamp_of }
+
+const own_schedule = "reveals.txt"
+const own_approvals = "approved.txt"
+
+// A stamp is none for a file that's missing, or if the user named a pipe, which has no versions.
+pub data Stamps { schedule: Stamp?, approvals: Stamp? }
+
+pub fn stamps(campaign: Campaign, named_schedule: Path?, named_approvals: Path?) -> Stamps {
+  schedule = stamp(campaign, named_schedule, own_schedule)
+  approvals = stamp(
+    campaign, named_approvals, own_approvals,
+  ) catch io.Error { reason: :missing, .. } {
+    none
+  }
+
+  Stamps { schedule, approvals }
+}
+
+pub fn read_schedule(campaign: Campaign, named: Path?) -> List<u8> {
+  read_all(campaign, named, own_schedule)
+}
+
+// The campaign needn't have a file of its own.
+pub fn read_approvals(campaign: Campaign, named: Path?, seen: Stamps) -> List<u8> {
+  if named is none and seen.approvals is none { return [] }
+  read_all(campaign, named, own_approvals)
+}
+
+fn read_all(campaign: Campaign, named: Path?, own_name: Str) -> List<u8> {
+  if named is some(path) { return io.read(path) }
+  (path, _) = campaign.find_file(own_name)
+  campaign.open_file(path).read_all()
+}
+
+fn stamp(campaign: Campaign, named: Path?, own_name: Str) -> Stamp? {
+  details = match named {
+    some(path) => try file_details.metadata(path, follow: true)
+    none => campaign.find_file(own_name).1
+  }
+
+  if details.kind is not :file { return none }
+  stamp_of(details)
+}
