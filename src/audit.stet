@@ -38,7 +38,7 @@ fn way_of(campaign: Campaign, folder: Str, path: Str) -> Way {
   }
 
   // A path such as `.` or `a/..` leads to a folder without ending in its name.
-  if destination is :inside(real_path, _) { named.push_unique(real_path) }
+  if destination is :inside(real_path, _, _) { named.push_unique(real_path) }
   Way { passed, named, end: :reached(destination) }
 }
 
@@ -81,7 +81,7 @@ fn Lines.standing_of(self, way: Way, is_top: Bool = false) -> Standing {
   is_passed = is_top or way.named.any(name => @passed.has(name))
   match way.end {
     :failed(why) => :unread(why)
-    :reached(:inside(path, details)) if is_passed and details.kind is :folder =>
+    :reached(:inside(path, details, _)) if is_passed and details.kind is :folder =>
       :look_inside(path, stamp_of(details))
     :reached(:outside(target)) if is_passed => :unread(leads_outside(target))
     :reached(_) => :undated
@@ -94,7 +94,7 @@ spec fn is_covered(lines: Lines, folders: Map<Text, Stamp>, folder: Str, name: S
     from == folder
       and followed == name
       and (way.named.any(each => lines.gives_date(each))
-        or (way.end is :reached(:inside(path, _)) and folders.has(path)))
+        or (way.end is :reached(:inside(path, _, _)) and folders.has(path)))
   }
 }
 

@@ -23,10 +23,17 @@ pub data Name { folder: Text, name: Text }
 
 // Where a path leads. A path that's inside starts at the campaign folder, and has no link in it.
 pub type Destination =
-  | inside(path: Text, Metadata)
+  | inside(path: Text, Metadata, links: List<Name>)  // These links were followed on the way.
   | outside(absolute_path: Text)
   | missing(Name)  // This is the first name on the way that's missing.
   | nowhere        // It loops, or goes on from a file.
+
+// The folders that hold each link on the way to a file, and the file's own name.
+pub fn Destination.via(self) -> List<Text> {
+  :inside(path, details, links) = self else return []
+  if details.kind is not :file { return [] }
+  (links + [name_at(path)]).map(name => name.folder)
+}
 
 pub fn leads_outside(target: Str) -> Text { "it leads outside the campaign folder, to {target}" }
 
@@ -71,9 +78,9 @@ pub fn Campaign.look_at(self, listing: Listing, name: Str) -> Metadata {
 // Follows a path that has to lead to a regular file that's inside. A pipe could hang its reader.
 pub fn Campaign.find_file(self, path: Str) -> (Text, Metadata) {
   match @resolve("", path) {
-    :inside(real_path, details) if details.kind is :file => (real_path, details)
-    :inside(_, details) if details.kind is :folder => fail @top.error(path, :is_folder)
-    :inside(_, _) => fail @top.error(path, :not_file)
+    :inside(real_path, details, _) if details.kind is :file => (real_path, details)
+    :inside(_, details, _) if details.kind is :folder => fail @top.error(path, :is_folder)
+    :inside(_, _, _) => fail @top.error(path, :not_file)
     :outside(_) => fail @top.error(path, :denied)
     :missing(_) | :nowhere => fail @top.error(path, :missing)
   }
@@ -144,7 +151,7 @@ pub fn Campaign.resolve(self, folder: Str, path: Str) -> Destination {
 // The same, and it tells `meet` the path of each name that it finds inside the campaign, and
 // whether that's the last that was left to follow. The last may be a link, and then there are more.
 pub fn Campaign.follow(self, folder: Str, path: Str, meet: fn(Str, Bool)) -> Destination {
-  var trail = Trail { at: @home + names_in(folder) }, links_followed = 0
+  var trail = Trail { at: @home + names_in(folder) }, links = List<Name>()
   @turn_onto(edit trail, path)
   while trail.ahead.pop() is some(part) {
     if not is_name(part) { continue }
@@ -166,20 +173,20 @@ pub fn Campaign.follow(self, folder: Str, path: Str, meet: fn(Str, Bool)) -> Des
     match details.kind {
       :folder => {}
       :link => {
-        links_followed += 1
-        if links_followed > max_links { return :nowhere }
+        links.push(name_at(here))
+        if links.size > max_links { return :nowhere }
         _ = trail.at.pop()
         @turn_onto(edit trail, @link_target(here))
       }
 
       // Not even a slash may follow the name of a file.
-      else => return if trail.ahead.is_empty() { :inside(here, details) } else { :nowhere }
+      else => return if trail.ahead.is_empty() { :inside(here, details, links) } else { :nowhere }
     }
   }
 
   if trail.at.size < @home.size { return trail.outside() }
   reached = trail.at[@home.size..].join("/")
-  :inside(reached, @metadata(reached) else return :nowhere)
+  :inside(reached, @metadata(reached) else return :nowhere, links)
 }
 
 // Makes `path` the next thing to follow.

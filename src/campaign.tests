@@ -12,7 +12,7 @@ fn game() -> Campaign {
 
 fn Campaign.describe(self, path: Str) -> Text {
   match @resolve("public", path) {
-    :inside(found, details) => "{details.kind} {found}"
+    :inside(found, details, _) => "{details.kind} {found}"
     :outside(found) => "outside {found}"
     :missing(first) => "no {first.name} in {first.folder}"
     :nowhere => "nowhere"
@@ -93,4 +93,13 @@ test "a folder that can be searched but not listed can be passed through" {
   campaign = game()
   file_details.chmod("game/private", 0o100)
   expect campaign.describe("../private/day/answer") == "file private/day/answer"
+}
+
+test "the way to a file has the folder of each link, and of its name, but no other" {
+  campaign = game()
+  link("game/shared/latest", "../private/day")
+  link("game/private/up", "..")
+  link("game/public/a", "../private/day/../up/shared/latest/answer")
+  expect campaign.resolve("public", "a").via() == ["public", "private", "shared", "private/day"]
+  expect campaign.resolve("shared", "latest").via().is_empty()
 }

@@ -89,7 +89,7 @@ table Unsettled     | message: LogLine {
 fn check_past_reveals(campaign: Campaign, reveals: [Reveal], on: Date) {
   for listed in reveals {
     if on < listed.date or not listed.may_hide_another(on) { continue }
-    if campaign.resolve("", listed.folder) is not :inside(_, _) {
+    if campaign.resolve("", listed.folder) is not :inside(_, _, _) {
       fail schedule.Invalid.run_together(listed.folder)
     }
   }

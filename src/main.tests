@@ -859,6 +859,65 @@ test "a link to a folder of approved files is at risk, until it exposes another"
   })
 }
 
+test "a link to a placeholder is at risk, and a hard link to it is not" with scenarios {
+  with_approvals(() => {
+    write("game/private/9/art.png")
+    link("game/public/a", "../private/9/art.png")
+    expect_approved_lead("public/a", "empty")
+
+    hard_link("game/public/0", "game/private/9/art.png")
+    link("game/public/b", "0")
+    link("game/public/c", "../private/9/../../public/0")
+    expect_approved_lead("public/a", "empty")
+  })
+}
+
+test "a link that comes back through a secret link is at risk, and no other route" with scenarios {
+  with_approvals(() => {
+    link("game/private/9/site.css", "../../public/site.css")
+    expect_approved("css")
+
+    link("game/public/a", "../private/9/site.css")
+    expect_approved_lead("public/a", "css")
+  })
+}
+
+test "a link to an approved file takes the latest date of the folders on its way" with scenarios {
+  with_approvals(() => {
+    (first, second) = each((8, 9), (9, 8))
+    write("game/reveals.txt", "2027-01-08 private/8\n2027-01-09 private/9\n2027-01-10 private/10")
+    link("game/private/10/art.png", "../../shared/art.png")
+    write("game/shared/art.png")
+    link("game/private/{second}/art.png", "../../shared/art.png")
+    link("game/private/{first}/art.png", "../{second}/art.png")
+    link("game/public/a", "../private/{first}/art.png")
+    expect_approved_lead("public/a", "empty")
+  })
+}
+
+test "a public path that leads to a placeholder is at risk, link or not" with scenarios {
+  with_approvals(() => {
+    write("game/private/9/art.png")
+    link("game/www", "private/9/art.png")
+    path = each("www", "private/9/art.png")
+    expect_approved_lead(path, "empty", " --public {path}")
+  })
+}
+
+test "a link by way of a secret link is at risk even if its approved file isn't secret"
+    with scenarios {
+  with_approvals(() => {
+    io.make_folders("game/shared/art")
+    write("game/shared/blank")
+    link("game/private/9/art", "../../shared/art")
+    link("game/public/a", "../private/9/art/../blank")
+    expect_lead("public/a")
+
+    write("game/shared/blank", "not approved")
+    expect_clear("2027-01-07")
+  })
+}
+
 type Day = Int where 1 <= it <= 4
 
 // What may be left between two reveals, once a schedule has been pasted, joined or converted.

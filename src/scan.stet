@@ -32,7 +32,7 @@ spec fn shows(node: Node, path: Str, details: Metadata) -> Bool {
 
 spec fn arrives_at(node: Node, destination: Destination) -> Bool {
   match destination {
-    :inside(path, details) => shows(node, path, details)
+    :inside(path, details, _) => shows(node, path, details)
     :missing(name) => node.kind == :missing(name)
     :outside(_) | :nowhere => node.kind is :unread(_)
   }
@@ -53,7 +53,10 @@ spec fn is_true(nodes: [Node], folder_path: Str, entry: Entry) -> Bool {
 spec fn was_seen(node: Node, folder_path: Str, entry: Entry) -> Bool {
   if entry.is_link {
     any Campaign.resolve(_, from, followed) returned found {
-      from == folder_path and followed == entry.name and arrives_at(node, found)
+      from == folder_path
+        and followed == entry.name
+        and arrives_at(node, found)
+        and entry.via == found.via()
     }
   } else {
     any Campaign.look_at(_, _, asked) returned details {
@@ -100,8 +103,8 @@ pub fn scan(campaign: Campaign, public_path: Str, private_paths: [Text]) -> Tree
   claim result.private_folders.size == private_paths.size
 
   var scanner = Scanner {}
-  public_folder = scanner.add_start(campaign, public_path)
-  private_folders = private_paths.map(path => scanner.add_start(campaign, path))
+  (public_folder, public_via) = scanner.add_start(campaign, public_path)
+  private_folders = private_paths.map(path => scanner.add_start(campaign, path).0)
 
   // Reading a folder adds nodes to the end of the list.
   var next: NodeId = 0
@@ -125,15 +128,16 @@ pub fn scan(campaign: Campaign, public_path: Str, private_paths: [Text]) -> Tree
     public_folder,
     private_folders,
     public_missing: missing_name(campaign, public_path),
+    public_via,
   }
 }
 
-fn Scanner.add_start(edit self, campaign: Campaign, path: Str) -> NodeId {
-  claim only_adds(old @nodes, @nodes) and result < @nodes.size
+fn Scanner.add_start(edit self, campaign: Campaign, path: Str) -> (NodeId, List<Text>) {
+  claim only_adds(old @nodes, @nodes) and result.0 < @nodes.size
 
-  destination = campaign.resolve("", path) catch e { return @add_unread(path, "{e.reason}") }
+  destination = campaign.resolve("", path) catch e { return (@add_unread(path, "{e.reason}"), []) }
   found = if destination is :missing(_) { none } else { @add_destination(path, destination) }
-  found else @add_unread(path, "it doesn't exist")
+  (found else @add_unread(path, "it doesn't exist"), destination.via())
 }
 
 // If a starting path names a broken link, returns its first missing name. A path that can't be
@@ -186,8 +190,9 @@ fn Scanner.examine(
   path = join(folder_path, name)
   details = campaign.look_at(listing, name)
   if details.kind is not :link { return Entry { name, node: @add_found(path, details) } }
-  node = try @add_destination(path, campaign.resolve(folder_path, name))
-  Entry { name, node, is_link: true }
+  destination = campaign.resolve(folder_path, name)
+  node = try @add_destination(path, destination)
+  Entry { name, node, is_link: true, via: destination.via() }
 }
 
 fn Scanner.add_destination(edit self, path: Str, destination: Destination) -> NodeId? {
@@ -196,7 +201,7 @@ fn Scanner.add_destination(edit self, path: Str, destination: Destination) -> No
   claim if result is some(id) { id < @nodes.size and arrives_at(@nodes[id], destination) }
 
   match destination {
-    :inside(real_path, details) => @add_found(real_path, details)
+    :inside(real_path, details, _) => @add_found(real_path, details)
     :outside(target) => @add_unread(path, leads_outside(target))
     :missing(name) => @add(Node { path, kind: :missing(name) })
     :nowhere => none

@@ -6,6 +6,7 @@ import ./campaign { Name }
 import ./contents { Digest, Readings }
 import ./leads { Lead }
 import ./outlets
+import ./placeholders
 import ./routes { Routes, Step, is_route, misses_no_route, search }
 import ./schedule { Reveal }
 import ./tree { NodeId, Tree }
@@ -17,6 +18,7 @@ pub type Survey {
   pub readonly secret_routes: Routes,
   pub readonly reveals: [Reveal],
   pub readonly public_missing: Name?,
+  pub readonly public_via: [Text],
 }
   claim @public_routes.nodes == @secret_routes.nodes
   claim @public_routes.starts.size == 1 and @secret_routes.starts.size == @reveals.size
@@ -56,13 +58,14 @@ pub fn Survey.new(tree: Tree, reveals: [Reveal]) -> Survey {
   claim result.public_routes.nodes == tree.nodes and result.reveals == reveals
   claim result.public_routes.starts == [tree.public_folder]
   claim result.secret_routes.starts == tree.private_folders
-  claim result.public_missing == tree.public_missing
+  claim result.public_missing == tree.public_missing and result.public_via == tree.public_via
 
   Survey {
     public_routes: search(tree.nodes, [tree.public_folder]),
     secret_routes: search(tree.nodes, tree.private_folders),
     reveals,
     public_missing: tree.public_missing,
+    public_via: tree.public_via,
   }
 }
 
@@ -136,6 +139,10 @@ pub spec fn Survey.exposes(
   @matches(readings, file, secret) and not @is_approved(readings, approvals, file)
 }
 
+spec fn Survey.is_placeholder(self, readings: Readings, approvals: Approvals, id: NodeId) -> Bool {
+  @is_approved(readings, approvals, id) and placeholders.is_linked_by_secret(self, id)
+}
+
 pub spec fn Survey.is_gap(self, readings: Readings, id: NodeId) -> Bool {
   (@is_public(id) or @is_secret(id))
     and id < @public_routes.nodes.size
@@ -173,11 +180,19 @@ pub fn Survey.files_to_compare(self) -> List<NodeId> {
 // The files that may need no comparing, but whose approval would change the report.
 pub fn Survey.files_to_identify(self) -> List<NodeId> {
   claim every id: NodeId {
-    if is_file_in(@public_routes, id) and @is_secret(id) { result.has(id) }
+    if (is_file_in(@public_routes, id) and @is_secret(id))
+        or placeholders.is_linked_by_secret(self, id) {
+      result.has(id)
+    }
   }
 
   found = @public_routes
-  found.arrivals.keys().filter(id => found.nodes[id].kind is :file(_) and @is_secret(id))
+  var files = Set.of(placeholders.candidates(self).map(candidate => candidate.file))
+  for id, node in found.nodes {
+    if node.kind is :file(_) and @is_public(id) and @is_secret(id) { files.add(id) }
+  }
+
+  files.keys()
 }
 
 fn Survey.approved_files(self, readings: Readings, approvals: Approvals) -> Set<NodeId> {
@@ -265,7 +280,9 @@ pub fn Survey.findings(
   }
 
   claim if result.verdict() is :clear {
-    every id, _ in @public_routes.nodes { not outlets.is_outlet(self, id) }
+    every id, _ in @public_routes.nodes {
+      not outlets.is_outlet(self, id) and not @is_placeholder(readings, approvals, id)
+    }
   }
 
   // There's no false alarm, and a gap doesn't drown out an exposure.
@@ -276,7 +293,11 @@ pub fn Survey.findings(
     changed is not none
       or not leads.is_sealed(self, @approved_files(readings, approvals))
       or not audit.is_clean()
-      or any id, _ in @public_routes.nodes { @is_gap(readings, id) or outlets.is_outlet(self, id) }
+      or any id, _ in @public_routes.nodes {
+        @is_gap(readings, id)
+          or outlets.is_outlet(self, id)
+          or @is_placeholder(readings, approvals, id)
+      }
   }
 
   // All that wasn't read is listed, and nothing else is.
@@ -297,6 +318,7 @@ pub fn Survey.findings(
     leaks,
     risks: audit.undated.map(path => Risk.undated(path))
       + leads.find(self, approved).map(lead => Risk.lead(lead))
+      + placeholders.find(self, approved).map(lead => Risk.lead(lead))
       + outlets.find(self).map(link => Risk.outlet(link)),
     gaps,
     unaudited: audit.unread.filter(unread => not gap_paths.has(unread.place.path)),

@@ -14,6 +14,7 @@ pub data Tree {
 
   // If the public folder is a broken link, its node is unread. This is its first missing name.
   public_missing: Name? = none,
+  public_via: List<Text> = [],  // If the public path leads to a file, this is as for an Entry.
 }
 
 pub data Node {
@@ -36,8 +37,9 @@ pub fn Node.is_folder(self) -> Bool {
   @kind is :folder or (@kind is :unread(_) and @stamp is not none)
 }
 
-// A name in a folder. If it's a symbolic link, `node` is where the link finally leads.
-pub data Entry { name: Text, node: NodeId, is_link: Bool = false }
+// A name in a folder. If it's a symbolic link, `node` is where the link finally leads. If that's a
+// file, `via` has the folders that hold each link on the way, and the name at its end.
+pub data Entry { name: Text, node: NodeId, is_link: Bool = false, via: List<Text> = [] }
 
 // Tells one version of a file or a folder from another. No tool can set the time of a change back.
 pub data Stamp { device: Int, inode: Int, changed: FileTime }
