@@ -1,5 +1,6 @@
 """Makes random campaigns on the real disk, for the scripts beside it."""
 import collections
+import hashlib
 import os
 import random
 from pathlib import Path
@@ -49,7 +50,40 @@ def make_campaign(rng):
     return reveals
 
 
-def check_many(seeds, check):
+def add_approvals(rng):
+    """Approves most of the contents that a campaign may have, and adds links to its files."""
+    lines = [(rng.choice([""] * 6 + DATES[:3]), contents)
+             for contents in CONTENTS + [f"art {number}" for number in range(20)]
+             for _ in range(rng.choice([0, 1, 1, 1, 2]))]
+    rng.shuffle(lines)
+    Path("approved.txt").write_text("".join(
+        f"{date} {hashlib.sha256(contents.encode()).hexdigest()} note {number}\n"
+        for number, (date, contents) in enumerate(lines)))
+
+    files = [f"{folder}/{name}" for folder in FOLDERS for name in sorted(os.listdir(folder))
+             if os.path.isfile(f"{folder}/{name}")]
+    for number in range(rng.randrange(4) if files else 0):
+        folder = rng.choice(FOLDERS)
+        os.symlink(f"{os.path.relpath('.', folder)}/{rng.choice(files)}", f"{folder}/to{number}")
+        files.append(f"{folder}/to{number}")
+
+
+def approved_on(on):
+    """Returns the note of each digest that's approved in the current folder, in order."""
+    if not os.path.exists("approved.txt"):
+        return {}
+    lines = [line.split(" ", 2) for line in Path("approved.txt").read_text().splitlines()]
+    return {digest: note for date, digest, note in lines if date <= on
+            and note == max((it for it in lines if it[1] == digest), key=lambda it: it[0])[2]}
+
+
+def digest_of(path):
+    """Returns None for anything but a file that can be read."""
+    if os.path.isfile(path) and os.access(path, os.R_OK):
+        return hashlib.sha256(Path(path).read_bytes()).hexdigest()
+
+
+def check_many(seeds, check, has_approvals=False):
     """Calls check(rng, reveals, on) in a new campaign for each seed, and counts its results."""
     cases = collections.Counter()
     top = os.getcwd()
@@ -58,7 +92,10 @@ def check_many(seeds, check):
         os.chdir(f"{top}/{seed}")
         rng = random.Random(seed)
         try:
-            cases[check(rng, make_campaign(rng), rng.choice(DATES[:3]))] += 1
+            reveals = make_campaign(rng)
+            if has_approvals:
+                add_approvals(rng)
+            cases[check(rng, reveals, rng.choice(DATES[:3]))] += 1
         except AssertionError:
             print(f"seed {seed} failed")
             raise

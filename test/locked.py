@@ -13,7 +13,7 @@ import stat
 import subprocess
 from pathlib import Path
 
-from campaigns import FOLDERS, check_many
+from campaigns import FOLDERS, approved_on, check_many, digest_of
 
 # What a path leads to. `key` is the same for all paths that lead to one thing.
 Found = collections.namedtuple("Found", "kind key real", defaults=[None])
@@ -131,15 +131,23 @@ def failure(folder, name, code):
         return error.filename if error.errno == code else None
 
 
-def leads(public, private):
-    """Yields each public path that leads into a secret folder, and to nothing that's there."""
+def leads(public, private, approved):
+    """Yields each public path that leads into a secret folder, and to nothing that's withheld."""
+    def is_approved(found):
+        return found.kind == "file" and digest_of(found.real) in approved
+
     names = [(os.getcwd(), "public", "public")] + [
         (found.real, name, f"{path}/{name}") for path, found in public.values()
         if found.kind == "folder" and found.key not in private for name in os.listdir(found.real)]
     for folder, name, path in names:
-        found, missing = look(folder, name), failure(folder, name, errno.ENOENT)
+        met = set()
+        found, missing = look(folder, name, met), failure(folder, name, errno.ENOENT)
         key = os.path.dirname(missing) if missing else found and found.key
-        if key in private and all(each.kind == "folder" for _, each in walk(path, found)):
+        if found and is_approved(found):
+            if any(os.path.dirname(at) in private for at, ends in met if ends or os.path.islink(at)):
+                yield path
+        elif key in private and all(each.kind == "folder" or is_approved(each)
+                                    for _, each in walk(path, found)):
             yield path
 
 
@@ -164,22 +172,22 @@ def model(reveals, on):
     shown = {key: path for key, (path, _) in (private | public).items()}
     gaps = {key for key, (_, found) in (private | public).items() if found.kind == "unread"}
 
-    exposures = []
+    exposures, approved = [], approved_on(on)
     for path, file in public.values():
         for secret_path, secret in private.values():
             if not file.kind == secret.kind == "file":
                 continue
-            if file.key == secret.key:
-                exposures.append((secret_path, path))
-            elif os.path.getsize(file.real) == os.path.getsize(secret.real):
+            is_match = file.key == secret.key
+            if not is_match and os.path.getsize(file.real) == os.path.getsize(secret.real):
                 locked = {each.key for each in (file, secret) if not os.access(each.real, os.R_OK)}
                 gaps |= locked
-                if not locked and Path(file.real).read_bytes() == Path(secret.real).read_bytes():
-                    exposures.append((secret_path, path))
+                is_match = not locked and digest_of(file.real) == digest_of(secret.real)
+            if is_match and digest_of(file.real) not in approved:
+                exposures.append((secret_path, path))
 
     at_risk, unchecked = undated(reveals)
     not_read = unchecked | {key: shown[key] for key in gaps}
-    at_risk += [*leads(public, private), *outlets(public, private)]
+    at_risk += [*leads(public, private, approved), *outlets(public, private)]
     return sorted(exposures), sorted(not_read.values()), sorted(at_risk)
 
 
@@ -214,17 +222,23 @@ def check(rng, reveals, on):
         for secret in re.findall(r"^(\S+) is secret until ", paragraph, re.M)
         for path in re.findall(r"^  (?:same file|copy): (\S+)", paragraph, re.M)
     ]
-    not_read = re.findall(r"^  (\S+): ", run.stdout.partition("Not read:\n")[2], re.M)
+    section = run.stdout.partition("Not read:\n")[2].partition("\n\n")[0]
+    not_read = re.findall(r"^  (\S+): ", section, re.M)
     assert (sorted(reported), sorted(not_read)) == (exposures, gaps), (exposures, gaps, run)
     at_risk = re.findall(r"^  (\S+): it (?:has no reveal date|leads into|leads to)", run.stdout, re.M)
     assert sorted(at_risk) == risks, (risks, run)
     assert run.returncode == (1 if exposures else 3 if gaps or risks else 0), run
 
-    # Whatever the model says, no lock can make a campaign clear, or make one exposed.
-    assert run.returncode in (unlocked.returncode, 3), (unlocked, run)
+    # Whatever the model says, no lock can make a campaign clear, or make one exposed, unless it
+    # keeps a file from being approved.
+    is_unapproved = approved_on(on) and any(not os.access(path, os.R_OK) for _, path in exposures)
+    assert run.returncode in (unlocked.returncode, 1 if is_unapproved else 3), (unlocked, run)
     return unlocked.returncode, run.returncode
 
 
 give_up_capabilities()
 cases = check_many(range(1000), check)
 assert min(cases[0, 0], cases[0, 3], cases[1, 1], cases[1, 3]) >= 10, cases
+
+cases = check_many(range(1000, 2000), check, has_approvals=True)
+assert min(cases[0, 0], cases[0, 3], cases[1, 1], cases[1, 3], cases[3, 1]) >= 10, cases

@@ -3,6 +3,7 @@
 
 The model tries every path that repeats no folder, and lets the kernel follow the links.
 """
+import collections
 import contextlib
 import os
 import re
@@ -10,8 +11,8 @@ import shutil
 import subprocess
 from pathlib import Path
 
-from campaigns import check_many
-from risks import is_outside, leads, names_in, outlets, secret_folders, undated
+from campaigns import approved_on, check_many, digest_of
+from risks import first_missing, is_outside, leads, names_in, outlets, secret_folders, undated
 
 
 def identity(path):
@@ -47,6 +48,21 @@ def remove(path):
         shutil.rmtree(path)
 
 
+def is_new_file_public():
+    return any(not is_outside(path) and Path(path).read_text() == "unseen"
+               for path in paths_from("public"))
+
+
+def replacing_exposes(path):
+    """Whether the public can get to a new file that takes the place of this name."""
+    os.rename(path, "../aside")
+    Path(path).write_text("unseen")
+    is_exposed = is_new_file_public()
+    os.unlink(path)
+    os.rename("../aside", path)
+    return is_exposed
+
+
 def saving_exposes(folders):
     """Whether the public can get to a new file that's saved in these folders, by any name that
     links use. Saving to a broken link makes the file where that link leads."""
@@ -57,11 +73,14 @@ def saving_exposes(folders):
             with contextlib.suppress(OSError):
                 Path(path).write_text("unseen")
                 new_files.append(os.path.realpath(path))
-    is_exposed = any(not is_outside(path) and Path(path).read_text() == "unseen"
-                     for path in paths_from("public"))
+    is_exposed = is_new_file_public()
     for path in new_files:
         os.unlink(path)
     return is_exposed
+
+
+def count(number, noun):
+    return f"{number} {noun}{'' if number == 1 else 's'}"
 
 
 def check(reveals, on):
@@ -73,12 +92,17 @@ def check(reveals, on):
               for date, path in private if not is_outside(path)}
 
     expected, shortest, routes = set(), {}, []
+    approved, spared = approved_on(on), collections.defaultdict(set)
     for path in public:
         if is_outside(path):
             continue
         shortest.setdefault(identity(path), path)
         for secret, (date, contents) in latest.items():
-            if Path(path).read_bytes() == contents:
+            if Path(path).read_bytes() != contents:
+                continue
+            if digest_of(path) in approved:
+                spared[digest_of(path)].add((identity(path), secret))
+            else:
                 how = "same file" if identity(path) in latest else "copy"
                 expected.add((secret, date, how, shortest[identity(path)]))
                 routes.append(path)
@@ -91,6 +115,15 @@ def check(reveals, on):
         for how, path in re.findall(r"^  (same file|copy): (\S+)", paragraph, re.M)
     ]
     assert sorted(reported) == sorted(expected), (expected, run)
+
+    sides = [(note, *map(set, zip(*spared[digest])))
+             for digest, note in approved.items() if digest in spared]
+    assert run.stdout.partition("Approved:\n")[2].partition("\n\n")[0] == "\n".join(
+        f"  {note}: {count(len(files), 'public file')}, {count(len(secrets), 'secret file')}"
+        for note, files, secrets in sides), (sides, run)
+    total = count(sum(len(files) for _, files, _ in sides), "public file")
+    ending = run.stdout.splitlines()[-1].partition(" (")[2]
+    assert ending == (f"{total} approved)" if sides else ""), run
 
     # Each secret is named by a path from a folder that has the date that it's given.
     for secret, until in re.findall(r"^(\S+) is secret until (\S+)$", run.stdout, re.M):
@@ -114,6 +147,10 @@ def check(reveals, on):
     # that some line leads to, and it's safe to save another in any secret folder.
     if run.returncode == 0:
         assert not saving_exposes(secret_folders(reveals, on)), run
+
+        # A link that leads nowhere is left out here. That's an open question in NOTES.md.
+        assert not any(replacing_exposes(name) for name in names_in(secret_folders(reveals, on))
+                       if os.path.exists(name) or first_missing(name)), run
         scheduled = {identity(path) for _, folder in reveals for path in paths_from(folder)
                      if not is_outside(path)}
         stored = [f"{folder}/{name}" for folder, _, names in os.walk("private") for name in names]
@@ -138,9 +175,11 @@ def check(reveals, on):
         named = [path for *_, path in reported] + [other for other, _ in others]
         for path in sorted(set(map(place_to_cut, named)), reverse=True):
             remove(path)
-        assert check(reveals, on) in (0, 3, "outlets", "leads", "no date"), run
+        assert check(reveals, on) in (0, 3, "approved", "outlets", "leads", "no date"), run
     if others:
         return "other routes"
+    if run.returncode == 0 and spared:
+        return "approved"
     if "would be public" in section:
         return "outlets"
     return "leads" if len(risks) > len(no_date) else "no date" if risks else run.returncode
@@ -149,3 +188,6 @@ def check(reveals, on):
 cases = check_many(range(600), lambda _, reveals, on: check(reveals, on))
 kinds = 0, 1, 3, "other routes", "outlets", "leads", "no date"
 assert min(cases[kind] for kind in kinds) >= 10, cases
+
+cases = check_many(range(600, 1600), lambda _, reveals, on: check(reveals, on), has_approvals=True)
+assert min(cases[kind] for kind in (*kinds, "approved")) >= 10, cases

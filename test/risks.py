@@ -3,6 +3,8 @@ import os
 import re
 from pathlib import Path
 
+from campaigns import approved_on, digest_of
+
 
 def is_outside(path):
     return not Path(os.path.realpath(path)).is_relative_to(os.getcwd())
@@ -99,20 +101,32 @@ def missing_in(path):
     return name and os.path.dirname(name)
 
 
-def is_hollow(path):
+def is_hollow(path, approved):
     names = [f"{folder}/{name}" for folder in folders_from(path) for name in os.listdir(folder)]
-    return not any(os.path.isfile(name) or is_outside(name) for name in names)
+    return not any(is_outside(name) or os.path.isfile(name) and digest_of(name) not in approved
+                   for name in names)
+
+
+def placeholder_dates(path, secret, approved):
+    """If a path leads to an approved file, returns the date of each secret folder that holds that
+    file's name, or a link on the way."""
+    if is_outside(path) or digest_of(path) not in approved:
+        return []
+    names = names_of(path) + list(filter(os.path.islink, passed_by(path)))
+    return [secret[folder] for folder in map(os.path.dirname, names) if folder in secret]
 
 
 def leads(reveals, on):
-    """Returns each public path that leads into a secret folder but to no file, with its date."""
-    secret = secret_folders(reveals, on)
+    """Returns each public path that leads into a secret folder but exposes nothing, with a date."""
+    secret, approved = secret_folders(reveals, on), approved_on(on)
     paths = ["public"] + [f"{path}/{name}" for real, path in folders_from("public").items()
                           if real not in secret for name in os.listdir(path)]
     into = {path: os.path.realpath(path) if os.path.isdir(path) else missing_in(path)
             for path in paths}
-    return [(path, secret[folder]) for path, folder in into.items()
-            if folder in secret and is_hollow(path)]
+    return ([(path, secret[folder]) for path, folder in into.items()
+             if folder in secret and is_hollow(path, approved)]
+            + [(path, max(dates)) for path in paths
+               if (dates := placeholder_dates(path, secret, approved))])
 
 
 def outlets(reveals, on):
