@@ -187,12 +187,9 @@ pub fn Survey.files_to_identify(self) -> List<NodeId> {
   }
 
   found = @public_routes
-  var files = Set.of(placeholders.candidates(self).map(candidate => candidate.file))
-  for id, node in found.nodes {
-    if node.kind is :file(_) and @is_public(id) and @is_secret(id) { files.add(id) }
-  }
-
-  files.keys()
+  secrets = found.arrivals.keys().filter(id => found.nodes[id].kind is :file(_) and @is_secret(id))
+  linked = placeholders.candidates(self).map(candidate => candidate.file)
+  Set.of(secrets + linked).keys()
 }
 
 fn Survey.approved_files(self, readings: Readings, approvals: Approvals) -> Set<NodeId> {
