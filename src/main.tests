@@ -1152,3 +1152,65 @@ test "a disk that fails at any point in a survey can't hide a copy" with scenari
     if has_failed { expect result.exit_code is 1 | 2 | 3 } else { expect result.exit_code == 1 }
   })
 }
+
+test "a survey gives no verdict if its approvals are changed, made or removed" with scenarios {
+  with_game(() => {
+    (option, before, after) = each(
+      ("", "ok.txt", "game/approved.txt"),
+      ("", "game/approved.txt", "ok.txt"),
+      (" --approved ok.txt", "game/approved.txt", "ok.txt"),
+    )
+    write(before, "{digest_of("")} empty")
+    if option != "" or each(true, false) { write(after, "# nothing") }
+    (result, _) = sim.pause_at_file_operation(
+      20,
+      1m,
+      () => run_command("game --on 2027-01-08{option}"),
+      _ => io.rename(system.any_path(before), system.any_path(after)),
+    )
+
+    expect result == CommandResult {
+      exit_code: 2,
+      stderr: "prize-survey: the approvals changed during the survey\n",
+    }
+  })
+}
+
+test "art isn't judged by the last release's approvals, whenever they switch" with scenarios {
+  with_game(() => {
+    // The old release approves the heron and shows the otter, and the new one does the opposite.
+    write("game/approved.txt", "{digest_of("heron")} teaser")
+    write("game/public/teaser", "otter")
+    write("next/approved.txt", "{digest_of("otter")} teaser")
+    write("next/public/teaser", "heron")
+    option = each("", " --approved game/approved.txt")
+    operation = each(1..=operations)
+    (result, switched) = sim.pause_at_file_operation(
+      operation,
+      1m,
+      () => run_command("game --on 2027-01-07{option}"),
+      _ => for name in ["approved.txt", "public/teaser"] {
+        io.rename(system.any_path("next/{name}"), system.any_path("game/{name}"))
+      },
+    )
+
+    if operation == operations { expect switched is none }
+    if switched is none { expect result.exit_code == 1 } else { expect result.exit_code is 1 | 2 }
+  })
+}
+
+test "a disk that fails at any point in a survey can't hide a link to a placeholder"
+    with scenarios {
+  with_approvals(() => {
+    write("game/private/9/art.png")
+    link("game/public/a", "../private/9/art.png")
+    public_path = each("public", "public/a")
+    operation = each(0..=operations)
+    main_host().edit_disk(disk => { disk.failing_calls = [operation] })
+    code = run_command("game --on 2027-01-07 --public {public_path}").exit_code
+    has_failed = main_host().edit_disk(disk => replace(edit disk.failing_calls, []).is_empty())
+
+    if operation == operations { expect not has_failed }
+    if has_failed { expect code is 1 | 2 | 3 } else { expect code == 3 }
+  })
+}

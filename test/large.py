@@ -1,6 +1,7 @@
 #!/usr/bin/env python3
-"""Runs the built program on campaigns that are wide, deep, tangled, risky or heavy."""
+"""Runs the built program on campaigns that are wide, deep, tangled, risky, shared or heavy."""
 import datetime
+import hashlib
 import os
 import subprocess
 import time
@@ -68,6 +69,25 @@ def risky():
     return f"EXPOSED on 2027-01-07: 1 early exposure, and {3 * 3650 + 1:,} places at risk\n"
 
 
+def shared():
+    """Ten years of days with one logo, and a placeholder each that's approved and linked to."""
+    reveals, approvals = [], [f"{hashlib.sha256(b'logo').hexdigest()} logo\n"]
+    Path("public/logo").write_text("logo")
+    for day in range(3650):
+        art = f"art {day}"
+        os.mkdir(f"private/{day}")
+        Path(f"private/{day}/logo").write_text("logo")
+        Path(f"private/{day}/art").write_text(art)
+        os.symlink(f"../private/{day}/art", f"public/{day}")
+        reveals.append(f"2027-01-09 private/{day}\n")
+        approvals.append(f"{hashlib.sha256(art.encode()).hexdigest()} {art}\n")
+    Path("private/3649/art").write_text("heron")
+    Path("reveals.txt").write_text("".join(reveals))
+    Path("approved.txt").write_text("".join(approvals * 10))
+    return ("  art 3648: 1 public file, 1 secret file\n\nEXPOSED on 2027-01-07: 1 early exposure, "
+            "and 3,649 places at risk (3,650 public files approved)\n")
+
+
 def heavy():
     """Sparse files of 1 GiB that differ only in the last byte."""
     for path, last in ("private/film", b"1"), ("public/copy", b"1"), ("public/other", b"2"):
@@ -78,7 +98,7 @@ def heavy():
 
 
 top = os.getcwd()
-for make in wide, deep, tangled, risky, heavy:
+for make in wide, deep, tangled, risky, shared, heavy:
     campaign = f"{top}/{make.__name__}"
     os.makedirs(f"{campaign}/public")
     os.chdir(campaign)

@@ -84,7 +84,7 @@ def check(rng, reveals, on):
         assert Path(path).is_relative_to(os.getcwd()) or RUNTIME.match(path), call
         if call.startswith("open") and "O_PATH" not in call and not RUNTIME.match(path):
             assert not path.endswith("/pipe"), call
-            has_read_a_file |= os.path.isfile(path) and not path.endswith("/reveals.txt")
+            has_read_a_file |= os.path.isfile(path) and not path.endswith(".txt")
     return has_read_a_file, "outside the campaign" in run.stdout
 
 
@@ -95,4 +95,7 @@ if not shutil.which("strace") or subprocess.run(["strace", "-o", os.devnull, "tr
 os.mkdir("outside")
 Path("outside/copy").write_text("heron")
 cases = check_many(range(100), check)
+assert cases[True, True] >= 10, cases
+
+cases = check_many(range(100, 150), check, has_approvals=True)
 assert cases[True, True] >= 10, cases
