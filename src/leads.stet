@@ -14,7 +14,10 @@ data Secrets {
 }
 
 // Whether the node is a secret, other than one of the files that are approved.
-pub fn is_withheld(survey: Survey, approved: Set<NodeId>, id: NodeId) -> Bool {
+fn is_withheld(survey: Survey, approved: Set<NodeId>, id: NodeId) -> Bool {
+  // The code and the claims below both ask this, so a slip here would go unnoticed by them.
+  claim result == (survey.secret_routes.arrivals.has(id) and not approved.has(id))
+
   survey.is_secret(id) and not approved.has(id)
 }
 
