@@ -310,13 +310,22 @@ pub fn Survey.findings(
   }
 
   approved = @approved_files(readings, approvals)
+  to_placeholders = placeholders.find(self, approved)
+  broken_links = outlets.find(self)
+
+  // Each of these kinds of risk has a node that causes it.
+  prove if not broken_links.is_empty() { outlets.is_outlet(self, broken_links[0]) }
+  prove if not to_placeholders.is_empty() {
+    any id, _ in @public_routes.nodes { @is_placeholder(readings, approvals, id) }
+  }
+
   gap_paths = Set.of(gaps.map(gap => @public_routes.nodes[gap.node].path))
   Findings {
     leaks,
     risks: audit.undated.map(path => Risk.undated(path))
       + leads.find(self, approved).map(lead => Risk.lead(lead))
-      + placeholders.find(self, approved).map(lead => Risk.lead(lead))
-      + outlets.find(self).map(link => Risk.outlet(link)),
+      + to_placeholders.map(lead => Risk.lead(lead))
+      + broken_links.map(link => Risk.outlet(link)),
     gaps,
     unaudited: audit.unread.filter(unread => not gap_paths.has(unread.place.path)),
     spared,
