@@ -1,8 +1,7 @@
 # Notes
 
 ## Open questions
-- **Is a link to an approved placeholder at risk if the schedule names that file by itself?** It isn't, since the file's name lies in no secret folder. So with the line `2027-02-01 private/winner.txt`, an empty and approved winner.txt and a public link to it, the campaign is clear until the winner is saved. The alternative is to report the link, with that line's date.
-- **Is a public link at risk if it leads nowhere by way of a secret folder?** Say that public/a and private/9/art.png link to each other. Nothing can be saved through that loop, but a file that's moved over private/9/art.png is public. Rule 8 could ask for a line, but with no approvals the report has to stay as it was, so there's none.
+- **Should `--show-early` also reveal what another line keeps secret?** It doesn't. The ticket says that nothing in the folder is secret, but rule 4 says that a file takes its latest date, and I kept the rule. So with `--show-early private/9`, a file there stays secret if a line that's still to come names `private`, names that file by itself, spells the folder another way, or names a day that links to it. The report gives that line's date. The alternative is to reveal all that's stored in the folder, which could call a campaign clear while it shows a later day's answer.
 
 ## Rules that must always hold
 1. If the public can get to a file that's still secret, by any links or as a byte-identical copy, I'm told, unless I've approved its contents.
@@ -14,9 +13,12 @@
 7. The campaign is never clear while something in the private folder has no reveal date.
 8. Whatever I approve, if the campaign is clear, saving a new file with new contents in a still-secret folder can't expose that file.
 9. An approval hides only the exact contents that I approved, and only from its date on. If one byte changes, I'm told again.
+10. A report that's made with `--show-early` always says so.
 
 ## Other rules
 - A file stops being secret on its reveal date, and not the day after.
+- `--show-early FOLDER` makes each line that's spelled as FOLDER count as past, whatever its date, and ignores slashes at the end of either. If there's no such line, there's no report, and the exit code is 2. The folder may be missing, even if its name has a date in it. Approvals still go by `--on`.
+- A file that's shown early is still an exposure if another day that's still secret has the same contents.
 - An empty file is a copy of an empty secret, even if both are only a `.gitkeep`. So is a logo that every day's folder repeats, and an old answer that's the same as a future one. Each is an exposure until it's approved.
 - What a private folder links to is secret. So a link from it to public art makes that art an exposure, and a link from each day to the day before keeps every past day secret until the last date.
 - A link that leaves the campaign isn't followed, and counts as not read, since what it leads to could be a copy.
@@ -27,10 +29,13 @@
 - A folder that this check can't read counts as not read, once, after the other such places. So does a link that it can't follow, and a missing private folder if `--private` was given. If the private folder is a file, that file needs a date.
 - A public name in a folder that isn't secret is at risk if it's a broken link whose first missing name would lie in a secret folder, or if it is or links to a secret folder from which no exposure and nothing unread can be reached. So is the public folder itself, which also counts as not read if it's a broken link.
 - Such a name is also at risk if it's a symbolic link to an approved file, and that file's name, or a link on the way to it, lies in a secret folder. It's given the latest of those folders' dates. A public path that names such a file is at risk even if it's no link, for the sake of rule 8.
+- Such a name is also at risk if it leads to an approved file, and a still-secret line names it or a name that it links to. It's given the latest of those lines' dates. A line names only its own last name, and not what that links to.
+- Such a name is also at risk if it leads nowhere, though no name is missing, by way of a link in a secret folder. That is, it loops or goes on from a file. It's given the latest of those folders' dates. The way ends at its 41st link, where Linux gives up.
+- Those last two rules add no line for a path that already has one under "At risk".
 - A hard link to an approved file isn't at risk, and nor is a secret link to an approved public file. Writing into that file by its secret name makes no new file, so rule 8 doesn't cover it. The next survey reports it.
 - A broken link in a secret folder is at risk, by its secret path, if its first missing name would lie in a folder that the public can reach, or is the first missing name of a broken link that the public can reach. That may be the same link, or the public folder itself.
 - Any other broken link, or a loop of links, leads nowhere and isn't reported. A link to a name that's too long for the disk counts as not read.
-- An option that's given twice is refused. A survey has one date, one public folder, one private folder, one schedule and one file of approvals.
+- An option that's given twice is refused. A survey has one date, one public folder, one private folder, one schedule, one file of approvals and at most one folder that's shown early.
 - A path's length is the number of names in it. Of two that tie, the first in name order is given.
 - A schedule that lists nothing is refused. A file of approvals that lists nothing is fine.
 - If a digest has several lines, only the one with the latest date counts, or the first of those that tie. A line with no date is the earliest. The line that counts gives the note, and its place in the report.
