@@ -4,7 +4,7 @@ Finds every route from a promotion's public folder to material that's still supp
 
 Build it with `stet build`, which writes tmp/main.
 
-    tmp/main CAMPAIGN --on DATE [--public FOLDER] [--private FOLDER] [--reveals FILE] [--approved FILE]
+    tmp/main CAMPAIGN --on DATE [--public FOLDER] [--private FOLDER] [--reveals FILE] [--approved FILE] [--show-early FOLDER]
 
 The public folder is CAMPAIGN/public, and CAMPAIGN/reveals.txt lists the private ones. Each of its lines has a reveal date and then a path from the campaign folder. A line that begins with # is a comment. Each name in CAMPAIGN/private, or in the folder that `--private` gives, needs a date from some line.
 
@@ -45,7 +45,7 @@ Then "Not read" lists whatever couldn't be examined, such as a locked folder or 
 |-|-|
 | 0 | CLEAR: all that's reachable was examined, and nothing is exposed or at risk |
 | 1 | EXPOSED |
-| 2 | No survey was made, or its report was lost: a wrong option, a bad schedule or approvals, no such campaign, a new release during the survey |
+| 2 | No survey was made, or its report was lost: a wrong option, a bad schedule or approvals, no line for the folder to show early, no such campaign, a new release during the survey |
 | 3 | INCOMPLETE: no exposure was found, but something is at risk or wasn't read |
 
 Half a million small files take 5 to 8 seconds and about 360 MB. A file is read only if one on the other side has its size, or if something is approved and the file is both public and secret, or is linked to by way of a secret folder.
@@ -66,6 +66,24 @@ The report ends with each approval that spared a file:
     CLEAR on 2027-01-07: nothing secret can be reached (1 public file approved)
 
 If one byte of the file changes, it's reported again. Approved material often holds the place of real art, so a public link to it by way of a secret folder is at risk, and so is a link to a secret folder that holds nothing else.
+
+## Try bringing a day forward
+
+`--show-early FOLDER` counts one folder as revealed for this run, and leaves the schedule as it is. Spell FOLDER as its line does. To go on from above:
+
+    ln -s ../private/9 tmp/game/public/art
+    tmp/main tmp/game --on 2027-01-07 --show-early private/9
+
+The report always begins by saying so:
+
+    Showing private/9 early
+
+    Approved:
+      public/teaser: 1 public file, 1 secret file
+
+    CLEAR on 2027-01-07: nothing secret can be reached (1 public file approved)
+
+A file in that folder stays secret if another line holds it too, as when a later day links to it. Approvals still go by the date that you gave.
 
 ## How far to trust it
 

@@ -1,6 +1,7 @@
 import cli
 import file_details
 import io
+import system
 import time { Date }
 import ./approvals
 import ./audit
@@ -22,6 +23,7 @@ data Options {
   private_path: Text?,           // where each name needs a reveal date, if not CAMPAIGN/private
   reveals: cli.File?,            // the reveal dates, if they aren't in CAMPAIGN/reveals.txt
   approved: cli.File?,           // what's harmless to share, if it isn't in CAMPAIGN/approved.txt
+  shown_early: Text?,            // a folder in the schedule that counts as revealed, for this run
 }
 
 Options is cli.Cli {
@@ -30,7 +32,8 @@ Options is cli.Cli {
   public_path as "--public FOLDER",
   private_path as "--private FOLDER",
   reveals as "--reveals FILE",
-  approved as "--approved FILE"
+  approved as "--approved FILE",
+  shown_early as "--show-early FOLDER"
 }
 
 // The disk is reached only by these library calls, none of which changes it. List no function of
@@ -84,6 +87,9 @@ table Unsettled     | message: LogLine {
   approvals_changed | "the approvals changed during the survey"
 }
 
+// The folder that was to be shown early isn't in the schedule.
+type Unlisted { folder: Text }
+
 // A missing folder stops mattering on its date, and so would a later reveal that was run into its
 // line. Only the disk can tell that from a folder with a date in its name.
 fn check_past_reveals(campaign: Campaign, reveals: [Reveal], on: Date) {
@@ -98,8 +104,9 @@ fn check_past_reveals(campaign: Campaign, reveals: [Reveal], on: Date) {
 fn run(options: Options) -> Verdict {
   // What's judged is a scan of the public folder and of those that are secret on the chosen date.
   claim before Survey.new(judged, secret) {
-    (any schedule.still_secret(listed, on) returned kept {
+    (any schedule.still_secret(listed, on, shown_early) returned kept {
       on == options.on
+        and shown_early == options.shown_early
         and kept == secret
         and any schedule.parse returned parsed { parsed == listed }
     })
@@ -123,6 +130,16 @@ fn run(options: Options) -> Verdict {
   claim if succeeds {
     io.write_stdout returned _
       and any Survey.findings returned findings { result == findings.verdict() }
+  }
+
+  // A folder is shown early only if the schedule has a line for it, and the report begins by
+  // saying so.
+  claim before io.write_stdout(text) {
+    if options.shown_early is some(folder) {
+      text.starts_with(report.heading(folder)) and any schedule.parse returned parsed {
+        any listed in parsed { listed.is_for(folder) }
+      }
+    }
   }
 
   // It's clear only if a second scan saw just what the first did.
@@ -160,9 +177,13 @@ fn run(options: Options) -> Verdict {
   stamps = input_files.stamps(campaign, named_schedule, named_approvals)
   all_reveals = schedule.parse(input_files.read_schedule(campaign, named_schedule))
   check_past_reveals(campaign, all_reveals, options.on)
+  if options.shown_early is some(folder) and not all_reveals.any(listed => listed.is_for(folder)) {
+    fail Unlisted { folder }
+  }
+
   all_approvals = approvals.parse(input_files.read_approvals(campaign, named_approvals, stamps))
   approved = approvals.in_force(all_approvals, options.on)
-  reveals = schedule.still_secret(all_reveals, options.on)
+  reveals = schedule.still_secret(all_reveals, options.on, options.shown_early)
   private_paths = reveals.map(each => each.folder)
   tree = scan.scan(campaign, options.public_path, private_paths)
   var names = audit.check(campaign, all_reveals, options.private_path)
@@ -184,7 +205,12 @@ fn run(options: Options) -> Verdict {
 
   findings = survey.findings(readings, changed, names, approved)
   io.write_stdout(
-    Report { survey, public_path: options.public_path, on: options.on }.text(findings)
+    Report {
+      survey,
+      public_path: options.public_path,
+      on: options.on,
+      shown_early: options.shown_early,
+    }.text(findings)
   )
   findings.verdict()
 }
@@ -203,6 +229,10 @@ fn main() -> u8 {
       schedule.Invalid(problem) => io.report(2, "prize-survey: the schedule is invalid: {problem}")
       approvals.Invalid(problem) =>
         io.report(2, "prize-survey: the approvals are invalid: {problem}")
+      Unlisted(unlisted) => {
+        folder = system.unquoted_line(report.folder_name(unlisted.folder))
+        io.report(2, "prize-survey: the schedule has no line for {folder}")
+      }
       Unsettled(change) => io.report(2, "prize-survey: {change.message}")
       io.Error(failure) => io.report(2, "prize-survey: {failure}")
     }

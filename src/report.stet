@@ -4,12 +4,24 @@ import time { Date }
 import ./campaign { join }
 import ./detours
 import ./routes { Routes, Step }
+import ./schedule
 import ./survey { Findings, Leak, Risk, Spared, Survey }
 import ./tree { NodeId }
 
-pub data Report { survey: read Survey, public_path: Str, on: Date }
+pub data Report { survey: read Survey, public_path: Str, on: Date, shown_early: Text? }
 
 pub fn Report.text(self, findings: Findings) -> Text {
+  claim if @shown_early is some(folder) { result.starts_with(heading(folder)) }
+
+  body = @body(findings)
+  if @shown_early is some(folder) { heading(folder) + body } else { body }
+}
+
+pub fn heading(shown_early: Str) -> Text { "Showing {folder_name(shown_early)} early\n\n" }
+
+pub fn folder_name(folder: Str) -> Text { escape(schedule.without_end_slashes(folder)) }
+
+fn Report.body(self, findings: Findings) -> Text {
   var paragraphs = findings.leaks.map(leak => @leak(leak))
   exposures = findings.leaks.flat_map(leak => leak.exposures)
   other_routes = detours.find(@survey.public_routes, exposures).map(step => @detour(step))

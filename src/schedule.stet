@@ -96,17 +96,40 @@ pub fn Reveal.may_hide_another(self, on: Date) -> Bool {
   false
 }
 
+pub fn without_end_slashes(folder: Str) -> Str {
+  // The code and its claims both ask this, so a slip here would go unnoticed by them.
+  claim result.size <= folder.size and result.bytes == folder.bytes[..result.size]
+  claim every at in result.size..folder.size { folder[at] == '/' }
+  claim result.is_empty() or result[result.size - 1] != '/'
+
+  folder.trim_end_chars("/")
+}
+
+// Whether the line spells its folder in this way, apart from slashes at the end of either.
+pub fn Reveal.is_for(self, folder: Str) -> Bool {
+  claim result == (without_end_slashes(@folder) == without_end_slashes(folder))
+
+  without_end_slashes(@folder) == without_end_slashes(folder)
+}
+
 pub spec fn is_latest_first(reveals: [Reveal]) -> Bool {
   every i in 0..reveals.size {
     every j in i..reveals.size { reveals[j].date <= reveals[i].date }
   }
 }
 
-// Returns the reveals that are still to come on a date, the latest first.
-pub fn still_secret(reveals: [Reveal], on: Date) -> List<Reveal> {
-  claim every listed in reveals { result.has(listed) == (on < listed.date) }
+// Returns the reveals that are still to come on a date, the latest first. Only the lines for
+// `shown_early` are brought forward, so what another line holds keeps that line's date.
+pub fn still_secret(reveals: [Reveal], on: Date, shown_early: Text? = none) -> List<Reveal> {
+  claim every listed in reveals {
+    result.has(listed)
+      == (on < listed.date and not (shown_early is some(shown) and listed.is_for(shown)))
+  }
+
   claim every kept in result { reveals.has(kept) }
   claim is_latest_first(result)
 
-  reveals.filter(each => on < each.date).sorted_by(each => -each.date.day_number())
+  reveals
+    .filter(each => on < each.date and not (shown_early is some(shown) and each.is_for(shown)))
+    .sorted_by(each => -each.date.day_number())
 }

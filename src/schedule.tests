@@ -73,3 +73,10 @@ test "a folder is secret until its date, and the latest comes first" {
   expect still_secret(reveals, january(7)).map(kept => kept.folder) == ["z", "b", "c"]
   expect still_secret(reveals, january(8)).map(kept => kept.folder) == ["z"]
 }
+
+test "a folder that's shown early loses each line that's spelled as it is, and no other" {
+  reveals =
+    parse("2027-01-09 a/9\n2027-01-20 a/9//\n2027-01-08 a\n2027-01-08 a/90\n2027-01-08 /a/9")
+  expect still_secret(reveals, january(7), each("a/9", "a/9///")).map(kept => kept.folder)
+    == ["a", "a/90", "/a/9"]
+}

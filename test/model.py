@@ -83,7 +83,7 @@ def count(number, noun):
     return f"{number} {noun}{'' if number == 1 else 's'}"
 
 
-def check(reveals, on):
+def check(reveals, on, shown_early=None):
     """Surveys the current folder, mends what's exposed, and returns what kind of case it was."""
     public = sorted(paths_from("public"), key=lambda path: (path.count("/"), path.split("/")))
     private = [(date, path) for date, folder in sorted(reveals) if on < date
@@ -107,7 +107,10 @@ def check(reveals, on):
                 expected.add((secret, date, how, shortest[identity(path)]))
                 routes.append(path)
 
-    run = subprocess.run([os.environ["PROGRAM"], ".", "--on", on], capture_output=True, text=True)
+    option = ["--show-early", shown_early] if shown_early else []
+    run = subprocess.run([os.environ["PROGRAM"], ".", "--on", on, *option],
+                         capture_output=True, text=True)
+    assert re.findall(r"\AShowing (.*) early\n\n", run.stdout) == option[1:], run
     reported = [
         (identity(secret), date, how, path)
         for paragraph in run.stdout.split("\n\n")
@@ -175,7 +178,8 @@ def check(reveals, on):
         named = [path for *_, path in reported] + [other for other, _ in others]
         for path in sorted(set(map(place_to_cut, named)), reverse=True):
             remove(path)
-        assert check(reveals, on) in (0, 3, "approved", "outlets", "leads", "no date"), run
+        mended = check(reveals, on, shown_early)
+        assert mended in (0, 3, "approved", "outlets", "leads", "no date"), run
     if others:
         return "other routes"
     if run.returncode == 0 and spared:
@@ -185,9 +189,19 @@ def check(reveals, on):
     return "leads" if len(risks) > len(no_date) else "no date" if risks else run.returncode
 
 
+def check_early(rng, reveals, on):
+    """Shows one folder early. The model takes that folder's date to have come."""
+    shown = rng.choice(reveals)[1].rstrip("/")
+    return check([(on if path.rstrip("/") == shown else date, path) for date, path in reveals],
+                 on, shown)
+
+
 cases = check_many(range(600), lambda _, reveals, on: check(reveals, on))
 kinds = 0, 1, 3, "other routes", "outlets", "leads", "no date"
 assert min(cases[kind] for kind in kinds) >= 10, cases
 
 cases = check_many(range(600, 1600), lambda _, reveals, on: check(reveals, on), has_approvals=True)
 assert min(cases[kind] for kind in (*kinds, "approved")) >= 10, cases
+
+cases = check_many(range(1600, 2200), check_early, has_approvals=True)
+assert min(cases[kind] for kind in (0, 1, 3, "leads", "no date")) >= 10, cases
