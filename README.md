@@ -32,7 +32,7 @@ This prints each exposed file's shortest public path, below the secret that it g
 
     EXPOSED on 2027-01-07: 2 early exposures
 
-"Other routes" have to be closed too. Next, "At risk" lists what isn't exposed yet but could get out: a name in the private folder that has no date, a public link to art that isn't saved yet or to an empty secret folder, and a broken secret link through which art would be saved in public.
+"Other routes" have to be closed too. Next, "At risk" lists what isn't exposed yet but could get out: a name in the private folder that has no date, a public link to art that isn't saved yet or to an empty secret folder, a public link that leads nowhere by way of a secret link, and a broken secret link through which art would be saved in public.
 
     At risk:
       private/10: it has no reveal date

@@ -25,14 +25,17 @@ pub data Name { folder: Text, name: Text }
 pub type Destination =
   | inside(path: Text, Metadata, links: List<Name>)  // These links were followed on the way.
   | outside(absolute_path: Text)
-  | missing(Name)  // This is the first name on the way that's missing.
-  | nowhere        // It loops, or goes on from a file.
+  | missing(Name)               // This is the first name on the way that's missing.
+  | nowhere(links: List<Name>)  // It loops, or goes on from a file.
 
-// The folders that hold each link on the way to a file, and the file's own name.
+// The folders that hold each link on the way to a file or to nowhere, and the file's own name.
 pub fn Destination.via(self) -> List<Text> {
-  :inside(path, details, links) = self else return []
-  if details.kind is not :file { return [] }
-  (links + [name_at(path)]).map(name => name.folder)
+  match self {
+    :inside(path, details, links) if details.kind is :file =>
+      (links + [name_at(path)]).map(name => name.folder)
+    :nowhere(links) => links.map(name => name.folder)
+    else => []
+  }
 }
 
 pub fn leads_outside(target: Str) -> Text { "it leads outside the campaign folder, to {target}" }
@@ -82,7 +85,7 @@ pub fn Campaign.find_file(self, path: Str) -> (Text, Metadata) {
     :inside(_, details, _) if details.kind is :folder => fail @top.error(path, :is_folder)
     :inside(_, _, _) => fail @top.error(path, :not_file)
     :outside(_) => fail @top.error(path, :denied)
-    :missing(_) | :nowhere => fail @top.error(path, :missing)
+    :missing(_) | :nowhere(_) => fail @top.error(path, :missing)
   }
 }
 
@@ -174,19 +177,23 @@ pub fn Campaign.follow(self, folder: Str, path: Str, meet: fn(Str, Bool)) -> Des
       :folder => {}
       :link => {
         links.push(name_at(here))
-        if links.size > max_links { return :nowhere }
+        if links.size > max_links { return :nowhere(links) }
         _ = trail.at.pop()
         @turn_onto(edit trail, @link_target(here))
       }
 
       // Not even a slash may follow the name of a file.
-      else => return if trail.ahead.is_empty() { :inside(here, details, links) } else { :nowhere }
+      else => return if trail.ahead.is_empty() {
+        :inside(here, details, links)
+      } else {
+        :nowhere(links)
+      }
     }
   }
 
   if trail.at.size < @home.size { return trail.outside() }
   reached = trail.at[@home.size..].join("/")
-  :inside(reached, @metadata(reached) else return :nowhere, links)
+  :inside(reached, @metadata(reached) else return :nowhere(links), links)
 }
 
 // Makes `path` the next thing to follow.

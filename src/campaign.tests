@@ -15,7 +15,7 @@ fn Campaign.describe(self, path: Str) -> Text {
     :inside(found, details, _) => "{details.kind} {found}"
     :outside(found) => "outside {found}"
     :missing(first) => "no {first.name} in {first.folder}"
-    :nowhere => "nowhere"
+    :nowhere(_) => "nowhere"
   }
 }
 
@@ -102,4 +102,16 @@ test "the way to a file has the folder of each link, and of its name, but no oth
   link("game/public/a", "../private/day/../up/shared/latest/answer")
   expect campaign.resolve("public", "a").via() == ["public", "private", "shared", "private/day"]
   expect campaign.resolve("shared", "latest").via().is_empty()
+}
+
+test "the way to nowhere has the folder of each link, as far as the 41st" {
+  campaign = game()
+  link("game/private/file", "day/answer")
+  link("game/public/a", "../private/file/a")
+  expect campaign.resolve("public", "a").via() == ["public", "private"]
+
+  link("game/public/1", "../private/file")
+  for count in 2..=41 { link("game/public/{count}", "{count - 1}") }
+  expect campaign.resolve("public", "40").via().has("private")
+  expect not campaign.resolve("public", "41").via().has("private")
 }

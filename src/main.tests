@@ -560,6 +560,63 @@ test "a broken link that no secret can mend isn't at risk" with scenarios {
   })
 }
 
+test "a loop is at risk only if it has a link in a folder that's still secret" with scenarios {
+  with_one_day(() => {
+    link("game/public/b", "c")
+    link("game/public/c", "../private/9/../../public/b")
+    link("game/private/9/b", "../../public/b")
+    expect_clear("2027-01-07")
+
+    link("game/public/a", "../private/9/art.png")
+    link("game/private/9/art.png", each("../../public/a", "art.png", "../../public/b"))
+    expect_lead("public/a")
+    expect_clear("2027-01-09")
+    expect_clear_early("private/9")
+  })
+}
+
+test "a link that leads nowhere takes the latest date of the folders on its way" with scenarios {
+  with_one_day(() => {
+    (first, second) = each((8, 9), (9, 8))
+    write("game/reveals.txt", "2027-01-08 private/8\n2027-01-09 private/9\n2027-01-10 private/10")
+    write("game/private/10/answer", "finch")
+    link("game/private/{second}/art.png", each("art.png", "../10/answer/", "../10/answer/a"))
+    link("game/private/{first}/art.png", "../{second}/art.png")
+    link("game/public/a", "../private/{first}/art.png")
+    expect_lead("public/a")
+  })
+}
+
+test "the public folder itself may lead nowhere by way of a secret link" with scenarios {
+  with_one_day(() => {
+    link("game/public", "private/9/site")
+    link("game/private/9/site", "../../public")
+    expect_report("2027-01-07", 3, """
+      At risk:
+        public: it leads into a folder that's secret until 2027-01-09
+
+      Not read:
+        public: it doesn't exist
+
+      INCOMPLETE on 2027-01-07: no exposure found, but 1 place at risk, and 1 place not read
+      """)
+  })
+}
+
+test "a link that leads nowhere gets no second line, and none in a secret folder" with scenarios {
+  with_one_day(() => {
+    link("game/private/9/art", "art")
+    link("game/private/a", "9/art/big.png")
+    expect_report("2027-01-07 --public private", 3, """
+      At risk:
+        private/9: it leads into a folder that's secret until 2027-01-09
+        private/a: it has no reveal date
+
+      INCOMPLETE on 2027-01-07: no exposure found, but 2 places at risk
+      """)
+  })
+}
+
 fn expect_outlet(path: Str) {
   expect_report("2027-01-07", 3, """
     At risk:

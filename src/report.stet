@@ -25,7 +25,7 @@ fn Report.body(self, findings: Findings) -> Text {
   var paragraphs = findings.leaks.map(leak => @leak(leak))
   exposures = findings.leaks.flat_map(leak => leak.exposures)
   other_routes = detours.find(@survey.public_routes, exposures).map(step => @detour(step))
-  risks = findings.risks.map(risk => @risk(risk)).sorted()
+  risks = @risk_lines(findings.risks)
   gaps = findings.gaps.map(gap => line(@any_path_to(gap.node), gap.why))
     + findings.unaudited.map(unread => line(escape(unread.place.shown), unread.why))
   if not other_routes.is_empty() { paragraphs.push("Other routes:\n" + other_routes.join("")) }
@@ -35,7 +35,7 @@ fn Report.body(self, findings: Findings) -> Text {
     paragraphs.push("Approved:\n" + findings.spared.map(spared => approval(spared)).join(""))
   }
 
-  paragraphs.push("{@summary(findings)}{approved_total(findings.spared)}\n")
+  paragraphs.push("{@summary(findings, risks.size)}{approved_total(findings.spared)}\n")
   paragraphs.join("\n")
 }
 
@@ -59,14 +59,31 @@ fn Report.detour(self, step: Step) -> Text {
   "  {@public_path_of(step)} also leads to {@public_path_to(node)}\n"
 }
 
-fn Report.risk(self, risk: Risk) -> Text {
+fn Report.risk_lines(self, risks: [Risk]) -> List<Text> {
+  taken = Set.of(risks.filter(risk => not is_fallback(risk)).map(risk => @risk_path(risk)))
+  risks
+    .filter(risk => not (is_fallback(risk) and taken.has(@risk_path(risk))))
+    .map(risk => line(@risk_path(risk), @risk_reason(risk)))
+    .sorted()
+}
+
+// Whether the risk is listed only if its path has no other line.
+fn is_fallback(risk: Risk) -> Bool { risk is :dead_end(_) }
+
+fn Report.risk_path(self, risk: Risk) -> Text {
   match risk {
-    :undated(path) => line(escape(path), "it has no reveal date")
-    :lead(lead) => line(
-      if lead.step is some(step) { @public_path_of(step) } else { escape(@public_path) },
-      "it leads into a folder that's secret until {@survey.secret_until(lead.secret_folder)}",
-    )
-    :outlet(link) => line(@secret_path_to(link), "it leads to a name that would be public")
+    :undated(path) => escape(path)
+    :lead(lead) | :dead_end(lead) => @public_name(lead.step)
+    :outlet(link) => @secret_path_to(link)
+  }
+}
+
+fn Report.risk_reason(self, risk: Risk) -> Text {
+  match risk {
+    :undated(_) => "it has no reveal date"
+    :lead(lead) | :dead_end(lead) =>
+      "it leads into a folder that's secret until {@survey.secret_until(lead.secret_folder)}"
+    :outlet(_) => "it leads to a name that would be public"
   }
 }
 
@@ -91,15 +108,12 @@ fn Report.first_link_note(self, steps: [Step]) -> Text {
   " (through the link {spell(found, @public_path, steps[..=at])})"
 }
 
-fn Report.summary(self, findings: Findings) -> Text {
+fn Report.summary(self, findings: Findings, at_risk: Size) -> Text {
   exposures = findings.leaks.sum(leak => leak.exposures.size)
   unread = findings.gaps.size + findings.unaudited.size
   var counts = List<Text>()
   if exposures > 0 { counts.push(exposures.with_noun("early exposure")) }
-  if findings.risks.size > 0 {
-    counts.push("{findings.risks.size.with_noun("place")} at risk")
-  }
-
+  if at_risk > 0 { counts.push("{at_risk.with_noun("place")} at risk") }
   if unread > 0 { counts.push("{unread.with_noun("place")} not read") }
   counted = counts.join(", and ")
   match findings.verdict() {
@@ -116,6 +130,11 @@ fn Report.public_path_to(self, node: NodeId) -> Text {
 // The shortest public path that ends with this step.
 fn Report.public_path_of(self, step: Step) -> Text {
   spell(@survey.public_routes, @public_path, @survey.public_routes.route_to(step.folder) + [step])
+}
+
+// The same, or with no step, the path of the public folder itself.
+fn Report.public_name(self, last_step: Step?) -> Text {
+  if last_step is some(step) { @public_path_of(step) } else { escape(@public_path) }
 }
 
 fn Report.secret_path_to(self, node: NodeId) -> Text {

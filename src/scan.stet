@@ -34,13 +34,8 @@ spec fn arrives_at(node: Node, destination: Destination) -> Bool {
   match destination {
     :inside(path, details, _) => shows(node, path, details)
     :missing(name) => node.kind == :missing(name)
-    :outside(_) | :nowhere => node.kind is :unread(_)
-  }
-}
-
-spec fn leads_nowhere(folder_path: Str, name: Str) -> Bool {
-  any Campaign.resolve(_, from, followed) returned found {
-    from == folder_path and followed == name and found is :nowhere
+    :nowhere(_) => node.kind is :nowhere
+    :outside(_) => node.kind is :unread(_)
   }
 }
 
@@ -66,12 +61,10 @@ spec fn was_seen(node: Node, folder_path: Str, entry: Entry) -> Bool {
 }
 
 spec fn accounts_for(nodes: [Node], folder: Node, name: Str) -> Bool {
-  leads_nowhere(folder.path, name)
-    or any entry in folder.entries { entry.name == name and is_true(nodes, folder.path, entry) }
+  any entry in folder.entries { entry.name == name and is_true(nodes, folder.path, entry) }
 }
 
-// Whether the folder was listed, and each name in it became an entry or is a link that leads
-// nowhere.
+// Whether the folder was listed, and each name in it became an entry.
 spec fn was_read(nodes: [Node], node: Node) -> Bool {
   any Campaign.list(_, path) returned listing {
     path == node.path and every name in listing.names { accounts_for(nodes, node, name) }
@@ -136,8 +129,12 @@ fn Scanner.add_start(edit self, campaign: Campaign, path: Str) -> (NodeId, List<
   claim only_adds(old @nodes, @nodes) and result.0 < @nodes.size
 
   destination = campaign.resolve("", path) catch e { return (@add_unread(path, "{e.reason}"), []) }
-  found = if destination is :missing(_) { none } else { @add_destination(path, destination) }
-  (found else @add_unread(path, "it doesn't exist"), destination.via())
+  node = match destination {
+    :missing(_) | :nowhere(_) => @add_unread(path, "it doesn't exist")
+    else => @add_destination(path, destination)
+  }
+
+  (node, destination.via())
 }
 
 // If a starting path names a broken link, returns its first missing name. A path that can't be
@@ -164,47 +161,41 @@ fn Scanner.read_folder(edit self, campaign: Campaign, id: NodeId) {
     invariant only_fills(old @nodes, @nodes, id)
     invariant every done in listing.names[..at] { accounts_for(@nodes, @nodes[id], done) }
 
-    found = @examine(campaign, listing, path, name) catch e {
+    entry = @examine(campaign, listing, path, name) catch e {
       Entry { name, node: @add_unread(join(path, name), "{e.reason}") }
     }
 
-    if found is some(entry) { @nodes[id].entries.push(entry) }
+    @nodes[id].entries.push(entry)
   }
 }
 
-// Returns none for a link that leads nowhere. One that only lacks a name is kept.
 fn Scanner.examine(
   edit self,
   campaign: Campaign,
   listing: Listing,
   folder_path: Str,
   name: Str,
-) -> Entry? {
+) -> Entry {
   claim only_adds(old @nodes, @nodes)
-  claim if succeeds {
-    if result is some(entry) { entry.name == name } else { leads_nowhere(folder_path, name) }
-  }
-
-  claim if succeeds and result is some(entry) { is_true(@nodes, folder_path, entry) }
+  claim if succeeds { result.name == name and is_true(@nodes, folder_path, result) }
 
   path = join(folder_path, name)
   details = campaign.look_at(listing, name)
   if details.kind is not :link { return Entry { name, node: @add_found(path, details) } }
   destination = campaign.resolve(folder_path, name)
-  node = try @add_destination(path, destination)
+  node = @add_destination(path, destination)
   Entry { name, node, is_link: true, via: destination.via() }
 }
 
-fn Scanner.add_destination(edit self, path: Str, destination: Destination) -> NodeId? {
+fn Scanner.add_destination(edit self, path: Str, destination: Destination) -> NodeId {
   claim only_adds(old @nodes, @nodes)
-  claim (result is none) == (destination is :nowhere)
-  claim if result is some(id) { id < @nodes.size and arrives_at(@nodes[id], destination) }
+  claim result < @nodes.size and arrives_at(@nodes[result], destination)
 
   match destination {
     :inside(real_path, details, _) => @add_found(real_path, details)
     :outside(target) => @add_unread(path, leads_outside(target))
     :missing(name) => @add(Node { path, kind: :missing(name) })
-    :nowhere => none
+    :nowhere(_) => @add(Node { path, kind: :nowhere })
   }
 }
 

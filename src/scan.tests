@@ -13,6 +13,7 @@ fn scanned(private_paths: [Text] = []) -> List<Text> {
     :file(size) => "{node.path} {size}"
     :unread(why) => "{node.path}: {why}"
     :missing(first) => "{node.path}: {first.name} in {first.folder}"
+    :nowhere => "{node.path}: nowhere"
   })
 }
 
@@ -26,10 +27,11 @@ test "a file or a folder is one node, whatever leads to it" {
   link("game/public/broken", "missing")
   link("game/public/loop", "loop")
   expect scanned(["private"]) == [
-    "public/ all=1 broken=2 hard=3 soft=3",
+    "public/ all=1 broken=2 hard=3 loop=4 soft=3",
     "private/ answer=3 back=0",
     "public/broken: missing in public",
     "public/hard 2",
+    "public/loop: nowhere",
   ]
 }
 

@@ -39,7 +39,7 @@ spec fn Leak.pairs(self, file: NodeId, secret: NodeId) -> Bool {
 pub data Spared { note: Text, files: Leak }
 
 // A place where nothing is exposed yet, but something may get out.
-pub type Risk = undated(path: Text) | lead(Lead) | outlet(broken_link: NodeId)
+pub type Risk = undated(path: Text) | lead(Lead) | outlet(broken_link: NodeId) | dead_end(Lead)
 
 pub data Findings {
   leaks: List<Leak>,
@@ -180,16 +180,16 @@ pub fn Survey.files_to_compare(self) -> List<NodeId> {
 // The files that may need no comparing, but whose approval would change the report.
 pub fn Survey.files_to_identify(self) -> List<NodeId> {
   claim every id: NodeId {
-    if (is_file_in(@public_routes, id) and @is_secret(id))
-        or placeholders.is_linked_by_secret(self, id) {
+    if is_file_in(@public_routes, id)
+        and (@is_secret(id) or placeholders.is_linked_by_secret(self, id)) {
       result.has(id)
     }
   }
 
   found = @public_routes
-  secrets = found.arrivals.keys().filter(id => found.nodes[id].kind is :file(_) and @is_secret(id))
-  linked = placeholders.candidates(self).map(candidate => candidate.file)
-  Set.of(secrets + linked).keys()
+  secrets = found.arrivals.keys().filter(id => @is_secret(id))
+  linked = placeholders.candidates(self).map(candidate => candidate.node)
+  Set.of(secrets + linked).keys().filter(id => found.nodes[id].kind is :file(_))
 }
 
 fn Survey.approved_files(self, readings: Readings, approvals: Approvals) -> Set<NodeId> {
@@ -278,7 +278,9 @@ pub fn Survey.findings(
 
   claim if result.verdict() is :clear {
     every id, _ in @public_routes.nodes {
-      not outlets.is_outlet(self, id) and not @is_placeholder(readings, approvals, id)
+      not outlets.is_outlet(self, id)
+        and not @is_placeholder(readings, approvals, id)
+        and not placeholders.is_dead_end(self, id)
     }
   }
 
@@ -294,6 +296,7 @@ pub fn Survey.findings(
         @is_gap(readings, id)
           or outlets.is_outlet(self, id)
           or @is_placeholder(readings, approvals, id)
+          or placeholders.is_dead_end(self, id)
       }
   }
 
@@ -325,7 +328,8 @@ pub fn Survey.findings(
     risks: audit.undated.map(path => Risk.undated(path))
       + leads.find(self, approved).map(lead => Risk.lead(lead))
       + to_placeholders.map(lead => Risk.lead(lead))
-      + broken_links.map(link => Risk.outlet(link)),
+      + broken_links.map(link => Risk.outlet(link))
+      + placeholders.dead_ends(self).map(lead => Risk.dead_end(lead)),
     gaps,
     unaudited: audit.unread.filter(unread => not gap_paths.has(unread.place.path)),
     spared,

@@ -12,9 +12,9 @@ pub data Tree {
   public_folder: NodeId,
   private_folders: List<NodeId>,
 
-  // If the public folder is a broken link, its node is unread. This is its first missing name.
-  public_missing: Name? = none,
-  public_via: List<Text> = [],  // If the public path leads to a file, this is as for an Entry.
+  // If the public folder is a broken link or leads nowhere, its node is unread.
+  public_missing: Name? = none,  // This is its first missing name.
+  public_via: List<Text> = [],   // This is as for an Entry.
 }
 
 pub data Node {
@@ -29,6 +29,7 @@ pub type Kind =
   | file(size: Int)
   | unread(why: Text)
   | missing(Name)  // It's a broken link, and this is its first missing name.
+  | nowhere        // It's a link that loops, or goes on from a file.
 
 // A folder that couldn't be listed is unread, but it's the only such node that has a stamp.
 pub fn Node.is_folder(self) -> Bool {
@@ -38,7 +39,7 @@ pub fn Node.is_folder(self) -> Bool {
 }
 
 // A name in a folder. If it's a symbolic link, `node` is where the link finally leads. If that's a
-// file, `via` has the folders that hold each link on the way, and the name at its end.
+// file or nowhere, `via` has the folders that hold each link on the way, and the file's name.
 pub data Entry { name: Text, node: NodeId, is_link: Bool = false, via: List<Text> = [] }
 
 // Tells one version of a file or a folder from another. No tool can set the time of a change back.

@@ -37,12 +37,12 @@ def real_path(at, path, depth=0, met=None, after=()):
     only in a folder that can be listed. `met` gets each name on the way, and whether it's last.
     """
     if depth > 40:
-        raise OSError(errno.ELOOP, path)
+        raise OSError(errno.ELOOP, "too many links", path)
     at = "/" if path.startswith("/") else at
     names = path.split("/")
     for number, name in enumerate(names):
         if not os.path.isdir(at):
-            raise NotADirectoryError(at)
+            raise OSError(errno.ENOTDIR, "not a folder", at)
         at = os.path.normpath(os.path.join(at, name))
         if not (Path(at).is_relative_to(os.getcwd()) or Path.cwd().is_relative_to(at)):
             raise PermissionError(at)
@@ -145,6 +145,9 @@ def leads(public, private, approved):
         key = os.path.dirname(missing) if missing else found and found.key
         if found and is_approved(found):
             if any(os.path.dirname(at) in private for at, ends in met if ends or os.path.islink(at)):
+                yield path
+        elif failure(folder, name, errno.ELOOP) or failure(folder, name, errno.ENOTDIR):
+            if any(os.path.dirname(at) in private for at, _ in met if os.path.islink(at)):
                 yield path
         elif key in private and all(each.kind == "folder" or is_approved(each)
                                     for _, each in walk(path, found)):

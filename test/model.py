@@ -12,7 +12,7 @@ import subprocess
 from pathlib import Path
 
 from campaigns import approved_on, check_many, digest_of
-from risks import first_missing, is_outside, leads, names_in, outlets, secret_folders, undated
+from risks import is_outside, leads, names_in, outlets, secret_folders, undated
 
 
 def identity(path):
@@ -150,10 +150,7 @@ def check(reveals, on, shown_early=None):
     # that some line leads to, and it's safe to save another in any secret folder.
     if run.returncode == 0:
         assert not saving_exposes(secret_folders(reveals, on)), run
-
-        # A link that leads nowhere is left out here. That's an open question in NOTES.md.
-        assert not any(replacing_exposes(name) for name in names_in(secret_folders(reveals, on))
-                       if os.path.exists(name) or first_missing(name)), run
+        assert not any(map(replacing_exposes, names_in(secret_folders(reveals, on)))), run
         scheduled = {identity(path) for _, folder in reveals for path in paths_from(folder)
                      if not is_outside(path)}
         stored = [f"{folder}/{name}" for folder, _, names in os.walk("private") for name in names]

@@ -1,4 +1,5 @@
 """A slow model of what's at risk in the current folder. The kernel follows the links."""
+import errno
 import os
 import re
 from pathlib import Path
@@ -116,6 +117,33 @@ def placeholder_dates(path, secret, approved):
     return [secret[folder] for folder in map(os.path.dirname, names) if folder in secret]
 
 
+def dead_end_dates(path, secret):
+    """If a path leads nowhere, though no name is missing, returns the date of each secret folder
+    that holds a link on the way."""
+    if error_of(path) not in (errno.ELOOP, errno.ENOTDIR):
+        return []
+    return [secret[folder] for folder in map(os.path.dirname, links_on(path)) if folder in secret]
+
+
+def error_of(path):
+    try:
+        os.stat(path)
+    except OSError as error:
+        return error.errno
+
+
+def links_on(path, earlier=()):
+    """Yields the real path of each link that's followed on a path's way, as far as that goes."""
+    parts = path.split("/")
+    for end in range(1, len(parts) + 1):
+        so_far = "/".join(parts[:end])
+        if os.path.islink(so_far):
+            link = os.path.join(os.path.realpath(os.path.dirname(so_far)), parts[end - 1])
+            if link not in earlier:
+                yield link
+                yield from links_on(target_of(link), (*earlier, link))
+
+
 def leads(reveals, on):
     """Returns each public path that leads into a secret folder but exposes nothing, with a date."""
     secret, approved = secret_folders(reveals, on), approved_on(on)
@@ -126,7 +154,8 @@ def leads(reveals, on):
     return ([(path, secret[folder]) for path, folder in into.items()
              if folder in secret and is_hollow(path, approved)]
             + [(path, max(dates)) for path in paths
-               if (dates := placeholder_dates(path, secret, approved))])
+               if (dates := placeholder_dates(path, secret, approved)
+                   or dead_end_dates(path, secret))])
 
 
 def outlets(reveals, on):
