@@ -65,7 +65,7 @@ The report ends with each approval that spared a file:
 
     CLEAR on 2027-01-07: nothing secret can be reached (1 public file approved)
 
-If one byte of the file changes, it's reported again. Approved material often holds the place of real art, so a public link to it by way of a secret folder is at risk, and so is a link to a secret folder that holds nothing else.
+If one byte of the file changes, it's reported again. Approved material often holds the place of real art, so a public link to it by way of a secret folder is at risk, and so is a link to a secret folder that holds nothing else. If the schedule names an approved file by itself, such as private/winner.txt, a public link to it is at risk until that line's date.
 
 ## Try bringing a day forward
 

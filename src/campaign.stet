@@ -28,12 +28,11 @@ pub type Destination =
   | missing(Name)               // This is the first name on the way that's missing.
   | nowhere(links: List<Name>)  // It loops, or goes on from a file.
 
-// The folders that hold each link on the way to a file or to nowhere, and the file's own name.
-pub fn Destination.via(self) -> List<Text> {
+// Each link on the way to a file or to nowhere, and then the file's own name.
+pub fn Destination.via(self) -> List<Name> {
   match self {
-    :inside(path, details, links) if details.kind is :file =>
-      (links + [name_at(path)]).map(name => name.folder)
-    :nowhere(links) => links.map(name => name.folder)
+    :inside(path, details, links) if details.kind is :file => links + [name_at(path)]
+    :nowhere(links) => links
     else => []
   }
 }
@@ -125,7 +124,7 @@ pub fn join(folder: Str, name: Str) -> Text {
   if folder.is_empty() { name } else { "{folder}/{name}" }
 }
 
-fn name_at(path: Str) -> Name {
+pub fn name_at(path: Str) -> Name {
   (folder, some(name)) = path.cut_last('/') else return Name { folder: "", name: path }
   Name { folder, name }
 }

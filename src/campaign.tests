@@ -95,12 +95,16 @@ test "a folder that can be searched but not listed can be passed through" {
   expect campaign.describe("../private/day/answer") == "file private/day/answer"
 }
 
+fn Campaign.folders_on(self, path: Str) -> List<Text> {
+  @resolve("public", path).via().map(name => name.folder)
+}
+
 test "the way to a file has the folder of each link, and of its name, but no other" {
   campaign = game()
   link("game/shared/latest", "../private/day")
   link("game/private/up", "..")
   link("game/public/a", "../private/day/../up/shared/latest/answer")
-  expect campaign.resolve("public", "a").via() == ["public", "private", "shared", "private/day"]
+  expect campaign.folders_on("a") == ["public", "private", "shared", "private/day"]
   expect campaign.resolve("shared", "latest").via().is_empty()
 }
 
@@ -108,10 +112,10 @@ test "the way to nowhere has the folder of each link, as far as the 41st" {
   campaign = game()
   link("game/private/file", "day/answer")
   link("game/public/a", "../private/file/a")
-  expect campaign.resolve("public", "a").via() == ["public", "private"]
+  expect campaign.folders_on("a") == ["public", "private"]
 
   link("game/public/1", "../private/file")
   for count in 2..=41 { link("game/public/{count}", "{count - 1}") }
-  expect campaign.resolve("public", "40").via().has("private")
-  expect not campaign.resolve("public", "41").via().has("private")
+  expect campaign.folders_on("40").has("private")
+  expect not campaign.folders_on("41").has("private")
 }

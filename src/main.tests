@@ -976,6 +976,98 @@ test "a link by way of a secret link is at risk even if its approved file isn't 
   })
 }
 
+// Runs a scene with a campaign whose schedule names an approved placeholder, and has these lines
+// too.
+fn with_winner(lines: Str, scene: fn()) {
+  with_approvals(() => {
+    write("game/reveals.txt", "2027-01-09 private/9\n2027-02-01 private/winner.txt\n{lines}")
+    write("game/private/winner.txt")
+    scene()
+  })
+}
+
+fn expect_named_file(path: Str, until: Str, options: Str = "") {
+  expect_report("2027-01-07{options}", 3, """
+    At risk:
+      {path}: it leads to a file that's secret until {until}
+
+    Approved:
+      empty: 1 public file, 1 secret file
+
+    INCOMPLETE on 2027-01-07: no exposure found, but 1 place at risk (1 public file approved)
+    """)
+}
+
+test "a link to a placeholder that has its own line is at risk, until that date" with scenarios {
+  with_winner("", () => {
+    link("game/public/w", "../private/winner.txt")
+    expect_named_file("public/w", "2027-02-01")
+    expect_named_file("public/w", "2027-02-01", " --public public/w")
+    expect_named_file("private/winner.txt", "2027-02-01", " --public private/winner.txt")
+    expect_clear("2027-02-01")
+    expect_clear_early("private/winner.txt")
+  })
+}
+
+test "a copy of such a placeholder isn't at risk, and nor is a hard link" with scenarios {
+  with_winner("", () => {
+    if each(true, false) {
+      write("game/public/w")
+    } else {
+      hard_link("game/public/w", "game/private/winner.txt")
+    }
+
+    link("game/public/x", "w")
+    expect_approved("empty")
+  })
+}
+
+test "a placeholder is at risk if its line names it in the public folder" with scenarios {
+  with_game(() => {
+    write(
+      "game/reveals.txt",
+      "2027-01-08 private/8\n2027-01-09 private/9\n2027-02-01 public/winner.txt",
+    )
+    write("game/public/winner.txt")
+    write("game/approved.txt", "{digest_of("")} empty")
+    expect_named_file("public/winner.txt", "2027-02-01")
+  })
+}
+
+test "a link takes the latest date of the lines that name what's on its way" with scenarios {
+  (lines, until) = each(
+    ("2027-01-20 private/next", "2027-02-01"),
+    ("2027-03-01 private/next", "2027-03-01"),
+    ("2027-01-20 private/next\n2027-03-01 ./alias/winner.txt", "2027-03-01"),
+    ("2027-01-20 private/next\n2027-03-01 other", "2027-02-01"),
+  )
+  with_winner(lines, () => {
+    link("game/alias", "private")
+    link("game/other", "private/winner.txt")
+    link("game/private/next", "winner.txt")
+    link("game/public/w", "../alias/next")
+    expect_named_file("public/w", until)
+  })
+}
+
+test "a line that names a link doesn't put what it links to at risk" with scenarios {
+  with_approvals(() => {
+    write("game/reveals.txt", "2027-01-09 private/9\n2027-02-01 private/site.css")
+    link("game/private/site.css", "../public/site.css")
+    link("game/public/alias.css", "site.css")
+    expect_approved("css")
+  })
+}
+
+test "a link to a placeholder in a secret folder keeps that folder's line alone" with scenarios {
+  with_approvals(() => {
+    write("game/reveals.txt", "2027-01-09 private/9\n2027-02-01 private/9/winner.txt")
+    write("game/private/9/winner.txt")
+    link("game/public/a", each("../private/9/winner.txt", "../private/9"))
+    expect_approved_lead("public/a", "empty")
+  })
+}
+
 fn expect_early(folder: Str, code: u8, report: Str) {
   expect_report("2027-01-07 --show-early {folder}", code, "Showing {folder} early\n\n{report}")
 }

@@ -1,5 +1,6 @@
 // Finds the public links that reach an approved file, or lead nowhere, by way of a name in a secret
 // folder. Art that was saved in place of that name could be public.
+import ./campaign { Name }
 import ./leads { Lead, is_secret_folder }
 import ./routes { Step }
 import ./survey { Survey }
@@ -8,8 +9,8 @@ import ./tree { NodeId }
 // A name that's at risk if it leads nowhere, or if the file that it leads to is approved.
 pub data Candidate { lead: Lead, node: NodeId }
 
-spec fn is_by_secret(survey: Survey, via: [Text]) -> Bool {
-  any path in via { is_secret_folder(survey, path) }
+spec fn is_by_secret(survey: Survey, via: [Name]) -> Bool {
+  any name in via { is_secret_folder(survey, name.folder) }
 }
 
 // Whether the public path, or a link in a public folder that isn't secret, leads to the node by way
@@ -71,10 +72,10 @@ pub fn candidates(survey: Survey) -> List<Candidate> {
 }
 
 // Returns the secret folder on a link's way that has the latest date.
-fn latest_folder(survey: Survey, folders: Map<Text, NodeId>, via: [Text]) -> NodeId? {
+fn latest_folder(survey: Survey, folders: Map<Text, NodeId>, via: [Name]) -> NodeId? {
   proved require every path: Text { folders.has(path) == is_secret_folder(survey, path) }
   claim (result is not none) == is_by_secret(survey, via)
 
-  on_the_way = via.filter(path => folders.has(path)).map(path => folders[path])
+  on_the_way = via.filter(name => folders.has(name.folder)).map(name => folders[name.folder])
   try on_the_way.max_by(folder => survey.secret_until(folder))
 }

@@ -68,12 +68,13 @@ fn Report.risk_lines(self, risks: [Risk]) -> List<Text> {
 }
 
 // Whether the risk is listed only if its path has no other line.
-fn is_fallback(risk: Risk) -> Bool { risk is :dead_end(_) }
+fn is_fallback(risk: Risk) -> Bool { risk is :dead_end(_) | :named_file(_) }
 
 fn Report.risk_path(self, risk: Risk) -> Text {
   match risk {
     :undated(path) => escape(path)
     :lead(lead) | :dead_end(lead) => @public_name(lead.step)
+    :named_file(file) => @public_name(file.step)
     :outlet(link) => @secret_path_to(link)
   }
 }
@@ -83,6 +84,7 @@ fn Report.risk_reason(self, risk: Risk) -> Text {
     :undated(_) => "it has no reveal date"
     :lead(lead) | :dead_end(lead) =>
       "it leads into a folder that's secret until {@survey.secret_until(lead.secret_folder)}"
+    :named_file(file) => "it leads to a file that's secret until {file.until}"
     :outlet(_) => "it leads to a name that would be public"
   }
 }

@@ -1,7 +1,7 @@
 // Lists everything that can be reached from the public and private folders. It opens no files.
 // Whatever can't be examined becomes an unread node, so that nothing is left out silently.
 import unix { Metadata }
-import ./campaign { Campaign, Destination, Listing, Name, join, leads_outside }
+import ./campaign { Campaign, Destination, Listing, Name, join, leads_outside, name_at }
 import ./tree { Entry, Node, NodeId, Tree, stamp_of }
 
 // A folder is known by its path and not by its inode, since a folder that's mounted in two places
@@ -96,8 +96,8 @@ pub fn scan(campaign: Campaign, public_path: Str, private_paths: [Text]) -> Tree
   claim result.private_folders.size == private_paths.size
 
   var scanner = Scanner {}
-  (public_folder, public_via) = scanner.add_start(campaign, public_path)
-  private_folders = private_paths.map(path => scanner.add_start(campaign, path).0)
+  public_start = scanner.add_start(campaign, public_path)
+  private_starts = private_paths.map(path => scanner.add_start(campaign, path))
 
   // Reading a folder adds nodes to the end of the list.
   var next: NodeId = 0
@@ -118,23 +118,34 @@ pub fn scan(campaign: Campaign, public_path: Str, private_paths: [Text]) -> Tree
 
   Tree {
     nodes: scanner.nodes,
-    public_folder,
-    private_folders,
+    public_folder: public_start.node,
+    private_folders: private_starts.map(start => start.node),
     public_missing: missing_name(campaign, public_path),
-    public_via,
+    public_via: public_start.via,
+    private_names: private_starts.map(start => start.file_name),
   }
 }
 
-fn Scanner.add_start(edit self, campaign: Campaign, path: Str) -> (NodeId, List<Text>) {
-  claim only_adds(old @nodes, @nodes) and result.0 < @nodes.size
+// Where a starting path leads. If that's a file, `file_name` is the path's own last name.
+data Start { node: NodeId, via: List<Name> = [], file_name: Name? = none }
 
-  destination = campaign.resolve("", path) catch e { return (@add_unread(path, "{e.reason}"), []) }
+fn Scanner.add_start(edit self, campaign: Campaign, path: Str) -> Start {
+  claim only_adds(old @nodes, @nodes) and result.node < @nodes.size
+
+  var last_name: Name? = none
+  destination = campaign.follow("", path, (met, is_last) => {
+    if is_last and last_name is none { last_name = name_at(met) }
+  }) catch e {
+    return Start { node: @add_unread(path, "{e.reason}") }
+  }
+
   node = match destination {
     :missing(_) | :nowhere(_) => @add_unread(path, "it doesn't exist")
     else => @add_destination(path, destination)
   }
 
-  (node, destination.via())
+  is_file = @nodes[node].kind is :file(_)
+  Start { node, via: destination.via(), file_name: if is_file { last_name } else { none } }
 }
 
 // If a starting path names a broken link, returns its first missing name. A path that can't be

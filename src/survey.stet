@@ -5,6 +5,7 @@ import ./audit { Audit, Unread }
 import ./campaign { Name }
 import ./contents { Digest, Readings }
 import ./leads { Lead }
+import ./named_files { NamedFile }
 import ./outlets
 import ./placeholders
 import ./routes { Routes, Step, is_route, misses_no_route, search }
@@ -18,7 +19,8 @@ pub type Survey {
   pub readonly secret_routes: Routes,
   pub readonly reveals: [Reveal],
   pub readonly public_missing: Name?,
-  pub readonly public_via: [Text],
+  pub readonly public_via: [Name],
+  pub readonly private_names: [Name?],
 }
   claim @public_routes.nodes == @secret_routes.nodes
   claim @public_routes.starts.size == 1 and @secret_routes.starts.size == @reveals.size
@@ -39,7 +41,12 @@ spec fn Leak.pairs(self, file: NodeId, secret: NodeId) -> Bool {
 pub data Spared { note: Text, files: Leak }
 
 // A place where nothing is exposed yet, but something may get out.
-pub type Risk = undated(path: Text) | lead(Lead) | outlet(broken_link: NodeId) | dead_end(Lead)
+pub type Risk =
+  | undated(path: Text)
+  | lead(Lead)
+  | outlet(broken_link: NodeId)
+  | dead_end(Lead)
+  | named_file(NamedFile)
 
 pub data Findings {
   leaks: List<Leak>,
@@ -59,6 +66,7 @@ pub fn Survey.new(tree: Tree, reveals: [Reveal]) -> Survey {
   claim result.public_routes.starts == [tree.public_folder]
   claim result.secret_routes.starts == tree.private_folders
   claim result.public_missing == tree.public_missing and result.public_via == tree.public_via
+  claim result.private_names == tree.private_names
 
   Survey {
     public_routes: search(tree.nodes, [tree.public_folder]),
@@ -66,6 +74,7 @@ pub fn Survey.new(tree: Tree, reveals: [Reveal]) -> Survey {
     reveals,
     public_missing: tree.public_missing,
     public_via: tree.public_via,
+    private_names: tree.private_names,
   }
 }
 
@@ -140,7 +149,8 @@ pub spec fn Survey.exposes(
 }
 
 spec fn Survey.is_placeholder(self, readings: Readings, approvals: Approvals, id: NodeId) -> Bool {
-  @is_approved(readings, approvals, id) and placeholders.is_linked_by_secret(self, id)
+  @is_approved(readings, approvals, id)
+    and (placeholders.is_linked_by_secret(self, id) or named_files.is_reached_by_name(self, id))
 }
 
 pub spec fn Survey.is_gap(self, readings: Readings, id: NodeId) -> Bool {
@@ -329,7 +339,8 @@ pub fn Survey.findings(
       + leads.find(self, approved).map(lead => Risk.lead(lead))
       + to_placeholders.map(lead => Risk.lead(lead))
       + broken_links.map(link => Risk.outlet(link))
-      + placeholders.dead_ends(self).map(lead => Risk.dead_end(lead)),
+      + placeholders.dead_ends(self).map(lead => Risk.dead_end(lead))
+      + named_files.find(self, approved).map(file => Risk.named_file(file)),
     gaps,
     unaudited: audit.unread.filter(unread => not gap_paths.has(unread.place.path)),
     spared,

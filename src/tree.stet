@@ -14,7 +14,10 @@ pub data Tree {
 
   // If the public folder is a broken link or leads nowhere, its node is unread.
   public_missing: Name? = none,  // This is its first missing name.
-  public_via: List<Text> = [],   // This is as for an Entry.
+  public_via: List<Name> = [],   // This is as for an Entry.
+
+  // For each private path, its own last name if it leads to a file. That name may be a link.
+  private_names: List<Name?> = [],
 }
 
 pub data Node {
@@ -39,8 +42,8 @@ pub fn Node.is_folder(self) -> Bool {
 }
 
 // A name in a folder. If it's a symbolic link, `node` is where the link finally leads. If that's a
-// file or nowhere, `via` has the folders that hold each link on the way, and the file's name.
-pub data Entry { name: Text, node: NodeId, is_link: Bool = false, via: List<Text> = [] }
+// file or nowhere, `via` has each link on the way, and then the file's own name.
+pub data Entry { name: Text, node: NodeId, is_link: Bool = false, via: List<Name> = [] }
 
 // Tells one version of a file or a folder from another. No tool can set the time of a change back.
 pub data Stamp { device: Int, inode: Int, changed: FileTime }

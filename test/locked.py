@@ -131,8 +131,17 @@ def failure(folder, name, code):
         return error.filename if error.errno == code else None
 
 
-def leads(public, private, approved):
-    """Yields each public path that leads into a secret folder, and to nothing that's withheld."""
+def named_by(path):
+    """Returns where a path's last name really is, if the path leads to a file."""
+    found = look(os.getcwd(), path)
+    if found and found.kind == "file":
+        folder, name = os.path.split(path)
+        return os.path.join(real_path(os.getcwd(), folder), name)
+
+
+def leads(public, private, approved, named):
+    """Yields each public path that leads into a secret folder or to one of the named files, and to
+    nothing that's withheld."""
     def is_approved(found):
         return found.kind == "file" and digest_of(found.real) in approved
 
@@ -144,7 +153,8 @@ def leads(public, private, approved):
         found, missing = look(folder, name, met), failure(folder, name, errno.ENOENT)
         key = os.path.dirname(missing) if missing else found and found.key
         if found and is_approved(found):
-            if any(os.path.dirname(at) in private for at, ends in met if ends or os.path.islink(at)):
+            if any(os.path.dirname(at) in private or at in named
+                   for at, ends in met if ends or os.path.islink(at)):
                 yield path
         elif failure(folder, name, errno.ELOOP) or failure(folder, name, errno.ENOTDIR):
             if any(os.path.dirname(at) in private for at, _ in met if os.path.islink(at)):
@@ -190,7 +200,8 @@ def model(reveals, on):
 
     at_risk, unchecked = undated(reveals)
     not_read = unchecked | {key: shown[key] for key in gaps}
-    at_risk += [*leads(public, private, approved), *outlets(public, private)]
+    named = {named_by(path) for date, path in reveals if on < date}
+    at_risk += [*leads(public, private, approved, named), *outlets(public, private)]
     return sorted(exposures), sorted(not_read.values()), sorted(at_risk)
 
 

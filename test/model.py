@@ -12,7 +12,8 @@ import subprocess
 from pathlib import Path
 
 from campaigns import approved_on, check_many, digest_of
-from risks import is_outside, leads, names_in, outlets, secret_folders, undated
+from risks import (dead_ends, is_outside, leads, named_files, names_in, outlets, secret_folders,
+                   undated)
 
 
 def identity(path):
@@ -136,11 +137,14 @@ def check(reveals, on, shown_early=None):
     has_missing = any(on < date and not os.path.exists(path) for date, path in reveals)
     no_date, unchecked = undated(reveals)
     has_gaps = bool(has_left or has_missing or unchecked)
-    risks = sorted([f"  {path}: it has no reveal date" for path in no_date]
-                   + [f"  {path}: it leads into a folder that's secret until {date}"
-                      for path, date in leads(reveals, on)]
-                   + [f"  {path}: it leads to a name that would be public"
-                      for path in outlets(reveals, on)])
+    into, to = "it leads into a folder that's secret until", "it leads to a file that's secret until"
+    first = ([(path, "it has no reveal date") for path in no_date]
+             + [(path, f"{into} {date}") for path, date in leads(reveals, on)]
+             + [(path, "it leads to a name that would be public") for path in outlets(reveals, on)])
+    rest = ([(path, f"{into} {date}") for path, date in dead_ends(reveals, on)]
+            + [(path, f"{to} {date}") for path, date in named_files(reveals, on)])
+    risks = sorted(f"  {path}: {why}"
+                   for path, why in first + [it for it in rest if it[0] not in dict(first)])
     assert run.returncode == (1 if expected else 3 if has_gaps or risks else 0), (risks, run)
     assert ("Not read:" in run.stdout) == has_gaps, run
     section = run.stdout.partition("At risk:\n")[2].partition("\n\n")[0]

@@ -144,18 +144,39 @@ def links_on(path, earlier=()):
                 yield from links_on(target_of(link), (*earlier, link))
 
 
+def open_names(secret):
+    """Returns the public folder, and each public name in a folder that isn't secret."""
+    return ["public"] + [f"{path}/{name}" for real, path in folders_from("public").items()
+                         if real not in secret for name in os.listdir(path)]
+
+
 def leads(reveals, on):
     """Returns each public path that leads into a secret folder but exposes nothing, with a date."""
     secret, approved = secret_folders(reveals, on), approved_on(on)
-    paths = ["public"] + [f"{path}/{name}" for real, path in folders_from("public").items()
-                          if real not in secret for name in os.listdir(path)]
+    paths = open_names(secret)
     into = {path: os.path.realpath(path) if os.path.isdir(path) else missing_in(path)
             for path in paths}
     return ([(path, secret[folder]) for path, folder in into.items()
              if folder in secret and is_hollow(path, approved)]
             + [(path, max(dates)) for path in paths
-               if (dates := placeholder_dates(path, secret, approved)
-                   or dead_end_dates(path, secret))])
+               if (dates := placeholder_dates(path, secret, approved))])
+
+
+def dead_ends(reveals, on):
+    secret = secret_folders(reveals, on)
+    return [(path, max(dates)) for path in open_names(secret)
+            if (dates := dead_end_dates(path, secret))]
+
+
+def named_files(reveals, on):
+    """Returns each public path that leads to an approved file, if a line that's still secret names
+    it or a name that it links to. Each comes with the latest of those lines' dates."""
+    lines = {names_of(path)[0]: date for date, path in sorted(reveals)
+             if on < date and os.path.isfile(path) and not is_outside(path)}
+    approved = approved_on(on)
+    return [(path, max(dates)) for path in open_names(secret_folders(reveals, on))
+            if not is_outside(path) and digest_of(path) in approved
+            and (dates := [lines[name] for name in names_of(path) if name in lines])]
 
 
 def outlets(reveals, on):
