@@ -46,8 +46,12 @@ def make_campaign(rng):
         reveals.append((DATES[0], "private"))
     for _ in range(rng.randrange(3)):
         reveals.append((rng.choice(DATES[:2]), odd_path(rng, files + links)))
-    Path("reveals.txt").write_text("".join(f"{date} {folder}\n" for date, folder in reveals))
+    write_schedule(reveals)
     return reveals
+
+
+def write_schedule(reveals):
+    Path("reveals.txt").write_text("".join(f"{date} {folder}\n" for date, folder in reveals))
 
 
 def add_approvals(rng):
@@ -68,6 +72,25 @@ def add_approvals(rng):
         files.append(f"{folder}/to{number}")
 
 
+def add_placeholders(rng, reveals):
+    """Adds empty files, and links that lead to them or nowhere. Gives some a line of their own."""
+    names = [f"{rng.choice(FOLDERS)}/held{number}" for number in range(rng.randint(1, 5))]
+    for name in names:
+        if rng.random() < 0.35:
+            Path(name).touch()
+        else:
+            ending = rng.choice([""] * 6 + ["/", "/a"])
+            os.symlink(f"{os.path.relpath('.', os.path.dirname(name))}/{rng.choice(names)}{ending}",
+                       name)
+    for name in rng.sample(names, min(len(names), 2)):
+        if rng.random() < 0.7:
+            os.symlink(f"../{name}", f"public/to-{os.path.basename(name)}")
+
+    files = list(filter(os.path.isfile, names))
+    reveals += [(rng.choice(DATES), rng.choice(files)) for _ in range(rng.randrange(4)) if files]
+    write_schedule(reveals)
+
+
 def approved_on(on):
     """Returns the note of each digest that's approved in the current folder, in order."""
     if not os.path.exists("approved.txt"):
@@ -83,7 +106,7 @@ def digest_of(path):
         return hashlib.sha256(Path(path).read_bytes()).hexdigest()
 
 
-def check_many(seeds, check, has_approvals=False):
+def check_many(seeds, check, has_approvals=False, has_placeholders=False):
     """Calls check(rng, reveals, on) in a new campaign for each seed, and counts its results."""
     cases = collections.Counter()
     top = os.getcwd()
@@ -95,6 +118,8 @@ def check_many(seeds, check, has_approvals=False):
             reveals = make_campaign(rng)
             if has_approvals:
                 add_approvals(rng)
+            if has_placeholders:
+                add_placeholders(rng, reveals)
             cases[check(rng, reveals, rng.choice(DATES[:3]))] += 1
         except AssertionError:
             print(f"seed {seed} failed")

@@ -1,5 +1,5 @@
 #!/usr/bin/env python3
-"""Runs the built program on campaigns that are wide, deep, tangled, risky, shared or heavy."""
+"""Runs the built program on campaigns that are wide, deep, tangled, risky, shared, held or heavy."""
 import datetime
 import hashlib
 import os
@@ -88,6 +88,23 @@ def shared():
             "and 3,649 places at risk (3,650 public files approved)\n")
 
 
+def held():
+    """Ten years of winners that each have a line, and of days that each hold a loop."""
+    reveals = []
+    for day in range(3650):
+        os.mkdir(f"private/{day}")
+        Path(f"private/{day}.txt").touch()
+        os.symlink(f"../private/{day}.txt", f"public/{day}.txt")
+        os.symlink(f"../private/{day}/art", f"public/{day}")
+        os.symlink(f"../../public/{day}", f"private/{day}/art")
+        reveals.append(f"2027-01-09 private/{day}\n2027-02-01 private/{day}.txt\n")
+    for path in "private/0/answer", "public/copy":
+        Path(path).write_text("heron")
+    Path("reveals.txt").write_text("".join(reveals))
+    Path("approved.txt").write_text(f"{hashlib.sha256().hexdigest()} empty\n")
+    return "1 early exposure, and 7,300 places at risk (3,650 public files approved)\n"
+
+
 def heavy():
     """Sparse files of 1 GiB that differ only in the last byte."""
     for path, last in ("private/film", b"1"), ("public/copy", b"1"), ("public/other", b"2"):
@@ -98,7 +115,7 @@ def heavy():
 
 
 top = os.getcwd()
-for make in wide, deep, tangled, risky, shared, heavy:
+for make in wide, deep, tangled, risky, shared, held, heavy:
     campaign = f"{top}/{make.__name__}"
     os.makedirs(f"{campaign}/public")
     os.chdir(campaign)

@@ -256,3 +256,5 @@ assert min(cases[0, 0], cases[0, 3], cases[1, 1], cases[1, 3]) >= 10, cases
 
 cases = check_many(range(1000, 2000), check, has_approvals=True)
 assert min(cases[0, 0], cases[0, 3], cases[1, 1], cases[1, 3], cases[3, 1]) >= 10, cases
+
+check_many(range(2000, 2300), check, has_approvals=True, has_placeholders=True)

@@ -16,6 +16,10 @@ from risks import (dead_ends, is_outside, leads, named_files, names_in, outlets,
                    undated)
 
 
+# Counts the lines for links that lead nowhere, and for files that the schedule names.
+seen = collections.Counter()
+
+
 def identity(path):
     return os.stat(path).st_ino
 
@@ -151,10 +155,13 @@ def check(reveals, on, shown_early=None):
     assert section == "\n".join(risks), (risks, run)
 
     # Whatever the model says, each file that's stored in a clear campaign's private folder is one
-    # that some line leads to, and it's safe to save another in any secret folder.
+    # that some line leads to, and it's safe to save another in any secret folder, or in place of one
+    # that a line names.
     if run.returncode == 0:
         assert not saving_exposes(secret_folders(reveals, on)), run
         assert not any(map(replacing_exposes, names_in(secret_folders(reveals, on)))), run
+        assert not any(replacing_exposes(path) for date, path in reveals
+                       if on < date and os.path.isfile(path)), run
         scheduled = {identity(path) for _, folder in reveals for path in paths_from(folder)
                      if not is_outside(path)}
         stored = [f"{folder}/{name}" for folder, _, names in os.walk("private") for name in names]
@@ -181,6 +188,7 @@ def check(reveals, on, shown_early=None):
             remove(path)
         mended = check(reveals, on, shown_early)
         assert mended in (0, 3, "approved", "outlets", "leads", "no date"), run
+    seen.update(why.rpartition(" ")[0] for path, why in rest if path not in dict(first))
     if others:
         return "other routes"
     if run.returncode == 0 and spared:
@@ -204,5 +212,6 @@ assert min(cases[kind] for kind in kinds) >= 10, cases
 cases = check_many(range(600, 1600), lambda _, reveals, on: check(reveals, on), has_approvals=True)
 assert min(cases[kind] for kind in (*kinds, "approved")) >= 10, cases
 
-cases = check_many(range(1600, 2200), check_early, has_approvals=True)
+cases = check_many(range(1600, 2200), check_early, has_approvals=True, has_placeholders=True)
 assert min(cases[kind] for kind in (0, 1, 3, "leads", "no date")) >= 10, cases
+assert len(seen) == 2 and min(seen.values()) >= 30, seen
