@@ -32,7 +32,7 @@ pub type Destination =
 pub fn Destination.via(self) -> List<Name> {
   match self {
     :inside(path, details, links) if details.kind is :file => links + [name_at(path)]
-    :nowhere(links) => links
+    :nowhere(links) => Set.of(links).keys()  // A loop meets the same links many times.
     else => []
   }
 }

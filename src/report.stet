@@ -17,7 +17,11 @@ pub fn Report.text(self, findings: Findings) -> Text {
   if @shown_early is some(folder) { heading(folder) + body } else { body }
 }
 
-pub fn heading(shown_early: Str) -> Text { "Showing {folder_name(shown_early)} early\n\n" }
+pub fn heading(shown_early: Str) -> Text {
+  claim result.starts_with("Showing ") and result.ends_with(" early\n\n")
+
+  "Showing {folder_name(shown_early)} early\n\n"
+}
 
 pub fn folder_name(folder: Str) -> Text { escape(schedule.without_end_slashes(folder)) }
 

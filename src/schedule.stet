@@ -107,8 +107,6 @@ pub fn without_end_slashes(folder: Str) -> Str {
 
 // Whether the line spells its folder in this way, apart from slashes at the end of either.
 pub fn Reveal.is_for(self, folder: Str) -> Bool {
-  claim result == (without_end_slashes(@folder) == without_end_slashes(folder))
-
   without_end_slashes(@folder) == without_end_slashes(folder)
 }
 
@@ -123,7 +121,9 @@ pub spec fn is_latest_first(reveals: [Reveal]) -> Bool {
 pub fn still_secret(reveals: [Reveal], on: Date, shown_early: Text? = none) -> List<Reveal> {
   claim every listed in reveals {
     result.has(listed)
-      == (on < listed.date and not (shown_early is some(shown) and listed.is_for(shown)))
+      == (on < listed.date
+        and not (shown_early is some(shown)
+          and without_end_slashes(listed.folder) == without_end_slashes(shown)))
   }
 
   claim every kept in result { reveals.has(kept) }
