@@ -34,7 +34,7 @@
 - Those last two rules add no line for a path that already has one under "At risk".
 - A hard link to an approved file isn't at risk, and nor is a secret link to an approved public file. Writing into that file by its secret name makes no new file, so rule 8 doesn't cover it. The next survey reports it.
 - A broken link in a secret folder is at risk, by its secret path, if its first missing name would lie in a folder that the public can reach, or is the first missing name of a broken link that the public can reach. That may be the same link, or the public folder itself.
-- Any other broken link, or a loop of links, leads nowhere and isn't reported. A link to a name that's too long for the disk counts as not read.
+- Any other broken link or loop of links leads nowhere and isn't reported. A link to a name that's too long for the disk counts as not read.
 - An option that's given twice is refused. A survey has one date, one public folder, one private folder, one schedule, one file of approvals and at most one folder that's shown early.
 - A path's length is the number of names in it. Of two that tie, the first in name order is given.
 - A schedule that lists nothing is refused. A file of approvals that lists nothing is fine.
