@@ -100,7 +100,7 @@ The program reads the schedule and the approvals, scans the disk into a graph of
 - **Exposures.** A public file is paired with a secret exactly when they're the same file, or were both read and have the same digest. The pair is counted as approved if the public file was read and its digest is approved, and is an exposure otherwise. The proof stops at which note it's counted under, and at whether a file that needs no comparing is read to see if it's approved.
 - **Other routes.** Each can be reached and leads on to an exposure. Removing any one name from each of them, and from each exposure's shortest path, leaves no route in the graph to those exposures. The proof stops at the report, which has to pass in every exposure and print every path.
 - **Names with no date.** If the audit finds nothing, the private folder has a date or was listed, and so has each name in a folder that it listed. Only the default folder may be missing. The proof stops at which names a line or a link leads to and passes through.
-- **Links made before the art.** In a clear campaign's graph, the public reaches nothing secret but approved files, not even an empty folder, and no broken link whose first missing name would lie in a secret folder. No public link leads nowhere, or to a file that was found to be approved, by way of a name in a secret folder. No public name for a file that was found to be approved is, or links to, a name that has a still-secret line of its own. No broken secret link lacks a name in a public folder, or the name that a broken public link lacks. The proof stops at which name is missing, at which names are on a link's way, at which name a line gives, and at whether the public folder is itself a broken link.
+- **Links made before the art.** In a clear campaign's graph, the public reaches nothing secret but approved files, not even an empty folder, and no broken link whose first missing name would lie in a secret folder. No public link leads to a file that was found to be approved by way of a name in a secret folder, or leads nowhere by way of a link in one. No public name for a file that was found to be approved is, or links to, a name that has a still-secret line of its own. No broken secret link lacks a name in a public folder, or the name that a broken public link lacks. The proof stops at which name is missing, at which names are on a link's way, at which name a line gives, and at whether the public folder is itself a broken link.
 - **The verdict.** It's EXPOSED exactly when there's an exposure. Otherwise it's CLEAR exactly when nothing public or secret is marked as unread, no reading failed, no change was noticed, the audit found nothing, and there's no such folder, link or name. It's never CLEAR unless each public file is approved, or differs from each secret in size or digest.
 - **The command.** It judges the scan that it made, for the schedule and the approvals that it parsed, the chosen date and the folder that's shown early. The approvals go by that date alone. With `--show-early`, a report is written only if the schedule has a line for the folder, and it begins with "Showing" and a heading that ends in "early". How the folder is spelled there is only tested. A survey exits with 0 only for CLEAR, after a second scan has matched the first, two audits of the chosen private folder against the whole schedule have agreed and found nothing, and a report has been written, and with 1 only for EXPOSED. (`--help` exits with 0 too.) There's no verdict if its checks find that the campaign has moved or that the schedule or the approvals have changed.
 - **What it touches.** It opens one folder, the campaign's, and reaches the disk by reading calls below that. Otherwise it only looks up the campaign's own path, and looks up and reads the `--reveals` and `--approved` files, each exactly as the command line gave it. No function of the program is exempt. That the calls below the folder follow no link and can't climb out is the promise of Stet's library.
