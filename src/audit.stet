@@ -193,7 +193,9 @@ fn Audit.look_inside(
 
 // A name that moves during an audit can dodge it, so a later one has to see just the same.
 pub fn Audit.confirm(edit self, later: Audit, named_folder: Text?) {
-  claim if @is_clean() { (old self).is_clean() and later.is_clean() and old self == later }
+  claim if @is_clean() {
+    (old self).is_clean() and later.is_clean() and old self == later
+  }
 
   if self == later { return }
   top = named_folder else default_folder

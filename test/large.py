@@ -1,5 +1,5 @@
 #!/usr/bin/env python3
-"""Runs the built program on campaigns that are wide, deep, tangled, risky, shared, held or heavy."""
+"""Runs the program on campaigns that are wide, deep, tangled, risky, shared, held or heavy."""
 import datetime
 import hashlib
 import os

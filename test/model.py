@@ -141,7 +141,8 @@ def check(reveals, on, shown_early=None):
     has_missing = any(on < date and not os.path.exists(path) for date, path in reveals)
     no_date, unchecked = undated(reveals)
     has_gaps = bool(has_left or has_missing or unchecked)
-    into, to = "it leads into a folder that's secret until", "it leads to a file that's secret until"
+    into = "it leads into a folder that's secret until"
+    to = "it leads to a file that's secret until"
     first = ([(path, "it has no reveal date") for path in no_date]
              + [(path, f"{into} {date}") for path, date in leads(reveals, on)]
              + [(path, "it leads to a name that would be public") for path in outlets(reveals, on)])
@@ -155,8 +156,8 @@ def check(reveals, on, shown_early=None):
     assert section == "\n".join(risks), (risks, run)
 
     # Whatever the model says, each file that's stored in a clear campaign's private folder is one
-    # that some line leads to, and it's safe to save another in any secret folder, or in place of one
-    # that a line names.
+    # that some line leads to, and it's safe to save another in any secret folder, or in place of
+    # one that a line names.
     if run.returncode == 0:
         assert not saving_exposes(secret_folders(reveals, on)), run
         assert not any(map(replacing_exposes, names_in(secret_folders(reveals, on)))), run
