@@ -87,27 +87,45 @@ A file in that folder stays secret if another line holds it too, as when a later
 
 ## How far to trust it
 
-The program reads the schedule and the approvals, scans the disk into a graph of folders and files, and then judges that graph. A separate audit looks for names in the private folder that have no date.
+The program reads the schedule and the approvals, scans the disk into a map of folders, files and links, and then judges that map. A separate audit looks for names in the private folder that have no date.
 
 ### Proved
 
-- **The schedule.** If it's accepted, each line that isn't blank or a comment became a reveal with that line's date and folder, and there's no other reveal. A line counts exactly when its date is after the chosen one, and it doesn't spell the folder that's shown early, apart from slashes at the end.
-- **The approvals.** If they're accepted, each line that isn't blank or a comment became an approval with that line's date and digest, and there's no other. A digest is approved exactly when it's listed, and none of its lines has a date after the chosen one. The proof stops at the notes and their order.
-- **The scan.** Each folder in the graph was listed, or is marked as unread. Each name in a listing leads to the file or folder that was found for it, or is marked as unread, or is a broken link that's kept with the name that it lacks, or is a link that's kept as leading nowhere. A lookup that fails along a link's path is never taken for a broken link. The proof stops at where a link leads, at which folder and name each starting path and date is given, at each file's size, and at whether the right folder was opened.
-- **The reading.** No public file and secret of the same size are left out of it. A reading gives a digest only if the file is the one that was scanned, and reading it didn't fail. Reading more files for the approvals adds only digests, so it adds no place not read. The proof stops at filing each digest under the right file.
-- **Routes, in any graph.** Everything that some route leads to is found. The route that's chosen is a real one, and none from the public folder is shorter.
-- **Dates.** A secret's date is that of a private folder that holds it, and no folder that holds it has a later one.
-- **Exposures.** A public file is paired with a secret exactly when they're the same file, or were both read and have the same digest. The pair is counted as approved if the public file was read and its digest is approved, and is an exposure otherwise. The proof stops at which note it's counted under, and at whether a file that needs no comparing is read to see if it's approved.
-- **Other routes.** Each can be reached and leads on to an exposure. Removing any one name from each of them, and from each exposure's shortest path, leaves no route in the graph to those exposures. The proof stops at the report, which has to pass in every exposure and print every path.
-- **Names with no date.** If the audit finds nothing, the private folder has a date or was listed, and so has each name in a folder that it listed. Only the default folder may be missing. The proof stops at which names a line or a link leads to and passes through.
-- **Links made before the art.** In a clear campaign's graph, the public reaches nothing secret but approved files, not even an empty folder, and no broken link whose first missing name would lie in a secret folder. No public link leads to a file that was found to be approved by way of a name in a secret folder, or leads nowhere by way of a link in one. No public name for a file that was found to be approved is, or links to, a name that has a still-secret line of its own. No broken secret link lacks a name in a public folder, or the name that a broken public link lacks. The proof stops at which name is missing, at which names are on a link's way, at which name a line gives, and at whether the public folder is itself a broken link.
-- **The verdict.** It's EXPOSED exactly when there's an exposure. Otherwise it's CLEAR exactly when nothing public or secret is marked as unread, no reading failed, no change was noticed, the audit found nothing, and there's no such folder, link or name. It's never CLEAR unless each public file is approved, or differs from each secret in size or digest.
-- **The command.** It judges the scan that it made, for the schedule and the approvals that it parsed, the chosen date and the folder that's shown early. The approvals go by that date alone. With `--show-early`, a report is written only if the schedule has a line for the folder, and it begins with "Showing" and a heading that ends in "early". How the folder is spelled there is only tested. A survey exits with 0 only for CLEAR, after a second scan has matched the first, two audits of the chosen private folder against the whole schedule have agreed and found nothing, and a report has been written, and with 1 only for EXPOSED. (`--help` exits with 0 too.) There's no verdict if its checks find that the campaign has moved or that the schedule or the approvals have changed.
-- **What it touches.** It opens one folder, the campaign's, and reaches the disk by reading calls below that. Otherwise it only looks up the campaign's own path, and looks up and reads the `--reveals` and `--approved` files, each exactly as the command line gave it. No function of the program is exempt. That the calls below the folder follow no link and can't climb out is the promise of Stet's library.
+These rules hold for the text that was read and the map that was made. That those match the disk, and that the report prints what was found, is mostly only tested.
+
+- **The schedule.** If it's accepted, no line is lost, misread or made up. A line counts as still secret exactly when its date is after yours and it doesn't spell the folder that you show early.
+- **The approvals.** If they're accepted, no line's date or digest is lost, misread or made up. A digest is approved exactly when it's listed, and none of its lines has a date after yours. Showing a folder early doesn't change that.
+- **The scan.** Nothing is dropped silently. Each folder on the map was listed, and each name in it is on the map too, or else that folder or name is marked as not read. A link that couldn't be followed is never taken for a broken one.
+- **The reading.** If a public file and a different, secret file have the same size, each is read or is marked as not read. A file gets a digest only if it's the one that was scanned, and reading it didn't fail. A file that's read only to see if it's approved is never marked as not read.
+- **Routes.** Everything that a route leads to is found. The route that's chosen is a real one, and none from the public folder is shorter.
+- **Dates.** A secret takes the latest date of the private folders that hold it.
+- **Exposures.** A public file is an exposure exactly when it's a secret or has a secret's digest, unless it was read and its digest is approved. Then it's counted as approved.
+- **Other routes.** Each is real, and leads to an exposure. If you remove one name from each of them, and from each exposure's shortest path, no route to those exposures is left.
+- **Names with no date.** If the audit finds nothing, either the private folder has a date, or each name in it has one or is a folder that passes this same check. Only the default private folder may be missing.
+- **Links made before the art.** In a clear campaign:
+  - The public reaches nothing secret but approved files, not even an empty folder.
+  - No broken public link is waiting for a name in a secret folder.
+  - No public link goes by way of a name in a secret folder to an approved file, or to nowhere, as a loop does.
+  - No public name for an approved file is, or links to, a name that has a still-secret line of its own.
+  - No broken secret link is waiting for a name in a public folder, or for the same name as a broken public link.
+- **The verdict.** It's EXPOSED exactly when there's an exposure. Otherwise it's CLEAR exactly when nothing is marked as not read, no change was noticed, the audit found nothing, and the five rules just above hold. It's never CLEAR unless each public file is approved, or differs from each secret in size or digest.
+- **The exit code.** A survey exits with 1 only for EXPOSED. It exits with 0 only for CLEAR, after two scans have agreed, two audits have agreed, and a report has been written. (`--help` exits with 0 too.) There's no verdict if it notices that the campaign has moved, or that the schedule or the approvals have changed.
+- **Your options.** The survey goes by the date, the public and private folders, and the folder to show early that you gave. With `--show-early`, there's a report only if the schedule has a line for that folder, and it begins "Showing … early".
+- **What it touches.** It opens only the campaign's folder, and only reads below it. Apart from that, it looks up the campaign's own path, and reads the `--reveals` and `--approved` files that you named. That a read below the folder follows no link and can't climb out is the promise of Stet's library.
 
 ### Only tested
 
-These have no proof: where a link leads, that a valid schedule or list of approvals is accepted, that a bad approval is refused with its line's number, that two lines run together are caught, that each size and digest is the file's own, that the scan adds no name of its own and marks nothing as unread without cause, that a change shows in a second scan or audit or in those checks, which of two routes that tie is given, just which names are listed as at risk and with what date, that the audit raises no false alarm, and the report's text.
+These have no proof:
+
+- **Reading the inputs.** That the right schedule and approvals are read, and in full. That valid ones are accepted, and a bad approval is refused with its line's number. That two lines of the schedule that are run together are caught. Two approvals that are run together aren't caught: the second is read as part of the first one's note.
+- **Following paths.** Where a link, a line of the schedule or the public path leads, which names it passes on the way, and which name a broken one is waiting for. Also that each folder is given its own line's date.
+- **Matching the disk.** That the right folder is listed, that each size and digest is the file's own, and that each file is read whose approval matters.
+- **Noticing a change** during a survey. One is known to be missed: if a link inside the campaign is switched back and forth, an exposed campaign can be called CLEAR. See REVIEWS.md.
+- **Saving new art.** That the five rules on links are enough to keep a new file in a secret folder from the public.
+- **False alarms.** That the scan adds no name of its own, and that neither it nor the audit complains without cause.
+- **The report.** That it shows every exposure and route that was found, and that its last line gives the same verdict as the exit code. Also just which names it lists as at risk and with what dates, which of two routes that tie it gives, the approvals' notes, and the folder's name after "Showing".
+
+The tests include these:
 
 - test/model.py compares the built program with a slow model on 2,200 random campaigns, where the kernel follows the links. 1,600 have approvals, and 600 of those have loops, placeholders with lines of their own and a folder that's shown early. It then removes what each report names, and surveys again. Where a campaign is clear, it checks that a line leads to each private file, and that the public can't get to new files that it saves in the secret folders: under a new name, through a broken link, or in place of any name there or any file that a line names.
 - test/locked.py compares it with a model on 2,300 that have locked folders and files, 1,300 with approvals, on the real disk. It gives up root's capabilities first, so modes bind it as they bind an ordinary user. It owns all the files, so other users' files and ACLs aren't tried.
