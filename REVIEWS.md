@@ -47,3 +47,48 @@ These refuse or alarm where you may not want it:
 - Not tried: mounts and other users' files, which this review may not make, and locked folders, which test/locked.py covers.
 
 To check README.md, I planted four slips in a scratch copy: ignoring `--reveals`, reading only the start of the approvals, cutting the name after "Showing", and printing CLEAR for INCOMPLETE. `stet prove` passed with all of them, so those jobs are only tested.
+
+## 2027-01-07, of f3bae7c
+
+A second review of the same code, which looked where the first didn't. It found two small bugs. Neither calls a campaign clear that's exposed today. The bug above is still open.
+
+### Bug: a link to art that will replace a secret placeholder is CLEAR, though README.md says that it can't be
+
+    mkdir -p tmp/h/{public,private/9}; cd tmp/h
+    echo '2027-01-09 private/9' > reveals.txt
+    touch private/9/art
+    ln -s ../private/9/art/big.png public/a
+    ../main . --on 2027-01-07
+
+- **The right answer,** by README.md, is INCOMPLETE, with public/a at risk. It lists this as proved of a clear campaign: "No public link goes by way of a name in a secret folder to an approved file, or to nowhere". This link goes by way of private/9/art, and leads nowhere.
+- **The program** says CLEAR. If the placeholder then becomes a folder with big.png in it, public/a shows that file. Without the placeholder, the same link is at risk.
+- **The documents disagree.** The ticket and NOTES.md ask for a line only if the way has a *link* in a secret folder, and the program does as they say. README.md said that too until f3bae7c. So the owner may want just the sentence corrected.
+
+### Bug: an exposure isn't named if the campaign's path has a link and a doubled slash
+
+The campaign is reached by the link `live`, and a script joins paths to a root that ends in a slash.
+
+    mkdir -p tmp/k/r1/{public,private/9}; cd tmp/k; root=$PWD/
+    echo '2027-01-09 private/9' > r1/reveals.txt
+    echo heron > r1/private/9/answer
+    ln -s r1 live
+    ln -s "$root/live/private/9" r1/public/a
+    ../main "$root/live" --on 2027-01-07
+
+- **The right answer** is EXPOSED, by public/a/answer, with exit 1. NOTES.md says that an absolute link is inside the campaign if it begins "with the path on the command line", and this one does, byte for byte. With `root=$PWD`, that's the answer.
+- **The program** says INCOMPLETE, with exit 3, and `public/a: it leads outside the campaign folder, to …/live/private/9`. So it is with `/./` in place of `//`. A harmless link that's spelled this way keeps a clear campaign INCOMPLETE.
+
+### For the owner to decide
+
+8. **A write through a memory map isn't noticed.** public/a held `otter`, written by a process that kept it mapped. During a survey of about a second, that process changed it to a secret's `heron`, flushed it and closed it. All 5 runs said CLEAR, and each next survey said EXPOSED. NOTES.md says that "if anything reachable changes during a survey, the campaign isn't clear". I don't count it, since the campaign was clear when the survey began. An ordinary write is noticed, even if the file's time is put back.
+9. **One place can be counted twice under "Not read".** A missing folder that has two still-secret lines is listed twice, as "2 places not read". So is a file that's cut short while it's read, once as busy and once as changed. The verdict is right.
+
+### What else was tried
+
+- 6,000 random campaigns that are dense in placeholders, chains of links and files with lines of their own. The dates of exposures and of "leads to a file" lines matched what the kernel reaches, and the last line matched the lists and the exit code. Shuffling or respelling the schedule kept the last line, and an approval that matches nothing kept the whole report. Doubling the schedule showed only item 9. A clear campaign stayed clear on later dates, and with a folder shown early.
+- In the clear ones, I put a new file, and then a new folder, in place of each name in each secret folder. No file became public. A folder did in 43 cases where it replaced a file, as in the first bug, and in 3 where it replaced a secret link that the public link turns back from by `..`, which no real campaign would have.
+- 300 campaigns with names of random bytes, up to 255 long, including the code points that Stet uses for bytes that aren't UTF-8. Each reported public path gave back its exact bytes.
+- Empty, joined, absolute and dotted values for the options, file times from far in the past and future, and a sparse file of 8 EiB.
+- Signals during the reading, a stop of 35 s, closed standard streams, a slow reader on a non-blocking pipe, and a schedule that stalls for 40 s in a pipe. A locked file, and files that are removed or swapped for a pipe during a survey. None gave a false CLEAR or a cut report. A file whose holder won't give up its lease stalls the survey for the kernel's 45 s.
+- Size: 100,000 each of copies, broken links, links that lead out, pipes, missing days, repeated lines and approved placeholders, and 365 folders that all link to each other. Each took under 6 s. 900 nested folders, each with an absolute link, took 20 s.
+- Not tried: mounts and other users' files, which this review may not make.
