@@ -1,7 +1,7 @@
 # Notes
 
 ## Open questions
-- **Should `--show-early` also reveal what another line keeps secret?** It doesn't. The ticket says that nothing in the folder is secret, but rule 4 says that a file takes its latest date, and I kept the rule. So with `--show-early private/9`, a file there stays secret if a line that's still to come names `private`, names that file by itself, spells the folder another way, or names a day that links to it. The report gives that line's date. The alternative is to reveal all that's stored in the folder, which could call a campaign clear while it shows a later day's answer.
+None.
 
 ## Rules that must always hold
 1. If the public can get to a file that's still secret, by any links or as a byte-identical copy, I'm told, unless I've approved its contents.
@@ -17,7 +17,8 @@
 
 ## Other rules
 - A file stops being secret on its reveal date, and not the day after.
-- `--show-early FOLDER` makes each line that's spelled as FOLDER count as past, whatever its date, and ignores slashes at the end of either. If there's no such line, there's no report, and the exit code is 2. The folder may be missing, even if its name has a date in it. Approvals still go by `--on`.
+- `--show-early FOLDER` makes each line that's spelled as FOLDER count as past, whatever its date, and ignores slashes at the end of either. If there's no such line, there's no report, and the exit code is 2. The folder may be missing, unless its line is past and looks like two run together. Approvals still go by `--on`.
+- `--show-early` doesn't reveal what another line keeps secret. A file stays secret, with that line's date, if a line that's still to come names a folder above it, names the file itself, spells its folder another way, or names a day that links to it.
 - A file that's shown early is still an exposure if another day that's still secret has the same contents.
 - An empty file is a copy of an empty secret, even if both are only a `.gitkeep`. So is a logo that every day's folder repeats, and an old answer that's the same as a future one. Each is an exposure until it's approved.
 - What a private folder links to is secret. So a link from it to public art makes that art an exposure, and a link from each day to the day before keeps every past day secret until the last date.
@@ -45,7 +46,7 @@
 - The public path, or a private one, may name a single file.
 - A file's mode and owner don't make it private. Whatever the survey can reach, the public is taken to reach too.
 - The lines of a schedule, or of the approvals, end in LF or CR LF. A file with another kind of line break inside a line, such as a lone CR, is refused.
-- A schedule is refused if a past reveal's folder can't be found, and its name has a date that's still to come and then a blank. That's how two lines read when they're run together.
+- A schedule is refused if a past reveal's folder can't be found, and its name has a date that's still to come and then a blank. That's how two lines read when they're run together. It's refused even if that line is the one shown early.
 - A link in a folder that can be passed through but not listed counts as not read.
 - A link may climb out of a locked folder by `..`, which Linux would refuse. The public may have rights that the survey lacks.
 - A pipe, a socket or a device is never opened, and counts as not read. CAMPAIGN/reveals.txt or CAMPAIGN/approved.txt is refused if it's one of those, or a link out of the campaign. If approved.txt is a broken link, nothing is approved.

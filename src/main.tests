@@ -1147,6 +1147,32 @@ test "a day that's shown early may be missing, and its name is escaped" with sce
   })
 }
 
+test "a past line that looks like two run together is refused, even if it's shown early"
+    with scenarios {
+  with_game(() => {
+    folder = "private/for 2027-01-20 launch"
+    write("game/reveals.txt", "2027-01-06 {folder}\n2027-01-09 private/9\n")
+    expect run_command("game --on 2027-01-07 --show-early '{folder}'") == CommandResult {
+      exit_code: 2,
+      stderr: "prize-survey: the schedule is invalid: \"{folder}\" "
+        + "can't be found, and may be two lines run together\n",
+    }
+  })
+}
+
+test "a file with a line of its own stays secret when the rest of its day is shown" with scenarios {
+  with_files("2027-01-09 private/9\n2027-01-10 private/9/answer\n", [], () => {
+    for path in ["private/9/answer", "public/teaser"] { write("game/{path}", "heron\n") }
+    for path in ["private/9/art", "public/art"] { write("game/{path}", "a grey wing\n") }
+    expect_early("private/9", 1, """
+      private/9/answer is secret until 2027-01-10
+        copy: public/teaser
+
+      EXPOSED on 2027-01-07: 1 early exposure
+      """)
+  })
+}
+
 test "showing a day early brings no approval forward" with scenarios {
   with_three_days([("public/today", "otter\n")], () => {
     for folder in ["private/9", "public"] {
