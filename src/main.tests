@@ -829,6 +829,56 @@ test "a line that's no approval stops the survey" with scenarios {
   })
 }
 
+test "an approval whose date would be lost in a note stops the survey, on any date" with scenarios {
+  with_one_day(() => {
+    for path in ["private/9/answer", "public/teaser"] { write("game/{path}", "heron\n") }
+    teaser = digest_of("heron\n")
+    art = digest_of("a grey wing\n")
+    logo = digest_of("LOGO\n").upper_ascii()
+    joined = "has another digest in its note, and may be two lines run together"
+    (text, problem) = each(
+      ("# shared art\n{teaser} teaser2027-01-09 {teaser} teaser\n", "line 2 {joined}"),
+      ("{teaser} 2027-01-09 teaser\n", "line 1 has a date after its digest, and not before it"),
+      ("{teaser}  teaser\n\n2027-01-01 {art}  public/art{logo}\tpublic/logo\n", "line 3 {joined}"),
+    )
+    write("game/approved.txt", text)
+    expect run_command("game --on {each("2027-01-07", "2027-02-01")}") == CommandResult {
+      exit_code: 2,
+      stderr: "prize-survey: the approvals are invalid: {problem}\n",
+    }
+  })
+}
+
+test "any other note may have a date or a digest in it, and so may a comment" with scenarios {
+  with_one_day(() => {
+    for at, contents in ["heron\n", "LOGO\n", "a grey wing\n", "serif\n"] {
+      for folder in ["private/9", "public"] { write("game/{folder}/{at}", contents) }
+    }
+
+    art = digest_of("a grey wing\n")
+    font = digest_of("serif\n")
+    write(
+      "game/approved.txt",
+      """
+        # 2027-01-09 {digest_of("heron\n")} not any more
+        2027-01-06 {digest_of("heron\n")} teaser for 2027-01-09 only
+        {digest_of("LOGO\n")}  2027-01-09.png
+        {art}  store/{art}{"  "}
+        {font}  assets/{font}.woff from the agency
+        """,
+    )
+    expect_report("2027-01-07", 0, """
+      Approved:
+        teaser for 2027-01-09 only: 1 public file, 1 secret file
+        2027-01-09.png: 1 public file, 1 secret file
+        store/{art}: 1 public file, 1 secret file
+        assets/{font}.woff from the agency: 1 public file, 1 secret file
+
+      CLEAR on 2027-01-07: nothing secret can be reached (4 public files approved)
+      """)
+  })
+}
+
 // Runs a scene with a campaign whose only day is private/9. Empty files and a stylesheet are
 // approved.
 fn with_approvals(scene: fn()) {
