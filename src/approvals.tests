@@ -65,3 +65,34 @@ test "of a digest's lines, the first with the latest date counts" (
 
   expect in_force(parse(text), january(on)).map((digest, note) => (digest, note)) == expected
 }
+
+// What may be left between two approvals, once they've been pasted, joined or converted.
+const separators: List<Text> = ["\n", "\r\n", "\r", "", " ", "\t", ", ", "/", `\n`, "\u{0}", "cafe"]
+
+type Layout = no_date | date_first | date_second
+
+test "art is never approved before a date that's written with it, however that's laid out" (
+  lines: [(Layout, Day, Art); 3],
+  on: Day,
+) {
+  separator = separators[each(0..separators.size)]
+  blank = each(" ", "\t", "  ")
+  text = lines
+    .map(((layout, day, art)) => match layout {
+      :no_date => "{hex_of(art.name)}{blank}{art.name}"
+      :date_first => "{january(day)}{blank}{hex_of(art.name)}{blank}{art.name}"
+      :date_second => "{hex_of(art.name)}{blank}{january(day)}{blank}{art.name}"
+    })
+    .join(separator)
+
+  listed = parse(text) catch _ {
+    expect not separator.ends_with("\n") or lines.any(line => line.0 is :date_second)
+    return
+  }
+
+  for art in Art.all {
+    its_lines = lines.filter(line => line.2 == art)
+    expect in_force(listed, january(on)).has(sha256(art.name))
+      == (not its_lines.is_empty() and its_lines.all(line => line.0 is :no_date or line.1 <= on))
+  }
+}
