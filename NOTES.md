@@ -40,6 +40,7 @@ None.
 - A path's length is the number of names in it. Of two that tie, the first in name order is given.
 - A schedule that lists nothing is refused. A file of approvals that lists nothing is fine.
 - If a digest has several lines, only the one with the latest date counts, or the first of those that tie. A line with no date is the earliest. The line that counts gives the note, and its place in the report.
+- On any date, an approval is refused if its note's first word is a date, or if its note has 64 hex digits, then a space or a tab, and then more text. A date that doesn't exist, such as 2027-02-30, is only a word.
 - A line that `sha256sum` begins with a backslash, as it does if the file's name has one, is refused like any other line that's no approval.
 - A file that can't be read is never approved. An approval gives nothing a reveal date, and doesn't change the places not read.
 - "Approved" lists only the approvals that spared a public file from being an exposure. A file counts once on each side, however many names it has.

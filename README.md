@@ -65,6 +65,8 @@ The report ends with each approval that spared a file:
 
     CLEAR on 2027-01-07: nothing secret can be reached (1 public file approved)
 
+A line is refused if its note begins with a word that's a date, or has 64 hex digits, a space or a tab, and more text, as when two lines are run together. Any other note is fine, and comments aren't checked. So an approval is lost, with its date, if it's appended to a comment that has no line break at its end.
+
 If one byte of the file changes, it's reported again. Approved material often holds the place of real art, so a public link to it by way of a secret folder is at risk, and so is a link to a secret folder that holds nothing else. If the schedule names an approved file by itself, such as private/winner.txt, a public link to it is at risk until that line's date.
 
 ## Try bringing a day forward
@@ -117,7 +119,7 @@ These rules hold for the text that was read and the map that was made. That thos
 
 These have no proof:
 
-- **Reading the inputs.** That the right schedule and approvals are read, and in full. That valid ones are accepted, and a bad approval is refused with its line's number. That two lines of the schedule that are run together are caught. Two approvals that are run together aren't caught: the second is read as part of the first one's note.
+- **Reading the inputs.** That the right schedule and approvals are read, and in full. That valid ones are accepted, and a bad approval is refused with its line's number. That two lines of the schedule or of the approvals that are run together are caught, and so is a date at the start of a note.
 - **Following paths.** Where a link, a line of the schedule or the public path leads, which names it passes on the way, and which name a broken one is waiting for. Also that each folder is given its own line's date.
 - **Matching the disk.** That the right folder is listed, that each size and digest is the file's own, and that each file is read whose approval matters.
 - **Noticing a change** during a survey. One is known to be missed: if a link inside the campaign is switched back and forth, an exposed campaign can be called CLEAR. See REVIEWS.md.

@@ -14,6 +14,8 @@ pub type Approvals = Map<Digest, Text>
 pub type Invalid =
   | no_digest(line_number: Int)
   | no_note(line_number: Int)
+  | date_in_note(line_number: Int)
+  | run_together(line_number: Int)
   | odd_line_break(line_number: Int)
 
 pub Invalid is Shown {
@@ -22,6 +24,10 @@ pub Invalid is Shown {
       :no_digest(line_number) =>
         "line {line_number} doesn't begin with 64 hex digits, or with a date and then those"
       :no_note(line_number) => "line {line_number} has no note after its digest"
+      :date_in_note(line_number) =>
+        "line {line_number} has a date after its digest, and not before it"
+      :run_together(line_number) =>
+        "line {line_number} has another digest in its note, and may be two lines run together"
       :odd_line_break(line_number) => "line {line_number} has a line break that isn't LF or CR LF"
     }
   }
@@ -80,7 +86,19 @@ fn parse_line(line: Str, line_number: Int) -> Approval {
   (hex, note) = cut_word(if since is none { line } else { after_first })
   digest = parse_digest(hex) else fail Invalid.no_digest(line_number)
   if note.is_empty() { fail Invalid.no_note(line_number) }
+  if Date.parse(cut_word(note).0) is not none { fail Invalid.date_in_note(line_number) }
+  if may_hide_another(note) { fail Invalid.run_together(line_number) }
   Approval { since, digest, note }
+}
+
+// Whether a note reads as if another approval had been run into it. The note is trimmed, so there's
+// more text after any blank.
+fn may_hide_another(note: [u8]) -> Bool {
+  for at, byte in note {
+    if blanks.has(byte) and parse_digest(note[..at].last_items(64)) is not none { return true }
+  }
+
+  false
 }
 
 fn cut_word(text: Str) -> (Str, Str) {
@@ -88,7 +106,7 @@ fn cut_word(text: Str) -> (Str, Str) {
   (text[..end], text[end..].trim())
 }
 
-fn parse_digest(hex: Str) -> Digest? {
+fn parse_digest(hex: [u8]) -> Digest? {
   bytes = try codec.from_hex(hex)
   var digest: Digest = [0; 32]
   if bytes.size != digest.size { return none }

@@ -30,6 +30,10 @@ test "any other line is refused, and the first is named" {
     ("2027-01-08", Invalid.no_digest(2)),
     ("{logo} \t", Invalid.no_note(2)),
     ("2027-01-08 {logo}", Invalid.no_note(2)),
+    ("{logo} 2027-01-08", Invalid.date_in_note(2)),
+    ("2027-01-07 {logo} 2027-01-08\tlogo", Invalid.date_in_note(2)),
+    ("{logo} {logo} logo", Invalid.run_together(2)),
+    ("{logo} café{logo} \t#", Invalid.run_together(2)),
     ("# Art\r2027-01-08 {logo} logo", Invalid.odd_line_break(2)),
     ("{logo} logo\u{2028}2027-01-08 {logo} logo", Invalid.odd_line_break(2)),
   )
@@ -39,6 +43,12 @@ test "any other line is refused, and the first is named" {
   }
 
   panic("it was accepted")
+}
+
+test "a note may come close to a date or another approval" {
+  logo = hex_of("logo")
+  note = each("2027-02-30 logo", "2027-01-08, logo", "{logo[1..]} logo", "{logo}g logo", "a {logo}")
+  expect parse("{logo} {note} \t\n") == [Approval { since: none, digest: sha256("logo"), note }]
 }
 
 test "any bytes are either read or refused" (contents: List<u8>) {
