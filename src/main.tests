@@ -210,6 +210,62 @@ test "a missing private folder matters only until its date" with scenarios {
   })
 }
 
+test "a place that isn't read is listed and counted once, however many lines it has"
+    with scenarios {
+  files = [("private/9/answer", "heron\n"), ("public/index.html", "Play daily\n")]
+  with_files("2027-01-09 private/9\n2027-01-10 private/10\n2027-01-12 private/10\n", files, () => {
+    expect_report("2027-01-07", 3, """
+      Not read:
+        private/10: it doesn't exist
+
+      INCOMPLETE on 2027-01-07: no exposure found, but 1 place not read
+      """)
+  })
+}
+
+test "places not read that are spelled differently stay apart" with scenarios {
+  schedule_text = """
+    2027-01-09 private/9
+    2027-01-10 private/10
+    2027-01-11 private/11
+    2027-01-12 ./private/11
+    2027-01-13 private/10
+    """
+  with_files(schedule_text, [("private/9/answer", "heron\n"), ("public/teaser", "heron\n")], () => {
+    expect_report("2027-01-07", 1, """
+      private/9/answer is secret until 2027-01-09
+        copy: public/teaser
+
+      Not read:
+        private/10: it doesn't exist
+        ./private/11: it doesn't exist
+        private/11: it doesn't exist
+
+      EXPOSED on 2027-01-07: 1 early exposure, and 3 places not read
+      """)
+  })
+}
+
+test "a place that isn't read for two reasons keeps the first" with scenarios {
+  with_game(() => {
+    file_details.chmod("game/private/9/answer", 0o200)
+    (result, _) = sim.pause_at_file_operation(
+      each(1..=operations),
+      1m,
+      () => run_command("game --on 2027-01-08"),
+      _ => file_details.chmod("game/private/9/answer", 0o000),
+    )
+
+    expect result.stdout == """
+      Not read:
+        private/9/answer: access is denied
+
+      INCOMPLETE on 2027-01-08: no exposure found, but 1 place not read
+
+      """
+  })
+}
+
 test "another folder can be the public one" with scenarios {
   with_game(() => {
     expect run_command("game --on 2027-01-08 --public .").stdout
