@@ -13,7 +13,7 @@ import stat
 import subprocess
 from pathlib import Path
 
-from campaigns import FOLDERS, approved_on, check_many, digest_of
+from campaigns import FOLDERS, approved_on, check_many, digest_of, write_schedule
 
 # What a path leads to. `key` is the same for all paths that lead to one thing.
 Found = collections.namedtuple("Found", "kind key real", defaults=[None])
@@ -87,10 +87,10 @@ def walk(path, found, above=()):
 def best_paths(starts):
     """Returns the best path to each thing that the starts lead to. An earlier start is better."""
     best = {}
-    for number, start in enumerate(starts):
+    for start in starts:
         found = look(os.getcwd(), start)
         if found is None or found.real is None:
-            found = Found("unread", (start, number))
+            found = Found("unread", (start,))
         paths = sorted(walk(start, found), key=lambda it: (it[0].count("/"), it[0].split("/")))
         for path, each in paths:
             best.setdefault(each.key, (path, each))
@@ -202,7 +202,7 @@ def model(reveals, on):
     not_read = unchecked | {key: shown[key] for key in gaps}
     named = {named_by(path) for date, path in reveals if on < date}
     at_risk += [*leads(public, private, approved, named), *outlets(public, private)]
-    return sorted(exposures), sorted(not_read.values()), sorted(at_risk)
+    return sorted(exposures), sorted(set(not_read.values())), sorted(at_risk)
 
 
 def survey(on):
@@ -214,6 +214,7 @@ def check(rng, reveals, on):
     """Locks parts of the current folder, surveys it, and returns what kind of case it was."""
     if rng.random() < 0.1:
         os.mkfifo(f"{rng.choice(FOLDERS)}/pipe")
+    write_schedule(reveals * rng.randint(1, 2))  # A line that's repeated changes nothing.
     unlocked = survey(on)
 
     files = [path for folder in FOLDERS for path in sorted(Path(folder).iterdir())
@@ -239,6 +240,8 @@ def check(rng, reveals, on):
     section = run.stdout.partition("Not read:\n")[2].partition("\n\n")[0]
     not_read = re.findall(r"^  (\S+): ", section, re.M)
     assert (sorted(reported), sorted(not_read)) == (exposures, gaps), (exposures, gaps, run)
+    counted = re.search(r"(\d+) places? not read", run.stdout.splitlines()[-1])
+    assert (int(counted[1]) if counted else 0) == len(gaps), run
     at_risk = re.findall(r"^  (\S+): it (?:has no reveal date|leads into|leads to)", run.stdout, re.M)
     assert sorted(at_risk) == risks, (risks, run)
     assert run.returncode == (1 if exposures else 3 if gaps or risks else 0), run
