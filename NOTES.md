@@ -48,6 +48,7 @@ None.
 - A file's mode and owner don't make it private. Whatever the survey can reach, the public is taken to reach too.
 - The lines of a schedule, or of the approvals, end in LF or CR LF. A file with another kind of line break inside a line, such as a lone CR, is refused.
 - A schedule is refused if a past reveal's folder can't be found, and its name has a date that's still to come and then a blank. That's how two lines read when they're run together. It's refused even if that line is the one shown early.
+- "Not read" lists and counts each path once, with its first reason. Paths that are spelled differently stay apart.
 - A link in a folder that can be passed through but not listed counts as not read.
 - A link may climb out of a locked folder by `..`, which Linux would refuse. The public may have rights that the survey lacks.
 - A pipe, a socket or a device is never opened, and counts as not read. CAMPAIGN/reveals.txt or CAMPAIGN/approved.txt is refused if it's one of those, or a link out of the campaign. If approved.txt is a broken link, nothing is approved.

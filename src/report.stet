@@ -30,8 +30,7 @@ fn Report.body(self, findings: Findings) -> Text {
   exposures = findings.leaks.flat_map(leak => leak.exposures)
   other_routes = detours.find(@survey.public_routes, exposures).map(step => @detour(step))
   risks = @risk_lines(findings.risks)
-  gaps = findings.gaps.map(gap => line(@any_path_to(gap.node), gap.why))
-    + findings.unaudited.map(unread => line(escape(unread.place.shown), unread.why))
+  gaps = @places_not_read(findings).map((path, why) => line(path, why))
   if not other_routes.is_empty() { paragraphs.push("Other routes:\n" + other_routes.join("")) }
   if not risks.is_empty() { paragraphs.push("At risk:\n" + risks.join("")) }
   if not gaps.is_empty() { paragraphs.push("Not read:\n" + gaps.join("")) }
@@ -39,7 +38,7 @@ fn Report.body(self, findings: Findings) -> Text {
     paragraphs.push("Approved:\n" + findings.spared.map(spared => approval(spared)).join(""))
   }
 
-  paragraphs.push("{@summary(findings, risks.size)}{approved_total(findings.spared)}\n")
+  paragraphs.push("{@summary(findings, risks.size, gaps.size)}{approved_total(findings.spared)}\n")
   paragraphs.join("\n")
 }
 
@@ -93,6 +92,18 @@ fn Report.risk_reason(self, risk: Risk) -> Text {
   }
 }
 
+// The first reason for each escaped path.
+fn Report.places_not_read(self, findings: Findings) -> Map<Text, Text> {
+  all_reasons = findings.gaps.map(gap => (@any_path_to(gap.node), gap.why))
+    + findings.unaudited.map(unread => (escape(unread.place.shown), unread.why))
+  var places = Map<Text, Text>()
+  for (path, why) in all_reasons {
+    if not places.has(path) { places[path] = why }
+  }
+
+  places
+}
+
 fn line(escaped_path: Str, why: Str) -> Text { "  {escaped_path}: {escape(why)}\n" }
 
 fn approval(spared: Spared) -> Text {
@@ -114,9 +125,8 @@ fn Report.first_link_note(self, steps: [Step]) -> Text {
   " (through the link {spell(found, @public_path, steps[..=at])})"
 }
 
-fn Report.summary(self, findings: Findings, at_risk: Size) -> Text {
+fn Report.summary(self, findings: Findings, at_risk: Size, unread: Size) -> Text {
   exposures = findings.leaks.sum(leak => leak.exposures.size)
-  unread = findings.gaps.size + findings.unaudited.size
   var counts = List<Text>()
   if exposures > 0 { counts.push(exposures.with_noun("early exposure")) }
   if at_risk > 0 { counts.push("{at_risk.with_noun("place")} at risk") }
