@@ -295,6 +295,29 @@ test "an option that's given twice is refused, and not half surveyed" with scena
   })
 }
 
+test "an exposure is named however the link and the campaign's path are spelled" with scenarios {
+  with_files("2027-01-09 private/9", [("private/9/answer", "heron")], () => {
+    link("live", "game")
+    root = io.real_path(".")
+    given = "{root}{each("/", "//", "/./")}live"
+    link("game/public/a", "{root}{each("/", "//", "/./")}live/private/9")
+    link("game/public/b", "{root}//lively/private/9")
+    expect run_command("{given} --on 2027-01-07") == CommandResult {
+      exit_code: 1,
+      stdout: """
+        private/9/answer is secret until 2027-01-09
+          same file: public/a/answer (through the link public/a)
+
+        Not read:
+          public/b: it leads outside the campaign folder, to {root}/lively/private/9
+
+        EXPOSED on 2027-01-07: 1 early exposure, and 1 place not read
+
+        """,
+    }
+  })
+}
+
 test "a survey that can't be made exits with 2" with scenarios {
   with_game(() => {
     expect run_command("game").exit_code == 2
