@@ -83,6 +83,42 @@ test "a link may spell the campaign as the user did" {
   expect Campaign.open("game").describe("a") == "outside /here/current/private/day"
 }
 
+table Slash | text: Str {
+  single    | "/"
+  doubled   | "//"
+  dotted    | "/./"
+  both      | "//././/"
+}
+
+fn respelled(path: Str, slashes: [Slash]) -> Text {
+  parts = path.split('/').list()
+  var text: Text = parts[0]
+  for at, part in parts[1..] { text.add("{slashes[at].text}{part}") }
+  text
+}
+
+test "how its slashes are written makes no difference to a link, or to the campaign's path" (
+  in_link: [Slash; 6],
+  in_given: [Slash; 3],
+) {
+  _ = game()
+  link("current", "game")
+  (target, expected) = each(
+    ("/here/current", "folder "),
+    ("/here/current/", "folder "),
+    ("/here/current/private/day/answer", "file private/day/answer"),
+    ("/here/current/private/day/answer/", "nowhere"),
+    ("/here/current/../game/private/art", "no art in private"),
+    ("/here/game/private/day", "folder private/day"),
+    ("../private/day", "folder private/day"),
+    ("/here/currently", "outside /here/currently"),
+    ("/here", "outside /here"),
+  )
+  link("game/public/a", respelled(target, in_link))
+  given = respelled(each("/here/current", "/here/current/"), in_given)
+  expect Campaign.open(system.any_path(given)).describe("a") == expected
+}
+
 test "a folder that can't be searched is a failure, and not a broken link" {
   campaign = game()
   file_details.chmod("game/private", 0o000)
