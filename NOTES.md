@@ -53,7 +53,7 @@ None.
 - A link may climb out of a locked folder by `..`, which Linux would refuse. The public may have rights that the survey lacks.
 - A pipe, a socket or a device is never opened, and counts as not read. CAMPAIGN/reveals.txt or CAMPAIGN/approved.txt is refused if it's one of those, or a link out of the campaign. If approved.txt is a broken link, nothing is approved.
 - A private folder that's missing or can't be read counts as not read, until its reveal date. From then on a missing one is ignored, since it may have been moved or removed.
-- An absolute link is inside the campaign if it begins with the campaign's real path, or with the path on the command line.
+- An absolute link is inside the campaign if it begins with the campaign's real path, or with the path on the command line. Doubled slashes and `/./` make no difference in either.
 - In the report, a backslash is doubled, and each byte that isn't safe to print is written as `\xhh`.
 - A file that can't be opened counts as not read only if a file on the other side has its size.
 - Secrets with the same contents are listed together, above the public files that give them away.

@@ -200,13 +200,25 @@ fn Campaign.turn_onto(self, edit trail: Trail, path: Str) {
   var parts = path.split('/').map(part => Text(part))
   if path.starts_with("/") {
     trail.at = []
-    if @alias is some(alias) and parts[1..].first_items(alias.size) == alias {
+    if @alias is some(alias) and end_of_names(parts, alias) is some(end) {
       trail.at = @home
-      parts.remove_range(0, 1 + alias.size)
+      parts.remove_range(0, end)
     }
   }
 
   trail.ahead.append(parts.reversed())
+}
+
+// If a path's first names are these, returns how many of its parts they take up.
+fn end_of_names(parts: [Text], names: [Text]) -> Size? {
+  var end: Size = 0
+  for name in names {
+    end += try parts[end..].find_where(part => is_name(part))
+    if parts[end] != name { return none }
+    end += 1
+  }
+
+  end
 }
 
 fn Trail.outside(self) -> Destination { :outside("/" + (@at + @ahead.reversed()).join("/")) }
