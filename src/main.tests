@@ -633,8 +633,9 @@ test "a link that already exposes a file isn't also at risk" with scenarios {
 test "a broken link that no secret can mend isn't at risk" with scenarios {
   with_one_day(() => {
     write("game/private/9/answer", "heron")
+    write("game/public/index.html", "Play daily")
     link("game/private/today", "9")
-    link("game/public/a", each("missing.png", "../private/9/answer/a", "../private/9/../10", "a"))
+    link("game/public/a", each("missing.png", "index.html/old", "../private/9/../10", "a"))
     expect_clear("2027-01-07")
   })
 }
@@ -1135,6 +1136,66 @@ test "a link to a placeholder that has its own line is at risk, until that date"
     expect_named_file("private/winner.txt", "2027-02-01", " --public private/winner.txt")
     expect_clear("2027-02-01")
     expect_clear_early("private/winner.txt")
+  })
+}
+
+test "a link that goes on from a secret file is at risk, approved or not" with scenarios {
+  with_one_day(() => {
+    write("game/private/9/art")
+    if each(true, false) { write("game/approved.txt", "{digest_of("")} empty") }
+    link("game/public/a", each("../private/9/art/big.png", "../private/9/art/"))
+    expect_lead("public/a")
+    expect_clear("2027-01-09")
+    expect_clear_early("private/9")
+  })
+}
+
+test "a link that goes on from a file with its own line is at risk, until that date"
+    with scenarios {
+  with_one_day(() => {
+    write("game/reveals.txt", "2027-01-09 private/9\n2027-02-01 private/winner")
+    write("game/private/winner", "ticket 41")
+    link("game/public/w", "../private/winner/photo.png")
+    expect_report("2027-01-07", 3, """
+      At risk:
+        public/w: it leads to a file that's secret until 2027-02-01
+
+      INCOMPLETE on 2027-01-07: no exposure found, but 1 place at risk
+      """)
+    expect_clear("2027-02-01")
+    expect_clear_early("private/winner")
+  })
+}
+
+test "a link that goes on from a file gets one line, and a folder's date comes first"
+    with scenarios {
+  with_one_day(() => {
+    write("game/reveals.txt", "2027-01-09 private/9\n2027-02-01 private/9/winner")
+    write("game/private/9/winner", "ticket 41")
+    link("game/public/a", "../private/9/winner/photo.png")
+    expect_lead("public/a")
+  })
+}
+
+test "the public folder itself may be a link that goes on from a secret file" with scenarios {
+  with_one_day(() => {
+    write("game/reveals.txt", "2027-01-09 private/9\n2027-02-01 private/site")
+    for path in ["private/9/site", "private/site"] { write("game/{path}") }
+    (target, why) = each(
+      ("private/9/site/www", "it leads into a folder that's secret until 2027-01-09"),
+      ("private/site/www", "it leads to a file that's secret until 2027-02-01"),
+    )
+    link("game/public", target)
+    expect_report("2027-01-07", 3, """
+      At risk:
+        public: {why}
+
+      Not read:
+        public: it doesn't exist
+
+      INCOMPLETE on 2027-01-07: no exposure found, but 1 place at risk, and 1 place not read
+      """)
+    expect not run_command("game --on 2027-01-07 --public {target}").stdout.contains("risk")
   })
 }
 
