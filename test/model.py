@@ -59,11 +59,18 @@ def is_new_file_public():
 
 
 def replacing_exposes(path):
-    """Whether the public can get to a new file that takes the place of this name."""
+    """Whether the public can get to a new file that takes the place of this name. If the name is
+    a file, the new one is also tried in a folder that takes its place."""
+    is_file = os.path.isfile(path)
     os.rename(path, "../aside")
     Path(path).write_text("unseen")
     is_exposed = is_new_file_public()
     os.unlink(path)
+    if is_file:
+        os.mkdir(path)
+        Path(path, "a").write_text("unseen")
+        is_exposed |= is_new_file_public()
+        shutil.rmtree(path)
     os.rename("../aside", path)
     return is_exposed
 
@@ -157,7 +164,7 @@ def check(reveals, on, shown_early=None):
 
     # Whatever the model says, each file that's stored in a clear campaign's private folder is one
     # that some line leads to, and it's safe to save another in any secret folder, or in place of
-    # one that a line names.
+    # one that a line names, or to turn any of those files into a folder.
     if run.returncode == 0:
         assert not saving_exposes(secret_folders(reveals, on)), run
         assert not any(map(replacing_exposes, names_in(secret_folders(reveals, on)))), run
