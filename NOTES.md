@@ -1,7 +1,7 @@
 # Notes
 
 ## Open questions
-None.
+- **Should a link that goes on from a file be at risk if that file is secret only because a secret link leads to it?** It isn't. With `private/9/art -> ../../shared/art` and `public/a -> ../shared/art/big.png`, the campaign is clear, since a link to shared/art wouldn't be at risk if that file were approved. But if shared/art becomes a folder, what's in it is both secret and public, and only the next survey says so.
 
 ## Rules that must always hold
 1. If the public can get to a file that's still secret, by any links or as a byte-identical copy, I'm told, unless I've approved its contents.
@@ -14,6 +14,7 @@ None.
 8. Whatever I approve, if the campaign is clear, saving a new file with new contents in a still-secret folder can't expose that file.
 9. An approval hides only the exact contents that I approved, and only from its date on. If one byte changes, I'm told again.
 10. A report that's made with `--show-early` always says so.
+11. In a clear campaign, no public link is waiting for a secret file to become a folder. That covers a file that lies in a secret folder, or has a line of its own.
 
 ## Other rules
 - A file stops being secret on its reveal date, and not the day after.
@@ -32,7 +33,8 @@ None.
 - Such a name is also at risk if it's a symbolic link to an approved file, and that file's name, or a link on the way to it, lies in a secret folder. It's given the latest of those folders' dates. A public path that names such a file is at risk even if it's no link, for the sake of rule 8.
 - Such a name is also at risk if it leads to an approved file, and a still-secret line names it or a name that it links to. It's given the latest of those lines' dates. A line names only its own last name, and not what that links to.
 - Such a name is also at risk if it leads nowhere, though no name is missing, by way of a link in a secret folder. That is, it loops or goes on from a file. It's given the latest of those folders' dates. The way ends at its 41st link, where Linux gives up.
-- Those last two rules add no line for a path that already has one under "At risk".
+- A public link that goes on from a file, even by only a slash, is at risk just as a link to that file would be if the file were approved, with the same words and date. The public folder counts only if it's a link.
+- Those last three rules add no line for a path that already has one under "At risk". So a link that goes on from a file by way of a secret link keeps the date of that link's folder, even if the file's is later.
 - A hard link to an approved file isn't at risk, and nor is a secret link to an approved public file. Writing into that file by its secret name makes no new file, so rule 8 doesn't cover it. The next survey reports it.
 - A broken link in a secret folder is at risk, by its secret path, if its first missing name would lie in a folder that the public can reach, or is the first missing name of a broken link that the public can reach. That may be the same link, or the public folder itself.
 - Any other broken link or loop of links leads nowhere and isn't reported. A link to a name that's too long for the disk counts as not read.

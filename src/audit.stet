@@ -111,7 +111,7 @@ pub fn check(campaign: Campaign, reveals: [Reveal], named_folder: Text?) -> Audi
   // folder that was listed. Only the default folder may be missing.
   claim if result.is_clean() {
     (named_folder is none and any way_of(_, _, path) returned way {
-      path == default_folder and way.end is :reached(:missing(_) | :nowhere(_))
+      path == default_folder and way.end is :reached(:missing(_) | :nowhere(_, _))
     })
       or any follow_lines(_, followed) returned lines {
         followed == reveals
@@ -123,7 +123,7 @@ pub fn check(campaign: Campaign, reveals: [Reveal], named_folder: Text?) -> Audi
   top = named_folder else default_folder
   top_place = Place { shown: top, path: top }
   top_way = way_of(campaign, "", top)
-  if top_way.end is :reached(:missing(_) | :nowhere(_)) {
+  if top_way.end is :reached(:missing(_) | :nowhere(_, _)) {
     if named_folder is none { return Audit {} }
     return Audit { unread: [Unread { place: top_place, why: "it doesn't exist" }] }
   }

@@ -25,14 +25,14 @@ pub data Name { folder: Text, name: Text }
 pub type Destination =
   | inside(path: Text, Metadata, links: List<Name>)  // These links were followed on the way.
   | outside(absolute_path: Text)
-  | missing(Name)               // This is the first name on the way that's missing.
-  | nowhere(links: List<Name>)  // It loops, or goes on from a file.
+  | missing(Name)                               // This is the first name on the way that's missing.
+  | nowhere(links: List<Name>, blocker: Name?)  // It loops, or else goes on from this file.
 
-// Each link on the way to a file or to nowhere, and then the file's own name.
+// Each link on the way to a file or to nowhere, and then the own name of a file that's reached.
 pub fn Destination.via(self) -> List<Name> {
   match self {
     :inside(path, details, links) if details.kind is :file => links + [name_at(path)]
-    :nowhere(links) => Set.of(links).keys()  // A loop meets the same links many times.
+    :nowhere(links, _) => Set.of(links).keys()  // A loop meets the same links many times.
     else => []
   }
 }
@@ -84,7 +84,7 @@ pub fn Campaign.find_file(self, path: Str) -> (Text, Metadata) {
     :inside(_, details, _) if details.kind is :folder => fail @top.error(path, :is_folder)
     :inside(_, _, _) => fail @top.error(path, :not_file)
     :outside(_) => fail @top.error(path, :denied)
-    :missing(_) | :nowhere(_) => fail @top.error(path, :missing)
+    :missing(_) | :nowhere(_, _) => fail @top.error(path, :missing)
   }
 }
 
@@ -176,7 +176,7 @@ pub fn Campaign.follow(self, folder: Str, path: Str, meet: fn(Str, Bool)) -> Des
       :folder => {}
       :link => {
         links.push(name_at(here))
-        if links.size > max_links { return :nowhere(links) }
+        if links.size > max_links { return :nowhere(links, none) }
         _ = trail.at.pop()
         @turn_onto(edit trail, @link_target(here))
       }
@@ -185,14 +185,14 @@ pub fn Campaign.follow(self, folder: Str, path: Str, meet: fn(Str, Bool)) -> Des
       else => return if trail.ahead.is_empty() {
         :inside(here, details, links)
       } else {
-        :nowhere(links)
+        :nowhere(links, name_at(here))
       }
     }
   }
 
   if trail.at.size < @home.size { return trail.outside() }
   reached = trail.at[@home.size..].join("/")
-  :inside(reached, @metadata(reached) else return :nowhere(links), links)
+  :inside(reached, @metadata(reached) else return :nowhere(links, none), links)
 }
 
 // Makes `path` the next thing to follow.

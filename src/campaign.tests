@@ -15,7 +15,7 @@ fn Campaign.describe(self, path: Str) -> Text {
     :inside(found, details, _) => "{details.kind} {found}"
     :outside(found) => "outside {found}"
     :missing(first) => "no {first.name} in {first.folder}"
-    :nowhere(_) => "nowhere"
+    :nowhere(_, _) => "nowhere"
   }
 }
 

@@ -1,5 +1,5 @@
-// Finds the public names that lead to an approved file, and are or link to a name that the schedule
-// keeps secret by itself. A file that was saved in place of that name would be public.
+// Finds the public names that lead to an approved file or go on from any file, and are or link to a
+// name that the schedule keeps secret by itself. Art that took that name's place would be public.
 import time { Date }
 import ./campaign { Name }
 import ./routes { Step }
@@ -13,37 +13,50 @@ spec fn is_named(survey: Survey, name: Name) -> Bool {
   any listed in survey.private_names { listed == name }
 }
 
+spec fn is_by_name(survey: Survey, via: [Name], node: NodeId) -> Bool {
+  (any name in via { is_named(survey, name) })
+    or (survey.blocker_of(node) is some(file) and is_named(survey, file))
+}
+
 // Whether the public path, or a name in a public folder that isn't secret, leads to the node, and
 // is or links to a name that has a line of its own.
 pub spec fn is_reached_by_name(survey: Survey, node: NodeId) -> Bool {
-  (survey.public_routes.starts[0] == node
-      and any name in survey.public_via { is_named(survey, name) })
+  (survey.public_routes.starts[0] == node and is_by_name(survey, survey.public_via, node))
     or any id, folder in survey.public_routes.nodes {
       survey.is_public(id) and not survey.is_secret(id) and any entry in folder.entries {
         entry.node == node
           and (is_named(survey, Name { folder: folder.path, name: entry.name })
-            or any name in entry.via { is_named(survey, name) })
+            or is_by_name(survey, entry.via, node))
       }
     }
 }
 
-pub fn find(survey: Survey, approved: Set<NodeId>) -> List<NamedFile> {
-  claim result.is_empty() == every file in approved { not is_reached_by_name(survey, file) }
+pub spec fn is_blocked_by_name(survey: Survey, node: NodeId) -> Bool {
+  survey.blocker_of(node) is not none and is_reached_by_name(survey, node)
+}
 
-  if approved.is_empty() { return [] }
+pub fn find(survey: Survey, approved: Set<NodeId>) -> List<NamedFile> {
+  claim result.is_empty() == every node: NodeId {
+    not (approved.has(node) and is_reached_by_name(survey, node))
+      and not is_blocked_by_name(survey, node)
+  }
+
   dates = dates_by_name(survey)
   var found = List<NamedFile>()
-  if approved.has(survey.public_routes.starts[0])
-      and latest(dates, survey.public_via) is some(until) {
+  top = survey.public_routes.starts[0]
+  top_blocker = survey.blocker_of(top)
+  if (approved.has(top) or top_blocker is not none)
+      and latest(dates, survey.public_via, top_blocker) is some(until) {
     found.push(NamedFile { step: none, until })
   }
 
   for id, folder in survey.public_routes.nodes {
     if not survey.is_public(id) or survey.is_secret(id) { continue }
     for index, entry in folder.entries {
-      if not approved.has(entry.node) { continue }
+      blocker = survey.blocker_of(entry.node)
+      if not approved.has(entry.node) and blocker is none { continue }
       own_name = Name { folder: folder.path, name: entry.name }
-      until = latest(dates, [own_name] + entry.via) else continue
+      until = latest(dates, [own_name] + entry.via, blocker) else continue
       found.push(NamedFile { step: Step { folder: id, entry: index }, until })
     }
   }
@@ -63,8 +76,11 @@ fn dates_by_name(survey: Survey) -> Map<Name, Date> {
   dates
 }
 
-fn latest(dates: Map<Name, Date>, names: [Name]) -> Date? {
-  claim (result is not none) == any name in names { dates.has(name) }
+fn latest(dates: Map<Name, Date>, via: [Name], blocker: Name?) -> Date? {
+  claim (result is not none)
+    == ((any name in via { dates.has(name) }) or (blocker is some(file) and dates.has(file)))
 
+  var names = copy via
+  if blocker is some(file) { names.push(file) }
   names.filter(name => dates.has(name)).map(name => dates[name]).max()
 }

@@ -9,25 +9,26 @@ import ./tree { NodeId }
 // A name that's at risk if it leads nowhere, or if the file that it leads to is approved.
 pub data Candidate { lead: Lead, node: NodeId }
 
-spec fn is_by_secret(survey: Survey, via: [Name]) -> Bool {
-  any name in via { is_secret_folder(survey, name.folder) }
+spec fn is_by_secret(survey: Survey, via: [Name], node: NodeId) -> Bool {
+  (any name in via { is_secret_folder(survey, name.folder) })
+    or (survey.blocker_of(node) is some(file) and is_secret_folder(survey, file.folder))
 }
 
 // Whether the public path, or a link in a public folder that isn't secret, leads to the node by way
 // of a name in a secret folder.
 pub spec fn is_linked_by_secret(survey: Survey, node: NodeId) -> Bool {
-  (survey.public_routes.starts[0] == node and is_by_secret(survey, survey.public_via))
+  (survey.public_routes.starts[0] == node and is_by_secret(survey, survey.public_via, node))
     or any id, folder in survey.public_routes.nodes {
-      survey.is_public(id)
-        and not survey.is_secret(id)
-        and any entry in folder.entries { entry.node == node and is_by_secret(survey, entry.via) }
+      survey.is_public(id) and not survey.is_secret(id) and any entry in folder.entries {
+        entry.node == node and is_by_secret(survey, entry.via, node)
+      }
     }
 }
 
 // A public path that leads nowhere has a node that's unread.
 pub spec fn is_dead_end(survey: Survey, id: NodeId) -> Bool {
   survey.public_routes.nodes.get(id) is some(node)
-    and node.kind is :nowhere | :unread(_)
+    and node.kind is :nowhere(_) | :unread(_)
     and is_linked_by_secret(survey, id)
 }
 
@@ -43,7 +44,7 @@ pub fn dead_ends(survey: Survey) -> List<Lead> {
     == every id, _ in survey.public_routes.nodes { not is_dead_end(survey, id) }
 
   candidates(survey)
-    .filter(each => survey.public_routes.nodes[each.node].kind is :nowhere | :unread(_))
+    .filter(each => survey.public_routes.nodes[each.node].kind is :nowhere(_) | :unread(_))
     .map(each => each.lead)
 }
 
@@ -55,14 +56,14 @@ pub fn candidates(survey: Survey) -> List<Candidate> {
   folders = survey.secret_routes.folders_by_path()
   var found = List<Candidate>()
   top = survey.public_routes.starts[0]
-  if latest_folder(survey, folders, survey.public_via) is some(secret_folder) {
+  if folder_on_way(survey, folders, survey.public_via, top) is some(secret_folder) {
     found.push(Candidate { lead: Lead { step: none, secret_folder }, node: top })
   }
 
   for id, folder in survey.public_routes.nodes {
     if not survey.is_public(id) or survey.is_secret(id) { continue }
     for index, entry in folder.entries {
-      secret_folder = latest_folder(survey, folders, entry.via) else continue
+      secret_folder = folder_on_way(survey, folders, entry.via, entry.node) else continue
       step = Step { folder: id, entry: index }
       found.push(Candidate { lead: Lead { step, secret_folder }, node: entry.node })
     }
@@ -71,11 +72,14 @@ pub fn candidates(survey: Survey) -> List<Candidate> {
   found
 }
 
-// Returns the secret folder on a link's way that has the latest date.
-fn latest_folder(survey: Survey, folders: Map<Text, NodeId>, via: [Name]) -> NodeId? {
+// Returns the secret folder on a link's way that has the latest date. The folder of a file that the
+// link goes on from counts only if there's no other.
+fn folder_on_way(survey: Survey, folders: Map<Text, NodeId>, via: [Name], node: NodeId) -> NodeId? {
   proved require every path: Text { folders.has(path) == is_secret_folder(survey, path) }
-  claim (result is not none) == is_by_secret(survey, via)
+  claim (result is not none) == is_by_secret(survey, via, node)
 
   on_the_way = via.filter(name => folders.has(name.folder)).map(name => folders[name.folder])
-  try on_the_way.max_by(folder => survey.secret_until(folder))
+  if on_the_way.max_by(folder => survey.secret_until(folder)) is some(latest) { return latest }
+  blocker = try survey.blocker_of(node)
+  try folders.get(blocker.folder)
 }

@@ -63,14 +63,18 @@ fn Report.detour(self, step: Step) -> Text {
 }
 
 fn Report.risk_lines(self, risks: [Risk]) -> List<Text> {
-  taken = Set.of(risks.filter(risk => not is_fallback(risk)).map(risk => @risk_path(risk)))
-  risks
-    .filter(risk => not (is_fallback(risk) and taken.has(@risk_path(risk))))
-    .map(risk => line(@risk_path(risk), @risk_reason(risk)))
-    .sorted()
+  var taken = Set<Text>(), lines = List<Text>()
+  for risk in risks {
+    path = @risk_path(risk)
+    if is_fallback(risk) and taken.has(path) { continue }
+    lines.push(line(path, @risk_reason(risk)))
+    taken.add(path)
+  }
+
+  lines.sorted()
 }
 
-// Whether the risk is listed only if its path has no other line.
+// Whether the risk is listed only if its path has no line yet. The findings have these last.
 fn is_fallback(risk: Risk) -> Bool { risk is :dead_end(_) | :named_file(_) }
 
 fn Report.risk_path(self, risk: Risk) -> Text {

@@ -34,7 +34,7 @@ spec fn arrives_at(node: Node, destination: Destination) -> Bool {
   match destination {
     :inside(path, details, _) => shows(node, path, details)
     :missing(name) => node.kind == :missing(name)
-    :nowhere(_) => node.kind is :nowhere
+    :nowhere(_, blocker) => node.kind == :nowhere(blocker)
     :outside(_) => node.kind is :unread(_)
   }
 }
@@ -122,12 +122,14 @@ pub fn scan(campaign: Campaign, public_path: Str, private_paths: [Text]) -> Tree
     private_folders: private_starts.map(start => start.node),
     public_missing: missing_name(campaign, public_path),
     public_via: public_start.via,
+    public_blocker: public_start.blocker,
     private_names: private_starts.map(start => start.file_name),
   }
 }
 
-// Where a starting path leads. If that's a file, `file_name` is the path's own last name.
-data Start { node: NodeId, via: List<Name> = [], file_name: Name? = none }
+// Where a starting path leads. If that's a file, `file_name` is the path's own last name. If the
+// path names a link that goes on from a file, `blocker` is that file.
+data Start { node: NodeId, via: List<Name> = [], file_name: Name? = none, blocker: Name? = none }
 
 fn Scanner.add_start(edit self, campaign: Campaign, path: Str) -> Start {
   claim only_adds(old @nodes, @nodes) and result.node < @nodes.size
@@ -140,12 +142,17 @@ fn Scanner.add_start(edit self, campaign: Campaign, path: Str) -> Start {
   }
 
   node = match destination {
-    :missing(_) | :nowhere(_) => @add_unread(path, "it doesn't exist")
+    :missing(_) | :nowhere(_, _) => @add_unread(path, "it doesn't exist")
     else => @add_destination(path, destination)
   }
 
   is_file = @nodes[node].kind is :file(_)
-  Start { node, via: destination.via(), file_name: if is_file { last_name } else { none } }
+  Start {
+    node,
+    via: destination.via(),
+    file_name: if is_file { last_name } else { none },
+    blocker: if last_name is not none and destination is :nowhere(_, file) { file } else { none },
+  }
 }
 
 // If a starting path names a broken link, returns its first missing name. A path that can't be
@@ -206,7 +213,7 @@ fn Scanner.add_destination(edit self, path: Str, destination: Destination) -> No
     :inside(real_path, details, _) => @add_found(real_path, details)
     :outside(target) => @add_unread(path, leads_outside(target))
     :missing(name) => @add(Node { path, kind: :missing(name) })
-    :nowhere(_) => @add(Node { path, kind: :nowhere })
+    :nowhere(_, blocker) => @add(Node { path, kind: :nowhere(blocker) })
   }
 }
 

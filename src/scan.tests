@@ -13,7 +13,7 @@ fn scanned(private_paths: [Text] = []) -> List<Text> {
     :file(size) => "{node.path} {size}"
     :unread(why) => "{node.path}: {why}"
     :missing(first) => "{node.path}: {first.name} in {first.folder}"
-    :nowhere => "{node.path}: nowhere"
+    :nowhere(_) => "{node.path}: nowhere"
   })
 }
 

@@ -20,6 +20,7 @@ pub type Survey {
   pub readonly reveals: [Reveal],
   pub readonly public_missing: Name?,
   pub readonly public_via: [Name],
+  pub readonly public_blocker: Name?,
   pub readonly private_names: [Name?],
 }
   claim @public_routes.nodes == @secret_routes.nodes
@@ -66,7 +67,7 @@ pub fn Survey.new(tree: Tree, reveals: [Reveal]) -> Survey {
   claim result.public_routes.starts == [tree.public_folder]
   claim result.secret_routes.starts == tree.private_folders
   claim result.public_missing == tree.public_missing and result.public_via == tree.public_via
-  claim result.private_names == tree.private_names
+  claim result.public_blocker == tree.public_blocker and result.private_names == tree.private_names
 
   Survey {
     public_routes: search(tree.nodes, [tree.public_folder]),
@@ -74,6 +75,7 @@ pub fn Survey.new(tree: Tree, reveals: [Reveal]) -> Survey {
     reveals,
     public_missing: tree.public_missing,
     public_via: tree.public_via,
+    public_blocker: tree.public_blocker,
     private_names: tree.private_names,
   }
 }
@@ -81,6 +83,16 @@ pub fn Survey.new(tree: Tree, reveals: [Reveal]) -> Survey {
 pub fn Survey.is_public(self, node: NodeId) -> Bool { @public_routes.arrivals.has(node) }
 
 pub fn Survey.is_secret(self, node: NodeId) -> Bool { @secret_routes.arrivals.has(node) }
+
+// If the node is a link that goes on from a file, returns that file's own name.
+pub fn Survey.blocker_of(self, id: NodeId) -> Name? {
+  node = try @public_routes.nodes.get(id)
+  match node.kind {
+    :nowhere(blocker) => blocker
+    :unread(_) if id == @public_routes.starts[0] => @public_blocker
+    else => none
+  }
+}
 
 // Whether these steps lead from one of the private folders to the node.
 pub spec fn Survey.holds(self, folder: Size, steps: [Step], node: NodeId) -> Bool {
@@ -151,6 +163,25 @@ pub spec fn Survey.exposes(
 spec fn Survey.is_placeholder(self, readings: Readings, approvals: Approvals, id: NodeId) -> Bool {
   @is_approved(readings, approvals, id)
     and (placeholders.is_linked_by_secret(self, id) or named_files.is_reached_by_name(self, id))
+}
+
+// Whether this is a public link that goes on from a file that lies in a secret folder, or has a
+// line of its own.
+spec fn Survey.is_waiting(self, id: NodeId) -> Bool {
+  @is_public(id)
+    and @blocker_of(id) is some(file)
+    and (@secret_routes.reaches_folder(file.folder) or @private_names.has(file))
+}
+
+// Such a link is at risk, unless it's a secret itself.
+proof fn waiting_is_a_risk(survey: Survey, id: NodeId) {
+  require survey.is_waiting(id) and not survey.is_secret(id)
+  claim placeholders.is_dead_end(survey, id) or named_files.is_blocked_by_name(survey, id)
+
+  if survey.public_routes.arrivals[id].last_step is some(step) {
+    prove survey.is_public(step.folder) and not survey.is_secret(step.folder)
+    prove survey.public_routes.nodes[step.folder].entries[step.entry].node == id
+  }
 }
 
 pub spec fn Survey.is_gap(self, readings: Readings, id: NodeId) -> Bool {
@@ -291,7 +322,13 @@ pub fn Survey.findings(
       not outlets.is_outlet(self, id)
         and not @is_placeholder(readings, approvals, id)
         and not placeholders.is_dead_end(self, id)
+        and not named_files.is_blocked_by_name(self, id)
     }
+  }
+
+  // Nor while any public link is waiting for a secret file to become a folder.
+  claim if result.verdict() is :clear {
+    every id, _ in @public_routes.nodes { not @is_waiting(id) }
   }
 
   // There's no false alarm, and a gap doesn't drown out an exposure.
@@ -307,6 +344,7 @@ pub fn Survey.findings(
           or outlets.is_outlet(self, id)
           or @is_placeholder(readings, approvals, id)
           or placeholders.is_dead_end(self, id)
+          or named_files.is_blocked_by_name(self, id)
       }
   }
 
@@ -330,6 +368,14 @@ pub fn Survey.findings(
   prove if not broken_links.is_empty() { outlets.is_outlet(self, broken_links[0]) }
   prove if not to_placeholders.is_empty() {
     any id, _ in @public_routes.nodes { @is_placeholder(readings, approvals, id) }
+  }
+
+  prove every id, _ in @public_routes.nodes {
+    if @is_waiting(id) and not @is_secret(id) {
+      placeholders.is_dead_end(self, id) or named_files.is_blocked_by_name(self, id)
+    }
+  } by {
+    waiting_is_a_risk(self, id)
   }
 
   gap_paths = Set.of(gaps.map(gap => @public_routes.nodes[gap.node].path))

@@ -15,6 +15,7 @@ pub data Tree {
   // If the public folder is a broken link or leads nowhere, its node is unread.
   public_missing: Name? = none,  // This is its first missing name.
   public_via: List<Name> = [],   // This is as for an Entry.
+  public_blocker: Name? = none,  // This is the file that it goes on from, if it's a link.
 
   // For each private path, its own last name if it leads to a file. That name may be a link.
   private_names: List<Name?> = [],
@@ -31,8 +32,8 @@ pub type Kind =
   | folder
   | file(size: Int)
   | unread(why: Text)
-  | missing(Name)  // It's a broken link, and this is its first missing name.
-  | nowhere        // It's a link that loops, or goes on from a file.
+  | missing(Name)            // It's a broken link, and this is its first missing name.
+  | nowhere(blocker: Name?)  // It's a link that loops, or else goes on from this file.
 
 // A folder that couldn't be listed is unread, but it's the only such node that has a stamp.
 pub fn Node.is_folder(self) -> Bool {

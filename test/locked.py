@@ -157,7 +157,9 @@ def leads(public, private, approved, named):
                    for at, ends in met if ends or os.path.islink(at)):
                 yield path
         elif failure(folder, name, errno.ELOOP) or failure(folder, name, errno.ENOTDIR):
-            if any(os.path.dirname(at) in private for at, _ in met if os.path.islink(at)):
+            way = [at for at, _ in met if not stat.S_ISDIR(os.lstat(at).st_mode)]
+            if any(os.path.dirname(at) in private
+                   or at in named and failure(folder, name, errno.ENOTDIR) for at in way):
                 yield path
         elif key in private and all(each.kind == "folder" or is_approved(each)
                                     for _, each in walk(path, found)):

@@ -12,11 +12,11 @@ import subprocess
 from pathlib import Path
 
 from campaigns import approved_on, check_many, digest_of
-from risks import (dead_ends, is_outside, leads, named_files, names_in, outlets, secret_folders,
-                   undated)
+from risks import (blocked_by_names, blocked_in_folders, dead_ends, is_outside, leads, named_files,
+                   names_in, outlets, secret_folders, undated)
 
 
-# Counts the lines for links that lead nowhere, and for files that the schedule names.
+# Counts the lines from each rule that adds none for a path that has one.
 seen = collections.Counter()
 
 
@@ -153,10 +153,14 @@ def check(reveals, on, shown_early=None):
     first = ([(path, "it has no reveal date") for path in no_date]
              + [(path, f"{into} {date}") for path, date in leads(reveals, on)]
              + [(path, "it leads to a name that would be public") for path in outlets(reveals, on)])
-    rest = ([(path, f"{into} {date}") for path, date in dead_ends(reveals, on)]
-            + [(path, f"{to} {date}") for path, date in named_files(reveals, on)])
-    risks = sorted(f"  {path}: {why}"
-                   for path, why in first + [it for it in rest if it[0] not in dict(first)])
+    rest = {}
+    for rule, words in [(dead_ends, into), (named_files, to),
+                        (blocked_in_folders, into), (blocked_by_names, to)]:
+        for path, date in rule(reveals, on):
+            if path not in dict(first) and path not in rest:
+                rest[path] = f"{words} {date}"
+                seen[rule.__name__] += 1
+    risks = sorted(f"  {path}: {why}" for path, why in first + list(rest.items()))
     assert run.returncode == (1 if expected else 3 if has_gaps or risks else 0), (risks, run)
     assert ("Not read:" in run.stdout) == has_gaps, run
     section = run.stdout.partition("At risk:\n")[2].partition("\n\n")[0]
@@ -196,7 +200,6 @@ def check(reveals, on, shown_early=None):
             remove(path)
         mended = check(reveals, on, shown_early)
         assert mended in (0, 3, "approved", "outlets", "leads", "no date"), run
-    seen.update(why.rpartition(" ")[0] for path, why in rest if path not in dict(first))
     if others:
         return "other routes"
     if run.returncode == 0 and spared:
@@ -222,4 +225,4 @@ assert min(cases[kind] for kind in (*kinds, "approved")) >= 10, cases
 
 cases = check_many(range(1600, 2200), check_early, has_approvals=True, has_placeholders=True)
 assert min(cases[kind] for kind in (0, 1, 3, "leads", "no date")) >= 10, cases
-assert len(seen) == 2 and min(seen.values()) >= 30, seen
+assert len(seen) == 4 and min(seen.values()) >= 30, seen

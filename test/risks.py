@@ -168,12 +168,42 @@ def dead_ends(reveals, on):
             if (dates := dead_end_dates(path, secret))]
 
 
+def names_to_blocker(path):
+    """If a path goes on from a file, returns each link on the way, and then the file's own name."""
+    if error_of(path) != errno.ENOTDIR:
+        return []
+    links = list(links_on(path))
+    ways = [target_of(link).split("/") for link in links]
+    gone_past = ("/".join(parts[:end]) for parts in ways for end in range(1, len(parts)))
+    return links + [os.path.realpath(name) for name in gone_past if os.path.isfile(name)][-1:]
+
+
+def named_lines(reveals, on):
+    """Returns the latest date of each name of a file that has a still-secret line of its own."""
+    return {names_of(path)[0]: date for date, path in sorted(reveals)
+            if on < date and os.path.isfile(path) and not is_outside(path)}
+
+
+def blocked(reveals, on, dates_of):
+    """Returns each public path that goes on from a file, with the latest date of the names on its
+    way. `dates_of` gives a name's date, if it has one."""
+    return [(path, max(dates)) for path in open_names(secret_folders(reveals, on))
+            if (dates := list(filter(None, map(dates_of, names_to_blocker(path)))))]
+
+
+def blocked_in_folders(reveals, on):
+    secret = secret_folders(reveals, on)
+    return blocked(reveals, on, lambda name: secret.get(os.path.dirname(name)))
+
+
+def blocked_by_names(reveals, on):
+    return blocked(reveals, on, named_lines(reveals, on).get)
+
+
 def named_files(reveals, on):
     """Returns each public path that leads to an approved file, if a line that's still secret names
     it or a name that it links to. Each comes with the latest of those lines' dates."""
-    lines = {names_of(path)[0]: date for date, path in sorted(reveals)
-             if on < date and os.path.isfile(path) and not is_outside(path)}
-    approved = approved_on(on)
+    lines, approved = named_lines(reveals, on), approved_on(on)
     return [(path, max(dates)) for path in open_names(secret_folders(reveals, on))
             if not is_outside(path) and digest_of(path) in approved
             and (dates := [lines[name] for name in names_of(path) if name in lines])]
