@@ -1627,6 +1627,46 @@ test "two releases that aren't clear can't make a clear one, whenever they switc
   })
 }
 
+// Runs a scene with a campaign that has two clear releases, of which `current` links to r1.
+fn with_releases(scene: fn()) {
+  with_files("2027-01-09 private/9", [], () => {
+    for release in ["r1", "r2"] {
+      write("game/{release}/private/9/answer", "answer of {release}")
+      write("game/{release}/public/index.html", "hello")
+    }
+
+    link("game/current", "r1")
+    for folder in ["public", "private"] { link("game/{folder}", "current/{folder}") }
+    scene()
+  })
+}
+
+// Renames a new link over an old one.
+fn switch(at: Str, target: Str) {
+  link("{at}.new", target)
+  io.rename(system.any_path("{at}.new"), system.any_path(at))
+}
+
+test "a release that's switched, and switched back, is a change during the survey" with scenarios {
+  with_releases(() => {
+    expect_clear("2027-01-07")
+    (result, _) = sim.pause_at_file_operation(
+      40,
+      1m,
+      () => run_command("game --on 2027-01-07"),
+      _ => for release in ["r2", "r1"] { switch("game/current", release) },
+    )
+
+    expect result.exit_code == 3 and result.stdout == """
+      Not read:
+        public: it changed during the survey
+
+      INCOMPLETE on 2027-01-07: no exposure found, but 1 place not read
+
+      """
+  })
+}
+
 test "a disk that fails at any point in a survey can't hide a copy" with scenarios {
   with_game(() => {
     write("game/shared/copy", "heron")
