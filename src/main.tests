@@ -1667,6 +1667,65 @@ test "a release that's switched, and switched back, is a change during the surve
   })
 }
 
+// Returns a survey's exit code for each of its file operations, if `change` is made just before
+// that one. The change has to leave the campaign as clear as it was.
+fn codes_by_operation(command: Str, change: concurrent fn()) -> List<Int> {
+  var codes = List<Int>()
+  loop {
+    (result, changed) =
+      sim.pause_at_file_operation(codes.size + 1, 1m, () => run_command(command), _ => change())
+    if changed is none {
+      expect result.exit_code == 0
+      return codes
+    }
+
+    codes.push(result.exit_code)
+  }
+}
+
+// A survey of these campaigns takes its last look at everything within this many file operations of
+// its end. It can't see a change that comes after that.
+const last_looks = 30
+
+test "no link on the way to anything public or secret can be switched and back unnoticed"
+    with scenarios {
+  with_releases(() => {
+    write("game/shared/1/art", "robin")
+    link("game/shared/latest", "1")
+    link("live", "game")
+    (at, target) = each(
+      ("game/current", "r1"),
+      ("game/public", "current/public"),
+      ("game/private", "current/private"),
+      ("game/shared/latest", "1"),
+      ("live", "game"),
+    )
+    if at == "game/shared/latest" {
+      ending = each("", "/art", "/missing", "/art/big.png", "/../1")
+      link("game/r1/{each("public", "private/9")}/a", "/here/game/shared/latest{ending}")
+    }
+
+    codes = codes_by_operation("live --on 2027-01-07", () => {
+      for next in ["elsewhere", target] { switch(at, next) }
+    })
+
+    // The first operation is the first look at the campaign's own path.
+    expect codes[1..codes.size - last_looks].all(code => code is 2 | 3)
+  })
+}
+
+test "a write beside the way, or a switch of a link that isn't on it, is no change" with scenarios {
+  with_releases(() => {
+    link("game/previous", "r2")
+    codes = codes_by_operation("game --on 2027-01-07", () => {
+      for folder in ["game", "game/r1", "game/r2/public"] { write("{folder}/log", "deployed") }
+      switch("game/previous", "r2")
+    })
+
+    expect codes.all(code => code == 0)
+  })
+}
+
 test "a disk that fails at any point in a survey can't hide a copy" with scenarios {
   with_game(() => {
     write("game/shared/copy", "heron")
