@@ -1,6 +1,6 @@
 // Checks that each name in the private folder has a reveal date. It opens no files, and makes
 // nothing secret.
-import ./campaign { Campaign, Destination, join, leads_outside }
+import ./campaign { Campaign, Destination, Waypoint, join, leads_outside }
 import ./schedule { Reveal }
 import ./tree { Stamp, stamp_of }
 
@@ -30,8 +30,8 @@ data Way {
 type End = reached(Destination) | failed(why: Text)
 
 fn way_of(campaign: Campaign, folder: Str, path: Str) -> Way {
-  var passed = List<Text>(), named = List<Text>()
-  destination = campaign.follow(folder, path, (name, is_last) => {
+  var passed = List<Text>(), named = List<Text>(), waypoints = List<Waypoint>()
+  destination = campaign.follow(folder, path, edit waypoints, (name, is_last) => {
     if is_last { named.push(name) } else { passed.push(name) }
   }) catch e {
     return Way { passed, named, end: :failed("{e.reason}") }

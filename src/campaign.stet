@@ -4,6 +4,7 @@ import file_details
 import io
 import system
 import unix { Metadata }
+import ./tree { Stamp, stamp_of }
 
 // Linux gives up on a path after following this many links.
 const max_links = 40
@@ -16,10 +17,15 @@ pub type Campaign {
   top: io.Folder,
   home: List<Text>,    // The names in its real, absolute path.
   alias: List<Text>?,  // The same for the path that the user gave, if that was absolute.
+  link: Stamp?,        // This is there if that path's last name is a link.
 }
 
 // A name, and the path of the folder that has it or would have it. That folder is inside.
 pub data Name { folder: Text, name: Text }
+
+// A link that a path went by, as it was then. On a disk with a coarse clock, the link that replaces
+// it may have the same stamp, so its target is kept too.
+pub data Waypoint { path: Text, stamp: Stamp, target: Text }
 
 // Where a path leads. A path that's inside starts at the campaign folder, and has no link in it.
 pub type Destination =
@@ -41,17 +47,26 @@ pub fn leads_outside(target: Str) -> Text { "it leads outside the campaign folde
 
 pub fn Campaign.open(path: Path) -> Campaign {
   given = path.display()
+  link = link_stamp(path)
   Campaign {
     top: io.Folder.open_to_read(path),
     home: names_in(io.real_path(path)),
     alias: if given.starts_with("/") { names_in(given) } else { none },
+    link,
   }
 }
 
-// Whether the path that was opened still leads to this folder, by the same real path.
+fn link_stamp(path: Path) -> Stamp? {
+  details = try file_details.metadata(path, follow: false)
+  if details.kind is :link { stamp_of(details) } else { none }
+}
+
+// Whether the path that was opened still leads to this folder, by the same link and real path.
 pub fn Campaign.is_still_at(self, path: Path) -> Bool {
   now = file_details.metadata(path, follow: true) else return false
-  now.is_same_file(file_details.metadata_of(@top)) and names_in(io.real_path(path)) == @home
+  now.is_same_file(file_details.metadata_of(@top))
+    and names_in(io.real_path(path)) == @home
+    and link_stamp(path) == @link
 }
 
 pub type Listing {
@@ -90,6 +105,13 @@ pub fn Campaign.find_file(self, path: Str) -> (Text, Metadata) {
 
 pub fn Campaign.open_file(self, path: Str) -> io.File {
   @near(path, (above, rest) => above.open(rest))
+}
+
+// Takes another look at a waypoint. Returns none if the name is no longer one.
+pub fn Campaign.waypoint_at(self, path: Str) -> Waypoint? {
+  details = try @metadata(path)
+  if details.kind is not :link { return none }
+  Waypoint { path, stamp: stamp_of(details), target: @link_target(path) }
 }
 
 fn Campaign.metadata(self, path: Str) -> Metadata? {
@@ -142,17 +164,30 @@ type Trail {
 // Works out where `path` leads from `folder`, which has to be a path that's inside. The path may
 // climb above the campaign and come back down, since the way down is known without looking.
 pub fn Campaign.resolve(self, folder: Str, path: Str) -> Destination {
+  var passed = List<Waypoint>()
+  @follow(folder, path, edit passed, (_, _) => {})
+}
+
+// The same, and it tells `meet` the path of each name that it finds inside the campaign, and
+// whether that's the last that was left to follow. The last may be a link, and then there are more.
+// It adds each waypoint to `passed`.
+pub fn Campaign.follow(
+  self,
+  folder: Str,
+  path: Str,
+  edit passed: List<Waypoint>,
+  meet: fn(Str, Bool),
+) -> Destination {
   // A path that couldn't be followed is never taken for one that leads nowhere.
   claim if succeeds {
     Campaign.metadata never failed and Campaign.link_target never failed
   }
 
-  @follow(folder, path, (_, _) => {})
-}
+  // No link is followed without being recorded.
+  claim every Campaign.link_target(_, followed) returned target {
+    any each in passed { each.path == followed and each.target == target }
+  }
 
-// The same, and it tells `meet` the path of each name that it finds inside the campaign, and
-// whether that's the last that was left to follow. The last may be a link, and then there are more.
-pub fn Campaign.follow(self, folder: Str, path: Str, meet: fn(Str, Bool)) -> Destination {
   var trail = Trail { at: @home + names_in(folder) }, links = List<Name>()
   @turn_onto(edit trail, path)
   while trail.ahead.pop() is some(part) {
@@ -178,7 +213,9 @@ pub fn Campaign.follow(self, folder: Str, path: Str, meet: fn(Str, Bool)) -> Des
         links.push(name_at(here))
         if links.size > max_links { return :nowhere(links, none) }
         _ = trail.at.pop()
-        @turn_onto(edit trail, @link_target(here))
+        target = @link_target(here)
+        @turn_onto(edit trail, target)
+        passed.push(Waypoint { path: here, stamp: stamp_of(details), target })
       }
 
       // Not even a slash may follow the name of a file.

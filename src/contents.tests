@@ -9,7 +9,7 @@ test "a file that stands in for another while it's read isn't taken for it" {
   write("game/next/art/teaser", "robin")
   link("game/public/art", "../live/art")
   campaign = Campaign.open("game")
-  first = scan.scan(campaign, "public", [])
+  first = scan.scan(campaign, "public", []).tree
   teaser = first.nodes.find_where(node => node.kind is :file(_)) else panic("it was scanned")
   expect read_all(campaign, first.nodes, [teaser])[teaser] == :digest(sha256.sha256("heron"))
 
@@ -20,6 +20,6 @@ test "a file that stands in for another while it's read isn't taken for it" {
   io.rename("game/live", "game/next")
   io.rename("game/old", "game/live")
 
-  expect first.first_change(scan.scan(campaign, "public", [])) is none
+  expect first.first_change(scan.scan(campaign, "public", []).tree) is none
   expect readings[teaser] == :failed("it was replaced during the survey")
 }

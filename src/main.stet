@@ -9,9 +9,10 @@ import ./campaign { Campaign }
 import ./contents
 import ./input_files
 import ./report { Report }
-import ./scan
+import ./scan { Scan }
 import ./schedule { Reveal }
 import ./survey { Survey, Verdict }
+import ./waypoints
 
 // Finds every route from a campaign's public folder to files that are still secret.
 // Exits with 0 if it's clear, 1 if something is exposed, 3 if none was found but something is at
@@ -111,7 +112,7 @@ fn run(options: Options) -> Verdict {
         and any schedule.parse returned parsed { parsed == listed }
     })
       and any scan.scan(_, public_path, paths) returned scanned {
-        scanned == judged
+        scanned.tree == judged
           and public_path == options.public_path
           and paths == secret.map(each => each.folder)
       }
@@ -145,7 +146,14 @@ fn run(options: Options) -> Verdict {
   // It's clear only if a second scan saw just what the first did.
   claim if succeeds and result is :clear {
     scan.scan.calls.size == 2 and every scan.scan returned first {
-      every scan.scan returned second { first == second }
+      every scan.scan returned second { first.tree == second.tree }
+    }
+  }
+
+  // Nor unless each waypoint of a scan was then found not to have been switched.
+  claim if succeeds and result is :clear {
+    any waypoints.first_switched(_, checked, _) returned switched {
+      switched is none and any scan.scan returned scanned { identical(scanned.waypoints, checked) }
     }
   }
 
@@ -171,6 +179,7 @@ fn run(options: Options) -> Verdict {
       }
   }
 
+  began = Clock.now()
   campaign = Campaign.open(options.campaign.path())
   named_schedule = options.reveals?.path()
   named_approvals = options.approved?.path()
@@ -185,7 +194,7 @@ fn run(options: Options) -> Verdict {
   approved = approvals.in_force(all_approvals, options.on)
   reveals = schedule.still_secret(all_reveals, options.on, options.shown_early)
   private_paths = reveals.map(each => each.folder)
-  tree = scan.scan(campaign, options.public_path, private_paths)
+  Scan { tree, waypoints: passed } = scan.scan(campaign, options.public_path, private_paths)
   var names = audit.check(campaign, all_reveals, options.private_path)
   survey = Survey.new(tree, reveals)
   var readings = contents.read_all(campaign, tree.nodes, survey.files_to_compare())
@@ -194,7 +203,7 @@ fn run(options: Options) -> Verdict {
   }
 
   // A file that moves during a scan can dodge it, so a second scan has to see just the same.
-  changed = tree.first_change(scan.scan(campaign, options.public_path, private_paths))
+  changed = tree.first_change(scan.scan(campaign, options.public_path, private_paths).tree)
   names.confirm(audit.check(campaign, all_reveals, options.private_path), options.private_path)
 
   // A new release mustn't leave one version's files to be judged by another's schedule.
@@ -203,7 +212,9 @@ fn run(options: Options) -> Verdict {
   if stamps_now.schedule != stamps.schedule { fail Unsettled.schedule_changed }
   if stamps_now.approvals != stamps.approvals { fail Unsettled.approvals_changed }
 
-  findings = survey.findings(readings, changed, names, approved)
+  // This comes last, so that all of the above was seen by way of the same links.
+  switched = waypoints.first_switched(campaign, passed, began)
+  findings = survey.findings(readings, changed else switched, names, approved)
   io.write_stdout(
     Report {
       survey,

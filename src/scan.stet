@@ -1,14 +1,21 @@
 // Lists everything that can be reached from the public and private folders. It opens no files.
 // Whatever can't be examined becomes an unread node, so that nothing is left out silently.
 import unix { Metadata }
-import ./campaign { Campaign, Destination, Listing, Name, join, leads_outside, name_at }
+import ./campaign { Campaign, Destination, Listing, Name, Waypoint, join, leads_outside, name_at }
 import ./tree { Entry, Node, NodeId, Tree, stamp_of }
+import ./waypoints { Waypoints }
+
+pub data Scan { tree: Tree, waypoints: Waypoints }
 
 // A folder is known by its path and not by its inode, since a folder that's mounted in two places
 // can have different mounts below it, and its links can lead to different files.
 type Identity = folder(path: Text) | file(device: Int, inode: Int)
 
-type Scanner { nodes: List<Node> = [], known: Map<Identity, NodeId> = Map() }
+type Scanner {
+  nodes: List<Node> = [],
+  known: Map<Identity, NodeId> = Map(),
+  waypoints: Waypoints = Map(),
+}
   claim every identity, id in @known { id < @nodes.size and stands_for(@nodes[id], identity) }
 
 spec fn stands_for(node: Node, identity: Identity) -> Bool {
@@ -47,7 +54,7 @@ spec fn is_true(nodes: [Node], folder_path: Str, entry: Entry) -> Bool {
 
 spec fn was_seen(node: Node, folder_path: Str, entry: Entry) -> Bool {
   if entry.is_link {
-    any Campaign.resolve(_, from, followed) returned found {
+    any Campaign.follow(_, from, followed, _, _) returned found {
       from == folder_path
         and followed == entry.name
         and arrives_at(node, found)
@@ -85,15 +92,15 @@ spec fn only_fills(before: [Node], after: [Node], folder: NodeId) -> Bool {
   }
 }
 
-pub fn scan(campaign: Campaign, public_path: Str, private_paths: [Text]) -> Tree {
+pub fn scan(campaign: Campaign, public_path: Str, private_paths: [Text]) -> Scan {
   // Each folder was either read in full or is marked as unread.
-  claim every node in result.nodes {
-    if node.kind is :folder { was_read(result.nodes, node) }
+  claim every node in result.tree.nodes {
+    if node.kind is :folder { was_read(result.tree.nodes, node) }
   }
 
   // A starting path isn't dropped, even if it can't be followed.
-  claim result.public_folder < result.nodes.size
-  claim result.private_folders.size == private_paths.size
+  claim result.tree.public_folder < result.tree.nodes.size
+  claim result.tree.private_folders.size == private_paths.size
 
   var scanner = Scanner {}
   public_start = scanner.add_start(campaign, public_path)
@@ -116,26 +123,33 @@ pub fn scan(campaign: Campaign, public_path: Str, private_paths: [Text]) -> Tree
     next += 1
   }
 
-  Tree {
+  tree = Tree {
     nodes: scanner.nodes,
     public_folder: public_start.node,
     private_folders: private_starts.map(start => start.node),
-    public_missing: missing_name(campaign, public_path),
+    public_missing: public_start.missing,
     public_via: public_start.via,
     public_blocker: public_start.blocker,
     private_names: private_starts.map(start => start.file_name),
   }
+
+  Scan { tree, waypoints: scanner.waypoints }
 }
 
-// Where a starting path leads. If that's a file, `file_name` is the path's own last name. If the
-// path names a link that goes on from a file, `blocker` is that file.
-data Start { node: NodeId, via: List<Name> = [], file_name: Name? = none, blocker: Name? = none }
+// Where a starting path leads.
+data Start {
+  node: NodeId,
+  via: List<Name> = [],
+  file_name: Name? = none,  // If it leads to a file, this is the path's own last name.
+  missing: Name? = none,    // If it names a broken link, this is the first missing name.
+  blocker: Name? = none,    // If it names a link that goes on from a file, this is that file.
+}
 
 fn Scanner.add_start(edit self, campaign: Campaign, path: Str) -> Start {
   claim only_adds(old @nodes, @nodes) and result.node < @nodes.size
 
-  var last_name: Name? = none
-  destination = campaign.follow("", path, (met, is_last) => {
+  var last_name: Name? = none, passed = List<Waypoint>()
+  destination = campaign.follow("", path, edit passed, (met, is_last) => {
     if is_last and last_name is none { last_name = name_at(met) }
   }) catch e {
     return Start { node: @add_unread(path, "{e.reason}") }
@@ -146,26 +160,15 @@ fn Scanner.add_start(edit self, campaign: Campaign, path: Str) -> Start {
     else => @add_destination(path, destination)
   }
 
+  @add_waypoints(passed, node)
   is_file = @nodes[node].kind is :file(_)
   Start {
     node,
     via: destination.via(),
     file_name: if is_file { last_name } else { none },
+    missing: if last_name is not none and destination is :missing(name) { name } else { none },
     blocker: if last_name is not none and destination is :nowhere(_, file) { file } else { none },
   }
-}
-
-// If a starting path names a broken link, returns its first missing name. A path that can't be
-// followed is already marked as unread.
-fn missing_name(campaign: Campaign, path: Str) -> Name? {
-  var has_last_name = false
-  destination = campaign.follow("", path, (_, is_last) => {
-    if is_last { has_last_name = true }
-  }) catch _ {
-    return none
-  }
-
-  if has_last_name and destination is :missing(name) { name } else { none }
 }
 
 fn Scanner.read_folder(edit self, campaign: Campaign, id: NodeId) {
@@ -200,9 +203,15 @@ fn Scanner.examine(
   path = join(folder_path, name)
   details = campaign.look_at(listing, name)
   if details.kind is not :link { return Entry { name, node: @add_found(path, details) } }
-  destination = campaign.resolve(folder_path, name)
+  var passed = List<Waypoint>()
+  destination = campaign.follow(folder_path, name, edit passed, (_, _) => {})
   node = @add_destination(path, destination)
+  @add_waypoints(passed, node)
   Entry { name, node, is_link: true, via: destination.via() }
+}
+
+fn Scanner.add_waypoints(edit self, take passed: List<Waypoint>, node: NodeId) {
+  for waypoint in take passed { _ = @waypoints.get_or_insert(waypoint, node) }
 }
 
 fn Scanner.add_destination(edit self, path: Str, destination: Destination) -> NodeId {

@@ -8,7 +8,7 @@ with Fs, Disk, FileInfo, FileControl = FakeDisk.new()
 
 // Returns a line for each node. A folder's line gives the node that each of its names leads to.
 fn scanned(private_paths: [Text] = []) -> List<Text> {
-  scan(Campaign.open("game"), "public", private_paths).nodes.map(node => match node.kind {
+  scan(Campaign.open("game"), "public", private_paths).tree.nodes.map(node => match node.kind {
     :folder => "{node.path}/ " + node.entries.map(entry => "{entry.name}={entry.node}").join(" ")
     :file(size) => "{node.path} {size}"
     :unread(why) => "{node.path}: {why}"
@@ -67,8 +67,8 @@ test "a second scan notices what has changed" {
   link("game/shared/latest", "1")
   link("game/public/b", "../shared/latest")
   campaign = Campaign.open("game")
-  first = scan(campaign, "public", [])
-  expect first.first_change(scan(campaign, "public", [])) is none
+  first = scan(campaign, "public", []).tree
+  expect first.first_change(scan(campaign, "public", []).tree) is none
 
   _ = tasks.sleep(1s)
   expected = match each(0..3) {
@@ -87,6 +87,6 @@ test "a second scan notices what has changed" {
     }
   }
 
-  expect first.first_change(scan(campaign, "public", [])).map(id => first.nodes[id].path)
+  expect first.first_change(scan(campaign, "public", []).tree).map(id => first.nodes[id].path)
     == expected
 }
