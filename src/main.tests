@@ -5,6 +5,7 @@ import io
 import sha256 { sha256 }
 import sim
 import system
+import tasks
 import server/scenarios { CommandResult, main_host, run_command }
 import ./fixtures { hard_link, link, write }
 
@@ -1711,6 +1712,22 @@ test "no link on the way to anything public or secret can be switched and back u
 
     // The first operation is the first look at the campaign's own path.
     expect codes[1..codes.size - last_looks].all(code => code is 2 | 3)
+  })
+}
+
+test "no folder on the way can be moved and moved back unnoticed" with scenarios {
+  with_releases(() => {
+    write("game/shared/1/art", "robin")
+    link("game/r1/{each("public", "private/9")}/a", "/here/game/shared/1/art")
+    folder = system.any_path("game/{each("r1", "r1/private", "shared", "shared/1")}")
+    codes = codes_by_operation("game --on 2027-01-07", () => {
+      _ = tasks.sleep(1s)
+      io.rename(folder, "game/aside")
+      io.rename("game/aside", folder)
+    })
+
+    // Before the first scan gets to the folder, it has seen nothing that could be mixed up.
+    expect codes[codes.size / 2..codes.size - last_looks].all(code => code == 3)
   })
 }
 
