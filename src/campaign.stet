@@ -23,9 +23,12 @@ pub type Campaign {
 // A name, and the path of the folder that has it or would have it. That folder is inside.
 pub data Name { folder: Text, name: Text }
 
-// A link that a path went by, as it was then. On a disk with a coarse clock, the link that replaces
-// it may have the same stamp, so its target is kept too.
-pub data Waypoint { path: Text, stamp: Stamp, target: Text }
+// A link or a folder that a path went by, as it was then.
+pub data Waypoint { path: Text, stamp: Stamp, kind: WaypointKind }
+
+// On a disk with a coarse clock, a link that replaces another may have its stamp. Their targets can
+// still tell them apart.
+pub type WaypointKind = link(target: Text) | folder(modified: system.FileTime)
 
 // Where a path leads. A path that's inside starts at the campaign folder, and has no link in it.
 pub type Destination =
@@ -110,8 +113,13 @@ pub fn Campaign.open_file(self, path: Str) -> io.File {
 // Takes another look at a waypoint. Returns none if the name is no longer one.
 pub fn Campaign.waypoint_at(self, path: Str) -> Waypoint? {
   details = try @metadata(path)
-  if details.kind is not :link { return none }
-  Waypoint { path, stamp: stamp_of(details), target: @link_target(path) }
+  kind: WaypointKind = match details.kind {
+    :link => :link(@link_target(path))
+    :folder => :folder(details.modified)
+    else => return none
+  }
+
+  Waypoint { path, stamp: stamp_of(details), kind }
 }
 
 fn Campaign.metadata(self, path: Str) -> Metadata? {
@@ -185,7 +193,7 @@ pub fn Campaign.follow(
 
   // No link is followed without being recorded.
   claim every Campaign.link_target(_, followed) returned target {
-    any each in passed { each.path == followed and each.target == target }
+    any each in passed { each.path == followed and each.kind == :link(target) }
   }
 
   var trail = Trail { at: @home + names_in(folder) }, links = List<Name>()
@@ -207,15 +215,16 @@ pub fn Campaign.follow(
     details = @metadata(here) else return :missing(name_at(here))
     allows_slash = details.kind is :folder | :link
     meet(here, if allows_slash { not trail.ahead.any(is_name) } else { trail.ahead.is_empty() })
+    stamp = stamp_of(details)
     match details.kind {
-      :folder => {}
+      :folder => passed.push(Waypoint { path: here, stamp, kind: :folder(details.modified) })
       :link => {
         links.push(name_at(here))
         if links.size > max_links { return :nowhere(links, none) }
         _ = trail.at.pop()
         target = @link_target(here)
         @turn_onto(edit trail, target)
-        passed.push(Waypoint { path: here, stamp: stamp_of(details), target })
+        passed.push(Waypoint { path: here, stamp, kind: :link(target) })
       }
 
       // Not even a slash may follow the name of a file.

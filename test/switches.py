@@ -53,6 +53,12 @@ def switch_link():
         os.rename("next", "current")
 
 
+def write_beside_the_way():
+    for log in Path("log"), Path("r1/log"):
+        log.touch()
+        log.unlink()
+
+
 TOP = os.getcwd()
 
 make_releases("exposed", has_copies=True)
@@ -63,3 +69,6 @@ assert set(codes) <= {1, 2, 3}, codes
 
 make_releases("clear", has_copies=False)
 assert exit_codes(1) == {0: 1}
+with repeating(write_beside_the_way):
+    codes = exit_codes(200)
+assert codes == {0: 200}, codes
