@@ -1715,6 +1715,25 @@ test "no link on the way to anything public or secret can be switched and back u
   })
 }
 
+test "a link to the schedule or the approvals can't be switched and back unnoticed" with scenarios {
+  with_releases(() => {
+    name = each("reveals.txt", "approved.txt")
+    write("game/approved.txt")
+    io.make_folders("game/plans/1")
+    io.rename("game/{name}", "game/plans/1/{name}")
+    link("game/plans/latest", "1")
+    link("game/{name}", "plans/latest/{name}")
+    (at, target) = each(("game/plans/latest", "1"), ("game/{name}", "plans/latest/{name}"))
+    codes = codes_by_operation("game --on 2027-01-07", () => {
+      for next in ["elsewhere", target] { switch(at, next) }
+    })
+
+    // The first look at the link comes before the file is read.
+    first_look = codes.find(2) else codes.size
+    expect first_look < 15 and codes[first_look..codes.size - last_looks].all(code => code == 2)
+  })
+}
+
 test "no folder on the way can be moved and moved back unnoticed" with scenarios {
   with_releases(() => {
     write("game/shared/1/art", "robin")

@@ -2,6 +2,7 @@
 """Surveys a campaign on the real disk while its two releases are switched back and forth."""
 import collections
 import contextlib
+import hashlib
 import os
 import subprocess
 import threading
@@ -66,6 +67,23 @@ assert exit_codes(1) == {1: 1}
 with repeating(switch_link):
     codes = exit_codes(2000)
 assert set(codes) <= {1, 2, 3}, codes
+
+# The files hold still, and each release's schedule and approvals leave one of them exposed.
+make_releases("planned", has_copies=True)
+for release, approved in ("r1", b"pelican"), ("r2", b"otter"):
+    Path(f"{release}/reveals.txt").write_text(f"2027-01-09 {release}/private\n")
+    Path(f"{release}/approved.txt").write_text(f"{hashlib.sha256(approved).hexdigest()} teaser\n")
+for name in "public", "private", "reveals.txt":
+    os.unlink(name)
+for name in "reveals.txt", "approved.txt":
+    os.symlink(f"current/{name}", name)
+os.mkdir("public")
+for answer in "otter", "pelican":
+    Path(f"public/{answer}").write_text(answer)
+assert exit_codes(1) == {1: 1}
+with repeating(switch_link):
+    codes = exit_codes(2000)
+assert set(codes) <= {1, 2}, codes
 
 make_releases("clear", has_copies=False)
 assert exit_codes(1) == {0: 1}
