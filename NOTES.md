@@ -65,4 +65,4 @@
 - If anything reachable changes during a survey, the campaign isn't clear, and the report names the first such place, and each file that was replaced before it was read.
 - A switch of a link on the way to something public or secret is such a change, even if it's switched back. If nothing else has changed, the report names the first place that the link led to. So is a move of a folder on that way, or a change of its mode, once the scan has passed it. Adding or removing other names in such a folder is no change, and can hide a move that's undone.
 - A change isn't noticed if it leaves no sign on the disk, as with a write through a memory map, or a link that's put back with the same inode within one tick of the disk's clock. Nor is one that comes after the survey's last look at that place.
-- If the schedule or the approvals change during a survey, or the campaign folder is moved or replaced, or the link that names it is switched, there's no report, and the exit code is 2.
+- If the schedule or the approvals change during a survey, or the campaign folder is moved or replaced, or the link that names it is switched, there's no report, and the exit code is 2. So it is if a link on the way to CAMPAIGN/reveals.txt or CAMPAIGN/approved.txt is switched, even if it's switched back. A file that an option names is only compared before and after.

@@ -123,7 +123,7 @@ These have no proof:
 - **Reading the inputs.** That the right schedule and approvals are read, and in full. That valid ones are accepted, and a bad approval is refused with its line's number. That two lines of the schedule or of the approvals that are run together are caught, and so is a date at the start of a note.
 - **Following paths.** Where a link, a line of the schedule or the public path leads, which names it passes on the way, and which name a broken one is waiting for. Also that each folder is given its own line's date.
 - **Matching the disk.** That the right folder is listed, that each size and digest is the file's own, and that each file is read whose approval matters.
-- **Noticing a change** during a survey. That includes a link on the way to something public or secret that's switched, even if it's switched back, and a folder on that way that's moved. A change that leaves no sign on the disk is missed, such as a write through a memory map, or a folder that's moved, moved back and then written in. So is a link above the campaign that's switched and switched back, unless it's the last name of the path that you gave.
+- **Noticing a change** during a survey. That includes a link on the way to something public or secret that's switched, even if it's switched back, and a folder on that way that's moved. A change that leaves no sign on the disk is missed, such as a write through a memory map, or a folder that's moved, moved back and then written in. So is a link above the campaign that's switched and switched back, unless it's the last name of the path that you gave, and one that's only on the way to a file that `--reveals` or `--approved` names.
 - **Saving new art.** That the six rules on links are enough to keep a new file in a secret folder from the public.
 - **False alarms.** That the scan adds no name of its own, and that neither it nor the audit complains without cause.
 - **The report.** That it shows every exposure and route that was found, and that its last line gives the same verdict as the exit code. Also just which names it lists as at risk and with what dates, which of two routes that tie it gives, the approvals' notes, and the folder's name after "Showing".
@@ -133,7 +133,7 @@ The tests include these:
 - test/model.py compares the built program with a slow model on 2,200 random campaigns, where the kernel follows the links. 1,600 have approvals, and 600 of those have loops, placeholders with lines of their own and a folder that's shown early. It then removes what each report names, and surveys again. Where a campaign is clear, it checks that a line leads to each private file, and that the public can't get to new files that it saves in the secret folders: under a new name, through a broken link, in place of any name there or any file that a line names, or in a folder that replaces such a file.
 - test/locked.py compares it with a model on 2,300 that have locked folders and files, 1,300 with approvals, on the real disk. It gives up root's capabilities first, so modes bind it as they bind an ordinary user. It owns all the files, so other users' files and ACLs aren't tried.
 - test/touches.py watches the system calls of 150 surveys of campaigns with links that lead out. Each call that names a file has to be a read inside the campaign, apart from the runtime's look at /proc, /sys and standard output. It's skipped where strace can't run.
-- test/switches.py surveys a campaign 2,000 times on the real disk, while a link is switched back and forth between two releases that are both exposed.
+- test/switches.py surveys a campaign 2,000 times on the real disk, while a link is switched back and forth between two releases that are both exposed. It does the same with two releases of the schedule and the approvals.
 - slow/planted_reads.py adds ten reads that could leave the campaign, one at a time, and checks that `stet prove` refuses each. It takes two minutes, so run it by hand.
 - On a simulated disk, tests move a copy or a day with no date, swap a folder for a link that leads out, switch to a new release or new approvals, switch a link and switch it back, and fail the disk, at each file operation of a survey.
 

@@ -96,8 +96,8 @@ pub fn Campaign.look_at(self, listing: Listing, name: Str) -> Metadata {
 }
 
 // Follows a path that has to lead to a regular file that's inside. A pipe could hang its reader.
-pub fn Campaign.find_file(self, path: Str) -> (Text, Metadata) {
-  match @resolve("", path) {
+pub fn Campaign.find_file(self, path: Str, edit passed: List<Waypoint>) -> (Text, Metadata) {
+  match @follow("", path, edit passed, (_, _) => {}) {
     :inside(real_path, details, _) if details.kind is :file => (real_path, details)
     :inside(_, details, _) if details.kind is :folder => fail @top.error(path, :is_folder)
     :inside(_, _, _) => fail @top.error(path, :not_file)

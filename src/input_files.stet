@@ -2,14 +2,17 @@
 // campaign's own.
 import file_details
 import io
-import ./campaign { Campaign }
+import ./campaign { Campaign, Waypoint }
 import ./tree { Stamp, stamp_of }
 
 const own_schedule = "reveals.txt"
 const own_approvals = "approved.txt"
 
-// A stamp is none for a file that's missing, or if the user named a pipe, which has no versions.
-pub data Stamps { schedule: Stamp?, approvals: Stamp? }
+// A version is none for a file that's missing, or if the user named a pipe, which has no versions.
+pub data Stamps { schedule: Version?, approvals: Version? }
+
+// `links` are those on the way to the campaign's own file, which could be switched and then back.
+pub data Version { file: Stamp, links: List<Waypoint> }
 
 pub fn stamps(campaign: Campaign, named_schedule: Path?, named_approvals: Path?) -> Stamps {
   schedule = stamp(campaign, named_schedule, own_schedule)
@@ -34,16 +37,18 @@ pub fn read_approvals(campaign: Campaign, named: Path?, seen: Stamps) -> List<u8
 
 fn read_all(campaign: Campaign, named: Path?, own_name: Str) -> List<u8> {
   if named is some(path) { return io.read(path) }
-  (path, _) = campaign.find_file(own_name)
+  var passed = List<Waypoint>()
+  (path, _) = campaign.find_file(own_name, edit passed)
   campaign.open_file(path).read_all()
 }
 
-fn stamp(campaign: Campaign, named: Path?, own_name: Str) -> Stamp? {
+fn stamp(campaign: Campaign, named: Path?, own_name: Str) -> Version? {
+  var passed = List<Waypoint>()
   details = match named {
     some(path) => try file_details.metadata(path, follow: true)
-    none => campaign.find_file(own_name).1
+    none => campaign.find_file(own_name, edit passed).1
   }
 
   if details.kind is not :file { return none }
-  stamp_of(details)
+  Version { file: stamp_of(details), links: passed.filter(each => each.kind is :link(_)) }
 }
