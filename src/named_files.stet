@@ -4,7 +4,7 @@ import time { Date }
 import ./campaign { Name }
 import ./routes { Step }
 import ./survey { Survey }
-import ./tree { NodeId }
+import ./tree { Entry, Node, NodeId }
 
 // `step` takes the name that's at risk, and is none for the public folder itself.
 pub data NamedFile { step: Step?, until: Date }
@@ -18,15 +18,18 @@ spec fn is_by_name(survey: Survey, via: [Name], node: NodeId) -> Bool {
     or (survey.blocker_of(node) is some(file) and is_named(survey, file))
 }
 
+spec fn has_named_way(survey: Survey, folder: Node, entry: Entry) -> Bool {
+  is_named(survey, Name { folder: folder.path, name: entry.name })
+    or is_by_name(survey, entry.via, entry.node)
+}
+
 // Whether the public path, or a name in a public folder that isn't secret, leads to the node, and
 // is or links to a name that has a line of its own.
 pub spec fn is_reached_by_name(survey: Survey, node: NodeId) -> Bool {
   (survey.public_routes.starts[0] == node and is_by_name(survey, survey.public_via, node))
     or any id, folder in survey.public_routes.nodes {
       survey.is_public(id) and not survey.is_secret(id) and any entry in folder.entries {
-        entry.node == node
-          and (is_named(survey, Name { folder: folder.path, name: entry.name })
-            or is_by_name(survey, entry.via, node))
+        entry.node == node and has_named_way(survey, folder, entry)
       }
     }
 }
@@ -35,28 +38,39 @@ pub spec fn is_blocked_by_name(survey: Survey, node: NodeId) -> Bool {
   survey.blocker_of(node) is not none and is_reached_by_name(survey, node)
 }
 
+// Whether a link to the node meets a file that may be holding the place of real art.
+fn is_held(survey: Survey, approved: Set<NodeId>, node: NodeId) -> Bool {
+  approved.has(node) or survey.blocker_of(node) is not none
+}
+
 pub fn find(survey: Survey, approved: Set<NodeId>) -> List<NamedFile> {
   claim result.is_empty() == every node: NodeId {
-    not (approved.has(node) and is_reached_by_name(survey, node))
-      and not is_blocked_by_name(survey, node)
+    if is_held(survey, approved, node) { not is_reached_by_name(survey, node) }
   }
 
   dates = dates_by_name(survey)
   var found = List<NamedFile>()
   top = survey.public_routes.starts[0]
-  top_blocker = survey.blocker_of(top)
-  if (approved.has(top) or top_blocker is not none)
-      and latest(dates, survey.public_via, top_blocker) is some(until) {
+  if is_held(survey, approved, top)
+      and latest(dates, survey.public_via, survey.blocker_of(top)) is some(until) {
     found.push(NamedFile { step: none, until })
   }
 
   for id, folder in survey.public_routes.nodes {
+    invariant if found.is_empty() {
+      every done, seen in survey.public_routes.nodes {
+        if done < id and survey.is_public(done) and not survey.is_secret(done) {
+          every entry in seen.entries {
+            not (is_held(survey, approved, entry.node) and has_named_way(survey, seen, entry))
+          }
+        }
+      }
+    }
+
     if not survey.is_public(id) or survey.is_secret(id) { continue }
     for index, entry in folder.entries {
-      blocker = survey.blocker_of(entry.node)
-      if not approved.has(entry.node) and blocker is none { continue }
-      own_name = Name { folder: folder.path, name: entry.name }
-      until = latest(dates, [own_name] + entry.via, blocker) else continue
+      if not is_held(survey, approved, entry.node) { continue }
+      until = date_of_way(survey, dates, folder, entry) else continue
       found.push(NamedFile { step: Step { folder: id, entry: index }, until })
     }
   }
@@ -74,6 +88,14 @@ fn dates_by_name(survey: Survey) -> Map<Name, Date> {
   }
 
   dates
+}
+
+fn date_of_way(survey: Survey, dates: Map<Name, Date>, folder: Node, entry: Entry) -> Date? {
+  proved require every name: Name { dates.has(name) == is_named(survey, name) }
+  claim (result is not none) == has_named_way(survey, folder, entry)
+
+  own_name = Name { folder: folder.path, name: entry.name }
+  latest(dates, [own_name] + entry.via, survey.blocker_of(entry.node))
 }
 
 fn latest(dates: Map<Name, Date>, via: [Name], blocker: Name?) -> Date? {

@@ -86,6 +86,14 @@ pub fn Survey.is_secret(self, node: NodeId) -> Bool { @secret_routes.arrivals.ha
 
 // If the node is a link that goes on from a file, returns that file's own name.
 pub fn Survey.blocker_of(self, id: NodeId) -> Name? {
+  // The code and its claims both ask this, so a slip here would go unnoticed by them.
+  claim if @public_routes.nodes.get(id) is some(found) {
+    (if found.kind is :nowhere(file) { result == file })
+      and if found.kind is :unread(_) and id == @public_routes.starts[0] {
+        result == @public_blocker
+      }
+  }
+
   node = try @public_routes.nodes.get(id)
   match node.kind {
     :nowhere(blocker) => blocker
@@ -180,7 +188,6 @@ proof fn waiting_is_a_risk(survey: Survey, id: NodeId) {
 
   if survey.public_routes.arrivals[id].last_step is some(step) {
     prove survey.is_public(step.folder) and not survey.is_secret(step.folder)
-    prove survey.public_routes.nodes[step.folder].entries[step.entry].node == id
   }
 }
 
