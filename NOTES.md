@@ -2,7 +2,7 @@
 
 ## Open questions
 - **Should a link that goes on from a file be at risk if that file is secret only because a secret link leads to it?** It isn't. With `private/9/art -> ../../shared/art` and `public/a -> ../shared/art/big.png`, the campaign is clear, since a link to shared/art wouldn't be at risk if that file were approved. But if shared/art becomes a folder, what's in it is both secret and public, and only the next survey says so.
-- **Should the survey look at the links that lie above the campaign?** It notices a switch of the campaign's own link, such as /games/live. It doesn't notice another link outside the campaign that's switched and switched back, as in /games/live/spring or /games/live/., or one that `live` links to. Rule 12 asks for that, but rule 6 and the limits in package.stet forbid it, and I kept those. The survey holds one folder open throughout, so it can't mix two releases' files that way. It could take a schedule or approvals that you name by such a link from the other release.
+- **Should the survey look at the links that lie above the campaign?** It notices a switch of the campaign's own link, such as /games/live. It doesn't notice another link outside the campaign that's switched and switched back, such as `live` in `/games/live/spring` or `/games/live/.`, or one that `live` links to. Rule 12 asks for that, but rule 6 and the limits in package.stet forbid it, and I kept those. The survey holds one folder open throughout, so it can't mix two releases' files that way. It could take a schedule or approvals that you name by such a link from the other release.
 
 ## Rules that must always hold
 1. If the public can get to a file that's still secret, by any links or as a byte-identical copy, I'm told, unless I've approved its contents.
@@ -63,6 +63,7 @@
 - Secrets with the same contents are listed together, above the public files that give them away.
 - A link back to the public folder itself isn't listed as another route.
 - If anything reachable changes during a survey, the campaign isn't clear, and the report names the first such place, and each file that was replaced before it was read.
-- A switch of a link on the way to something public or secret is such a change, even if it's switched back. If nothing else has changed, the report names the first place that the link led to. So is a move of a folder on that way, or a change of its mode, once the scan has passed it. Adding or removing other names in such a folder is no change, and can hide a move that's undone.
+- A switch of a link on the way to something public or secret is such a change, even if it's switched back. If nothing else has changed, the report names the first place that was reached that way.
+- So is a move of a folder on that way, or a change of its mode, once the scan has passed it. Adding or removing other names in such a folder is no change, and can hide a move that's undone.
 - A change isn't noticed if it leaves no sign on the disk, as with a write through a memory map, or a link that's put back with the same inode within one tick of the disk's clock. Nor is one that comes after the survey's last look at that place.
 - If the schedule or the approvals change during a survey, or the campaign folder is moved or replaced, or the link that names it is switched, there's no report, and the exit code is 2. So it is if a link on the way to CAMPAIGN/reveals.txt or CAMPAIGN/approved.txt is switched, even if it's switched back. A file that an option names is only compared before and after.

@@ -123,7 +123,11 @@ These have no proof:
 - **Reading the inputs.** That the right schedule and approvals are read, and in full. That valid ones are accepted, and a bad approval is refused with its line's number. That two lines of the schedule or of the approvals that are run together are caught, and so is a date at the start of a note.
 - **Following paths.** Where a link, a line of the schedule or the public path leads, which names it passes on the way, and which name a broken one is waiting for. Also that each folder is given its own line's date.
 - **Matching the disk.** That the right folder is listed, that each size and digest is the file's own, and that each file is read whose approval matters.
-- **Noticing a change** during a survey. That includes a link on the way to something public or secret that's switched, even if it's switched back, and a folder on that way that's moved. A change that leaves no sign on the disk is missed, such as a write through a memory map, or a folder that's moved, moved back and then written in. So is a link above the campaign that's switched and switched back, unless it's the last name of the path that you gave, and one that's only on the way to a file that `--reveals` or `--approved` names.
+- **Noticing a change** during a survey. That includes a link on the way to something public or secret that's switched, even if it's switched back, and a folder on that way that's moved. These are missed:
+  - A change that leaves no sign on the disk, such as a write through a memory map, or a folder that's moved, moved back and then written in.
+  - A change that comes after the survey's last look at that place.
+  - A link outside the campaign that's switched and switched back, unless it's the last name of the campaign's path as you gave it.
+  - A link that's switched and switched back, if it's only on the way to a file that `--reveals` or `--approved` names.
 - **Saving new art.** That the six rules on links are enough to keep a new file in a secret folder from the public.
 - **False alarms.** That the scan adds no name of its own, and that neither it nor the audit complains without cause.
 - **The report.** That it shows every exposure and route that was found, and that its last line gives the same verdict as the exit code. Also just which names it lists as at risk and with what dates, which of two routes that tie it gives, the approvals' notes, and the folder's name after "Showing".
