@@ -1,9 +1,5 @@
 # Notes
 
-## Open questions
-- **Should a link that goes on from a file be at risk if that file is secret only because a secret link leads to it?** It isn't. With `private/9/art -> ../../shared/art` and `public/a -> ../shared/art/big.png`, the campaign is clear, since a link to shared/art wouldn't be at risk if that file were approved. But if shared/art becomes a folder, what's in it is both secret and public, and only the next survey says so.
-- **Should the survey look at the links that lie above the campaign?** It notices a switch of the campaign's own link, such as /games/live. It doesn't notice another link outside the campaign that's switched and switched back, such as `live` in `/games/live/spring` or `/games/live/.`, or one that `live` links to. Rule 12 asks for that, but rule 6 and the limits in package.stet forbid it, and I kept those. The survey holds one folder open throughout, so it can't mix two releases' files that way. It could take a schedule or approvals that you name by such a link from the other release.
-
 ## Rules that must always hold
 1. If the public can get to a file that's still secret, by any links or as a byte-identical copy, I'm told, unless I've approved its contents.
 2. Nothing is called an exposure unless the public can get to it and it's still secret on my date.
@@ -16,7 +12,7 @@
 9. An approval hides only the exact contents that I approved, and only from its date on. If one byte changes, I'm told again.
 10. A report that's made with `--show-early` always says so.
 11. In a clear campaign, no public link is waiting for a secret file to become a folder. That covers a file that lies in a secret folder, or has a line of its own.
-12. A campaign is never clear if a link on the way to its public or secret files was switched during the survey.
+12. A campaign is never clear if a link on the way to its public or secret files was switched during the survey. That covers each link inside the campaign, and the last name of the campaign's path as I gave it. It covers no other link above the campaign, since rule 6 comes first.
 
 ## Other rules
 - A file stops being secret on its reveal date, and not the day after.

@@ -65,7 +65,7 @@ The report ends with each approval that spared a file:
 
     CLEAR on 2027-01-07: nothing secret can be reached (1 public file approved)
 
-A line is refused if its note begins with a word that's a date, or has 64 hex digits, a space or a tab, and more text, as when two lines are run together. Any other note is fine, and comments aren't checked. So an approval is lost, with its date, if it's appended to a comment that has no line break at its end.
+A line is refused if its note begins with a word that's a date, or has 64 hex digits, a space or a tab, and more text, as when two lines are run together. Any other note is fine, and comments aren't checked.
 
 If one byte of the file changes, it's reported again. Approved material often holds the place of real art, so a public link to it by way of a secret folder is at risk, and so is a link to a secret folder that holds nothing else. If the schedule names an approved file by itself, such as private/winner.txt, a public link to it is at risk until that line's date.
 
@@ -86,6 +86,30 @@ The report always begins by saying so:
     CLEAR on 2027-01-07: nothing secret can be reached (1 public file approved)
 
 A file in that folder stays secret if another line holds it too, as when a later day links to it. Approvals still go by the date that you gave.
+
+## Where CLEAR can mislead
+
+CLEAR is about the campaign as the survey saw it, and goes by your schedule and approvals. In these cases it can be CLEAR although something is out early, or soon will be.
+
+**A day can be forgotten without a warning.**
+
+- A past line for a parent folder dates every day that's added there. With `2027-01-01 private` in the schedule, a new private/10 counts as revealed, and a public link to it is CLEAR. So it is with a past line for a link that has moved on, such as `2027-01-06 private/latest` once that link leads to day 10.
+- Days outside `private` get no check for a date unless you give `--private`. If your days are in `days`, and the schedule forgets days/10, a public link to it is CLEAR.
+
+**An approval can apply too early.** If you append a line to a comment that has no line break at its end, that line is lost, with its date. An earlier line for the same digest then counts in its place.
+
+**What you do next can publish a secret, and only the next survey says so.**
+
+- An approved placeholder may be shared, by a hard link or because its secret name links to a file that the public can reach too. That's CLEAR, but writing the real art into it changes the public file as well.
+- A link that goes on from a file isn't at risk if that file is secret only because a secret link leads to it. With `private/9/art -> ../../shared/art` and `public/a -> ../shared/art/big.png`, the campaign is CLEAR. If the file shared/art then becomes a folder, what's in it is both secret and public.
+- A folder is known by its path. So a secret folder that's empty or holds only approved files, and is also mounted in the public one, isn't seen to be at risk.
+
+**Some changes during a survey can be missed.** If you can, survey a campaign that's holding still.
+
+- A change may leave no sign on the disk. That's so for a write through a memory map, for a folder that's moved, moved back and then written in, and for a link that's put back with the same inode within one tick of the disk's clock.
+- A change may come after the survey's last look at that place.
+- The survey doesn't look at links above the campaign, apart from the last name of the path that you gave. So `live` in `/games/live/spring` or `/games/live/.` can be switched and switched back unnoticed, and so can a link that `live` leads to. That can't mix two releases' files, since the survey holds one folder open throughout.
+- A file that `--reveals` or `--approved` names is only compared before and after. If a link on the way to it is switched and switched back, that file may come from another release.
 
 ## How far to trust it
 
@@ -123,11 +147,7 @@ These have no proof:
 - **Reading the inputs.** That the right schedule and approvals are read, and in full. That valid ones are accepted, and a bad approval is refused with its line's number. That two lines of the schedule or of the approvals that are run together are caught, and so is a date at the start of a note.
 - **Following paths.** Where a link, a line of the schedule or the public path leads, which names it passes on the way, and which name a broken one is waiting for. Also that each folder is given its own line's date.
 - **Matching the disk.** That the right folder is listed, that each size and digest is the file's own, and that each file is read whose approval matters.
-- **Noticing a change** during a survey. That includes a link on the way to something public or secret that's switched, even if it's switched back, and a folder on that way that's moved. These are missed:
-  - A change that leaves no sign on the disk, such as a write through a memory map, or a folder that's moved, moved back and then written in.
-  - A change that comes after the survey's last look at that place.
-  - A link outside the campaign that's switched and switched back, unless it's the last name of the campaign's path as you gave it.
-  - A link that's switched and switched back, if it's only on the way to a file that `--reveals` or `--approved` names.
+- **Noticing a change** during a survey. That includes a link on the way to something public or secret that's switched, even if it's switched back, and a folder on that way that's moved.
 - **Saving new art.** That the six rules on links are enough to keep a new file in a secret folder from the public.
 - **False alarms.** That the scan adds no name of its own, and that neither it nor the audit complains without cause.
 - **The report.** That it shows every exposure and route that was found, and that its last line gives the same verdict as the exit code. Also just which names it lists as at risk and with what dates, which of two routes that tie it gives, the approvals' notes, and the folder's name after "Showing".
@@ -143,6 +163,6 @@ The tests include these:
 
 ### Checked at run time, or assumed
 
-The limits in package.stet refuse any write, and any read outside the paths on the command line. Two files with the same SHA-256 digest are taken to be identical. A folder is known by its path, so a secret folder that's empty or holds only approved files, and is also mounted in the public one, isn't seen to be at risk.
+The limits in package.stet refuse any write, and any read outside the paths on the command line. Two files with the same SHA-256 digest are taken to be identical.
 
-NOTES.md has the open questions, and the choices that were made where the spec is silent.
+NOTES.md has the rules that must always hold, and the choices that were made where the spec is silent.
