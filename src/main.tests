@@ -102,6 +102,47 @@ test "a byte-identical copy is an exposure, and a near miss is not" with scenari
   })
 }
 
+test "secrets with the same contents share a list of their copies, the shortest path first"
+    with scenarios {
+  schedule_text = """
+    2027-01-08 private/8
+    2027-01-09 private/9
+    2027-01-10 private/10
+    2027-01-12 private/9/answer
+    """
+  files = [
+    ("private/8/answer", "otter\n"),
+    ("private/9/answer", "heron\n"),
+    ("private/10/answer", "heron\n"),
+    ("public/today", "otter\n"),
+    ("public/near", "heroN\n"),
+  ]
+  with_files(schedule_text, files, () => {
+    for path in ["z", "a/b", "B/b"] { write("game/public/{path}", "heron\n") }
+    expect_report("2027-01-08", 1, """
+      private/9/answer is secret until 2027-01-12
+      private/10/answer is secret until 2027-01-10
+        copy: public/z
+        copy: public/B/b
+        copy: public/a/b
+
+      EXPOSED on 2027-01-08: 3 early exposures
+      """)
+  })
+}
+
+test "a copy's name is escaped, apart from what's safe to print" with scenarios {
+  files = [("private/9/answer", "heron\n"), ("public/café\\old\tcopy", "heron\n")]
+  with_files("2027-01-09 private/9\n", files, () => {
+    expect_report("2027-01-07", 1, """
+      private/9/answer is secret until 2027-01-09
+        copy: public/café\\\\old\\x09copy
+
+      EXPOSED on 2027-01-07: 1 early exposure
+      """)
+  })
+}
+
 test "a file that's been revealed is an exposure if a later day repeats it" with scenarios {
   with_game(() => {
     write("game/private/9/answer", "otter")
@@ -275,6 +316,22 @@ test "another folder can be the public one" with scenarios {
   })
 }
 
+test "a named schedule and public folder stand in for the campaign's own" with scenarios {
+  with_files("2027-01-01 private\n", [], () => {
+    for path in ["private/day 9/answer", "www/hint", "public/teaser"] {
+      write("game/{path}", "heron\n")
+    }
+
+    write("plan.txt", "# week two\r\n\r\n2027-01-09\tprivate/day 9 \r\n")
+    expect_report("2027-01-07 --public www --reveals plan.txt", 1, """
+      private/day 9/answer is secret until 2027-01-09
+        copy: www/hint
+
+      EXPOSED on 2027-01-07: 1 early exposure
+      """)
+  })
+}
+
 test "an option that's given twice is refused, and not half surveyed" with scenarios {
   with_game(() => {
     write("game/public/teaser", "heron")
@@ -345,7 +402,12 @@ test "a schedule that could hide a secret is refused" with scenarios {
         "2027-01-08 private/8\n2027-1-9 private/9",
         "line 2 doesn't begin with a date such as 2027-01-09",
       ),
+      (
+        "# week two\n\n2027-02-30 private/9\nprivate/10\r#\n",
+        "line 3 doesn't begin with a date such as 2027-01-09",
+      ),
       ("# 2027-01-09 private/9", "it lists no private folders"),
+      ("\n# 2027-01-09 private/9\n", "it lists no private folders"),
     )
     write("game/reveals.txt", schedule_text)
     expect run_command("game --on 2027-01-08") == CommandResult {
@@ -910,6 +972,18 @@ test "a line that's no approval stops the survey" with scenarios {
   })
 }
 
+test "an approval can't hide in a comment, behind a line break of another kind" with scenarios {
+  with_game(() => {
+    empty = digest_of("")
+    write("game/approved.txt", "{empty}  empty\r\n# shared art\r2027-01-09 {empty} empty\n")
+    expect run_command("game --on 2027-01-07") == CommandResult {
+      exit_code: 2,
+      stderr: "prize-survey: the approvals are invalid: "
+        + "line 2 has a line break that isn't LF or CR LF\n",
+    }
+  })
+}
+
 test "an approval whose date would be lost in a note stops the survey, on any date" with scenarios {
   with_one_day(() => {
     for path in ["private/9/answer", "public/teaser"] { write("game/{path}", "heron\n") }
@@ -1200,6 +1274,18 @@ test "the public folder itself may be a link that goes on from a secret file" wi
   })
 }
 
+test "a public path that goes on from a secret file, and is no link, is only not read"
+    with scenarios {
+  with_files("2027-01-09 private/9\n", [("private/9/answer", "heron\n")], () => {
+    expect_report("2027-01-07 --public private/9/answer/www", 3, """
+      Not read:
+        private/9/answer/www: it doesn't exist
+
+      INCOMPLETE on 2027-01-07: no exposure found, but 1 place not read
+      """)
+  })
+}
+
 test "a copy of such a placeholder isn't at risk, and nor is a hard link" with scenarios {
   with_winner("", () => {
     if each(true, false) {
@@ -1256,6 +1342,7 @@ test "a link to a placeholder in a secret folder keeps that folder's line alone"
     write("game/private/9/winner.txt")
     link("game/public/a", each("../private/9/winner.txt", "../private/9"))
     expect_approved_lead("public/a", "empty")
+    expect_approved_lead("private/9/winner.txt", "empty", " --public private/9/winner.txt")
   })
 }
 

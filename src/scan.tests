@@ -90,3 +90,13 @@ test "a second scan notices what has changed" {
   expect first.first_change(scan(campaign, "public", []).tree).map(id => first.nodes[id].path)
     == expected
 }
+
+test "a public path that leads nowhere in both scans doesn't hide another change" {
+  write("game/private/9/answer")
+  link("game/public", "private/9/site")
+  campaign = Campaign.open("game")
+  first = scan(campaign, "public", ["private/9"]).tree
+  io.rename("game/private/9", "game/private/10")
+  later = scan(campaign, "public", ["private/9"]).tree
+  expect first.first_change(later).map(id => first.nodes[id].path) == "private/9"
+}
