@@ -44,8 +44,7 @@ pub spec fn touches_secret(survey: Survey, approved: Set<NodeId>, id: NodeId) ->
 
 // Whether the public reaches nothing that's withheld, and no broken link into a secret folder.
 pub spec fn is_sealed(survey: Survey, approved: Set<NodeId>) -> Bool {
-  (every id, _ in survey.public_routes.arrivals { not touches_secret(survey, approved, id) })
-    and not (survey.public_missing is some(name) and is_secret_folder(survey, name.folder))
+  every id, _ in survey.public_routes.arrivals { not touches_secret(survey, approved, id) }
 }
 
 pub fn find(survey: Survey, approved: Set<NodeId>) -> List<Lead> {
@@ -60,11 +59,6 @@ pub fn find(survey: Survey, approved: Set<NodeId>) -> List<Lead> {
 
   var leads = secrets.leads_by_name(survey, approved)
   if secrets.behind(survey, approved, found.starts[0]) is some(secret_folder) {
-    leads.push(Lead { step: none, secret_folder })
-  }
-
-  if survey.public_missing is some(name)
-      and secrets.folders.get(name.folder) is some(secret_folder) {
     leads.push(Lead { step: none, secret_folder })
   }
 

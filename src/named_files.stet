@@ -26,7 +26,7 @@ spec fn has_named_way(survey: Survey, folder: Node, entry: Entry) -> Bool {
 // Whether the public path, or a name in a public folder that isn't secret, leads to the node, and
 // is or links to a name that has a line of its own.
 pub spec fn is_reached_by_name(survey: Survey, node: NodeId) -> Bool {
-  (survey.public_routes.starts[0] == node and is_by_name(survey, survey.public_via, node))
+  (survey.public_path.node == node and is_by_name(survey, survey.public_path.via, node))
     or any id, folder in survey.public_routes.nodes {
       survey.is_public(id) and not survey.is_secret(id) and any entry in folder.entries {
         entry.node == node and has_named_way(survey, folder, entry)
@@ -50,9 +50,9 @@ pub fn find(survey: Survey, approved: Set<NodeId>) -> List<NamedFile> {
 
   dates = dates_by_name(survey)
   var found = List<NamedFile>()
-  top = survey.public_routes.starts[0]
+  top = survey.public_path.node
   if is_held(survey, approved, top)
-      and latest(dates, survey.public_via, survey.blocker_of(top)) is some(until) {
+      and latest(dates, survey.public_path.via, survey.blocker_of(top)) is some(until) {
     found.push(NamedFile { step: none, until })
   }
 

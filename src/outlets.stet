@@ -6,11 +6,9 @@ import ./tree { NodeId }
 
 // Whether the public could get to a file that was saved under this name, which is now missing.
 spec fn would_be_public(survey: Survey, name: Name) -> Bool {
-  survey.public_routes.reaches_folder(name.folder)
-    or survey.public_missing == name
-    or any id, node in survey.public_routes.nodes {
-      survey.is_public(id) and node.kind == :missing(name)
-    }
+  survey.public_routes.reaches_folder(name.folder) or any id, node in survey.public_routes.nodes {
+    survey.is_public(id) and node.kind == :missing(name)
+  }
 }
 
 pub spec fn is_outlet(survey: Survey, id: NodeId) -> Bool {
@@ -28,7 +26,7 @@ pub fn find(survey: Survey) -> List<NodeId> {
   awaited = missing_names(survey.public_routes)
   survey.secret_routes.arrivals.keys().filter(
     id => survey.secret_routes.nodes[id].kind is :missing(name)
-      and (folders.has(name.folder) or awaited.has(name) or survey.public_missing == name)
+      and (folders.has(name.folder) or awaited.has(name))
   )
 }
 

@@ -17,7 +17,7 @@ spec fn is_by_secret(survey: Survey, via: [Name], node: NodeId) -> Bool {
 // Whether the public path, or a link in a public folder that isn't secret, leads to the node by way
 // of a name in a secret folder.
 pub spec fn is_linked_by_secret(survey: Survey, node: NodeId) -> Bool {
-  (survey.public_routes.starts[0] == node and is_by_secret(survey, survey.public_via, node))
+  (survey.public_path.node == node and is_by_secret(survey, survey.public_path.via, node))
     or any id, folder in survey.public_routes.nodes {
       survey.is_public(id) and not survey.is_secret(id) and any entry in folder.entries {
         entry.node == node and is_by_secret(survey, entry.via, node)
@@ -25,10 +25,9 @@ pub spec fn is_linked_by_secret(survey: Survey, node: NodeId) -> Bool {
     }
 }
 
-// A public path that leads nowhere has a node that's unread.
 pub spec fn is_dead_end(survey: Survey, id: NodeId) -> Bool {
   survey.public_routes.nodes.get(id) is some(node)
-    and node.kind is :nowhere(_) | :unread(_)
+    and node.kind is :nowhere(_)
     and is_linked_by_secret(survey, id)
 }
 
@@ -44,7 +43,7 @@ pub fn dead_ends(survey: Survey) -> List<Lead> {
     == every id, _ in survey.public_routes.nodes { not is_dead_end(survey, id) }
 
   candidates(survey)
-    .filter(each => survey.public_routes.nodes[each.node].kind is :nowhere(_) | :unread(_))
+    .filter(each => survey.public_routes.nodes[each.node].kind is :nowhere(_))
     .map(each => each.lead)
 }
 
@@ -55,8 +54,8 @@ pub fn candidates(survey: Survey) -> List<Candidate> {
 
   folders = survey.secret_routes.folders_by_path()
   var found = List<Candidate>()
-  top = survey.public_routes.starts[0]
-  if folder_on_way(survey, folders, survey.public_via, top) is some(secret_folder) {
+  top = survey.public_path.node
+  if folder_on_way(survey, folders, survey.public_path.via, top) is some(secret_folder) {
     found.push(Candidate { lead: Lead { step: none, secret_folder }, node: top })
   }
 

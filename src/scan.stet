@@ -99,12 +99,12 @@ pub fn scan(campaign: Campaign, public_path: Str, private_paths: [Text]) -> Scan
   }
 
   // A starting path isn't dropped, even if it can't be followed.
-  claim result.tree.public_folder < result.tree.nodes.size
+  claim result.tree.public_path.node < result.tree.nodes.size
   claim result.tree.private_folders.size == private_paths.size
 
   var scanner = Scanner {}
-  public_start = scanner.add_start(campaign, public_path)
-  private_starts = private_paths.map(path => scanner.add_start(campaign, path))
+  public_start = scanner.add_public_path(campaign, public_path)
+  private_starts = private_paths.map(path => scanner.add_private_path(campaign, path))
 
   // Reading a folder adds nodes to the end of the list.
   var next: NodeId = 0
@@ -125,34 +125,42 @@ pub fn scan(campaign: Campaign, public_path: Str, private_paths: [Text]) -> Scan
 
   tree = Tree {
     nodes: scanner.nodes,
-    public_folder: public_start.node,
+    public_path: public_start,
     private_folders: private_starts.map(start => start.node),
-    public_missing: public_start.missing,
-    public_via: public_start.via,
-    public_blocker: public_start.blocker,
     private_names: private_starts.map(start => start.file_name),
   }
 
   Scan { tree, waypoints: scanner.waypoints }
 }
 
-// Where a starting path leads.
-data Start {
-  node: NodeId,
-  via: List<Name> = [],
-  file_name: Name? = none,  // If it leads to a file, this is the path's own last name.
-  missing: Name? = none,    // If it names a broken link, this is the first missing name.
-  blocker: Name? = none,    // If it names a link that goes on from a file, this is that file.
-}
-
-fn Scanner.add_start(edit self, campaign: Campaign, path: Str) -> Start {
+fn Scanner.add_public_path(edit self, campaign: Campaign, path: Str) -> Entry {
   claim only_adds(old @nodes, @nodes) and result.node < @nodes.size
 
-  var last_name: Name? = none, passed = List<Waypoint>()
-  destination = campaign.follow("", path, edit passed, (met, is_last) => {
-    if is_last and last_name is none { last_name = name_at(met) }
-  }) catch e {
-    return Start { node: @add_unread(path, "{e.reason}") }
+  var passed = List<Waypoint>()
+  (destination, last_name) = follow_start(campaign, path, edit passed) catch e {
+    return Entry { name: path, node: @add_unread(path, "{e.reason}") }
+  }
+
+  // If the way ends before the path's last name, there's no link to wait for anything.
+  node = if last_name is none and destination is :missing(_) | :nowhere(_, _) {
+    @add(Node { path, kind: :nowhere(none) })
+  } else {
+    @add_destination(path, destination)
+  }
+
+  @add_waypoints(passed, node)
+  Entry { name: path, node, via: destination.via() }
+}
+
+// If a private path leads to a file, `file_name` is the path's own last name.
+data PrivateStart { node: NodeId, file_name: Name? = none }
+
+fn Scanner.add_private_path(edit self, campaign: Campaign, path: Str) -> PrivateStart {
+  claim only_adds(old @nodes, @nodes) and result.node < @nodes.size
+
+  var passed = List<Waypoint>()
+  (destination, last_name) = follow_start(campaign, path, edit passed) catch e {
+    return PrivateStart { node: @add_unread(path, "{e.reason}") }
   }
 
   node = match destination {
@@ -161,14 +169,21 @@ fn Scanner.add_start(edit self, campaign: Campaign, path: Str) -> Start {
   }
 
   @add_waypoints(passed, node)
-  is_file = @nodes[node].kind is :file(_)
-  Start {
-    node,
-    via: destination.via(),
-    file_name: if is_file { last_name } else { none },
-    missing: if last_name is not none and destination is :missing(name) { name } else { none },
-    blocker: if last_name is not none and destination is :nowhere(_, file) { file } else { none },
-  }
+  PrivateStart { node, file_name: if @nodes[node].kind is :file(_) { last_name } else { none } }
+}
+
+// Returns where a starting path leads, and its own last name if the way gets that far.
+fn follow_start(
+  campaign: Campaign,
+  path: Str,
+  edit passed: List<Waypoint>,
+) -> (Destination, Name?) {
+  var last_name: Name? = none
+  destination = campaign.follow("", path, edit passed, (met, is_last) => {
+    if is_last and last_name is none { last_name = name_at(met) }
+  })
+
+  (destination, last_name)
 }
 
 fn Scanner.read_folder(edit self, campaign: Campaign, id: NodeId) {

@@ -10,7 +10,7 @@ import ./outlets
 import ./placeholders
 import ./routes { Routes, Step, is_route, misses_no_route, search }
 import ./schedule { Reveal }
-import ./tree { NodeId, Tree }
+import ./tree { Entry, NodeId, Tree }
 
 // What the public can reach, and what's still secret. The secret search has a start for each
 // reveal.
@@ -18,13 +18,11 @@ pub type Survey {
   pub readonly public_routes: Routes,
   pub readonly secret_routes: Routes,
   pub readonly reveals: [Reveal],
-  pub readonly public_missing: Name?,
-  pub readonly public_via: [Name],
-  pub readonly public_blocker: Name?,
+  pub readonly public_path: read Entry,
   pub readonly private_names: [Name?],
 }
   claim @public_routes.nodes == @secret_routes.nodes
-  claim @public_routes.starts.size == 1 and @secret_routes.starts.size == @reveals.size
+  claim @public_routes.starts == [@public_path.node] and @secret_routes.starts.size == @reveals.size
   claim schedule.is_latest_first(@reveals)
 
 // Something that should have been read, and wasn't.
@@ -64,18 +62,15 @@ pub fn Survey.new(tree: Tree, reveals: [Reveal]) -> Survey {
   require tree.private_folders.size == reveals.size
   proved require schedule.is_latest_first(reveals)
   claim result.public_routes.nodes == tree.nodes and result.reveals == reveals
-  claim result.public_routes.starts == [tree.public_folder]
+  claim result.public_routes.starts == [tree.public_path.node]
   claim result.secret_routes.starts == tree.private_folders
-  claim result.public_missing == tree.public_missing and result.public_via == tree.public_via
-  claim result.public_blocker == tree.public_blocker and result.private_names == tree.private_names
+  claim result.public_path == tree.public_path and result.private_names == tree.private_names
 
   Survey {
-    public_routes: search(tree.nodes, [tree.public_folder]),
+    public_routes: search(tree.nodes, [tree.public_path.node]),
     secret_routes: search(tree.nodes, tree.private_folders),
     reveals,
-    public_missing: tree.public_missing,
-    public_via: tree.public_via,
-    public_blocker: tree.public_blocker,
+    public_path: tree.public_path,
     private_names: tree.private_names,
   }
 }
@@ -86,20 +81,8 @@ pub fn Survey.is_secret(self, node: NodeId) -> Bool { @secret_routes.arrivals.ha
 
 // If the node is a link that goes on from a file, returns that file's own name.
 pub fn Survey.blocker_of(self, id: NodeId) -> Name? {
-  // The code and its claims both ask this, so a slip here would go unnoticed by them.
-  claim if @public_routes.nodes.get(id) is some(found) {
-    (if found.kind is :nowhere(file) { result == file })
-      and if found.kind is :unread(_) and id == @public_routes.starts[0] {
-        result == @public_blocker
-      }
-  }
-
-  node = try @public_routes.nodes.get(id)
-  match node.kind {
-    :nowhere(blocker) => blocker
-    :unread(_) if id == @public_routes.starts[0] => @public_blocker
-    else => none
-  }
+  :nowhere(blocker) = (try @public_routes.nodes.get(id)).kind else return none
+  blocker
 }
 
 // Whether these steps lead from one of the private folders to the node.
@@ -193,8 +176,10 @@ proof fn waiting_is_a_risk(survey: Survey, id: NodeId) {
 
 pub spec fn Survey.is_gap(self, readings: Readings, id: NodeId) -> Bool {
   (@is_public(id) or @is_secret(id))
-    and id < @public_routes.nodes.size
-    and (@public_routes.nodes[id].kind is :unread(_) or readings.get(id) is some(:failed(_)))
+    and @public_routes.nodes.get(id) is some(node)
+    and (node.kind is :unread(_)
+      or (id == @public_path.node and node.kind is :missing(_) | :nowhere(_))
+      or readings.get(id) is some(:failed(_)))
 }
 
 // Most files needn't be read, as nothing on the other side has their size.
@@ -297,7 +282,8 @@ pub fn Survey.findings(
   // The campaign is never clear while a reachable folder remains unread.
   claim if result.verdict() is :clear {
     every id, node in @public_routes.nodes {
-      if @is_public(id) or @is_secret(id) { node.kind is not :unread(_) }
+      (if @is_public(id) or @is_secret(id) { node.kind is not :unread(_) })
+        and if id == @public_path.node { node.kind is :folder | :file(_) }
     }
   }
 
@@ -453,12 +439,6 @@ fn Survey.matching_files(
 }
 
 fn Survey.gaps(self, readings: Readings) -> List<Gap> {
-  claim result.is_empty() == every id, node in @public_routes.nodes {
-    if @is_public(id) or @is_secret(id) {
-      node.kind is not :unread(_) and readings.get(id) is not some(:failed(_))
-    }
-  }
-
   claim every id: NodeId {
     @is_gap(readings, id) == any gap in result { gap.node == id }
   }
@@ -467,6 +447,10 @@ fn Survey.gaps(self, readings: Readings) -> List<Gap> {
   for id, node in @public_routes.nodes {
     if not (@is_public(id) or @is_secret(id)) { continue }
     if node.kind is :unread(why) { gaps.push(Gap { node: id, why }) }
+    if id == @public_path.node and node.is_absent() {
+      gaps.push(Gap { node: id, why: "it doesn't exist" })
+    }
+
     if readings.get(id) is some(:failed(why)) { gaps.push(Gap { node: id, why }) }
   }
 

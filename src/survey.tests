@@ -8,7 +8,7 @@ fn leaf(kind: Kind) -> Node { Node { path: "", kind } }
 
 // Node 0 is public. Node 1 is private until the 9th, and node 2 until the 8th.
 fn with_survey(nodes: [Node], check: fn(Survey)) {
-  tree = Tree { nodes, public_folder: 0, private_folders: [1, 2] }
+  tree = Tree { nodes, public_path: Entry { name: "public", node: 0 }, private_folders: [1, 2] }
   reveals = schedule.parse("2027-01-09 late\n2027-01-08 soon")
   check(Survey.new(tree, reveals))
 }

@@ -9,13 +9,13 @@ pub type NodeId = Size
 
 pub data Tree {
   nodes: List<Node>,
-  public_folder: NodeId,
-  private_folders: List<NodeId>,
 
-  // If the public folder is a broken link or leads nowhere, its node is unread.
-  public_missing: Name? = none,  // This is its first missing name.
-  public_via: List<Name> = [],   // This is as for an Entry.
-  public_blocker: Name? = none,  // This is the file that it goes on from, if it's a link.
+  // The public path, as if it were a name in a folder. Its node has a missing name, or a file that
+  // it goes on from, only if its last name is a link. It's never marked with `is_link`.
+  public_path: Entry,
+
+  // A private path that's missing or leads nowhere has a node that's unread.
+  private_folders: List<NodeId>,
 
   // For each private path, its own last name if it leads to a file. That name may be a link.
   private_names: List<Name?> = [],
@@ -42,6 +42,8 @@ pub fn Node.is_folder(self) -> Bool {
   @kind is :folder or (@kind is :unread(_) and @stamp is not none)
 }
 
+pub fn Node.is_absent(self) -> Bool { @kind is :missing(_) | :nowhere(_) }
+
 // A name in a folder. If it's a symbolic link, `node` is where the link finally leads. If that's a
 // file or nowhere, `via` has each link on the way, and then the file's own name.
 pub data Entry { name: Text, node: NodeId, is_link: Bool = false, via: List<Name> = [] }
@@ -60,9 +62,13 @@ pub fn Tree.first_change(self, later: Tree) -> NodeId? {
 
   if self == later { return none }
   for id, node in @nodes {
-    if id >= later.nodes.size or later.nodes[id] != node { return id }
+    now = later.nodes.get(id) else return id
+
+    // A public path that's absent is listed as not read anyway, and would hide a later change.
+    if id == @public_path.node and node.is_absent() and now.is_absent() { continue }
+    if now != node { return id }
   }
 
   // All that differs is where the starting paths lead.
-  @public_folder
+  @public_path.node
 }
