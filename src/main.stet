@@ -216,12 +216,7 @@ fn run(options: Options) -> Verdict {
   switched = waypoints.first_switched(campaign, passed, began)
   findings = survey.findings(readings, changed else switched, names, approved)
   io.write_stdout(
-    Report {
-      survey,
-      public_path: options.public_path,
-      on: options.on,
-      shown_early: options.shown_early,
-    }.text(findings)
+    Report { survey, on: options.on, shown_early: options.shown_early }.text(findings)
   )
   findings.verdict()
 }

@@ -1,14 +1,13 @@
 // Words the findings for a person.
 import system
 import time { Date }
-import ./campaign { join }
 import ./detours
-import ./routes { Routes, Step }
+import ./routes { Step }
 import ./schedule
+import ./spelling { any_path_to, public_path_by, public_path_of, public_path_to, secret_path_to }
 import ./survey { Findings, Leak, Risk, Spared, Survey }
-import ./tree { NodeId }
 
-pub data Report { survey: read Survey, public_path: Str, on: Date, shown_early: Text? }
+pub data Report { survey: read Survey, on: Date, shown_early: Text? }
 
 pub fn Report.text(self, findings: Findings) -> Text {
   claim if @shown_early is some(folder) { result.starts_with(heading(folder)) }
@@ -45,27 +44,28 @@ fn Report.body(self, findings: Findings) -> Text {
 fn Report.leak(self, leak: Leak) -> Text {
   var text = ""
   for secret in leak.secrets {
-    text.add("{@secret_path_to(secret)} is secret until {@survey.secret_until(secret)}\n")
+    path = escape(secret_path_to(@survey, secret))
+    text.add("{path} is secret until {@survey.secret_until(secret)}\n")
   }
 
   for file in leak.exposures {
     how = if @survey.is_secret(file) { "same file" } else { "copy" }
     steps = @survey.public_routes.route_to(file)
-    text.add("  {how}: {@public_path_to(file)}{@first_link_note(steps)}\n")
+    text.add("  {how}: {escape(public_path_by(@survey, steps))}{@first_link_note(steps)}\n")
   }
 
   text
 }
 
 fn Report.detour(self, step: Step) -> Text {
-  node = @survey.public_routes.entry_at(step).node
-  "  {@public_path_of(step)} also leads to {@public_path_to(node)}\n"
+  shortest = public_path_to(@survey, @survey.public_routes.entry_at(step).node)
+  "  {escape(public_path_of(@survey, step))} also leads to {escape(shortest)}\n"
 }
 
 fn Report.risk_lines(self, risks: [Risk]) -> List<Text> {
   var taken = Set<Text>(), lines = List<Text>()
   for risk in risks {
-    path = @risk_path(risk)
+    path = escape(@risk_path(risk))
     if is_fallback(risk) and taken.has(path) { continue }
     lines.push(line(path, @risk_reason(risk)))
     taken.add(path)
@@ -79,10 +79,10 @@ fn is_fallback(risk: Risk) -> Bool { risk is :dead_end(_) | :named_file(_) }
 
 fn Report.risk_path(self, risk: Risk) -> Text {
   match risk {
-    :undated(path) => escape(path)
-    :lead(lead) | :dead_end(lead) => @public_name(lead.step)
-    :named_file(file) => @public_name(file.step)
-    :outlet(link) => @secret_path_to(link)
+    :undated(path) => path
+    :lead(lead) | :dead_end(lead) => public_path_of(@survey, lead.step)
+    :named_file(file) => public_path_of(@survey, file.step)
+    :outlet(link) => secret_path_to(@survey, link)
   }
 }
 
@@ -98,7 +98,7 @@ fn Report.risk_reason(self, risk: Risk) -> Text {
 
 // The first reason for each escaped path.
 fn Report.places_not_read(self, findings: Findings) -> Map<Text, Text> {
-  all_reasons = findings.gaps.map(gap => (@any_path_to(gap.node), gap.why))
+  all_reasons = findings.gaps.map(gap => (escape(any_path_to(@survey, gap.node)), gap.why))
     + findings.unaudited.map(unread => (escape(unread.place.shown), unread.why))
   var places = Map<Text, Text>()
   for (path, why) in all_reasons {
@@ -126,7 +126,7 @@ fn Report.first_link_note(self, steps: [Step]) -> Text {
   found = @survey.public_routes
   at = steps.find_where(step => found.entry_at(step).is_link) else return ""
   if at == steps.size - 1 { return " (a link)" }
-  " (through the link {spell(found, @public_path, steps[..=at])})"
+  " (through the link {escape(public_path_by(@survey, steps[..=at]))})"
 }
 
 fn Report.summary(self, findings: Findings, at_risk: Size, unread: Size) -> Text {
@@ -141,35 +141,6 @@ fn Report.summary(self, findings: Findings, at_risk: Size, unread: Size) -> Text
     :incomplete => "INCOMPLETE on {@on}: no exposure found, but {counted}"
     :exposed => "EXPOSED on {@on}: {counted}"
   }
-}
-
-fn Report.public_path_to(self, node: NodeId) -> Text {
-  spell(@survey.public_routes, @public_path, @survey.public_routes.route_to(node))
-}
-
-// The shortest public path that ends with this step.
-fn Report.public_path_of(self, step: Step) -> Text {
-  spell(@survey.public_routes, @public_path, @survey.public_routes.route_to(step.folder) + [step])
-}
-
-// The same, or with no step, the path of the public folder itself.
-fn Report.public_name(self, last_step: Step?) -> Text {
-  if last_step is some(step) { @public_path_of(step) } else { escape(@public_path) }
-}
-
-fn Report.secret_path_to(self, node: NodeId) -> Text {
-  found = @survey.secret_routes
-  spell(found, @survey.reveals[@survey.holder_of(node)].folder, found.route_to(node))
-}
-
-fn Report.any_path_to(self, node: NodeId) -> Text {
-  if @survey.is_public(node) { @public_path_to(node) } else { @secret_path_to(node) }
-}
-
-fn spell(found: Routes, start: Str, steps: [Step]) -> Text {
-  if steps.is_empty() { return escape(start) }
-  names = steps.map(step => found.entry_at(step).name)
-  escape(join(start.trim_suffix("/"), names.join("/")))
 }
 
 // Keeps a file's name from forging a line of the report, and loses none of its bytes.
