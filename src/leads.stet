@@ -57,10 +57,10 @@ pub fn find(survey: Survey, approved: Set<NodeId>) -> List<Lead> {
     filled: filled_secrets(survey, approved),
   }
 
-  var leads = secrets.leads_by_name(survey, approved)
-  if secrets.behind(survey, approved, found.starts[0]) is some(secret_folder) {
-    leads.push(Lead { step: none, secret_folder })
-  }
+  leads = survey.entrances().filter_map(step => Lead {
+    step,
+    secret_folder: try secrets.behind(survey, approved, survey.entry_of(step).node),
+  })
 
   prove if leads.is_empty() and not has_contents(survey, approved) {
     every id, _ in found.arrivals { not touches_secret(survey, approved, id) }
@@ -82,34 +82,6 @@ spec fn has_opening(survey: Survey, approved: Set<NodeId>, folder: NodeId) -> Bo
 
 spec fn Secrets.knows_folders(self, survey: Survey) -> Bool {
   every path: Text { @folders.has(path) == is_secret_folder(survey, path) }
-}
-
-fn Secrets.leads_by_name(self, survey: Survey, approved: Set<NodeId>) -> List<Lead> {
-  proved require @knows_folders(survey)
-  claim if @filled.is_empty() {
-    result.is_empty() == every folder, _ in survey.public_routes.arrivals {
-      not has_opening(survey, approved, folder)
-    }
-  }
-
-  var leads = List<Lead>()
-  for folder, _ in survey.public_routes.arrivals {
-    if is_withheld(survey, approved, folder) { continue }
-    entries = survey.public_routes.nodes[folder].entries
-    spec had_none = leads.is_empty()
-    for index, entry in entries {
-      invariant if @filled.is_empty() {
-        leads.is_empty()
-          == (had_none
-            and every done in entries[..index] { not touches_secret(survey, approved, done.node) })
-      }
-
-      secret_folder = @behind(survey, approved, entry.node) else continue
-      leads.push(Lead { step: Step { folder, entry: index }, secret_folder })
-    }
-  }
-
-  leads
 }
 
 // The first node on a route that touches a secret is the public folder, or is behind an opening.

@@ -49,33 +49,16 @@ pub fn find(survey: Survey, approved: Set<NodeId>) -> List<NamedFile> {
   }
 
   dates = dates_by_name(survey)
-  var found = List<NamedFile>()
-  top = survey.public_path.node
-  if is_held(survey, approved, top)
-      and latest(dates, survey.public_path.via, survey.blocker_of(top)) is some(until) {
-    found.push(NamedFile { step: none, until })
-  }
-
-  for id, folder in survey.public_routes.nodes {
-    invariant if found.is_empty() {
-      every done, seen in survey.public_routes.nodes {
-        if done < id and survey.is_public(done) and not survey.is_secret(done) {
-          every entry in seen.entries {
-            not (is_held(survey, approved, entry.node) and has_named_way(survey, seen, entry))
-          }
-        }
-      }
+  survey.entrances().filter_map(step => {
+    entry = survey.entry_of(step)
+    if not is_held(survey, approved, entry.node) { return none }
+    until = match step {
+      some(taken) => date_of_way(survey, dates, survey.public_routes.nodes[taken.folder], entry)
+      none => latest(dates, entry.via, survey.blocker_of(entry.node))
     }
 
-    if not survey.is_public(id) or survey.is_secret(id) { continue }
-    for index, entry in folder.entries {
-      if not is_held(survey, approved, entry.node) { continue }
-      until = date_of_way(survey, dates, folder, entry) else continue
-      found.push(NamedFile { step: Step { folder: id, entry: index }, until })
-    }
-  }
-
-  found
+    NamedFile { step, until: try until }
+  })
 }
 
 // The reveals have the latest first, so a name that has several lines keeps its first date.

@@ -53,22 +53,11 @@ pub fn candidates(survey: Survey) -> List<Candidate> {
   }
 
   folders = survey.secret_routes.folders_by_path()
-  var found = List<Candidate>()
-  top = survey.public_path.node
-  if folder_on_way(survey, folders, survey.public_path.via, top) is some(secret_folder) {
-    found.push(Candidate { lead: Lead { step: none, secret_folder }, node: top })
-  }
-
-  for id, folder in survey.public_routes.nodes {
-    if not survey.is_public(id) or survey.is_secret(id) { continue }
-    for index, entry in folder.entries {
-      secret_folder = folder_on_way(survey, folders, entry.via, entry.node) else continue
-      step = Step { folder: id, entry: index }
-      found.push(Candidate { lead: Lead { step, secret_folder }, node: entry.node })
-    }
-  }
-
-  found
+  survey.entrances().filter_map(step => {
+    entry = survey.entry_of(step)
+    secret_folder = try folder_on_way(survey, folders, entry.via, entry.node)
+    Candidate { lead: Lead { step, secret_folder }, node: entry.node }
+  })
 }
 
 // Returns the secret folder on a link's way that has the latest date. The folder of a file that the

@@ -25,6 +25,9 @@ pub type Survey {
   claim @public_routes.starts == [@public_path.node] and @secret_routes.starts.size == @reveals.size
   claim schedule.is_latest_first(@reveals)
 
+// The step that takes a public name, or none for the public path itself.
+pub type Entrance = Step?
+
 // Something that should have been read, and wasn't.
 pub data Gap { node: NodeId, why: Text }
 
@@ -78,6 +81,32 @@ pub fn Survey.new(tree: Tree, reveals: [Reveal]) -> Survey {
 pub fn Survey.is_public(self, node: NodeId) -> Bool { @public_routes.arrivals.has(node) }
 
 pub fn Survey.is_secret(self, node: NodeId) -> Bool { @secret_routes.arrivals.has(node) }
+
+// Whether this is the public path, or a name in a public folder that isn't secret. Only by an
+// entrance can the public get into anything secret.
+pub spec fn Survey.is_entrance(self, entrance: Entrance) -> Bool {
+  step = entrance else return true
+  @is_public(step.folder)
+    and not @is_secret(step.folder)
+    and step.folder < @public_routes.nodes.size
+    and step.entry < @public_routes.nodes[step.folder].entries.size
+}
+
+pub fn Survey.entrances(self) -> List<Entrance> {
+  claim every entrance: Entrance { result.has(entrance) == @is_entrance(entrance) }
+
+  var entrances: List<Entrance> = [none]
+  for id, folder in @public_routes.nodes {
+    if folder.entries.is_empty() or not @is_public(id) or @is_secret(id) { continue }
+    for entry in 0..folder.entries.size { entrances.push(Step { folder: id, entry }) }
+  }
+
+  entrances
+}
+
+pub fn Survey.entry_of(self, entrance: Entrance) -> read Entry {
+  if entrance is some(step) { @public_routes.entry_at(step) } else { @public_path }
+}
 
 // If the node is a link that goes on from a file, returns that file's own name.
 pub fn Survey.blocker_of(self, id: NodeId) -> Name? {
