@@ -34,8 +34,8 @@ pub type WaypointKind = link(target: Text) | folder(modified: system.FileTime)
 pub type Destination =
   | inside(path: Text, Metadata, links: List<Name>)  // These links were followed on the way.
   | outside(absolute_path: Text)
-  | missing(Name)                               // This is the first name on the way that's missing.
-  | nowhere(links: List<Name>, blocker: Name?)  // It loops, or else goes on from this file.
+  | missing(Name)                            // This is the first name on the way that's missing.
+  | nowhere(links: List<Name>, file: Name?)  // It loops, or else goes on from this file.
 
 // Each link on the way to a file or to nowhere, and then the own name of a file that's reached.
 pub fn Destination.via(self) -> List<Name> {

@@ -2,10 +2,11 @@
 import system
 import time { Date }
 import ./detours
+import ./risks { Reason }
 import ./routes { Step }
 import ./schedule
 import ./spelling { any_path_to, public_path_by, public_path_of, public_path_to, secret_path_to }
-import ./survey { Findings, Leak, Risk, Spared, Survey }
+import ./survey { Findings, Leak, Spared, Survey }
 
 pub data Report { survey: read Survey, on: Date, shown_early: Text? }
 
@@ -28,7 +29,7 @@ fn Report.body(self, findings: Findings) -> Text {
   var paragraphs = findings.leaks.map(leak => @leak(leak))
   exposures = findings.leaks.flat_map(leak => leak.exposures)
   other_routes = detours.find(@survey.public_routes, exposures).map(step => @detour(step))
-  risks = @risk_lines(findings.risks)
+  risks = findings.risks.map(risk => line(escape(risk.path), explain(risk.reason))).sorted()
   gaps = @places_not_read(findings).map((path, why) => line(path, why))
   if not other_routes.is_empty() { paragraphs.push("Other routes:\n" + other_routes.join("")) }
   if not risks.is_empty() { paragraphs.push("At risk:\n" + risks.join("")) }
@@ -62,37 +63,12 @@ fn Report.detour(self, step: Step) -> Text {
   "  {escape(public_path_of(@survey, step))} also leads to {escape(shortest)}\n"
 }
 
-fn Report.risk_lines(self, risks: [Risk]) -> List<Text> {
-  var taken = Set<Text>(), lines = List<Text>()
-  for risk in risks {
-    path = escape(@risk_path(risk))
-    if is_fallback(risk) and taken.has(path) { continue }
-    lines.push(line(path, @risk_reason(risk)))
-    taken.add(path)
-  }
-
-  lines.sorted()
-}
-
-// Whether the risk is listed only if its path has no line yet. The findings have these last.
-fn is_fallback(risk: Risk) -> Bool { risk is :dead_end(_) | :named_file(_) }
-
-fn Report.risk_path(self, risk: Risk) -> Text {
-  match risk {
-    :undated(path) => path
-    :lead(lead) | :dead_end(lead) => public_path_of(@survey, lead.step)
-    :named_file(file) => public_path_of(@survey, file.step)
-    :outlet(link) => secret_path_to(@survey, link)
-  }
-}
-
-fn Report.risk_reason(self, risk: Risk) -> Text {
-  match risk {
-    :undated(_) => "it has no reveal date"
-    :lead(lead) | :dead_end(lead) =>
-      "it leads into a folder that's secret until {@survey.secret_until(lead.secret_folder)}"
-    :named_file(file) => "it leads to a file that's secret until {file.until}"
-    :outlet(_) => "it leads to a name that would be public"
+fn explain(reason: Reason) -> Text {
+  match reason {
+    :no_date => "it has no reveal date"
+    :to_public_name => "it leads to a name that would be public"
+    :into_secret_folder(until) => "it leads into a folder that's secret until {until}"
+    :to_secret_file(until) => "it leads to a file that's secret until {until}"
   }
 }
 

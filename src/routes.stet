@@ -1,5 +1,6 @@
 // Finds all that can be reached from a list of starting points, and the best route to each. A route
 // from an earlier start is better than any from a later one, and after that a shorter one is.
+import ./campaign { Name }
 import ./tree { Entry, Node, NodeId }
 
 // Taking one entry of a folder.
@@ -177,6 +178,20 @@ pub fn Routes.folders_by_path(self) -> Map<Text, NodeId> {
   }
 
   folders
+}
+
+// The first missing name of each broken link that was reached.
+pub fn Routes.missing_names(self) -> Set<Name> {
+  claim every name: Name {
+    result.has(name) == any id, node in @nodes { @arrivals.has(id) and node.kind == :missing(name) }
+  }
+
+  var names = Set<Name>()
+  for id, node in @nodes {
+    if node.kind is :missing(name) and @arrivals.has(id) { names.add(name) }
+  }
+
+  names
 }
 
 // The route that the search chose.

@@ -41,7 +41,7 @@ spec fn arrives_at(node: Node, destination: Destination) -> Bool {
   match destination {
     :inside(path, details, _) => shows(node, path, details)
     :missing(name) => node.kind == :missing(name)
-    :nowhere(_, blocker) => node.kind == :nowhere(blocker)
+    :nowhere(_, file) => node.kind == :nowhere(file)
     :outside(_) => node.kind is :unread(_)
   }
 }
@@ -237,7 +237,7 @@ fn Scanner.add_destination(edit self, path: Str, destination: Destination) -> No
     :inside(real_path, details, _) => @add_found(real_path, details)
     :outside(target) => @add_unread(path, leads_outside(target))
     :missing(name) => @add(Node { path, kind: :missing(name) })
-    :nowhere(_, blocker) => @add(Node { path, kind: :nowhere(blocker) })
+    :nowhere(_, file) => @add(Node { path, kind: :nowhere(file) })
   }
 }
 

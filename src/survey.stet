@@ -4,10 +4,7 @@ import ./approvals { Approvals }
 import ./audit { Audit, Unread }
 import ./campaign { Name }
 import ./contents { Digest, Readings }
-import ./leads { Lead }
-import ./named_files { NamedFile }
-import ./outlets
-import ./placeholders
+import ./risks { Risk }
 import ./routes { Routes, Step, is_route, misses_no_route, search }
 import ./schedule { Reveal }
 import ./tree { Entry, NodeId, Tree }
@@ -41,14 +38,6 @@ spec fn Leak.pairs(self, file: NodeId, secret: NodeId) -> Bool {
 
 // What would have been a leak, but for the approval with this note.
 pub data Spared { note: Text, files: Leak }
-
-// A place where nothing is exposed yet, but something may get out.
-pub type Risk =
-  | undated(path: Text)
-  | lead(Lead)
-  | outlet(broken_link: NodeId)
-  | dead_end(Lead)
-  | named_file(NamedFile)
 
 pub data Findings {
   leaks: List<Leak>,
@@ -97,21 +86,36 @@ pub fn Survey.entrances(self) -> List<Entrance> {
 
   var entrances: List<Entrance> = [none]
   for id, folder in @public_routes.nodes {
+    invariant every entrance: Entrance {
+      entrances.has(entrance)
+        == (@is_entrance(entrance) and (entrance is not some(step) or step.folder < id))
+    }
+
     if folder.entries.is_empty() or not @is_public(id) or @is_secret(id) { continue }
-    for entry in 0..folder.entries.size { entrances.push(Step { folder: id, entry }) }
+    for entry in 0..folder.entries.size {
+      invariant every entrance: Entrance {
+        entrances.has(entrance)
+          == (@is_entrance(entrance)
+            and (entrance is not some(step)
+              or step.folder < id
+              or (step.folder == id and step.entry < entry)))
+      }
+
+      entrances.push(Step { folder: id, entry })
+    }
   }
 
   entrances
 }
 
 pub fn Survey.entry_of(self, entrance: Entrance) -> read Entry {
-  if entrance is some(step) { @public_routes.entry_at(step) } else { @public_path }
-}
+  // The code and its claims both ask this, so a slip here would go unnoticed by them.
+  claim match entrance {
+    some(step) => result == @public_routes.nodes[step.folder].entries[step.entry]
+    none => result == @public_path
+  }
 
-// If the node is a link that goes on from a file, returns that file's own name.
-pub fn Survey.blocker_of(self, id: NodeId) -> Name? {
-  :nowhere(blocker) = (try @public_routes.nodes.get(id)).kind else return none
-  blocker
+  if entrance is some(step) { @public_routes.entry_at(step) } else { @public_path }
 }
 
 // Whether these steps lead from one of the private folders to the node.
@@ -180,29 +184,6 @@ pub spec fn Survey.exposes(
   @matches(readings, file, secret) and not @is_approved(readings, approvals, file)
 }
 
-spec fn Survey.is_placeholder(self, readings: Readings, approvals: Approvals, id: NodeId) -> Bool {
-  @is_approved(readings, approvals, id)
-    and (placeholders.is_linked_by_secret(self, id) or named_files.is_reached_by_name(self, id))
-}
-
-// Whether this is a public link that goes on from a file that lies in a secret folder, or has a
-// line of its own.
-spec fn Survey.is_waiting(self, id: NodeId) -> Bool {
-  @is_public(id)
-    and @blocker_of(id) is some(file)
-    and (@secret_routes.reaches_folder(file.folder) or @private_names.has(file))
-}
-
-// Such a link is at risk, unless it's a secret itself.
-proof fn waiting_is_a_risk(survey: Survey, id: NodeId) {
-  require survey.is_waiting(id) and not survey.is_secret(id)
-  claim placeholders.is_dead_end(survey, id) or named_files.is_blocked_by_name(survey, id)
-
-  if survey.public_routes.arrivals[id].last_step is some(step) {
-    prove survey.is_public(step.folder) and not survey.is_secret(step.folder)
-  }
-}
-
 pub spec fn Survey.is_gap(self, readings: Readings, id: NodeId) -> Bool {
   (@is_public(id) or @is_secret(id))
     and @public_routes.nodes.get(id) is some(node)
@@ -242,15 +223,14 @@ pub fn Survey.files_to_compare(self) -> List<NodeId> {
 // The files that may need no comparing, but whose approval would change the report.
 pub fn Survey.files_to_identify(self) -> List<NodeId> {
   claim every id: NodeId {
-    if is_file_in(@public_routes, id)
-        and (@is_secret(id) or placeholders.is_linked_by_secret(self, id)) {
+    if is_file_in(@public_routes, id) and (@is_secret(id) or risks.is_linked_by_secret(self, id)) {
       result.has(id)
     }
   }
 
   found = @public_routes
   secrets = found.arrivals.keys().filter(id => @is_secret(id))
-  linked = placeholders.candidates(self).map(candidate => candidate.node)
+  linked = risks.linked_by_secret(self)
   Set.of(secrets + linked).keys().filter(id => found.nodes[id].kind is :file(_))
 }
 
@@ -335,22 +315,11 @@ pub fn Survey.findings(
   claim if result.verdict() is :clear { audit.is_clean() }
 
   // Nor while a file that's saved in a secret folder could become public.
-  claim if result.verdict() is :clear {
-    leads.is_sealed(self, @approved_files(readings, approvals))
-  }
-
-  claim if result.verdict() is :clear {
-    every id, _ in @public_routes.nodes {
-      not outlets.is_outlet(self, id)
-        and not @is_placeholder(readings, approvals, id)
-        and not placeholders.is_dead_end(self, id)
-        and not named_files.is_blocked_by_name(self, id)
-    }
-  }
+  claim if result.verdict() is :clear { risks.is_safe(self, @approved_files(readings, approvals)) }
 
   // Nor while any public link is waiting for a secret file to become a folder.
   claim if result.verdict() is :clear {
-    every id, _ in @public_routes.nodes { not @is_waiting(id) }
+    every id, _ in @public_routes.arrivals { not risks.goes_on_from_secret_file(self, id) }
   }
 
   // There's no false alarm, and a gap doesn't drown out an exposure.
@@ -359,15 +328,9 @@ pub fn Survey.findings(
 
   claim if result.verdict() is :incomplete {
     changed is not none
-      or not leads.is_sealed(self, @approved_files(readings, approvals))
       or not audit.is_clean()
-      or any id, _ in @public_routes.nodes {
-        @is_gap(readings, id)
-          or outlets.is_outlet(self, id)
-          or @is_placeholder(readings, approvals, id)
-          or placeholders.is_dead_end(self, id)
-          or named_files.is_blocked_by_name(self, id)
-      }
+      or not risks.is_safe(self, @approved_files(readings, approvals))
+      or any id, _ in @public_routes.nodes { @is_gap(readings, id) }
   }
 
   // All that wasn't read is listed, and nothing else is.
@@ -382,33 +345,10 @@ pub fn Survey.findings(
     @exposes(readings, approvals, leaks[0].exposures[0], leaks[0].secrets[0])
   }
 
-  approved = @approved_files(readings, approvals)
-  to_placeholders = placeholders.find(self, approved)
-  broken_links = outlets.find(self)
-
-  // Each of these kinds of risk has a node that causes it.
-  prove if not broken_links.is_empty() { outlets.is_outlet(self, broken_links[0]) }
-  prove if not to_placeholders.is_empty() {
-    any id, _ in @public_routes.nodes { @is_placeholder(readings, approvals, id) }
-  }
-
-  prove every id, _ in @public_routes.nodes {
-    if @is_waiting(id) and not @is_secret(id) {
-      placeholders.is_dead_end(self, id) or named_files.is_blocked_by_name(self, id)
-    }
-  } by {
-    waiting_is_a_risk(self, id)
-  }
-
   gap_paths = Set.of(gaps.map(gap => @public_routes.nodes[gap.node].path))
   Findings {
     leaks,
-    risks: audit.undated.map(path => Risk.undated(path))
-      + leads.find(self, approved).map(lead => Risk.lead(lead))
-      + to_placeholders.map(lead => Risk.lead(lead))
-      + broken_links.map(link => Risk.outlet(link))
-      + placeholders.dead_ends(self).map(lead => Risk.dead_end(lead))
-      + named_files.find(self, approved).map(file => Risk.named_file(file)),
+    risks: risks.find(self, @approved_files(readings, approvals), audit.undated),
     gaps,
     unaudited: audit.unread.filter(unread => not gap_paths.has(unread.place.path)),
     spared,

@@ -84,6 +84,6 @@ test "a public name for a secret folder is at risk if all that it holds is appro
   with_survey(nodes, survey => {
     expect survey.findings(readings).risks.is_empty()
     expect survey.findings(readings, approvals: approvals).risks
-      == [Risk.lead(Lead { step: Step { folder: 0, entry: 0 }, secret_folder: 1 })]
+      == [Risk { path: "public/1", reason: :into_secret_folder(survey.reveals[0].date) }]
   })
 }

@@ -26,14 +26,14 @@ pub data Node {
   kind: Kind,
   stamp: Stamp? = none,
   entries: List<Entry> = [],  // These are in name order.
-}
+} where kind is not :file(_) or entries.is_empty()
 
 pub type Kind =
   | folder
   | file(size: Int)
   | unread(why: Text)
-  | missing(Name)            // It's a broken link, and this is its first missing name.
-  | nowhere(blocker: Name?)  // It's a link that loops, or else goes on from this file.
+  | missing(Name)         // It's a broken link, and this is its first missing name.
+  | nowhere(file: Name?)  // It's a link that loops, or else goes on from this file.
 
 // A folder that couldn't be listed is unread, but it's the only such node that has a stamp.
 pub fn Node.is_folder(self) -> Bool {
