@@ -184,6 +184,48 @@ pub spec fn Survey.exposes(
   @matches(readings, file, secret) and not @is_approved(readings, approvals, file)
 }
 
+spec fn Survey.are_all_leaks(
+  self,
+  readings: Readings,
+  approvals: Approvals,
+  leaks: [Leak],
+) -> Bool {
+  every file: NodeId, secret: NodeId {
+    @exposes(readings, approvals, file, secret) == any leak in leaks { leak.pairs(file, secret) }
+  }
+}
+
+spec fn Survey.are_all_spared(
+  self,
+  readings: Readings,
+  approvals: Approvals,
+  spared: [Spared],
+) -> Bool {
+  every file: NodeId, secret: NodeId {
+    (@matches(readings, file, secret) and @is_approved(readings, approvals, file))
+      == any each in spared { each.files.pairs(file, secret) }
+  }
+}
+
+spec fn Survey.rules_out_copies(self, readings: Readings, approvals: Approvals) -> Bool {
+  every file: NodeId, secret: NodeId {
+    if is_file_in(@public_routes, file) and is_file_in(@secret_routes, secret) {
+      @public_routes.nodes[file].kind != @secret_routes.nodes[secret].kind
+        or @is_approved(readings, approvals, file)
+        or (readings.get(file) is some(:digest(seen))
+          and readings.get(secret) is some(:digest(hidden))
+          and seen != hidden)
+    }
+  }
+}
+
+spec fn Survey.has_nothing_unread(self) -> Bool {
+  every id, node in @public_routes.nodes {
+    (if @is_public(id) or @is_secret(id) { node.kind is not :unread(_) })
+      and if id == @public_path.node { node.kind is :folder | :file(_) }
+  }
+}
+
 pub spec fn Survey.is_gap(self, readings: Readings, id: NodeId) -> Bool {
   (@is_public(id) or @is_secret(id))
     and @public_routes.nodes.get(id) is some(node)
@@ -276,40 +318,15 @@ pub fn Survey.findings(
     if @may_be_copy(file, secret) { readings.has(file) and readings.has(secret) }
   }
 
-  // Every exposure is reported, and nothing else is.
-  claim every file: NodeId, secret: NodeId {
-    @exposes(readings, approvals, file, secret)
-      == any leak in result.leaks { leak.exposures.has(file) and leak.secrets.has(secret) }
-  }
+  // Every exposure is reported, and nothing else is. So is all that an approval spared.
+  claim @are_all_leaks(readings, approvals, result.leaks)
+  claim @are_all_spared(readings, approvals, result.spared)
 
-  // So is all that an approval spared.
-  claim every file: NodeId, secret: NodeId {
-    (@matches(readings, file, secret) and @is_approved(readings, approvals, file))
-      == any each in result.spared { each.files.pairs(file, secret) }
-  }
-
-  // The campaign is never clear while a reachable folder remains unread.
-  claim if result.verdict() is :clear {
-    every id, node in @public_routes.nodes {
-      (if @is_public(id) or @is_secret(id) { node.kind is not :unread(_) })
-        and if id == @public_path.node { node.kind is :folder | :file(_) }
-    }
-  }
+  // The campaign is never clear while a reachable folder remains unread, or has changed.
+  claim if result.verdict() is :clear { @has_nothing_unread() and changed is none }
 
   // Nor is it clear unless each public file is approved, or is known to differ from each secret.
-  claim if result.verdict() is :clear {
-    every file: NodeId, secret: NodeId {
-      if is_file_in(@public_routes, file) and is_file_in(@secret_routes, secret) {
-        @public_routes.nodes[file].kind != @secret_routes.nodes[secret].kind
-          or @is_approved(readings, approvals, file)
-          or (readings.get(file) is some(:digest(seen))
-            and readings.get(secret) is some(:digest(hidden))
-            and seen != hidden)
-      }
-    }
-  }
-
-  claim if result.verdict() is :clear { changed is none }
+  claim if result.verdict() is :clear { @rules_out_copies(readings, approvals) }
 
   // Nor while something in the private folder has no reveal date, or may have none.
   claim if result.verdict() is :clear { audit.is_clean() }
@@ -385,6 +402,8 @@ fn Survey.matching_files(
   readings: Readings,
   approvals: Approvals,
 ) -> (List<Leak>, List<Spared>) {
+  claim @are_all_leaks(readings, approvals, result.0)
+  claim @are_all_spared(readings, approvals, result.1)
   claim every leak in result.0 {
     not leak.exposures.is_empty() and not leak.secrets.is_empty()
   }
