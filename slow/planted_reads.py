@@ -14,7 +14,7 @@ PROJECT = Path(__file__).resolve().parent.parent
 OPEN = "campaign", "  given = path.display()\n"
 STILL_AT = "campaign", "  now = file_details.metadata(path, follow: true) else return false\n"
 READ_ALL = "input_files", "  if named is some(path) { return io.read(path) }\n"
-STAMP = "input_files", "  details = match named {\n"
+STAMP = "input_files", "  if named is some(path) {\n"
 PLANTS = [
     (*STILL_AT, '_ = io.read("{path}/public/a")'),
     (*STILL_AT, '_ = io.read_text("{path}/public/a")'),

@@ -1,6 +1,6 @@
 // Checks that each name in the private folder has a reveal date. It opens no files, and makes
 // nothing secret.
-import ./campaign { Campaign, Destination, Waypoint, join, leads_outside }
+import ./campaign { Campaign, Destination, Visit, join, leads_outside }
 import ./schedule { Reveal }
 import ./tree { Stamp, stamp_of }
 
@@ -30,16 +30,15 @@ data Way {
 type End = reached(Destination) | failed(why: Text)
 
 fn way_of(campaign: Campaign, folder: Str, path: Str) -> Way {
-  var passed = List<Text>(), named = List<Text>(), waypoints = List<Waypoint>()
-  destination = campaign.follow(folder, path, edit waypoints, (name, is_last) => {
-    if is_last { named.push(name) } else { passed.push(name) }
-  }) catch e {
-    return Way { passed, named, end: :failed("{e.reason}") }
+  var visits = List<Visit>(), passed = List<Text>(), named = List<Text>()
+  end = End.reached(campaign.follow(folder, path, edit visits)) catch e { :failed("{e.reason}") }
+  for visit in take visits {
+    if visit.is_last { named.push(visit.path) } else { passed.push(visit.path) }
   }
 
   // A path such as `.` or `a/..` leads to a folder without ending in its name.
-  if destination is :inside(real_path, _, _) { named.push_unique(real_path) }
-  Way { passed, named, end: :reached(destination) }
+  if end is :reached(:inside(real_path, _, _)) { named.push_unique(real_path) }
+  Way { passed, named, end }
 }
 
 // What the schedule's lines name or lead to, and what they pass through.

@@ -30,6 +30,26 @@ pub data Waypoint { path: Text, stamp: Stamp, kind: WaypointKind }
 // still tell them apart.
 pub type WaypointKind = link(target: Text) | folder(modified: system.FileTime)
 
+// A name inside the campaign that was met in following a path.
+pub data Visit {
+  path: Text,
+  is_last: Bool,  // No other name was left to follow. If it's a link, there are then more.
+  stamp: Stamp,
+  kind: WaypointKind?,  // This is none for a file, and for a link that wasn't followed.
+}
+
+pub fn Visit.is_link(self) -> Bool { @kind is some(:link(_)) }
+
+pub fn Visit.into_waypoint(take self) -> Waypoint? {
+  claim (result is none) == ((old self).kind is none)
+  claim if result is some(made) {
+    made.path == (old self).path and made.kind == (old self).kind
+  }
+
+  Visit { path, stamp, kind, .. } = take self
+  Waypoint { path, stamp, kind: try kind }
+}
+
 // Where a path leads. A path that's inside starts at the campaign folder, and has no link in it.
 pub type Destination =
   | inside(path: Text, Metadata, links: List<Name>)  // These links were followed on the way.
@@ -95,10 +115,18 @@ pub fn Campaign.look_at(self, listing: Listing, name: Str) -> Metadata {
   file_details.metadata_in(folder, name) else fail folder.error(name, :changed)
 }
 
+// A regular file that's inside, and the links that led to it.
+pub data FoundFile { path: Text, details: Metadata, links: List<Visit> }
+
 // Follows a path that has to lead to a regular file that's inside. A pipe could hang its reader.
-pub fn Campaign.find_file(self, path: Str, edit passed: List<Waypoint>) -> (Text, Metadata) {
-  match @follow("", path, edit passed, (_, _) => {}) {
-    :inside(real_path, details, _) if details.kind is :file => (real_path, details)
+pub fn Campaign.find_file(self, path: Str) -> FoundFile {
+  var visits = List<Visit>()
+  match @follow("", path, edit visits) {
+    :inside(real_path, details, _) if details.kind is :file => FoundFile {
+      path: real_path,
+      details,
+      links: visits.filter(each => each.is_link()),
+    }
     :inside(_, details, _) if details.kind is :folder => fail @top.error(path, :is_folder)
     :inside(_, _, _) => fail @top.error(path, :not_file)
     :outside(_) => fail @top.error(path, :denied)
@@ -172,20 +200,12 @@ type Trail {
 // Works out where `path` leads from `folder`, which has to be a path that's inside. The path may
 // climb above the campaign and come back down, since the way down is known without looking.
 pub fn Campaign.resolve(self, folder: Str, path: Str) -> Destination {
-  var passed = List<Waypoint>()
-  @follow(folder, path, edit passed, (_, _) => {})
+  var visits = List<Visit>()
+  @follow(folder, path, edit visits)
 }
 
-// The same, and it tells `meet` the path of each name that it finds inside the campaign, and
-// whether that's the last that was left to follow. The last may be a link, and then there are more.
-// It adds each waypoint to `passed`.
-pub fn Campaign.follow(
-  self,
-  folder: Str,
-  path: Str,
-  edit passed: List<Waypoint>,
-  meet: fn(Str, Bool),
-) -> Destination {
+// The same, and it adds each name that it meets to `visits`, which keeps them even if it fails.
+pub fn Campaign.follow(self, folder: Str, path: Str, edit visits: List<Visit>) -> Destination {
   // A path that couldn't be followed is never taken for one that leads nowhere.
   claim if succeeds {
     Campaign.metadata never failed and Campaign.link_target never failed
@@ -193,7 +213,7 @@ pub fn Campaign.follow(
 
   // No link is followed without being recorded.
   claim every Campaign.link_target(_, followed) returned target {
-    any each in passed { each.path == followed and each.kind == :link(target) }
+    any each in visits { each.path == followed and each.kind == :link(target) }
   }
 
   var trail = Trail { at: @home + names_in(folder) }, links = List<Name>()
@@ -214,17 +234,22 @@ pub fn Campaign.follow(
     here = trail.at[@home.size..].join("/")
     details = @metadata(here) else return :missing(name_at(here))
     allows_slash = details.kind is :folder | :link
-    meet(here, if allows_slash { not trail.ahead.any(is_name) } else { trail.ahead.is_empty() })
-    stamp = stamp_of(details)
+    visits.push(Visit {
+      path: here,
+      is_last: if allows_slash { not trail.ahead.any(is_name) } else { trail.ahead.is_empty() },
+      stamp: stamp_of(details),
+      kind: if details.kind is :folder { :folder(details.modified) } else { none },
+    })
+
     match details.kind {
-      :folder => passed.push(Waypoint { path: here, stamp, kind: :folder(details.modified) })
+      :folder => {}
       :link => {
         links.push(name_at(here))
         if links.size > max_links { return :nowhere(links, none) }
         _ = trail.at.pop()
         target = @link_target(here)
         @turn_onto(edit trail, target)
-        passed.push(Waypoint { path: here, stamp, kind: :link(target) })
+        visits[visits.size - 1].kind = :link(target)
       }
 
       // Not even a slash may follow the name of a file.

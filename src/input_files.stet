@@ -2,7 +2,7 @@
 // campaign's own.
 import file_details
 import io
-import ./campaign { Campaign, Waypoint }
+import ./campaign { Campaign, Visit }
 import ./tree { Stamp, stamp_of }
 
 const own_schedule = "reveals.txt"
@@ -12,7 +12,7 @@ const own_approvals = "approved.txt"
 pub data Stamps { schedule: Version?, approvals: Version? }
 
 // `links` are those on the way to the campaign's own file, which could be switched and then back.
-pub data Version { file: Stamp, links: List<Waypoint> }
+pub data Version { file: Stamp, links: List<Visit> }
 
 pub fn stamps(campaign: Campaign, named_schedule: Path?, named_approvals: Path?) -> Stamps {
   schedule = stamp(campaign, named_schedule, own_schedule)
@@ -37,18 +37,16 @@ pub fn read_approvals(campaign: Campaign, named: Path?, seen: Stamps) -> List<u8
 
 fn read_all(campaign: Campaign, named: Path?, own_name: Str) -> List<u8> {
   if named is some(path) { return io.read(path) }
-  var passed = List<Waypoint>()
-  (path, _) = campaign.find_file(own_name, edit passed)
-  campaign.open_file(path).read_all()
+  campaign.open_file(campaign.find_file(own_name).path).read_all()
 }
 
 fn stamp(campaign: Campaign, named: Path?, own_name: Str) -> Version? {
-  var passed = List<Waypoint>()
-  details = match named {
-    some(path) => try file_details.metadata(path, follow: true)
-    none => campaign.find_file(own_name, edit passed).1
+  if named is some(path) {
+    details = try file_details.metadata(path, follow: true)
+    if details.kind is not :file { return none }
+    return Version { file: stamp_of(details), links: [] }
   }
 
-  if details.kind is not :file { return none }
-  Version { file: stamp_of(details), links: passed.filter(each => each.kind is :link(_)) }
+  own = campaign.find_file(own_name)
+  Version { file: stamp_of(own.details), links: own.links }
 }

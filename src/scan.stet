@@ -1,7 +1,7 @@
 // Lists everything that can be reached from the public and private folders. It opens no files.
 // Whatever can't be examined becomes an unread node, so that nothing is left out silently.
 import unix { Metadata }
-import ./campaign { Campaign, Destination, Listing, Name, Waypoint, join, leads_outside, name_at }
+import ./campaign { Campaign, Destination, Listing, Name, Visit, join, leads_outside, name_at }
 import ./tree { Entry, Node, NodeId, Tree, stamp_of }
 import ./waypoints { Waypoints }
 
@@ -54,7 +54,7 @@ spec fn is_true(nodes: [Node], folder_path: Str, entry: Entry) -> Bool {
 
 spec fn was_seen(node: Node, folder_path: Str, entry: Entry) -> Bool {
   if entry.is_link {
-    any Campaign.follow(_, from, followed, _, _) returned found {
+    any Campaign.follow(_, from, followed, _) returned found {
       from == folder_path
         and followed == entry.name
         and arrives_at(node, found)
@@ -136,20 +136,21 @@ pub fn scan(campaign: Campaign, public_path: Str, private_paths: [Text]) -> Scan
 fn Scanner.add_public_path(edit self, campaign: Campaign, path: Str) -> Entry {
   claim only_adds(old @nodes, @nodes) and result.node < @nodes.size
 
-  var passed = List<Waypoint>()
-  (destination, last_name) = follow_start(campaign, path, edit passed) catch e {
+  var visits = List<Visit>()
+  destination = campaign.follow("", path, edit visits) catch e {
     return Entry { name: path, node: @add_unread(path, "{e.reason}") }
   }
 
-  // If the way ends before the path's last name, there's no link to wait for anything.
-  node = if last_name is none and destination is :missing(_) | :nowhere(_, _) {
+  // Only a link can be waiting for a name that's missing, or for a file to become a folder.
+  is_link = visits.first_where(visit => visit.is_last) is some(last) and last.is_link()
+  node = if not is_link and destination is :missing(_) | :nowhere(_, _) {
     @add(Node { path, kind: :nowhere(none) })
   } else {
     @add_destination(path, destination)
   }
 
-  @add_waypoints(passed, node)
-  Entry { name: path, node, via: destination.via() }
+  @add_waypoints(visits, node)
+  Entry { name: path, node, is_link, via: destination.via() }
 }
 
 // If a private path leads to a file, `file_name` is the path's own last name.
@@ -158,8 +159,8 @@ data PrivateStart { node: NodeId, file_name: Name? = none }
 fn Scanner.add_private_path(edit self, campaign: Campaign, path: Str) -> PrivateStart {
   claim only_adds(old @nodes, @nodes) and result.node < @nodes.size
 
-  var passed = List<Waypoint>()
-  (destination, last_name) = follow_start(campaign, path, edit passed) catch e {
+  var visits = List<Visit>()
+  destination = campaign.follow("", path, edit visits) catch e {
     return PrivateStart { node: @add_unread(path, "{e.reason}") }
   }
 
@@ -168,22 +169,9 @@ fn Scanner.add_private_path(edit self, campaign: Campaign, path: Str) -> Private
     else => @add_destination(path, destination)
   }
 
-  @add_waypoints(passed, node)
+  last_name = visits.first_where(visit => visit.is_last).map(last => name_at(last.path))
+  @add_waypoints(visits, node)
   PrivateStart { node, file_name: if @nodes[node].kind is :file(_) { last_name } else { none } }
-}
-
-// Returns where a starting path leads, and its own last name if the way gets that far.
-fn follow_start(
-  campaign: Campaign,
-  path: Str,
-  edit passed: List<Waypoint>,
-) -> (Destination, Name?) {
-  var last_name: Name? = none
-  destination = campaign.follow("", path, edit passed, (met, is_last) => {
-    if is_last and last_name is none { last_name = name_at(met) }
-  })
-
-  (destination, last_name)
 }
 
 fn Scanner.read_folder(edit self, campaign: Campaign, id: NodeId) {
@@ -218,15 +206,17 @@ fn Scanner.examine(
   path = join(folder_path, name)
   details = campaign.look_at(listing, name)
   if details.kind is not :link { return Entry { name, node: @add_found(path, details) } }
-  var passed = List<Waypoint>()
-  destination = campaign.follow(folder_path, name, edit passed, (_, _) => {})
+  var visits = List<Visit>()
+  destination = campaign.follow(folder_path, name, edit visits)
   node = @add_destination(path, destination)
-  @add_waypoints(passed, node)
+  @add_waypoints(visits, node)
   Entry { name, node, is_link: true, via: destination.via() }
 }
 
-fn Scanner.add_waypoints(edit self, take passed: List<Waypoint>, node: NodeId) {
-  for waypoint in take passed { _ = @waypoints.get_or_insert(waypoint, node) }
+fn Scanner.add_waypoints(edit self, take visits: List<Visit>, node: NodeId) {
+  for visit in take visits {
+    if visit.into_waypoint() is some(waypoint) { _ = @waypoints.get_or_insert(waypoint, node) }
+  }
 }
 
 fn Scanner.add_destination(edit self, path: Str, destination: Destination) -> NodeId {
