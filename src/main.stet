@@ -3,13 +3,15 @@ import file_details
 import io
 import system
 import time { Date }
-import ./approvals
+import ./approvals { Approvals }
 import ./audit
 import ./campaign { Campaign }
-import ./contents
+import ./changes { Unsettled, Watch }
+import ./contents { Readings }
 import ./input_files
+import ./plan { Plan }
 import ./report { Report }
-import ./scan { Scan }
+import ./scan
 import ./schedule { Reveal }
 import ./survey { Survey, Verdict }
 import ./waypoints
@@ -82,12 +84,6 @@ table exit_code(verdict: Verdict) -> u8 {
   :incomplete => 3
 }
 
-table Unsettled     | message: LogLine {
-  campaign_replaced | "the campaign folder was moved or replaced during the survey"
-  schedule_changed  | "the schedule changed during the survey"
-  approvals_changed | "the approvals changed during the survey"
-}
-
 // The folder that was to be shown early isn't in the schedule.
 type Unlisted { folder: Text }
 
@@ -100,6 +96,38 @@ fn check_past_reveals(campaign: Campaign, reveals: [Reveal], on: Date) {
       fail schedule.Invalid.run_together(listed.folder)
     }
   }
+}
+
+fn read_plan(options: Options, watch: Watch) -> Plan {
+  campaign = watch.campaign
+  all_reveals = schedule.parse(input_files.read_schedule(campaign, options.reveals?.path()))
+  check_past_reveals(campaign, all_reveals, options.on)
+  if options.shown_early is some(folder) and not all_reveals.any(listed => listed.is_for(folder)) {
+    fail Unlisted { folder }
+  }
+
+  all_approvals =
+    approvals.parse(input_files.read_approvals(campaign, options.approved?.path(), watch.stamps))
+  approved = approvals.in_force(all_approvals, options.on)
+  secret = schedule.still_secret(all_reveals, options.on, options.shown_early)
+  Plan {
+    public_path: options.public_path,
+    private_path: options.private_path,
+    all_reveals,
+    secret,
+    approved,
+  }
+}
+
+// Reads each file that could be a copy, or whose approval would change the report.
+fn read_contents(campaign: Campaign, survey: Survey, approved: Approvals) -> Readings {
+  nodes = survey.public_routes.nodes
+  var readings = contents.read_all(campaign, nodes, survey.files_to_compare())
+  if not approved.is_empty() {
+    contents.add_digests(campaign, nodes, survey.files_to_identify(), edit readings)
+  }
+
+  readings
 }
 
 fn run(options: Options) -> Verdict {
@@ -179,42 +207,14 @@ fn run(options: Options) -> Verdict {
       }
   }
 
-  began = Clock.now()
-  campaign = Campaign.open(options.campaign.path())
-  named_schedule = options.reveals?.path()
-  named_approvals = options.approved?.path()
-  stamps = input_files.stamps(campaign, named_schedule, named_approvals)
-  all_reveals = schedule.parse(input_files.read_schedule(campaign, named_schedule))
-  check_past_reveals(campaign, all_reveals, options.on)
-  if options.shown_early is some(folder) and not all_reveals.any(listed => listed.is_for(folder)) {
-    fail Unlisted { folder }
-  }
-
-  all_approvals = approvals.parse(input_files.read_approvals(campaign, named_approvals, stamps))
-  approved = approvals.in_force(all_approvals, options.on)
-  reveals = schedule.still_secret(all_reveals, options.on, options.shown_early)
-  private_paths = reveals.map(each => each.folder)
-  Scan { tree, waypoints: passed } = scan.scan(campaign, options.public_path, private_paths)
-  var names = audit.check(campaign, all_reveals, options.private_path)
-  survey = Survey.new(tree, reveals)
-  var readings = contents.read_all(campaign, tree.nodes, survey.files_to_compare())
-  if not approved.is_empty() {
-    contents.add_digests(campaign, tree.nodes, survey.files_to_identify(), edit readings)
-  }
-
-  // A file that moves during a scan can dodge it, so a second scan has to see just the same.
-  changed = tree.first_change(scan.scan(campaign, options.public_path, private_paths).tree)
-  names.confirm(audit.check(campaign, all_reveals, options.private_path), options.private_path)
-
-  // A new release mustn't leave one version's files to be judged by another's schedule.
-  if not campaign.is_still_at(options.campaign.path()) { fail Unsettled.campaign_replaced }
-  stamps_now = input_files.stamps(campaign, named_schedule, named_approvals)
-  if stamps_now.schedule != stamps.schedule { fail Unsettled.schedule_changed }
-  if stamps_now.approvals != stamps.approvals { fail Unsettled.approvals_changed }
-
-  // This comes last, so that all of the above was seen by way of the same links.
-  switched = waypoints.first_switched(campaign, passed, began)
-  findings = survey.findings(readings, changed else switched, names, approved)
+  watch = Watch.begin(options.campaign.path(), options.reveals?.path(), options.approved?.path())
+  plan = read_plan(options, watch)
+  first_scan = plan.scan(watch.campaign)
+  var names = plan.audit(watch.campaign)
+  survey = Survey.new(first_scan.tree, plan.secret)
+  readings = read_contents(watch.campaign, survey, plan.approved)
+  changed = watch.finish(plan, first_scan, edit names)
+  findings = survey.findings(readings, changed, names, plan.approved)
   io.write_stdout(
     Report { survey, on: options.on, shown_early: options.shown_early }.text(findings)
   )
