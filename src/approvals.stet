@@ -4,7 +4,7 @@ import codec
 import system
 import time { Date }
 import ./contents { Digest }
-import ./schedule { blanks, has_odd_line_break, is_blank_or_comment }
+import ./lines { blanks, cut_word, is_blank_or_comment }
 
 pub data Approval { since: Date?, digest: Digest, note: Text }
 
@@ -49,11 +49,11 @@ spec fn begins_with(text: [u8], digest: Digest) -> Bool {
 }
 
 pub fn parse(contents: [u8]) -> List<Approval> {
-  spec lines = system.decode_file_name(contents).lines()
+  spec written = system.decode_file_name(contents).lines()
 
   // No line is lost, since it may put off the date of another.
   claim if succeeds {
-    every line in lines {
+    every line in written {
       is_blank_or_comment(line.trim()) or any listed in result { spells(line.trim(), listed) }
     }
   }
@@ -61,21 +61,13 @@ pub fn parse(contents: [u8]) -> List<Approval> {
   // No approval is made up.
   claim if succeeds {
     every listed in result {
-      any line in lines { spells(line.trim(), listed) }
+      any line in written { spells(line.trim(), listed) }
     }
   }
 
-  // Decoding it as a file name lets a note name a file that isn't UTF-8.
-  text = system.decode_file_name(contents)
-  var listed = List<Approval>()
-  for index, untrimmed in text.lines() {
-    line = untrimmed.trim()
-    if has_odd_line_break(line) { fail Invalid.odd_line_break(index + 1) }
-    if line.is_empty() or line.starts_with("#") { continue }
-    listed.push(parse_line(line, index + 1))
+  lines.parse(contents, parse_line) catch lines.OddBreak(odd) {
+    fail Invalid.odd_line_break(odd.line_number)
   }
-
-  listed
 }
 
 fn parse_line(line: Str, line_number: Int) -> Approval {
@@ -99,11 +91,6 @@ fn may_hide_another(note: [u8]) -> Bool {
   }
 
   false
-}
-
-fn cut_word(text: Str) -> (Str, Str) {
-  end = text.find_in(blanks) else text.size
-  (text[..end], text[end..].trim())
 }
 
 fn parse_digest(hex: [u8]) -> Digest? {

@@ -4,6 +4,7 @@
 //     2027-01-09 private/day 9
 import system
 import time { Date }
+import ./lines { blanks, cut_word, is_blank_or_comment }
 
 pub data Reveal { date: Date, folder: Text }
 
@@ -26,25 +27,21 @@ pub Invalid is Shown {
   }
 }
 
-pub const blanks = ascii_set(" \t")
-
-pub spec fn is_blank_or_comment(line: Str) -> Bool { line.is_empty() or line[0] == '#' }
-
 // Whether the line is this date, then blanks, and then all of this folder's name.
-spec fn spells(line: Str, listed: Reveal) -> Bool {
+spec fn spells(line: [u8], listed: Reveal) -> Bool {
   line.size > 10
-    and Date.parse(line.bytes[..10]) == listed.date
+    and Date.parse(line[..10]) == listed.date
     and line[10] is ' ' | '\t'
-    and line.bytes[10..].trim() == listed.folder.bytes
+    and line[10..].trim() == listed.folder.bytes
 }
 
 // An empty schedule is refused, since it would make any campaign clear.
 pub fn parse(contents: [u8]) -> List<Reveal> {
-  spec lines = system.decode_file_name(contents).lines()
+  spec written = system.decode_file_name(contents).lines()
 
   // No line is lost.
   claim if succeeds {
-    every line in lines {
+    every line in written {
       is_blank_or_comment(line.trim()) or any listed in result { spells(line.trim(), listed) }
     }
   }
@@ -52,34 +49,23 @@ pub fn parse(contents: [u8]) -> List<Reveal> {
   // No reveal is made up.
   claim if succeeds {
     not result.is_empty() and every listed in result {
-      any line in lines { spells(line.trim(), listed) }
+      any line in written { spells(line.trim(), listed) }
     }
   }
 
-  // Decoding it as a file name lets a line name a folder that isn't UTF-8.
-  text = system.decode_file_name(contents)
-  var reveals = List<Reveal>()
-  for index, untrimmed in text.lines() {
-    line = untrimmed.trim()
-    if has_odd_line_break(line) { fail Invalid.odd_line_break(index + 1) }
-    if line.is_empty() or line.starts_with("#") { continue }
-    reveals.push(parse_line(line, index + 1))
+  reveals = lines.parse(contents, parse_line) catch lines.OddBreak(odd) {
+    fail Invalid.odd_line_break(odd.line_number)
   }
 
   if reveals.is_empty() { fail Invalid.empty }
   reveals
 }
 
-// An editor may show what follows one of these as a line of its own. Read as part of a comment or
-// of a folder's name, that line would be lost.
-pub fn has_odd_line_break(line: Str) -> Bool {
-  line.chars.any(char => char is '\r' | '\u{b}' | '\u{c}' | '\u{85}' | '\u{2028}' | '\u{2029}')
-}
-
 fn parse_line(line: Str, line_number: Int) -> Reveal {
-  date_end = line.find_in(blanks) else line.size
-  date = Date.parse(line[..date_end]) else fail Invalid.bad_date(line_number)
-  folder = line[date_end..].trim()
+  claim if succeeds { spells(line, result) }
+
+  (first, folder) = cut_word(line)
+  date = Date.parse(first) else fail Invalid.bad_date(line_number)
   if folder.is_empty() { fail Invalid.no_folder(line_number) }
   Reveal { date, folder }
 }
