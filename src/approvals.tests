@@ -1,11 +1,8 @@
 import sha256 { sha256 }
-
-fn january(day: Int) -> Date { Date.of(2027, 1, day) else panic("January has that day") }
-
-fn hex_of(contents: Str) -> Text { codec.hex(sha256(contents)) }
+import ./fixtures { digest_of, january }
 
 test "a line has an optional date, a digest in either case, and a note" {
-  logo = hex_of("logo")
+  logo = digest_of("logo")
   text = "\u{feff}# Art\r\n\r\n{logo}  public/a b.png \r\n 2027-01-08 \t{logo.upper_ascii()}\t#9"
   expect parse(text) == [
     Approval { since: none, digest: sha256("logo"), note: "public/a b.png" },
@@ -16,7 +13,7 @@ test "a line has an optional date, a digest in either case, and a note" {
 test "a file may list nothing" { expect parse(each("", "\n", "# nothing yet\n")).is_empty() }
 
 test "any other line is refused, and the first is named" {
-  logo = hex_of("logo")
+  logo = digest_of("logo")
   (line, problem) = each(
     ("{logo[1..]} short", Invalid.no_digest(2)),
     ("{logo[2..]} shorter", Invalid.no_digest(2)),
@@ -46,13 +43,13 @@ test "any other line is refused, and the first is named" {
 }
 
 test "a note may come close to a date or another approval" {
-  logo = hex_of("logo")
+  logo = digest_of("logo")
   note = each("2027-02-30 logo", "2027-01-08, logo", "{logo[1..]} logo", "{logo}g logo", "a {logo}")
   expect parse("{logo} {note} \t\n") == [Approval { since: none, digest: sha256("logo"), note }]
 }
 
 test "any bytes are either read or refused" (contents: List<u8>) {
-  listed = parse(concat(["{hex_of("logo")} ", contents])) catch _ { return }
+  listed = parse(concat(["{digest_of("logo")} ", contents])) catch _ { return }
   expect listed[0].digest == sha256("logo") and listed[0].since is none
 }
 
@@ -66,7 +63,7 @@ test "of a digest's lines, the first with the latest date counts" (
   var text = "", expected = List<(Digest, Text)>()
   for at, (day, art) in lines {
     date = if day is some(number) { "{january(number)}" } else { "" }
-    text.add("{date} {hex_of(art.name)} line {at}\n")
+    text.add("{date} {digest_of(art.name)} line {at}\n")
     rank = day else 0
     is_beaten = lines[..at].any(other => other.1 == art and (other.0 else 0) >= rank)
       or lines[at..].any(other => other.1 == art and (other.0 else 0) > rank)
@@ -89,9 +86,9 @@ test "art is never approved before a date that's written with it, however that's
   blank = each(" ", "\t", "  ")
   text = lines
     .map(((layout, day, art)) => match layout {
-      :no_date => "{hex_of(art.name)}{blank}{art.name}"
-      :date_first => "{january(day)}{blank}{hex_of(art.name)}{blank}{art.name}"
-      :date_second => "{hex_of(art.name)}{blank}{january(day)}{blank}{art.name}"
+      :no_date => "{digest_of(art.name)}{blank}{art.name}"
+      :date_first => "{january(day)}{blank}{digest_of(art.name)}{blank}{art.name}"
+      :date_second => "{digest_of(art.name)}{blank}{january(day)}{blank}{art.name}"
     })
     .join(separator)
 

@@ -1,7 +1,15 @@
-// Helpers that set up a campaign on a test's disk.
+// Helpers that the tests of several modules share. Most set up a campaign on a test's disk.
+import codec
 import file_details
 import io
+import sha256 { sha256 }
 import system
+import time { Date }
+
+pub fn january(day: Int) -> Date { Date.of(2027, 1, day) else panic("January has that day") }
+
+// The digest as an approval spells it.
+pub fn digest_of(contents: Str) -> Text { codec.hex(sha256(contents)) }
 
 pub fn write(path: Str, contents: Str = "") {
   make_parent(path)

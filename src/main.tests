@@ -1,13 +1,11 @@
 // These tests run the real main on a simulated machine.
-import codec
 import file_details
 import io
-import sha256 { sha256 }
 import sim
 import system
 import tasks
 import server/scenarios { CommandResult, main_host, run_command }
-import ./fixtures { hard_link, link, write }
+import ./fixtures { digest_of, hard_link, link, write }
 
 // Runs a scene with a campaign in the folder game, which starts out clear.
 fn with_game(scene: fn()) {
@@ -20,13 +18,12 @@ fn with_game(scene: fn()) {
   })
 }
 
-// Other options may follow the date.
-fn expect_report(date: Str, code: u8, report: Str) {
-  expect run_command("game --on {date}") == CommandResult { exit_code: code, stdout: "{report}\n" }
+fn expect_report(options: Str, code: u8, report: Str) {
+  expect run_command("game {options}") == CommandResult { exit_code: code, stdout: "{report}\n" }
 }
 
 fn expect_clear(date: Str) {
-  expect_report(date, 0, "CLEAR on {date}: nothing secret can be reached")
+  expect_report("--on {date}", 0, "CLEAR on {date}: nothing secret can be reached")
 }
 
 test "a campaign with no route to a secret is clear" with scenarios {
@@ -40,7 +37,7 @@ test "a campaign with no route to a secret is clear" with scenarios {
 test "one link to a folder exposes all that's beneath it, until each reveal date" with scenarios {
   with_game(() => {
     link("game/public/art/all", "../../private")
-    expect_report("2027-01-07", 1, """
+    expect_report("--on 2027-01-07", 1, """
       private/8/answer is secret until 2027-01-08
         same file: public/art/all/8/answer (through the link public/art/all)
 
@@ -49,7 +46,7 @@ test "one link to a folder exposes all that's beneath it, until each reveal date
 
       EXPOSED on 2027-01-07: 2 early exposures
       """)
-    expect_report("2027-01-08", 1, """
+    expect_report("--on 2027-01-08", 1, """
       private/9/answer is secret until 2027-01-09
         same file: public/art/all/9/answer (through the link public/art/all)
 
@@ -67,7 +64,7 @@ test "every other route to an exposure is listed, and harmless links are not" wi
     hard_link("game/public/x/y/hard", "game/private/9/answer")
     link("game/public/help/home", "..")
     link("game/public/faq", "help")
-    expect_report("2027-01-08", 1, """
+    expect_report("--on 2027-01-08", 1, """
       private/9/answer is secret until 2027-01-09
         same file: public/next/answer (through the link public/next)
 
@@ -90,7 +87,7 @@ test "a byte-identical copy is an exposure, and a near miss is not" with scenari
     write("game/public/a/deep", "heron")
     write("game/public/teaser", "heron")
     hard_link("game/public/z", "game/private/9/answer")
-    expect_report("2027-01-08", 1, """
+    expect_report("--on 2027-01-08", 1, """
       private/9/answer is secret until 2027-01-09
         copy: public/teaser
         same file: public/z
@@ -119,7 +116,7 @@ test "secrets with the same contents share a list of their copies, the shortest 
   ]
   with_files(schedule_text, files, () => {
     for path in ["z", "a/b", "B/b"] { write("game/public/{path}", "heron\n") }
-    expect_report("2027-01-08", 1, """
+    expect_report("--on 2027-01-08", 1, """
       private/9/answer is secret until 2027-01-12
       private/10/answer is secret until 2027-01-10
         copy: public/z
@@ -134,7 +131,7 @@ test "secrets with the same contents share a list of their copies, the shortest 
 test "a copy's name is escaped, apart from what's safe to print" with scenarios {
   files = [("private/9/answer", "heron\n"), ("public/café\\old\tcopy", "heron\n")]
   with_files("2027-01-09 private/9\n", files, () => {
-    expect_report("2027-01-07", 1, """
+    expect_report("--on 2027-01-07", 1, """
       private/9/answer is secret until 2027-01-09
         copy: public/café\\\\old\\x09copy
 
@@ -147,14 +144,14 @@ test "a file that's been revealed is an exposure if a later day repeats it" with
   with_game(() => {
     write("game/private/9/answer", "otter")
     link("game/public/today", "../private/8")
-    expect_report("2027-01-07", 1, """
+    expect_report("--on 2027-01-07", 1, """
       private/9/answer is secret until 2027-01-09
       private/8/answer is secret until 2027-01-08
         same file: public/today/answer (through the link public/today)
 
       EXPOSED on 2027-01-07: 1 early exposure
       """)
-    expect_report("2027-01-08", 1, """
+    expect_report("--on 2027-01-08", 1, """
       private/9/answer is secret until 2027-01-09
         copy: public/today/answer (through the link public/today)
 
@@ -175,7 +172,7 @@ test "a file that can't be read matters only if it could be a copy" with scenari
   with_game(() => {
     locked = each("public/index.html", "private/9/answer")
     file_details.chmod(system.any_path("game/{locked}"), 0o200)
-    expect_report("2027-01-08", 3, """
+    expect_report("--on 2027-01-08", 3, """
       Not read:
         {locked}: access is denied
 
@@ -219,7 +216,7 @@ test "a folder that can't be read keeps the campaign from being clear" with scen
     expect_clear("2027-01-07")
 
     link("game/public/drafts", "../drafts")
-    expect_report("2027-01-07", 3, """
+    expect_report("--on 2027-01-07", 3, """
       Not read:
         public/drafts: access is denied
 
@@ -227,7 +224,7 @@ test "a folder that can't be read keeps the campaign from being clear" with scen
       """)
 
     link("game/public/x\nCLEAR", "../private/9/answer")
-    expect_report("2027-01-07", 1, """
+    expect_report("--on 2027-01-07", 1, """
       private/9/answer is secret until 2027-01-09
         same file: public/x\\x0aCLEAR (a link)
 
@@ -256,7 +253,7 @@ test "a place that isn't read is listed and counted once, however many lines it 
     with scenarios {
   files = [("private/9/answer", "heron\n"), ("public/index.html", "Play daily\n")]
   with_files("2027-01-09 private/9\n2027-01-10 private/10\n2027-01-12 private/10\n", files, () => {
-    expect_report("2027-01-07", 3, """
+    expect_report("--on 2027-01-07", 3, """
       Not read:
         private/10: it doesn't exist
 
@@ -274,7 +271,7 @@ test "places not read that are spelled differently stay apart" with scenarios {
     2027-01-13 private/10
     """
   with_files(schedule_text, [("private/9/answer", "heron\n"), ("public/teaser", "heron\n")], () => {
-    expect_report("2027-01-07", 1, """
+    expect_report("--on 2027-01-07", 1, """
       private/9/answer is secret until 2027-01-09
         copy: public/teaser
 
@@ -323,7 +320,7 @@ test "a named schedule and public folder stand in for the campaign's own" with s
     }
 
     write("plan.txt", "# week two\r\n\r\n2027-01-09\tprivate/day 9 \r\n")
-    expect_report("2027-01-07 --public www --reveals plan.txt", 1, """
+    expect_report("--on 2027-01-07 --public www --reveals plan.txt", 1, """
       private/day 9/answer is secret until 2027-01-09
         copy: www/hint
 
@@ -429,7 +426,7 @@ test "a reveal that's run into the line above isn't lost on that line's date" wi
         + "can't be found, and may be two lines run together\n",
     }
 
-    expect_report("2027-01-09", 3, """
+    expect_report("--on 2027-01-09", 3, """
       At risk:
         private/8: it has no reveal date
         private/9: it has no reveal date
@@ -469,7 +466,7 @@ fn with_files(schedule_text: Str, files: [(Str, Str)], scene: fn()) {
 test "a day that the schedule forgets is at risk, and doesn't become secret" with scenarios {
   files = [("private/8/answer", "otter"), ("private/9/answer", "heron"), ("public/teaser", "heron")]
   with_files("2027-01-08 private/8\n", files, () => {
-    expect_report("2027-01-07", 3, """
+    expect_report("--on 2027-01-07", 3, """
       At risk:
         private/9: it has no reveal date
 
@@ -489,7 +486,7 @@ test "a folder that a line passes through is checked name by name" with scenario
     ("public/index.html", "Play daily"),
   ]
   with_files("2027-01-01 private/week1/1\n2027-01-08 private/week2/8\n", files, () => {
-    expect_report("2027-01-07", 3, """
+    expect_report("--on 2027-01-07", 3, """
       At risk:
         private/notes.txt: it has no reveal date
         private/week1/2: it has no reveal date
@@ -504,7 +501,7 @@ test "a day whose line is run into a comment is at risk, beside other findings" 
   schedule_text = "2027-01-08 private/8\n# week two2027-01-09 private/9\n2027-01-10 private/10\n"
   files = [("private/8/answer", "otter"), ("private/9/answer", "heron"), ("public/teaser", "otter")]
   with_files(schedule_text, files, () => {
-    expect_report("2027-01-07", 1, """
+    expect_report("--on 2027-01-07", 1, """
       private/8/answer is secret until 2027-01-08
         copy: public/teaser
 
@@ -545,7 +542,7 @@ test "another folder can be the private one" with scenarios {
     ("public/index.html", "Play daily"),
   ]
   with_files("2027-01-08 days/8\n2027-01-09 days/9\n", files, () => {
-    expect_report("2027-01-07 --private days", 3, """
+    expect_report("--on 2027-01-07 --private days", 3, """
       At risk:
         days/90: it has no reveal date
 
@@ -561,7 +558,7 @@ test "the private folder may be missing, unless the option names it" with scenar
   files = [("days/8/answer", "otter"), ("public/index.html", "Play daily")]
   with_files("2027-01-08 days/8\n", files, () => {
     expect_clear("2027-01-07")
-    expect_report("2027-01-07 --private private", 3, """
+    expect_report("--on 2027-01-07 --private private", 3, """
       Not read:
         private: it doesn't exist
 
@@ -573,7 +570,7 @@ test "the private folder may be missing, unless the option names it" with scenar
 test "the lines at risk are escaped, and in byte order" with scenarios {
   with_game(() => {
     for name in ["a", "a.txt", "B", "\nCLEAR"] { write("game/private/{name}") }
-    expect_report("2027-01-07", 3, """
+    expect_report("--on 2027-01-07", 3, """
       At risk:
         private/B: it has no reveal date
         private/\\x0aCLEAR: it has no reveal date
@@ -591,7 +588,7 @@ test "a private folder that can't be listed is one place not read, whoever needs
     file_details.chmod("game/private", 0o100)
     shown = each("private", "public/all")
     if shown == "public/all" { link("game/public/all", "../private") }
-    expect_report("2027-01-07", 3, """
+    expect_report("--on 2027-01-07", 3, """
       Not read:
         {shown}: access is denied
 
@@ -608,12 +605,25 @@ fn with_one_day(scene: fn()) {
   })
 }
 
-fn expect_lead(path: Str) {
-  expect_report("2027-01-07", 3, """
-    At risk:
-      {path}: it leads into a folder that's secret until 2027-01-09
+const into_day_9 = "it leads into a folder that's secret until 2027-01-09"
+const to_public_name = "it leads to a name that would be public"
 
-    INCOMPLETE on 2027-01-07: no exposure found, but 1 place at risk
+fn to_file_until(date: Str) -> Text { "it leads to a file that's secret until {date}" }
+
+// Expects just one place at risk on 2027-01-07. `approved` is the note of an approval that spared
+// one file on each side, if any did.
+fn expect_risk(path: Str, why: Str, approved: Str? = none, options: Str = "") {
+  var spared = "", total = ""
+  if approved is some(note) {
+    spared = "Approved:\n  {note}: 1 public file, 1 secret file\n\n"
+    total = " (1 public file approved)"
+  }
+
+  expect_report("--on 2027-01-07 {options}", 3, """
+    At risk:
+      {path}: {why}
+
+    {spared}INCOMPLETE on 2027-01-07: no exposure found, but 1 place at risk{total}
     """)
 }
 
@@ -621,7 +631,7 @@ test "a link to art that isn't saved yet is at risk, until its date" with scenar
   with_one_day(() => {
     write("game/private/9/answer", "heron")
     link("game/public/a", each("../private/9/art.png", "../private/9/art/big.png"))
-    expect_lead("public/a")
+    expect_risk("public/a", into_day_9)
     expect_clear("2027-01-09")
   })
 }
@@ -631,17 +641,17 @@ test "only the first name that leads into an empty secret folder is at risk" wit
     io.make_folders("game/private/9/art")
     (target, path) = each(("../private/9", "public/a"), ("../private", "public/a/9"))
     link("game/public/a", target)
-    expect_lead(path)
+    expect_risk(path, into_day_9)
   })
 }
 
 test "the public folder itself may be at risk" with scenarios {
   with_one_day(() => {
     link("game/public", "private/9")
-    expect_lead("public")
+    expect_risk("public", into_day_9)
 
     link("game/www", "private/9/site")
-    expect_report("2027-01-07 --public www", 3, """
+    expect_report("--on 2027-01-07 --public www", 3, """
       At risk:
         www: it leads into a folder that's secret until 2027-01-09
 
@@ -666,7 +676,7 @@ test "each name at risk has its shortest path, and its folder's latest date" wit
     link("game/public/a/b/day", "../../../private/9")
     link("game/public/a/b/old", "../../../private/8/art.png")
     link("game/public/z", "a/b")
-    expect_report("2027-01-07", 3, """
+    expect_report("--on 2027-01-07", 3, """
       At risk:
         private/9/later: it leads to a name that would be public
         private/notes: it has no reveal date
@@ -684,7 +694,7 @@ test "a link that already exposes a file isn't also at risk" with scenarios {
     write("game/private/9/answer", "heron")
     io.make_folders("game/private/9/art")
     link("game/public/a", "../private/9")
-    expect_report("2027-01-07", 1, """
+    expect_report("--on 2027-01-07", 1, """
       private/9/answer is secret until 2027-01-09
         same file: public/a/answer (through the link public/a)
 
@@ -712,7 +722,7 @@ test "a loop is at risk only if it has a link in a folder that's still secret" w
 
     link("game/public/a", "../private/9/art.png")
     link("game/private/9/art.png", each("../../public/a", "art.png", "../../public/b"))
-    expect_lead("public/a")
+    expect_risk("public/a", into_day_9)
     expect_clear("2027-01-09")
     expect_clear_early("private/9")
   })
@@ -726,7 +736,7 @@ test "a link that leads nowhere takes the latest date of the folders on its way"
     link("game/private/{second}/art.png", each("art.png", "../10/answer/", "../10/answer/a"))
     link("game/private/{first}/art.png", "../{second}/art.png")
     link("game/public/a", "../private/{first}/art.png")
-    expect_lead("public/a")
+    expect_risk("public/a", into_day_9)
   })
 }
 
@@ -734,7 +744,7 @@ test "the public folder itself may lead nowhere by way of a secret link" with sc
   with_one_day(() => {
     link("game/public", "private/9/site")
     link("game/private/9/site", "../../public")
-    expect_report("2027-01-07", 3, """
+    expect_report("--on 2027-01-07", 3, """
       At risk:
         public: it leads into a folder that's secret until 2027-01-09
 
@@ -750,7 +760,7 @@ test "a link that leads nowhere gets no second line, and none in a secret folder
   with_one_day(() => {
     link("game/private/9/art", "art")
     link("game/private/a", "9/art/big.png")
-    expect_report("2027-01-07 --public private", 3, """
+    expect_report("--on 2027-01-07 --public private", 3, """
       At risk:
         private/9: it leads into a folder that's secret until 2027-01-09
         private/a: it has no reveal date
@@ -760,22 +770,13 @@ test "a link that leads nowhere gets no second line, and none in a secret folder
   })
 }
 
-fn expect_outlet(path: Str) {
-  expect_report("2027-01-07", 3, """
-    At risk:
-      {path}: it leads to a name that would be public
-
-    INCOMPLETE on 2027-01-07: no exposure found, but 1 place at risk
-    """)
-}
-
 test "a broken secret link into a public folder is at risk, until its date" with scenarios {
   with_one_day(() => {
     io.make_folders("game/shared")
     link("game/public/shared", "../shared")
     target = each("public/art.png", "public/art/big.png", "shared/art.png")
     link("game/private/9/art.png", "../../{target}")
-    expect_outlet("private/9/art.png")
+    expect_risk("private/9/art.png", to_public_name)
     expect_clear("2027-01-09")
   })
 }
@@ -789,7 +790,7 @@ test "a broken secret link is at risk if a public one lacks the same name" with 
     expect_clear("2027-01-07")
 
     link("game/public/a", each("../shared/art.png", "../private/9/art.png"))
-    expect_outlet("private/9/art.png")
+    expect_risk("private/9/art.png", to_public_name)
   })
 }
 
@@ -797,7 +798,7 @@ test "the public folder may be the broken link that lacks the same name" with sc
   with_one_day(() => {
     link("game/public", "site")
     link("game/private/9/page", "../../site/index.html")
-    expect_report("2027-01-07", 3, """
+    expect_report("--on 2027-01-07", 3, """
       At risk:
         private/9/page: it leads to a name that would be public
 
@@ -808,8 +809,6 @@ test "the public folder may be the broken link that lacks the same name" with sc
       """)
   })
 }
-
-fn digest_of(contents: Str) -> Text { codec.hex(sha256(contents)) }
 
 // Runs a scene with a campaign of one past day and two to come, and these files too.
 fn with_three_days(files: [(Str, Str)], scene: fn()) {
@@ -844,7 +843,7 @@ test "each approval that spared a file is listed, in the order of their lines" w
         e3b0c44298fc1c149afbf4c8996fb92427ae41e4649b934ca495991b7852b855  empty files
         """,
     )
-    expect_report("2027-01-07", 0, """
+    expect_report("--on 2027-01-07", 0, """
       Approved:
         public/logo.png: 2 public files, 2 secret files
         empty files: 1 public file, 2 secret files
@@ -863,7 +862,7 @@ test "an approval is of contents, and its note is only a label" with scenarios {
   ]
   with_three_days(files, () => {
     write("game/approved.txt", "{digest_of("LOGO\n")}  public/logo.png\n")
-    expect_report("2027-01-07", 1, """
+    expect_report("--on 2027-01-07", 1, """
       private/9/logo.png is secret until 2027-01-09
         copy: public/logo.png
 
@@ -887,13 +886,13 @@ test "art is approved from the latest of its dates" with scenarios {
         2027-01-08 {digest_of(art)} said twice
         """,
     )
-    expect_report("2027-01-07", 1, """
+    expect_report("--on 2027-01-07", 1, """
       private/9/art.png is secret until 2027-01-09
         copy: public/teaser.png
 
       EXPOSED on 2027-01-07: 1 early exposure
       """)
-    expect_report("2027-01-08", 0, """
+    expect_report("--on 2027-01-08", 0, """
       Approved:
         teaser for day 9: 1 public file, 1 secret file
 
@@ -911,7 +910,7 @@ test "an approval gives nothing a date, and comes after the places not read" wit
   ]
   with_files("2027-01-08 private/8\n2027-01-09 public/9\n2027-01-10 private/10\n", files, () => {
     write("game/approved.txt", "{digest_of("")}  empty\n")
-    expect_report("2027-01-07", 3, """
+    expect_report("--on 2027-01-07", 3, """
       At risk:
         private/.gitkeep: it has no reveal date
         public/9: it leads into a folder that's secret until 2027-01-09
@@ -941,7 +940,7 @@ test "a named file of approvals stands in for the campaign's, and has to exist" 
     }
 
     write("ok.txt", "{digest_of("LOGO\n").upper_ascii()} art\\logo  \r\n")
-    expect_report("2027-01-07 --approved ok.txt", 1, """
+    expect_report("--on 2027-01-07 --approved ok.txt", 1, """
       private/8/answer is secret until 2027-01-08
         copy: public/hint
 
@@ -1022,7 +1021,7 @@ test "any other note may have a date or a digest in it, and so may a comment" wi
         {font}  assets/{font}.woff from the agency
         """,
     )
-    expect_report("2027-01-07", 0, """
+    expect_report("--on 2027-01-07", 0, """
       Approved:
         teaser for 2027-01-09 only: 1 public file, 1 secret file
         2027-01-09.png: 1 public file, 1 secret file
@@ -1045,23 +1044,11 @@ fn with_approvals(scene: fn()) {
 }
 
 fn expect_approved(note: Str) {
-  expect_report("2027-01-07", 0, """
+  expect_report("--on 2027-01-07", 0, """
     Approved:
       {note}: 1 public file, 1 secret file
 
     CLEAR on 2027-01-07: nothing secret can be reached (1 public file approved)
-    """)
-}
-
-fn expect_approved_lead(path: Str, note: Str, options: Str = "") {
-  expect_report("2027-01-07{options}", 3, """
-    At risk:
-      {path}: it leads into a folder that's secret until 2027-01-09
-
-    Approved:
-      {note}: 1 public file, 1 secret file
-
-    INCOMPLETE on 2027-01-07: no exposure found, but 1 place at risk (1 public file approved)
     """)
 }
 
@@ -1078,7 +1065,7 @@ test "a shared file is approved by any of its names, until one byte changes" wit
 
     expect_approved("css")
     io.open_to_write("game/public/site.css").write_at(0, "q")
-    expect_report("2027-01-07", 1, """
+    expect_report("--on 2027-01-07", 1, """
       private/9/again.css is secret until 2027-01-09
         same file: public/alias.css (a link)
 
@@ -1094,7 +1081,7 @@ test "a file that can't be read isn't approved, and is no new place not read" wi
   with_approvals(() => {
     link("game/private/9/site.css", "../../public/site.css")
     file_details.chmod("game/public/site.css", 0o200)
-    expect_report("2027-01-07", 1, """
+    expect_report("--on 2027-01-07", 1, """
       private/9/site.css is secret until 2027-01-09
         same file: public/site.css
 
@@ -1107,10 +1094,10 @@ test "a link to a folder of approved files is at risk, until it exposes another"
   with_approvals(() => {
     write("game/private/9/.gitkeep")
     link("game/public/a", "../private/9")
-    expect_approved_lead("public/a", "empty")
+    expect_risk("public/a", into_day_9, approved: "empty")
 
     write("game/private/9/answer", "heron")
-    expect_report("2027-01-07", 1, """
+    expect_report("--on 2027-01-07", 1, """
       private/9/answer is secret until 2027-01-09
         same file: public/a/answer (through the link public/a)
 
@@ -1126,12 +1113,12 @@ test "a link to a placeholder is at risk, and a hard link to it is not" with sce
   with_approvals(() => {
     write("game/private/9/art.png")
     link("game/public/a", "../private/9/art.png")
-    expect_approved_lead("public/a", "empty")
+    expect_risk("public/a", into_day_9, approved: "empty")
 
     hard_link("game/public/0", "game/private/9/art.png")
     link("game/public/b", "0")
     link("game/public/c", "../private/9/../../public/0")
-    expect_approved_lead("public/a", "empty")
+    expect_risk("public/a", into_day_9, approved: "empty")
   })
 }
 
@@ -1141,7 +1128,7 @@ test "a link that comes back through a secret link is at risk, and no other rout
     expect_approved("css")
 
     link("game/public/a", "../private/9/site.css")
-    expect_approved_lead("public/a", "css")
+    expect_risk("public/a", into_day_9, approved: "css")
   })
 }
 
@@ -1154,7 +1141,7 @@ test "a link to an approved file takes the latest date of the folders on its way
     link("game/private/{second}/art.png", "../../shared/art.png")
     link("game/private/{first}/art.png", "../{second}/art.png")
     link("game/public/a", "../private/{first}/art.png")
-    expect_approved_lead("public/a", "empty")
+    expect_risk("public/a", into_day_9, approved: "empty")
   })
 }
 
@@ -1163,7 +1150,7 @@ test "a public path that leads to a placeholder is at risk, link or not" with sc
     write("game/private/9/art.png")
     link("game/www", "private/9/art.png")
     path = each("www", "private/9/art.png")
-    expect_approved_lead(path, "empty", " --public {path}")
+    expect_risk(path, into_day_9, approved: "empty", options: "--public {path}")
   })
 }
 
@@ -1174,7 +1161,7 @@ test "a link by way of a secret link is at risk even if its approved file isn't 
     write("game/shared/blank")
     link("game/private/9/art", "../../shared/art")
     link("game/public/a", "../private/9/art/../blank")
-    expect_lead("public/a")
+    expect_risk("public/a", into_day_9)
 
     write("game/shared/blank", "not approved")
     expect_clear("2027-01-07")
@@ -1191,24 +1178,15 @@ fn with_winner(lines: Str, scene: fn()) {
   })
 }
 
-fn expect_named_file(path: Str, until: Str, options: Str = "") {
-  expect_report("2027-01-07{options}", 3, """
-    At risk:
-      {path}: it leads to a file that's secret until {until}
-
-    Approved:
-      empty: 1 public file, 1 secret file
-
-    INCOMPLETE on 2027-01-07: no exposure found, but 1 place at risk (1 public file approved)
-    """)
-}
-
 test "a link to a placeholder that has its own line is at risk, until that date" with scenarios {
   with_winner("", () => {
     link("game/public/w", "../private/winner.txt")
-    expect_named_file("public/w", "2027-02-01")
-    expect_named_file("public/w", "2027-02-01", " --public public/w")
-    expect_named_file("private/winner.txt", "2027-02-01", " --public private/winner.txt")
+    why = to_file_until("2027-02-01")
+    expect_risk("public/w", why, approved: "empty")
+    for path in ["public/w", "private/winner.txt"] {
+      expect_risk(path, why, approved: "empty", options: "--public {path}")
+    }
+
     expect_clear("2027-02-01")
     expect_clear_early("private/winner.txt")
   })
@@ -1219,7 +1197,7 @@ test "a link that goes on from a secret file is at risk, approved or not" with s
     write("game/private/9/art")
     if each(true, false) { write("game/approved.txt", "{digest_of("")} empty") }
     link("game/public/a", each("../private/9/art/big.png", "../private/9/art/"))
-    expect_lead("public/a")
+    expect_risk("public/a", into_day_9)
     expect_clear("2027-01-09")
     expect_clear_early("private/9")
   })
@@ -1231,12 +1209,7 @@ test "a link that goes on from a file with its own line is at risk, until that d
     write("game/reveals.txt", "2027-01-09 private/9\n2027-02-01 private/winner")
     write("game/private/winner", "ticket 41")
     link("game/public/w", "../private/winner/photo.png")
-    expect_report("2027-01-07", 3, """
-      At risk:
-        public/w: it leads to a file that's secret until 2027-02-01
-
-      INCOMPLETE on 2027-01-07: no exposure found, but 1 place at risk
-      """)
+    expect_risk("public/w", to_file_until("2027-02-01"))
     expect_clear("2027-02-01")
     expect_clear_early("private/winner")
   })
@@ -1248,7 +1221,7 @@ test "a link that goes on from a file gets one line, and a folder's date comes f
     write("game/reveals.txt", "2027-01-09 private/9\n2027-02-01 private/9/winner")
     write("game/private/9/winner", "ticket 41")
     link("game/public/a", "../private/9/winner/photo.png")
-    expect_lead("public/a")
+    expect_risk("public/a", into_day_9)
   })
 }
 
@@ -1257,11 +1230,11 @@ test "the public folder itself may be a link that goes on from a secret file" wi
     write("game/reveals.txt", "2027-01-09 private/9\n2027-02-01 private/site")
     for path in ["private/9/site", "private/site"] { write("game/{path}") }
     (target, why) = each(
-      ("private/9/site/www", "it leads into a folder that's secret until 2027-01-09"),
-      ("private/site/www", "it leads to a file that's secret until 2027-02-01"),
+      ("private/9/site/www", Text(into_day_9)),
+      ("private/site/www", to_file_until("2027-02-01")),
     )
     link("game/public", target)
-    expect_report("2027-01-07", 3, """
+    expect_report("--on 2027-01-07", 3, """
       At risk:
         public: {why}
 
@@ -1277,7 +1250,7 @@ test "the public folder itself may be a link that goes on from a secret file" wi
 test "a public path that goes on from a secret file, and is no link, is only not read"
     with scenarios {
   with_files("2027-01-09 private/9\n", [("private/9/answer", "heron\n")], () => {
-    expect_report("2027-01-07 --public private/9/answer/www", 3, """
+    expect_report("--on 2027-01-07 --public private/9/answer/www", 3, """
       Not read:
         private/9/answer/www: it doesn't exist
 
@@ -1307,7 +1280,7 @@ test "a placeholder is at risk if its line names it in the public folder" with s
     )
     write("game/public/winner.txt")
     write("game/approved.txt", "{digest_of("")} empty")
-    expect_named_file("public/winner.txt", "2027-02-01")
+    expect_risk("public/winner.txt", to_file_until("2027-02-01"), approved: "empty")
   })
 }
 
@@ -1323,7 +1296,7 @@ test "a link takes the latest date of the lines that name what's on its way" wit
     link("game/other", "private/winner.txt")
     link("game/private/next", "winner.txt")
     link("game/public/w", "../alias/next")
-    expect_named_file("public/w", until)
+    expect_risk("public/w", to_file_until(until), approved: "empty")
   })
 }
 
@@ -1341,13 +1314,18 @@ test "a link to a placeholder in a secret folder keeps that folder's line alone"
     write("game/reveals.txt", "2027-01-09 private/9\n2027-02-01 private/9/winner.txt")
     write("game/private/9/winner.txt")
     link("game/public/a", each("../private/9/winner.txt", "../private/9"))
-    expect_approved_lead("public/a", "empty")
-    expect_approved_lead("private/9/winner.txt", "empty", " --public private/9/winner.txt")
+    expect_risk("public/a", into_day_9, approved: "empty")
+    expect_risk(
+      "private/9/winner.txt",
+      into_day_9,
+      approved: "empty",
+      options: "--public private/9/winner.txt",
+    )
   })
 }
 
 fn expect_early(folder: Str, code: u8, report: Str) {
-  expect_report("2027-01-07 --show-early {folder}", code, "Showing {folder} early\n\n{report}")
+  expect_report("--on 2027-01-07 --show-early {folder}", code, "Showing {folder} early\n\n{report}")
 }
 
 fn expect_clear_early(folder: Str) {
@@ -1360,7 +1338,7 @@ test "a day that's shown early may be copied, and no other may" with scenarios {
     expect_clear_early("private/9")
 
     write("game/public/today", "otter")
-    expect_report("2027-01-07 --show-early private/8{each("", "/", "//")}", 1, """
+    expect_report("--on 2027-01-07 --show-early private/8{each("", "/", "//")}", 1, """
       Showing private/8 early
 
       private/9/answer is secret until 2027-01-09
@@ -1417,7 +1395,7 @@ test "a day that's shown early may be missing, and its name is escaped" with sce
       ("private/2027-01-10 a\tb\\", `private/2027-01-10 a\x09b\\`),
     )
     write("game/reveals.txt", "2027-01-08 private/8\n2027-01-09 private/9\n2027-01-10 {folder}")
-    expect_report("2027-01-07 --show-early '{folder}'", 0, """
+    expect_report("--on 2027-01-07 --show-early '{folder}'", 0, """
       Showing {shown} early
 
       CLEAR on 2027-01-07: nothing secret can be reached

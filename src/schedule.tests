@@ -1,4 +1,4 @@
-fn january(day: Int) -> Date { Date.of(2027, 1, day) else panic("January has that day") }
+import ./fixtures { january }
 
 test "a line has a date and a folder, whose name may have spaces" {
   expect parse("\u{feff}# Week two\r\n\r\n  2027-01-09 \t private/day 9 \r\n2027-01-10\ta#b") == [
