@@ -288,12 +288,9 @@ test "places not read that are spelled differently stay apart" with scenarios {
 test "a place that isn't read for two reasons keeps the first" with scenarios {
   with_game(() => {
     file_details.chmod("game/private/9/answer", 0o200)
-    (result, _) = sim.pause_at_file_operation(
-      each(1..=operations),
-      1m,
-      () => run_command("game --on 2027-01-08"),
-      _ => file_details.chmod("game/private/9/answer", 0o000),
-    )
+    (result, _) = change_at_each("game --on 2027-01-08", () => {
+      file_details.chmod("game/private/9/answer", 0o000)
+    })
 
     expect result.stdout == """
       Not read:
@@ -1515,19 +1512,46 @@ test "a listed folder is never clear before its date, whatever comes between the
 // More file operations than a survey of these small campaigns makes.
 const operations = 150
 
+// In these operations, a survey opens the campaign and takes its first look at the schedule.
+fn opening_operation() -> Int { each(1..=10) }
+
+// By these, it has read the schedule and the approvals, and hasn't yet begun its last looks.
+fn middle_operation() -> Int { each(20..=40) }
+
+// Runs a survey, and makes a change just before one of its file operations. Also returns that
+// operation, or none if the survey ended first.
+fn change_at(operation: Int, command: Str, change: concurrent fn()) -> (CommandResult, Int?) {
+  (result, changed) =
+    sim.pause_at_file_operation(operation, 1m, () => run_command(command), _ => change())
+  (result, if changed is none { none } else { operation })
+}
+
+// The same, and it tries each operation in turn.
+fn change_at_each(command: Str, change: concurrent fn()) -> (CommandResult, Int?) {
+  (result, changed_at) = change_at(each(1..=operations), command, change)
+  expect changed_at != operations
+  (result, changed_at)
+}
+
+// Runs a survey in which one call to the disk fails, and tries each call in turn. Returns the exit
+// code, and whether the survey got as far as that call.
+fn fail_disk_at_each(command: Str) -> (Int, Bool) {
+  operation = each(0..=operations)
+  main_host().edit_disk(disk => { disk.failing_calls = [operation] })
+  code = run_command(command).exit_code
+  has_failed = main_host().edit_disk(disk => replace(edit disk.failing_calls, []).is_empty())
+  expect operation < operations or not has_failed
+  (code, has_failed)
+}
+
 test "a copy that's moved at any point in a survey can't make it clear" with scenarios {
   with_game(() => {
     io.make_folders("game/public/a")
     write("game/public/z/copy", "heron")
-    operation = each(1..=operations)
-    (result, moved) = sim.pause_at_file_operation(
-      operation,
-      1m,
-      () => run_command("game --on 2027-01-08"),
-      _ => io.rename("game/public/z/copy", "game/public/a/copy"),
-    )
+    (result, _) = change_at_each("game --on 2027-01-08", () => {
+      io.rename("game/public/z/copy", "game/public/a/copy")
+    })
 
-    if operation == operations { expect moved is none }
     expect result.exit_code == 1
       or (result.exit_code == 3 and result.stdout.contains(": it changed during the survey\n"))
   })
@@ -1541,27 +1565,17 @@ fn with_forgotten_day(scene: fn()) {
 
 test "a day with no date that's moved at any point in a survey can't make it clear" with scenarios {
   with_forgotten_day(() => {
-    operation = each(1..=operations)
-    (result, moved) = sim.pause_at_file_operation(
-      operation,
-      1m,
-      () => run_command("game --on 2027-01-08"),
-      _ => io.rename("game/private/z/9", "game/private/a/9"),
-    )
+    (result, _) = change_at_each("game --on 2027-01-08", () => {
+      io.rename("game/private/z/9", "game/private/a/9")
+    })
 
-    if operation == operations { expect moved is none }
     expect result.exit_code == 3
   })
 }
 
 test "a disk that fails at any point in a survey can't hide a day with no date" with scenarios {
   with_forgotten_day(() => {
-    operation = each(0..=operations)
-    main_host().edit_disk(disk => { disk.failing_calls = [operation] })
-    code = run_command("game --on 2027-01-08").exit_code
-    has_failed = main_host().edit_disk(disk => replace(edit disk.failing_calls, []).is_empty())
-
-    if operation == operations { expect not has_failed }
+    (code, has_failed) = fail_disk_at_each("game --on 2027-01-08")
     if has_failed { expect code is 2 | 3 } else { expect code == 3 }
   })
 }
@@ -1571,22 +1585,14 @@ test "a folder that's swapped for a link at any point can't lead a survey outsid
     write("game/public/art/sketch", "robin")
     write("elsewhere/sketch", "heron")
     write("elsewhere/unseen", "heron")
-    operation = each(1..=operations)
-    (result, swapped) = sim.pause_at_file_operation(
-      operation,
-      1m,
-      () => run_command("game --on 2027-01-08"),
-      _ => {
-        io.rename("game/public/art", "game/old-art")
-        link("game/public/art", "../../elsewhere")
-      },
-    )
-
-    if operation == operations { expect swapped is none }
+    (result, swapped_at) = change_at_each("game --on 2027-01-08", () => {
+      io.rename("game/public/art", "game/old-art")
+      link("game/public/art", "../../elsewhere")
+    })
 
     // Reading either file out there would show a copy. A swap after the last look goes unseen.
     expect result.exit_code is 0 | 3 and not result.stdout.contains("unseen")
-    if operation == 1 {
+    if swapped_at == 1 {
       expect result.stdout.contains("public/art: it leads outside")
     }
   })
@@ -1598,15 +1604,10 @@ test "a release isn't judged by the next one's schedule" with scenarios {
     write("next/reveals.txt", "2027-01-09 private/8\n2027-01-08 private/9\n")
     write("next/private/8/answer", "otter")
     write("next/public/teaser", "otter")
-    (result, _) = sim.pause_at_file_operation(
-      each(1..=10),
-      1m,
-      () => run_command("game --on 2027-01-08"),
-      _ => {
-        io.rename("game", "old")
-        io.rename("next", "game")
-      },
-    )
+    (result, _) = change_at(opening_operation(), "game --on 2027-01-08", () => {
+      io.rename("game", "old")
+      io.rename("next", "game")
+    })
 
     expect result.exit_code is 1 | 2 | 3
   })
@@ -1641,12 +1642,7 @@ test "a survey that a new release overtakes gives no verdict" with scenarios {
       (Rollout.switch_link, "the campaign folder was moved or replaced"),
       (Rollout.write_over, "the schedule changed"),
     )
-    (result, _) = sim.pause_at_file_operation(
-      20,
-      1m,
-      () => run_command("live --on 2027-01-08"),
-      _ => roll_out(rollout),
-    )
+    (result, _) = change_at(middle_operation(), "live --on 2027-01-08", () => roll_out(rollout))
 
     expect result
       == CommandResult { exit_code: 2, stderr: "prize-survey: {problem} during the survey\n" }
@@ -1676,16 +1672,9 @@ test "two releases that aren't clear can't make a clear one, whenever they switc
       link("game/public/teaser", io.real_path("next/draft"))
     }
 
-    operation = each(1..=operations)
-    (result, switched) = sim.pause_at_file_operation(
-      operation,
-      1m,
-      () => run_command("live --on 2027-01-08{option}"),
-      _ => roll_out(rollout),
-    )
+    (result, switched_at) = change_at_each("live --on 2027-01-08{option}", () => roll_out(rollout))
 
-    if operation == operations { expect switched is none }
-    if switched is none {
+    if switched_at is none {
       expect result.exit_code == if has_copy { 1 } else { 3 }
     }
 
@@ -1716,12 +1705,9 @@ fn switch(at: Str, target: Str) {
 test "a release that's switched, and switched back, is a change during the survey" with scenarios {
   with_releases(() => {
     expect_clear("2027-01-07")
-    (result, _) = sim.pause_at_file_operation(
-      40,
-      1m,
-      () => run_command("game --on 2027-01-07"),
-      _ => for release in ["r2", "r1"] { switch("game/current", release) },
-    )
+    (result, _) = change_at(middle_operation(), "game --on 2027-01-07", () => {
+      for release in ["r2", "r1"] { switch("game/current", release) }
+    })
 
     expect result.exit_code == 3 and result.stdout == """
       Not read:
@@ -1738,9 +1724,8 @@ test "a release that's switched, and switched back, is a change during the surve
 fn codes_by_operation(command: Str, change: concurrent fn()) -> List<Int> {
   var codes = List<Int>()
   loop {
-    (result, changed) =
-      sim.pause_at_file_operation(codes.size + 1, 1m, () => run_command(command), _ => change())
-    if changed is none {
+    (result, changed_at) = change_at(codes.size + 1, command, change)
+    if changed_at is none {
       expect result.exit_code == 0
       return codes
     }
@@ -1831,13 +1816,8 @@ test "a disk that fails at any point in a survey can't hide a copy" with scenari
   with_game(() => {
     write("game/shared/copy", "heron")
     link("game/public/art", "../shared")
-    operation = each(0..=operations)
-    main_host().edit_disk(disk => { disk.failing_calls = [operation] })
-    result = run_command("game --on 2027-01-08")
-    has_failed = main_host().edit_disk(disk => replace(edit disk.failing_calls, []).is_empty())
-
-    if operation == operations { expect not has_failed }
-    if has_failed { expect result.exit_code is 1 | 2 | 3 } else { expect result.exit_code == 1 }
+    (code, has_failed) = fail_disk_at_each("game --on 2027-01-08")
+    if has_failed { expect code is 1 | 2 | 3 } else { expect code == 1 }
   })
 }
 
@@ -1850,12 +1830,9 @@ test "a survey gives no verdict if its approvals are changed, made or removed" w
     )
     write(before, "{digest_of("")} empty")
     if option != "" or each(true, false) { write(after, "# nothing") }
-    (result, _) = sim.pause_at_file_operation(
-      20,
-      1m,
-      () => run_command("game --on 2027-01-08{option}"),
-      _ => io.rename(system.any_path(before), system.any_path(after)),
-    )
+    (result, _) = change_at(middle_operation(), "game --on 2027-01-08{option}", () => {
+      io.rename(system.any_path(before), system.any_path(after))
+    })
 
     expect result == CommandResult {
       exit_code: 2,
@@ -1872,18 +1849,13 @@ test "art isn't judged by the last release's approvals, whenever they switch" wi
     write("next/approved.txt", "{digest_of("otter")} teaser")
     write("next/public/teaser", "heron")
     option = each("", " --approved game/approved.txt")
-    operation = each(1..=operations)
-    (result, switched) = sim.pause_at_file_operation(
-      operation,
-      1m,
-      () => run_command("game --on 2027-01-07{option}"),
-      _ => for name in ["approved.txt", "public/teaser"] {
+    (result, switched_at) = change_at_each("game --on 2027-01-07{option}", () => {
+      for name in ["approved.txt", "public/teaser"] {
         io.rename(system.any_path("next/{name}"), system.any_path("game/{name}"))
-      },
-    )
+      }
+    })
 
-    if operation == operations { expect switched is none }
-    if switched is none { expect result.exit_code == 1 } else { expect result.exit_code is 1 | 2 }
+    expect result.exit_code == 1 or (switched_at is not none and result.exit_code == 2)
   })
 }
 
@@ -1893,12 +1865,7 @@ test "a disk that fails at any point in a survey can't hide a link to a placehol
     write("game/private/9/art.png")
     link("game/public/a", "../private/9/art.png")
     public_path = each("public", "public/a")
-    operation = each(0..=operations)
-    main_host().edit_disk(disk => { disk.failing_calls = [operation] })
-    code = run_command("game --on 2027-01-07 --public {public_path}").exit_code
-    has_failed = main_host().edit_disk(disk => replace(edit disk.failing_calls, []).is_empty())
-
-    if operation == operations { expect not has_failed }
+    (code, has_failed) = fail_disk_at_each("game --on 2027-01-07 --public {public_path}")
     if has_failed { expect code is 1 | 2 | 3 } else { expect code == 3 }
   })
 }
