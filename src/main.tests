@@ -1,4 +1,9 @@
-// These tests run the real main on a simulated machine.
+// These tests run the real main on a simulated machine. This file has the campaigns that they start
+// from (`with_…`), the reports that they expect (`expect_…`), and then the tests of the options.
+// The rest are in end_to_end/, by subject:
+//
+//     exposures.tests      What's exposed, by which path and until when.
+//     not_read.tests       What counts as not read, and how it's listed.
 import file_details
 import io
 import sim
@@ -7,8 +12,17 @@ import tasks
 import server/scenarios { CommandResult, main_host, run_command }
 import ./fixtures { digest_of, hard_link, link, write }
 
+// Runs a scene with a campaign that has just this schedule and these files.
+pub fn with_files(schedule_text: Str, files: [(Str, Str)], scene: fn()) {
+  scenarios.run(main, autostart: false, () => {
+    write("game/reveals.txt", schedule_text)
+    for (path, contents) in files { write("game/{path}", contents) }
+    scene()
+  })
+}
+
 // Runs a scene with a campaign in the folder game, which starts out clear.
-fn with_game(scene: fn()) {
+pub fn with_game(scene: fn()) {
   scenarios.run(main, autostart: false, () => {
     write("game/reveals.txt", "2027-01-08 private/8\n2027-01-09 private/9/\n")
     write("game/private/8/answer", "otter")
@@ -18,271 +32,79 @@ fn with_game(scene: fn()) {
   })
 }
 
-fn expect_report(options: Str, code: u8, report: Str) {
+// Runs a scene with a campaign whose only day is private/9, which starts out empty.
+pub fn with_one_day(scene: fn()) {
+  with_files("2027-01-09 private/9", [], () => {
+    io.make_folders("game/private/9")
+    scene()
+  })
+}
+
+// Runs a scene with a campaign of one past day and two to come, and these files too.
+pub fn with_three_days(files: [(Str, Str)], scene: fn()) {
+  with_files("2027-01-06 private/6\n2027-01-08 private/8\n2027-01-09 private/9\n", files, () => {
+    write("game/private/6/answer", "stoat\n")
+    write("game/private/8/answer", "otter\n")
+    write("game/private/9/answer", "heron\n")
+    scene()
+  })
+}
+
+// Runs a scene with a campaign whose only day is private/9. Empty files and a stylesheet are
+// approved.
+pub fn with_approvals(scene: fn()) {
+  with_one_day(() => {
+    write("game/approved.txt", "{digest_of("")} empty\n{digest_of("p \{}")} css\n")
+    write("game/public/site.css", "p \{}")
+    scene()
+  })
+}
+
+pub fn expect_report(options: Str, code: u8, report: Str) {
   expect run_command("game {options}") == CommandResult { exit_code: code, stdout: "{report}\n" }
 }
 
-fn expect_clear(date: Str) {
+pub fn expect_clear(date: Str) {
   expect_report("--on {date}", 0, "CLEAR on {date}: nothing secret can be reached")
 }
 
-test "a campaign with no route to a secret is clear" with scenarios {
-  with_game(() => {
-    link("game/public/self", ".")
-    link("game/public/broken", "../private/10")
-    expect_clear("2027-01-07")
-  })
+pub fn expect_approved(note: Str) {
+  expect_report("--on 2027-01-07", 0, """
+    Approved:
+      {note}: 1 public file, 1 secret file
+
+    CLEAR on 2027-01-07: nothing secret can be reached (1 public file approved)
+    """)
 }
 
-test "one link to a folder exposes all that's beneath it, until each reveal date" with scenarios {
-  with_game(() => {
-    link("game/public/art/all", "../../private")
-    expect_report("--on 2027-01-07", 1, """
-      private/8/answer is secret until 2027-01-08
-        same file: public/art/all/8/answer (through the link public/art/all)
-
-      private/9/answer is secret until 2027-01-09
-        same file: public/art/all/9/answer (through the link public/art/all)
-
-      EXPOSED on 2027-01-07: 2 early exposures
-      """)
-    expect_report("--on 2027-01-08", 1, """
-      private/9/answer is secret until 2027-01-09
-        same file: public/art/all/9/answer (through the link public/art/all)
-
-      EXPOSED on 2027-01-08: 1 early exposure
-      """)
-    expect_clear("2027-01-09")
-  })
+pub fn expect_early(folder: Str, code: u8, report: Str) {
+  expect_report("--on 2027-01-07 --show-early {folder}", code, "Showing {folder} early\n\n{report}")
 }
 
-test "every other route to an exposure is listed, and harmless links are not" with scenarios {
-  with_game(() => {
-    link("game/public/a/b/old", "../../../private")
-    link("game/public/next", "../private/9")
-    link("game/public/shortcut", "a")
-    hard_link("game/public/x/y/hard", "game/private/9/answer")
-    link("game/public/help/home", "..")
-    link("game/public/faq", "help")
-    expect_report("--on 2027-01-08", 1, """
-      private/9/answer is secret until 2027-01-09
-        same file: public/next/answer (through the link public/next)
-
-      Other routes:
-        public/shortcut also leads to public/a
-        public/x/y/hard also leads to public/next/answer
-        public/a/b/old/9 also leads to public/next
-
-      EXPOSED on 2027-01-08: 1 early exposure
-      """)
-  })
+pub fn expect_clear_early(folder: Str) {
+  expect_early(folder, 0, "CLEAR on 2027-01-07: nothing secret can be reached")
 }
 
-test "a byte-identical copy is an exposure, and a near miss is not" with scenarios {
-  with_game(() => {
-    write("game/public/near", "heroN")
-    write("game/public/longer", "heron\n")
-    expect_clear("2027-01-07")
+pub const into_day_9 = "it leads into a folder that's secret until 2027-01-09"
+pub const to_public_name = "it leads to a name that would be public"
 
-    write("game/public/a/deep", "heron")
-    write("game/public/teaser", "heron")
-    hard_link("game/public/z", "game/private/9/answer")
-    expect_report("--on 2027-01-08", 1, """
-      private/9/answer is secret until 2027-01-09
-        copy: public/teaser
-        same file: public/z
-        copy: public/a/deep
+pub fn to_file_until(date: Str) -> Text { "it leads to a file that's secret until {date}" }
 
-      EXPOSED on 2027-01-08: 3 early exposures
-      """)
-    expect_clear("2027-01-09")
-  })
-}
+// Expects just one place at risk on 2027-01-07. `approved` is the note of an approval that spared
+// one file on each side, if any did.
+pub fn expect_risk(path: Str, why: Str, approved: Str? = none, options: Str = "") {
+  var spared = "", total = ""
+  if approved is some(note) {
+    spared = "Approved:\n  {note}: 1 public file, 1 secret file\n\n"
+    total = " (1 public file approved)"
+  }
 
-test "secrets with the same contents share a list of their copies, the shortest path first"
-    with scenarios {
-  schedule_text = """
-    2027-01-08 private/8
-    2027-01-09 private/9
-    2027-01-10 private/10
-    2027-01-12 private/9/answer
-    """
-  files = [
-    ("private/8/answer", "otter\n"),
-    ("private/9/answer", "heron\n"),
-    ("private/10/answer", "heron\n"),
-    ("public/today", "otter\n"),
-    ("public/near", "heroN\n"),
-  ]
-  with_files(schedule_text, files, () => {
-    for path in ["z", "a/b", "B/b"] { write("game/public/{path}", "heron\n") }
-    expect_report("--on 2027-01-08", 1, """
-      private/9/answer is secret until 2027-01-12
-      private/10/answer is secret until 2027-01-10
-        copy: public/z
-        copy: public/B/b
-        copy: public/a/b
+  expect_report("--on 2027-01-07 {options}", 3, """
+    At risk:
+      {path}: {why}
 
-      EXPOSED on 2027-01-08: 3 early exposures
-      """)
-  })
-}
-
-test "a copy's name is escaped, apart from what's safe to print" with scenarios {
-  files = [("private/9/answer", "heron\n"), ("public/café\\old\tcopy", "heron\n")]
-  with_files("2027-01-09 private/9\n", files, () => {
-    expect_report("--on 2027-01-07", 1, """
-      private/9/answer is secret until 2027-01-09
-        copy: public/café\\\\old\\x09copy
-
-      EXPOSED on 2027-01-07: 1 early exposure
-      """)
-  })
-}
-
-test "a file that's been revealed is an exposure if a later day repeats it" with scenarios {
-  with_game(() => {
-    write("game/private/9/answer", "otter")
-    link("game/public/today", "../private/8")
-    expect_report("--on 2027-01-07", 1, """
-      private/9/answer is secret until 2027-01-09
-      private/8/answer is secret until 2027-01-08
-        same file: public/today/answer (through the link public/today)
-
-      EXPOSED on 2027-01-07: 1 early exposure
-      """)
-    expect_report("--on 2027-01-08", 1, """
-      private/9/answer is secret until 2027-01-09
-        copy: public/today/answer (through the link public/today)
-
-      EXPOSED on 2027-01-08: 1 early exposure
-      """)
-  })
-}
-
-test "an empty file is a copy of an empty secret" with scenarios {
-  with_game(() => {
-    write("game/private/9/.gitkeep")
-    write("game/public/.gitkeep")
-    expect run_command("game --on 2027-01-08").stdout.contains("  copy: public/.gitkeep\n")
-  })
-}
-
-test "a file that can't be read matters only if it could be a copy" with scenarios {
-  with_game(() => {
-    locked = each("public/index.html", "private/9/answer")
-    file_details.chmod(system.any_path("game/{locked}"), 0o200)
-    expect_report("--on 2027-01-08", 3, """
-      Not read:
-        {locked}: access is denied
-
-      INCOMPLETE on 2027-01-08: no exposure found, but 1 place not read
-      """)
-    write("game/reveals.txt", "2027-01-01 private\n2027-01-09 private/long")
-    write("game/private/long/answer", "pelican")
-    expect_clear("2027-01-08")
-  })
-}
-
-test "a secret that can't be read is still matched by identity" with scenarios {
-  with_game(() => {
-    link("game/public/a", "../private/9/answer")
-    file_details.chmod("game/private/9/answer", 0o200)
-    result = run_command("game --on 2027-01-08")
-    expect result.exit_code == 1 and result.stdout.contains("  same file: public/a (a link)\n")
-  })
-}
-
-test "a file under several reveal dates takes the latest" with scenarios {
-  with_game(() => {
-    hard_link("game/public/today", "game/private/8/answer")
-    match each(0..3) {
-      0 => hard_link("game/private/9/again", "game/private/8/answer")
-      1 => link("game/private/9/again", "../8/answer")
-      else => write("game/reveals.txt", "2027-01-09 private\n2027-01-08 private/8\n")
-    }
-
-    result = run_command("game --on 2027-01-08")
-    expect result.exit_code == 1
-    expect result.stdout.contains(" is secret until 2027-01-09\n  same file: public/today\n")
-    expect_clear("2027-01-09")
-  })
-}
-
-test "a folder that can't be read keeps the campaign from being clear" with scenarios {
-  with_game(() => {
-    write("game/drafts/sketch")
-    file_details.chmod("game/drafts", 0o100)
-    expect_clear("2027-01-07")
-
-    link("game/public/drafts", "../drafts")
-    expect_report("--on 2027-01-07", 3, """
-      Not read:
-        public/drafts: access is denied
-
-      INCOMPLETE on 2027-01-07: no exposure found, but 1 place not read
-      """)
-
-    link("game/public/x\nCLEAR", "../private/9/answer")
-    expect_report("--on 2027-01-07", 1, """
-      private/9/answer is secret until 2027-01-09
-        same file: public/x\\x0aCLEAR (a link)
-
-      Not read:
-        public/drafts: access is denied
-
-      EXPOSED on 2027-01-07: 1 early exposure, and 1 place not read
-      """)
-  })
-}
-
-test "a missing private folder matters only until its date" with scenarios {
-  with_game(() => {
-    write("other.txt", "2027-01-01 private\n2027-01-08 privat/8")
-    expect run_command("game --on 2027-01-07 --reveals other.txt") == CommandResult {
-      exit_code: 3,
-      stdout: "Not read:\n  privat/8: it doesn't exist\n\n"
-        + "INCOMPLETE on 2027-01-07: no exposure found, but 1 place not read\n",
-    }
-
-    expect run_command("game --on 2027-01-08 --reveals other.txt").exit_code == 0
-  })
-}
-
-test "a place that isn't read is listed and counted once, however many lines it has"
-    with scenarios {
-  files = [("private/9/answer", "heron\n"), ("public/index.html", "Play daily\n")]
-  with_files("2027-01-09 private/9\n2027-01-10 private/10\n2027-01-12 private/10\n", files, () => {
-    expect_report("--on 2027-01-07", 3, """
-      Not read:
-        private/10: it doesn't exist
-
-      INCOMPLETE on 2027-01-07: no exposure found, but 1 place not read
-      """)
-  })
-}
-
-test "places not read that are spelled differently stay apart" with scenarios {
-  schedule_text = """
-    2027-01-09 private/9
-    2027-01-10 private/10
-    2027-01-11 private/11
-    2027-01-12 ./private/11
-    2027-01-13 private/10
-    """
-  with_files(schedule_text, [("private/9/answer", "heron\n"), ("public/teaser", "heron\n")], () => {
-    expect_report("--on 2027-01-07", 1, """
-      private/9/answer is secret until 2027-01-09
-        copy: public/teaser
-
-      Not read:
-        private/10: it doesn't exist
-        ./private/11: it doesn't exist
-        private/11: it doesn't exist
-
-      EXPOSED on 2027-01-07: 1 early exposure, and 3 places not read
-      """)
-  })
+    {spared}INCOMPLETE on 2027-01-07: no exposure found, but 1 place at risk{total}
+    """)
 }
 
 test "a place that isn't read for two reasons keeps the first" with scenarios {
@@ -343,29 +165,6 @@ test "an option that's given twice is refused, and not half surveyed" with scena
     expect run_command("game {arguments}") == CommandResult {
       exit_code: 2,
       stderr: "prize-survey: {option} was given twice (see --help)\n",
-    }
-  })
-}
-
-test "an exposure is named however the link and the campaign's path are spelled" with scenarios {
-  with_files("2027-01-09 private/9", [("private/9/answer", "heron")], () => {
-    link("live", "game")
-    root = io.real_path(".")
-    given = "{root}{each("/", "//", "/./")}live"
-    link("game/public/a", "{root}{each("/", "//", "/./")}live/private/9")
-    link("game/public/b", "{root}//lively/private/9")
-    expect run_command("{given} --on 2027-01-07") == CommandResult {
-      exit_code: 1,
-      stdout: """
-        private/9/answer is secret until 2027-01-09
-          same file: public/a/answer (through the link public/a)
-
-        Not read:
-          public/b: it leads outside the campaign folder, to {root}/lively/private/9
-
-        EXPOSED on 2027-01-07: 1 early exposure, and 1 place not read
-
-        """,
     }
   })
 }
@@ -448,15 +247,6 @@ test "a folder's name may have a later date in it" with scenarios {
     )
     expect run_command("game --on 2027-01-07").exit_code == 1
     expect_clear("2027-01-08")
-  })
-}
-
-// Runs a scene with a campaign that has just this schedule and these files.
-fn with_files(schedule_text: Str, files: [(Str, Str)], scene: fn()) {
-  scenarios.run(main, autostart: false, () => {
-    write("game/reveals.txt", schedule_text)
-    for (path, contents) in files { write("game/{path}", contents) }
-    scene()
   })
 }
 
@@ -577,51 +367,6 @@ test "the lines at risk are escaped, and in byte order" with scenarios {
       INCOMPLETE on 2027-01-07: no exposure found, but 4 places at risk
       """)
   })
-}
-
-test "a private folder that can't be listed is one place not read, whoever needs it"
-    with scenarios {
-  with_game(() => {
-    file_details.chmod("game/private", 0o100)
-    shown = each("private", "public/all")
-    if shown == "public/all" { link("game/public/all", "../private") }
-    expect_report("--on 2027-01-07", 3, """
-      Not read:
-        {shown}: access is denied
-
-      INCOMPLETE on 2027-01-07: no exposure found, but 1 place not read
-      """)
-  })
-}
-
-// Runs a scene with a campaign whose only day is private/9, which starts out empty.
-fn with_one_day(scene: fn()) {
-  with_files("2027-01-09 private/9", [], () => {
-    io.make_folders("game/private/9")
-    scene()
-  })
-}
-
-const into_day_9 = "it leads into a folder that's secret until 2027-01-09"
-const to_public_name = "it leads to a name that would be public"
-
-fn to_file_until(date: Str) -> Text { "it leads to a file that's secret until {date}" }
-
-// Expects just one place at risk on 2027-01-07. `approved` is the note of an approval that spared
-// one file on each side, if any did.
-fn expect_risk(path: Str, why: Str, approved: Str? = none, options: Str = "") {
-  var spared = "", total = ""
-  if approved is some(note) {
-    spared = "Approved:\n  {note}: 1 public file, 1 secret file\n\n"
-    total = " (1 public file approved)"
-  }
-
-  expect_report("--on 2027-01-07 {options}", 3, """
-    At risk:
-      {path}: {why}
-
-    {spared}INCOMPLETE on 2027-01-07: no exposure found, but 1 place at risk{total}
-    """)
 }
 
 test "a link to art that isn't saved yet is at risk, until its date" with scenarios {
@@ -804,16 +549,6 @@ test "the public folder may be the broken link that lacks the same name" with sc
 
       INCOMPLETE on 2027-01-07: no exposure found, but 1 place at risk, and 1 place not read
       """)
-  })
-}
-
-// Runs a scene with a campaign of one past day and two to come, and these files too.
-fn with_three_days(files: [(Str, Str)], scene: fn()) {
-  with_files("2027-01-06 private/6\n2027-01-08 private/8\n2027-01-09 private/9\n", files, () => {
-    write("game/private/6/answer", "stoat\n")
-    write("game/private/8/answer", "otter\n")
-    write("game/private/9/answer", "heron\n")
-    scene()
   })
 }
 
@@ -1030,25 +765,6 @@ test "any other note may have a date or a digest in it, and so may a comment" wi
   })
 }
 
-// Runs a scene with a campaign whose only day is private/9. Empty files and a stylesheet are
-// approved.
-fn with_approvals(scene: fn()) {
-  with_one_day(() => {
-    write("game/approved.txt", "{digest_of("")} empty\n{digest_of("p \{}")} css\n")
-    write("game/public/site.css", "p \{}")
-    scene()
-  })
-}
-
-fn expect_approved(note: Str) {
-  expect_report("--on 2027-01-07", 0, """
-    Approved:
-      {note}: 1 public file, 1 secret file
-
-    CLEAR on 2027-01-07: nothing secret can be reached (1 public file approved)
-    """)
-}
-
 test "a shared file is approved by any of its names, until one byte changes" with scenarios {
   with_approvals(() => {
     link("game/public/alias.css", "site.css")
@@ -1244,18 +960,6 @@ test "the public folder itself may be a link that goes on from a secret file" wi
   })
 }
 
-test "a public path that goes on from a secret file, and is no link, is only not read"
-    with scenarios {
-  with_files("2027-01-09 private/9\n", [("private/9/answer", "heron\n")], () => {
-    expect_report("--on 2027-01-07 --public private/9/answer/www", 3, """
-      Not read:
-        private/9/answer/www: it doesn't exist
-
-      INCOMPLETE on 2027-01-07: no exposure found, but 1 place not read
-      """)
-  })
-}
-
 test "a copy of such a placeholder isn't at risk, and nor is a hard link" with scenarios {
   with_winner("", () => {
     if each(true, false) {
@@ -1319,14 +1023,6 @@ test "a link to a placeholder in a secret folder keeps that folder's line alone"
       options: "--public private/9/winner.txt",
     )
   })
-}
-
-fn expect_early(folder: Str, code: u8, report: Str) {
-  expect_report("--on 2027-01-07 --show-early {folder}", code, "Showing {folder} early\n\n{report}")
-}
-
-fn expect_clear_early(folder: Str) {
-  expect_early(folder, 0, "CLEAR on 2027-01-07: nothing secret can be reached")
 }
 
 test "a day that's shown early may be copied, and no other may" with scenarios {
