@@ -4,6 +4,9 @@
 //
 //     exposures.tests      What's exposed, by which path and until when.
 //     not_read.tests       What counts as not read, and how it's listed.
+//     bad_schedules.tests  Schedules that could hide a secret, and are refused.
+//     no_date.tests        Names in the private folder that have no reveal date.
+//     shown_early.tests    What `--show-early` reveals, and what it doesn't.
 import file_details
 import io
 import sim
@@ -180,192 +183,6 @@ test "a survey that can't be made exits with 2" with scenarios {
       exit_code: 2,
       stderr: "prize-survey: the schedule is invalid: line 1 has no folder after its date\n",
     }
-  })
-}
-
-test "a schedule that could hide a secret is refused" with scenarios {
-  with_game(() => {
-    link("game/public/all", "../private")
-    (schedule_text, problem) = each(
-      (
-        "2027-01-08 private/8\r2027-01-09 private/9\r",
-        "line 1 has a line break that isn't LF or CR LF",
-      ),
-      (
-        "2027-01-08 private/8\n2027-1-9 private/9",
-        "line 2 doesn't begin with a date such as 2027-01-09",
-      ),
-      (
-        "# week two\n\n2027-02-30 private/9\nprivate/10\r#\n",
-        "line 3 doesn't begin with a date such as 2027-01-09",
-      ),
-      ("# 2027-01-09 private/9", "it lists no private folders"),
-      ("\n# 2027-01-09 private/9\n", "it lists no private folders"),
-    )
-    write("game/reveals.txt", schedule_text)
-    expect run_command("game --on 2027-01-08") == CommandResult {
-      exit_code: 2,
-      stderr: "prize-survey: the schedule is invalid: {problem}\n",
-    }
-  })
-}
-
-test "a reveal that's run into the line above isn't lost on that line's date" with scenarios {
-  with_game(() => {
-    write("game/public/teaser", "heron")
-
-    // This is what `cat` makes of two schedules, if the first has no line break at its end.
-    write("game/reveals.txt", "2027-01-08 private/82027-01-09 private/9\n")
-    expect run_command("game --on 2027-01-08") == CommandResult {
-      exit_code: 2,
-      stderr: "prize-survey: the schedule is invalid: \"private/82027-01-09 private/9\" "
-        + "can't be found, and may be two lines run together\n",
-    }
-
-    expect_report("--on 2027-01-09", 3, """
-      At risk:
-        private/8: it has no reveal date
-        private/9: it has no reveal date
-
-      INCOMPLETE on 2027-01-09: no exposure found, but 2 places at risk
-      """)
-  })
-}
-
-test "a folder's name may have a later date in it" with scenarios {
-  with_game(() => {
-    write("game/private/2027-01-09 preview/art", "robin")
-    write("game/public/teaser", "robin")
-    write(
-      "game/reveals.txt",
-      """
-        2027-01-08 private/2027-01-09 preview
-        2027-01-01 private
-        2027-01-01 removed/2027-01-09
-        2027-01-01 removed/2027-01-02 preview
-        """,
-    )
-    expect run_command("game --on 2027-01-07").exit_code == 1
-    expect_clear("2027-01-08")
-  })
-}
-
-test "a day that the schedule forgets is at risk, and doesn't become secret" with scenarios {
-  files = [("private/8/answer", "otter"), ("private/9/answer", "heron"), ("public/teaser", "heron")]
-  with_files("2027-01-08 private/8\n", files, () => {
-    expect_report("--on 2027-01-07", 3, """
-      At risk:
-        private/9: it has no reveal date
-
-      INCOMPLETE on 2027-01-07: no exposure found, but 1 place at risk
-      """)
-  })
-}
-
-test "a folder that a line passes through is checked name by name" with scenarios {
-  files = [
-    ("private/week1/1/answer", "stoat"),
-    ("private/week1/2/answer", "vole"),
-    ("private/week2/8/answer", "otter"),
-    ("private/week3/15/answer", "crane"),
-    ("private/week3/16/answer", "finch"),
-    ("private/notes.txt", "ideas"),
-    ("public/index.html", "Play daily"),
-  ]
-  with_files("2027-01-01 private/week1/1\n2027-01-08 private/week2/8\n", files, () => {
-    expect_report("--on 2027-01-07", 3, """
-      At risk:
-        private/notes.txt: it has no reveal date
-        private/week1/2: it has no reveal date
-        private/week3: it has no reveal date
-
-      INCOMPLETE on 2027-01-07: no exposure found, but 3 places at risk
-      """)
-  })
-}
-
-test "a day whose line is run into a comment is at risk, beside other findings" with scenarios {
-  schedule_text = "2027-01-08 private/8\n# week two2027-01-09 private/9\n2027-01-10 private/10\n"
-  files = [("private/8/answer", "otter"), ("private/9/answer", "heron"), ("public/teaser", "otter")]
-  with_files(schedule_text, files, () => {
-    expect_report("--on 2027-01-07", 1, """
-      private/8/answer is secret until 2027-01-08
-        copy: public/teaser
-
-      At risk:
-        private/9: it has no reveal date
-
-      Not read:
-        private/10: it doesn't exist
-
-      EXPOSED on 2027-01-07: 1 early exposure, and 1 place at risk, and 1 place not read
-      """)
-  })
-}
-
-test "a line gives a date whether it's past or future, however it's spelled" with scenarios {
-  schedule_text = """
-    2027-01-06 private/6
-    2027-01-05 private/archived
-    2027-01-08 ./private/8/
-    2027-01-09 private/8/../9
-    2027-02-01 private/winner.txt
-    """
-  files = [
-    ("private/6/answer", "stoat"),
-    ("private/8/art/big.png", "otter"),
-    ("private/9/answer", "heron"),
-    ("private/winner.txt", "ticket 41"),
-    ("public/yesterday", "stoat"),
-  ]
-  with_files(schedule_text, files, () => expect_clear("2027-01-07"))
-}
-
-test "another folder can be the private one" with scenarios {
-  files = [
-    ("days/8/answer", "otter"),
-    ("days/90/answer", "heron"),
-    ("private/budget.txt", "400"),
-    ("public/index.html", "Play daily"),
-  ]
-  with_files("2027-01-08 days/8\n2027-01-09 days/9\n", files, () => {
-    expect_report("--on 2027-01-07 --private days", 3, """
-      At risk:
-        days/90: it has no reveal date
-
-      Not read:
-        days/9: it doesn't exist
-
-      INCOMPLETE on 2027-01-07: no exposure found, but 1 place at risk, and 1 place not read
-      """)
-  })
-}
-
-test "the private folder may be missing, unless the option names it" with scenarios {
-  files = [("days/8/answer", "otter"), ("public/index.html", "Play daily")]
-  with_files("2027-01-08 days/8\n", files, () => {
-    expect_clear("2027-01-07")
-    expect_report("--on 2027-01-07 --private private", 3, """
-      Not read:
-        private: it doesn't exist
-
-      INCOMPLETE on 2027-01-07: no exposure found, but 1 place not read
-      """)
-  })
-}
-
-test "the lines at risk are escaped, and in byte order" with scenarios {
-  with_game(() => {
-    for name in ["a", "a.txt", "B", "\nCLEAR"] { write("game/private/{name}") }
-    expect_report("--on 2027-01-07", 3, """
-      At risk:
-        private/B: it has no reveal date
-        private/\\x0aCLEAR: it has no reveal date
-        private/a.txt: it has no reveal date
-        private/a: it has no reveal date
-
-      INCOMPLETE on 2027-01-07: no exposure found, but 4 places at risk
-      """)
   })
 }
 
@@ -1022,186 +839,6 @@ test "a link to a placeholder in a secret folder keeps that folder's line alone"
       approved: "empty",
       options: "--public private/9/winner.txt",
     )
-  })
-}
-
-test "a day that's shown early may be copied, and no other may" with scenarios {
-  with_game(() => {
-    write("game/public/teaser", "heron")
-    expect_clear_early("private/9")
-
-    write("game/public/today", "otter")
-    expect_report("--on 2027-01-07 --show-early private/8{each("", "/", "//")}", 1, """
-      Showing private/8 early
-
-      private/9/answer is secret until 2027-01-09
-        copy: public/teaser
-
-      EXPOSED on 2027-01-07: 1 early exposure
-      """)
-  })
-}
-
-test "a day that's shown early may be linked to, with or without its answer" with scenarios {
-  with_one_day(() => {
-    link("game/public/a", "../private/9")
-    expect_clear_early("private/9")
-
-    write("game/private/9/answer", "heron")
-    link("game/public/art", "../private/9/art.png")
-    link("game/private/9/poster.png", "../../public/poster.png")
-    expect_clear_early("private/9")
-  })
-}
-
-test "a folder to show early has to be spelled as in the schedule" with scenarios {
-  with_game(() => {
-    (given, shown) = each(
-      ("private/90", "private/90"),
-      ("private/", "private"),
-      ("./private/9", "./private/9"),
-      ("private/9/answer", "private/9/answer"),
-      ("'day 9\n\\//'", `day 9\x0a\\`),
-    )
-    expect run_command("game --on 2027-01-07 --show-early {given}") == CommandResult {
-      exit_code: 2,
-      stderr: "prize-survey: the schedule has no line for {shown}\n",
-    }
-  })
-}
-
-test "a day that's shown early may be past, and the other days still need dates" with scenarios {
-  with_three_days([("public/old", "stoat\n"), ("private/10/answer", "finch\n")], () => {
-    expect_early("private/6", 3, """
-      At risk:
-        private/10: it has no reveal date
-
-      INCOMPLETE on 2027-01-07: no exposure found, but 1 place at risk
-      """)
-  })
-}
-
-test "a day that's shown early may be missing, and its name is escaped" with scenarios {
-  with_game(() => {
-    (folder, shown) = each(
-      ("private/10", "private/10"),
-      ("private/2027-01-10 a\tb\\", `private/2027-01-10 a\x09b\\`),
-    )
-    write("game/reveals.txt", "2027-01-08 private/8\n2027-01-09 private/9\n2027-01-10 {folder}")
-    expect_report("--on 2027-01-07 --show-early '{folder}'", 0, """
-      Showing {shown} early
-
-      CLEAR on 2027-01-07: nothing secret can be reached
-      """)
-  })
-}
-
-test "a past line that looks like two run together is refused, even if it's shown early"
-    with scenarios {
-  with_game(() => {
-    folder = "private/for 2027-01-20 launch"
-    write("game/reveals.txt", "2027-01-06 {folder}\n2027-01-09 private/9\n")
-    expect run_command("game --on 2027-01-07 --show-early '{folder}'") == CommandResult {
-      exit_code: 2,
-      stderr: "prize-survey: the schedule is invalid: \"{folder}\" "
-        + "can't be found, and may be two lines run together\n",
-    }
-  })
-}
-
-test "a file with a line of its own stays secret when the rest of its day is shown" with scenarios {
-  with_files("2027-01-09 private/9\n2027-01-10 private/9/answer\n", [], () => {
-    for path in ["private/9/answer", "public/teaser"] { write("game/{path}", "heron\n") }
-    for path in ["private/9/art", "public/art"] { write("game/{path}", "a grey wing\n") }
-    expect_early("private/9", 1, """
-      private/9/answer is secret until 2027-01-10
-        copy: public/teaser
-
-      EXPOSED on 2027-01-07: 1 early exposure
-      """)
-  })
-}
-
-test "showing a day early brings no approval forward" with scenarios {
-  with_three_days([("public/today", "otter\n")], () => {
-    for folder in ["private/9", "public"] {
-      write("game/{folder}/art", "a tall bird\n")
-      write("game/{folder}/logo", "our logo\n")
-    }
-
-    write(
-      "game/approved.txt",
-      "2027-01-08 {digest_of("a tall bird\n")} teaser\n{digest_of("our logo\n")} logo\n",
-    )
-    expect_early("private/8", 1, """
-      private/9/art is secret until 2027-01-09
-        copy: public/art
-
-      Approved:
-        logo: 1 public file, 1 secret file
-
-      EXPOSED on 2027-01-07: 1 early exposure (1 public file approved)
-      """)
-  })
-}
-
-test "a file in a day that's shown early stays secret if another line holds it" with scenarios {
-  with_game(() => {
-    write("game/public/today", "otter")
-    (folder, secret) = each(
-      ("private", "private/8/answer"),
-      ("private/8/answer", "private/8/answer"),
-      ("./private/8", "./private/8/answer"),
-      ("private/9", "private/9/again"),
-    )
-    if folder == "private/9" { link("game/private/9/again", "../8/answer") }
-    write("game/reveals.txt", "2027-01-08 private/8\n2027-01-09 private/9\n2027-02-01 {folder}")
-    expect_early("private/8", 1, """
-      {secret} is secret until 2027-02-01
-        copy: public/today
-
-      EXPOSED on 2027-01-07: 1 early exposure
-      """)
-  })
-}
-
-type Day = Int where 1 <= it <= 4
-
-// What may be left between two reveals, once a schedule has been pasted, joined or converted.
-table Separator | text: Str {
-  line_feed     | "\n"
-  windows       | "\r\n"
-  old_mac       | "\r"
-  nothing       | ""
-  space         | " "
-  tab           | "\t"
-  comma         | ", "
-  slash         | "/"
-  escaped       | `\n`
-  nul           | "\u{0}"
-}
-
-test "a listed folder is never clear before its date, whatever comes between the reveals" (
-  lines: [(Day, Separator); 3],
-  on: Day,
-) with scenarios {
-  with_files("", [], () => {
-    var text = ""
-    for number, (day, separator) in lines {
-      write("game/private/{number}/answer", "answer {number}")
-      text.add("2027-01-0{day} private/{number}{separator.text}")
-    }
-
-    write("game/reveals.txt", text)
-    copied = each(0..3)
-    write("game/public/teaser", "answer {copied}")
-    code = run_command("game --on 2027-01-0{on}").exit_code
-    is_early = on < lines[copied].0
-    if lines.all(line => line.1 is :line_feed | :windows) {
-      expect code == if is_early { 1 } else { 0 }
-    } else if is_early {
-      expect code is 1 | 2 | 3
-    }
   })
 }
 
