@@ -14,6 +14,7 @@ import subprocess
 from pathlib import Path
 
 from campaigns import FOLDERS, approved_on, check_many, digest_of, write_schedule
+from reports import survey
 
 # What a path leads to. `key` is the same for all paths that lead to one thing.
 Found = collections.namedtuple("Found", "kind key real", defaults=[None])
@@ -207,11 +208,6 @@ def model(reveals, on):
     return sorted(exposures), sorted(set(not_read.values())), sorted(at_risk)
 
 
-def survey(on):
-    return subprocess.run([os.environ["PROGRAM"], ".", "--on", on],
-                          capture_output=True, text=True, timeout=60)
-
-
 def check(rng, reveals, on):
     """Locks parts of the current folder, surveys it, and returns what kind of case it was."""
     if rng.random() < 0.1:
@@ -228,31 +224,26 @@ def check(rng, reveals, on):
         os.chmod(folder, rng.choice([0o000, 0o100, 0o400]))
     try:
         exposures, gaps, risks = model(reveals, on)
-        run = survey(on)
+        report = survey(on)
     finally:
         for folder in locked_folders:
             os.chmod(folder, 0o700)
 
-    reported = [
-        (secret, path)
-        for paragraph in run.stdout.split("\n\n")
-        for secret in re.findall(r"^(\S+) is secret until ", paragraph, re.M)
-        for path in re.findall(r"^  (?:same file|copy): (\S+)", paragraph, re.M)
-    ]
-    section = run.stdout.partition("Not read:\n")[2].partition("\n\n")[0]
-    not_read = re.findall(r"^  (\S+): ", section, re.M)
-    assert (sorted(reported), sorted(not_read)) == (exposures, gaps), (exposures, gaps, run)
-    counted = re.search(r"(\d+) places? not read", run.stdout.splitlines()[-1])
-    assert (int(counted[1]) if counted else 0) == len(gaps), run
-    at_risk = re.findall(r"^  (\S+): it (?:has no reveal date|leads into|leads to)", run.stdout, re.M)
-    assert sorted(at_risk) == risks, (risks, run)
-    assert run.returncode == (1 if exposures else 3 if gaps or risks else 0), run
+    reported = [(each.secret, each.path) for each in report.exposures]
+    assert sorted(reported) == exposures, (exposures, report)
+    assert sorted(path for path, _ in report.not_read) == gaps, (gaps, report)
+    counted = re.search(r"(\d+) places? not read", report.last_line)
+    assert (int(counted[1]) if counted else 0) == len(gaps), report
+    assert sorted(path for path, _ in report.at_risk) == risks, (risks, report)
+    reasons = "it has no reveal date", "it leads into", "it leads to"
+    assert all(why.startswith(reasons) for _, why in report.at_risk), report
+    assert report.code == (1 if exposures else 3 if gaps or risks else 0), report
 
     # Whatever the model says, no lock can make a campaign clear, or make one exposed, unless it
     # keeps a file from being approved.
     is_unapproved = approved_on(on) and any(not os.access(path, os.R_OK) for _, path in exposures)
-    assert run.returncode in (unlocked.returncode, 1 if is_unapproved else 3), (unlocked, run)
-    return unlocked.returncode, run.returncode
+    assert report.code in (unlocked.code, 1 if is_unapproved else 3), (unlocked, report)
+    return unlocked.code, report.code
 
 
 give_up_capabilities()
