@@ -6,12 +6,11 @@ The model tries every path that repeats no folder, and lets the kernel follow th
 import collections
 import contextlib
 import os
-import re
 import shutil
-import subprocess
 from pathlib import Path
 
 from campaigns import approved_on, check_many, digest_of
+from reports import survey
 from risks import (blocked_by_names, blocked_in_folders, dead_ends, is_outside, leads, named_files,
                    names_in, outlets, secret_folders, undated)
 
@@ -95,16 +94,29 @@ def count(number, noun):
     return f"{number} {noun}{'' if number == 1 else 's'}"
 
 
-def check(reveals, on, shown_early=None):
-    """Surveys the current folder, mends what's exposed, and returns what kind of case it was."""
-    public = sorted(paths_from("public"), key=lambda path: (path.count("/"), path.split("/")))
-    private = [(date, path) for date, folder in sorted(reveals) if on < date
-               for path in paths_from(folder)]
+class Model:
+    """What a survey of the current folder should find."""
+
+    def __init__(self, reveals, on):
+        public = sorted(paths_from("public"), key=lambda path: (path.count("/"), path.split("/")))
+        self.private = [(date, path) for date, folder in sorted(reveals) if on < date
+                        for path in paths_from(folder)]
+        self.exposures, self.routes, self.spared = matches(public, self.private, approved_on(on))
+
+        self.no_date, unchecked = undated(reveals)
+        self.at_risk = at_risk(reveals, on, self.no_date)
+        has_left = any(map(is_outside, public + [path for _, path in self.private]))
+        has_missing = any(on < date and not os.path.exists(path) for date, path in reveals)
+        self.has_gaps = bool(has_left or has_missing or unchecked)
+        self.code = 1 if self.exposures else 3 if self.has_gaps or self.at_risk else 0
+
+
+def matches(public, private, approved):
+    """Returns the exposures, every route to one, and for each approval that spared a file, its note
+    and the files on each side. The public paths have the shortest first."""
     latest = {identity(path): (date, Path(path).read_bytes())
               for date, path in private if not is_outside(path)}
-
-    expected, shortest, routes = set(), {}, []
-    approved, spared = approved_on(on), collections.defaultdict(set)
+    exposures, shortest, routes, spared = set(), {}, [], collections.defaultdict(set)
     for path in public:
         if is_outside(path):
             continue
@@ -116,38 +128,14 @@ def check(reveals, on, shown_early=None):
                 spared[digest_of(path)].add((identity(path), secret))
             else:
                 how = "same file" if identity(path) in latest else "copy"
-                expected.add((secret, date, how, shortest[identity(path)]))
+                exposures.add((secret, date, how, shortest[identity(path)]))
                 routes.append(path)
+    return exposures, routes, [(note, *map(set, zip(*spared[digest])))
+                               for digest, note in approved.items() if digest in spared]
 
-    option = ["--show-early", shown_early] if shown_early else []
-    run = subprocess.run([os.environ["PROGRAM"], ".", "--on", on, *option],
-                         capture_output=True, text=True)
-    assert re.findall(r"\AShowing (.*) early\n\n", run.stdout) == option[1:], run
-    reported = [
-        (identity(secret), date, how, path)
-        for paragraph in run.stdout.split("\n\n")
-        for secret, date in re.findall(r"^(\S+) is secret until (\S+)$", paragraph, re.M)
-        for how, path in re.findall(r"^  (same file|copy): (\S+)", paragraph, re.M)
-    ]
-    assert sorted(reported) == sorted(expected), (expected, run)
 
-    sides = [(note, *map(set, zip(*spared[digest])))
-             for digest, note in approved.items() if digest in spared]
-    assert run.stdout.partition("Approved:\n")[2].partition("\n\n")[0] == "\n".join(
-        f"  {note}: {count(len(files), 'public file')}, {count(len(secrets), 'secret file')}"
-        for note, files, secrets in sides), (sides, run)
-    total = count(sum(len(files) for _, files, _ in sides), "public file")
-    ending = run.stdout.splitlines()[-1].partition(" (")[2]
-    assert ending == (f"{total} approved)" if sides else ""), run
-
-    # Each secret is named by a path from a folder that has the date that it's given.
-    for secret, until in re.findall(r"^(\S+) is secret until (\S+)$", run.stdout, re.M):
-        assert (until, secret) in private, run
-
-    has_left = any(map(is_outside, public + [path for _, path in private]))
-    has_missing = any(on < date and not os.path.exists(path) for date, path in reveals)
-    no_date, unchecked = undated(reveals)
-    has_gaps = bool(has_left or has_missing or unchecked)
+def at_risk(reveals, on, no_date):
+    """Returns each path at risk with its reason, in the order of the report's lines."""
     into = "it leads into a folder that's secret until"
     to = "it leads to a file that's secret until"
     first = ([(path, "it has no reveal date") for path in no_date]
@@ -160,53 +148,100 @@ def check(reveals, on, shown_early=None):
             if path not in dict(first) and path not in rest:
                 rest[path] = f"{words} {date}"
                 seen[rule.__name__] += 1
-    risks = sorted(f"  {path}: {why}" for path, why in first + list(rest.items()))
-    assert run.returncode == (1 if expected else 3 if has_gaps or risks else 0), (risks, run)
-    assert ("Not read:" in run.stdout) == has_gaps, run
-    section = run.stdout.partition("At risk:\n")[2].partition("\n\n")[0]
-    assert section == "\n".join(risks), (risks, run)
+    return sorted(first + list(rest.items()), key=": ".join)
 
-    # Whatever the model says, each file that's stored in a clear campaign's private folder is one
-    # that some line leads to, and it's safe to save another in any secret folder, or in place of
-    # one that a line names, or to turn any of those files into a folder.
-    if run.returncode == 0:
-        assert not saving_exposes(secret_folders(reveals, on)), run
-        assert not any(map(replacing_exposes, names_in(secret_folders(reveals, on)))), run
-        assert not any(replacing_exposes(path) for date, path in reveals
-                       if on < date and os.path.isfile(path)), run
-        scheduled = {identity(path) for _, folder in reveals for path in paths_from(folder)
-                     if not is_outside(path)}
-        stored = [f"{folder}/{name}" for folder, _, names in os.walk("private") for name in names]
-        assert all(os.path.islink(path) or identity(path) in scheduled for path in stored), run
 
+def check_findings(model, report):
+    reported = [(identity(each.secret), each.until, each.how, each.path)
+                for each in report.exposures]
+    assert sorted(reported) == sorted(model.exposures), (model.exposures, report)
+
+    # Each secret is named by a path from a folder that has the date that it's given.
+    assert all((until, secret) in model.private for secret, until in report.secrets), report
+
+    assert report.at_risk == model.at_risk, (model.at_risk, report)
+    assert bool(report.not_read) == model.has_gaps, report
+    assert report.code == model.code, report
+
+
+def check_approvals(model, report):
+    assert report.approved == [
+        (note, f"{count(len(files), 'public file')}, {count(len(secrets), 'secret file')}")
+        for note, files, secrets in model.spared], (model.spared, report)
+    total = count(sum(len(files) for _, files, _ in model.spared), "public file")
+    ending = report.last_line.partition(" (")[2]
+    assert ending == (f"{total} approved)" if model.spared else ""), report
+
+
+def check_other_routes(model, report):
     # Every route to an exposure is made of entries that the report shows.
-    others = re.findall(r"^  (\S+) also leads to (\S+)$", run.stdout, re.M)
-    assert all(a != b and os.path.samefile(a, b) for a, b in others), run
-    shown = set().union(*map(entries_on, [path for *_, path in reported] + [a for a, _ in others]))
-    assert all(entries_on(route) <= shown for route in routes), run
-    assert expected or not others, run
+    others = report.other_routes
+    assert all(a != b and os.path.samefile(a, b) for a, b in others), report
+    shown = set().union(*map(entries_on, paths_to_close(report)))
+    assert all(entries_on(route) <= shown for route in model.routes), report
+    assert model.exposures or not others, report
 
     # Each other route is listed once, and goes on to an exposure without returning to the start.
-    exposed = set(map(identity, routes))
-    assert len(set(others)) == len(others), run
+    exposed = set(map(identity, model.routes))
+    assert len(set(others)) == len(others), report
     for other, _ in others:
         onward = paths_from(other, above=(identity("public"),))
-        assert any(not is_outside(path) and identity(path) in exposed for path in onward), run
+        assert any(not is_outside(path) and identity(path) in exposed for path in onward), report
+
+
+def check_clear(reveals, on, report):
+    """Whatever the model says, each file that's stored in a clear campaign's private folder is one
+    that some line leads to, and it's safe to save another in any secret folder, or in place of one
+    that a line names, or to turn any of those files into a folder."""
+    assert not saving_exposes(secret_folders(reveals, on)), report
+    assert not any(map(replacing_exposes, names_in(secret_folders(reveals, on)))), report
+    assert not any(replacing_exposes(path) for date, path in reveals
+                   if on < date and os.path.isfile(path)), report
+    scheduled = {identity(path) for _, folder in reveals for path in paths_from(folder)
+                 if not is_outside(path)}
+    stored = [f"{folder}/{name}" for folder, _, names in os.walk("private") for name in names]
+    assert all(os.path.islink(path) or identity(path) in scheduled for path in stored), report
+
+
+def check_survey(reveals, on, shown_early):
+    """Surveys the current folder, and returns the model and the report once they agree."""
+    model, report = Model(reveals, on), survey(on, shown_early)
+    assert report.shown_early == shown_early, report
+    check_findings(model, report)
+    check_approvals(model, report)
+    check_other_routes(model, report)
+    if report.code == 0:
+        check_clear(reveals, on, report)
+    return model, report
+
+
+def paths_to_close(report):
+    return [each.path for each in report.exposures] + [other for other, _ in report.other_routes]
+
+
+def kind_of(model, report):
+    if report.other_routes:
+        return "other routes"
+    if report.code == 0 and model.spared:
+        return "approved"
+    if any("would be public" in why for _, why in report.at_risk):
+        return "outlets"
+    if model.at_risk:
+        return "leads" if len(model.at_risk) > len(model.no_date) else "no date"
+    return report.code
+
+
+def check(reveals, on, shown_early=None):
+    """Surveys the current folder, mends what's exposed, and returns what kind of case it was."""
+    model, report = check_survey(reveals, on, shown_early)
 
     # Removing what the report names closes every route, in one round.
-    if expected:
-        named = [path for *_, path in reported] + [other for other, _ in others]
-        for path in sorted(set(map(place_to_cut, named)), reverse=True):
+    if report.exposures:
+        for path in sorted(set(map(place_to_cut, paths_to_close(report))), reverse=True):
             remove(path)
-        mended = check(reveals, on, shown_early)
-        assert mended in (0, 3, "approved", "outlets", "leads", "no date"), run
-    if others:
-        return "other routes"
-    if run.returncode == 0 and spared:
-        return "approved"
-    if "would be public" in section:
-        return "outlets"
-    return "leads" if len(risks) > len(no_date) else "no date" if risks else run.returncode
+        _, mended = check_survey(reveals, on, shown_early)
+        assert not mended.exposures, (report, mended)
+    return kind_of(model, report)
 
 
 def check_early(rng, reveals, on):
