@@ -234,31 +234,25 @@ pub fn Campaign.follow(self, folder: Str, path: Str, edit visits: List<Visit>) -
     here = trail.at[@home.size..].join("/")
     details = @metadata(here) else return :missing(name_at(here))
     allows_slash = details.kind is :folder | :link
-    visits.push(Visit {
-      path: here,
-      is_last: if allows_slash { not trail.ahead.any(is_name) } else { trail.ahead.is_empty() },
-      stamp: stamp_of(details),
-      kind: if details.kind is :folder { :folder(details.modified) } else { none },
-    })
-
-    match details.kind {
-      :folder => {}
-      :link => {
-        links.push(name_at(here))
-        if links.size > max_links { return :nowhere(links, none) }
-        _ = trail.at.pop()
-        target = @link_target(here)
-        @turn_onto(edit trail, target)
-        visits[visits.size - 1].kind = :link(target)
-      }
-
-      // Not even a slash may follow the name of a file.
-      else => return if trail.ahead.is_empty() {
-        :inside(here, details, links)
-      } else {
-        :nowhere(links, name_at(here))
-      }
+    is_last = if allows_slash { not trail.ahead.any(is_name) } else { trail.ahead.is_empty() }
+    stamp = stamp_of(details)
+    if details.kind is :folder {
+      visits.push(Visit { path: here, is_last, stamp, kind: :folder(details.modified) })
+      continue
     }
+
+    visits.push(Visit { path: here, is_last, stamp, kind: none })
+    if details.kind is not :link {
+      // Not even a slash may follow the name of a file.
+      return if is_last { :inside(here, details, links) } else { :nowhere(links, name_at(here)) }
+    }
+
+    links.push(name_at(here))
+    if links.size > max_links { return :nowhere(links, none) }
+    _ = trail.at.pop()
+    target = @link_target(here)
+    @turn_onto(edit trail, target)
+    visits[visits.size - 1].kind = :link(target)
   }
 
   if trail.at.size < @home.size { return trail.outside() }
