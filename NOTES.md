@@ -26,7 +26,7 @@
 ### Following links
 - An absolute link is inside the campaign if it begins with the campaign's real path, or with the path on the command line. Doubled slashes and `/./` make no difference in either.
 - A link may climb out of a locked folder by `..`, which Linux would refuse. The public may have rights that the survey lacks.
-- A link *leads nowhere* if it loops, or if it goes on from a file, even by only a slash. Its way ends at its 41st link, where Linux gives up.
+- A link or a path *leads nowhere* if it loops, or if it goes on from a file, even by only a slash. Its way ends at its 41st link, where Linux gives up.
 - A path through more than 40 links, or of more than 4,095 bytes, is still a route, since it works a folder at a time. It's given as the shortest even if a longer path would open whole, which then appears under "Other routes".
 
 ### What's at risk
@@ -50,7 +50,7 @@
   - A pipe, a socket or a device, which is never opened.
   - A file that can't be opened, but only if a file on the other side has its size. Such a file is never approved.
   - After all of those, a folder that the check for dates can't read, a link that it can't follow, and a missing folder that `--private` names.
-- Each path is listed and counted once, with its first reason. Paths that are spelled differently stay apart.
+- Each path is listed and counted once, with its first reason. Paths that are spelled differently stay apart. An approval changes none of this.
 
 ### Changes during a survey
 - Apart from those that README.md says can be missed, a change during a survey keeps the campaign from being clear:

@@ -1,15 +1,33 @@
 # prize-survey
 
-Finds every route from a promotion's public folder to material that's still supposed to be secret, whether by a symbolic link, a hard link or a byte-identical copy. It runs on Linux, and only reads.
+A daily prize game keeps its future puzzles and answers in private folders, each with a reveal date. A designer who links to one of those folders, or copies a file out of one, can publish an answer early without knowing it.
 
-Build it with `stet build`, which writes tmp/main.
+This program checks for that. You give it a campaign's folder and a date, and it finds every file that the public can reach while it's still secret, whether by a symbolic link, a hard link or a byte-identical copy. It also warns you of links that would publish art that isn't saved yet. It runs on Linux, and it changes nothing.
 
-    tmp/main CAMPAIGN --on DATE [--public FOLDER] [--private FOLDER] [--reveals FILE] [--approved FILE] [--show-early FOLDER]
+## Run a survey
 
-The public folder is CAMPAIGN/public, and CAMPAIGN/reveals.txt lists the private ones. Each of its lines has a reveal date and then a path from the campaign folder. A line that begins with # is a comment. Each name in CAMPAIGN/private, or in the folder that `--private` gives, needs a date from some line.
+Build the program with `stet build`, which writes tmp/main. Then run it like this:
+
+    tmp/main CAMPAIGN --on DATE
+
+It expects to find these in the campaign's folder, and an option can name another place for each:
+
+| Name | What it is | Option |
+|-|-|-|
+| `public` | This is the folder that the public can see. | `--public FOLDER` |
+| `private` | This holds the days. Each name in it needs a reveal date. | `--private FOLDER` |
+| `reveals.txt` | This is the schedule, which says what's secret until when. | `--reveals FILE` |
+| `approved.txt` | This lists contents that are harmless to share. You needn't have one. | `--approved FILE` |
+
+A FOLDER is a path from the campaign's folder, and a FILE is a path from where you are.
+
+Each line of the schedule has a reveal date, and then a path from the campaign's folder. A line that begins with # is a comment. What a line names is secret up to the day before its date. A file under several lines is secret until the latest.
 
 ## Try it
 
+Run these from the project's top. They make a campaign with two secret days, and then copy one answer and link to the other.
+
+    rm -rf tmp/game
     mkdir -p tmp/game/public tmp/game/private/8 tmp/game/private/9
     printf '2027-01-08 private/8\n2027-01-09 private/9\n' > tmp/game/reveals.txt
     echo otter > tmp/game/private/8/answer
@@ -19,7 +37,7 @@ The public folder is CAMPAIGN/public, and CAMPAIGN/reveals.txt lists the private
     ln -s art tmp/game/public/old-art
     tmp/main tmp/game --on 2027-01-07
 
-This prints each exposed file's shortest public path, below the secret that it gives away:
+The report gives each exposed file's shortest public path, below the secret that it gives away:
 
     private/8/answer is secret until 2027-01-08
       copy: public/teaser
@@ -32,33 +50,40 @@ This prints each exposed file's shortest public path, below the secret that it g
 
     EXPOSED on 2027-01-07: 2 early exposures
 
-"Other routes" have to be closed too. Next, "At risk" lists what isn't exposed yet but could get out: a name in the private folder that has no date, a public link to art that isn't saved yet or to an empty secret folder, a public link that leads nowhere by way of a secret link, a public link that's waiting for a secret file to become a folder, and a broken secret link through which art would be saved in public.
+## Read the report
 
-    At risk:
-      private/10: it has no reveal date
-      private/9/art.png: it leads to a name that would be public
-      public/a: it leads into a folder that's secret until 2027-01-09
+The exposures come first. Up to four lists may follow them:
 
-Then "Not read" lists whatever couldn't be examined, such as a locked folder or a link that leaves the campaign.
+- **Other routes** are more ways to the same files. You have to close these too.
+- **At risk** lists what isn't exposed yet, but could get out. Each line gives one of the reasons in the table below.
+- **Not read** lists whatever couldn't be examined, such as a locked folder. A link that leaves the campaign is here too, since the survey doesn't follow it and it could lead to a copy.
+- **Approved** lists each approval that spared a public file.
+
+| Reason | What it means |
+|-|-|
+| it has no reveal date | This name is in the private folder, but the schedule forgets it. |
+| it leads into a folder that's secret until DATE | This public name would show art that's saved there later. It may link to an empty day, to art that isn't saved yet, or to a placeholder. |
+| it leads to a file that's secret until DATE | This public name leads to a placeholder that has its own line in the schedule. |
+| it leads to a name that would be public | This is a broken secret link, and art that's saved through it would land in public. |
+
+The last line gives the verdict, and so does the exit code:
 
 | Exit code | Meaning |
 |-|-|
-| 0 | CLEAR: all that's reachable was examined, and nothing is exposed or at risk |
-| 1 | EXPOSED |
-| 2 | No survey was made, or its report was lost: a wrong option, a bad schedule or approvals, no line for the folder to show early, no such campaign, a new release during the survey |
-| 3 | INCOMPLETE: no exposure was found, but something is at risk or wasn't read |
-
-Half a million small files take 5 to 8 seconds and about 360 MB. A file is read only if one on the other side has its size, or if something is approved and the file is both public and secret, or is linked to by way of a secret folder.
+| 0 | The campaign is CLEAR. All that's reachable was examined, and nothing is exposed or at risk. |
+| 1 | Something is EXPOSED. |
+| 2 | No survey was made, or its report was lost. An option, the schedule or the approvals may be wrong, the campaign may be missing, or a new release may have arrived during the survey. |
+| 3 | The survey is INCOMPLETE. It found no exposure, but something is at risk or wasn't read. |
 
 ## Approve what's harmless to share
 
-CAMPAIGN/approved.txt, or the file that `--approved` gives, lists contents that aren't a leak, such as a logo. Each line has an optional date from which it applies, a SHA-256 digest and a note. If a digest has several lines, the latest date counts. To go on from above:
+Some files are the same in public and in private without being a leak, such as a logo. You can list their contents in approved.txt. Each line has an optional date from which it applies, a SHA-256 digest and a note. If a digest has several lines, the latest date counts. These commands go on from the example above, remove its links, and approve its copy:
 
     rm tmp/game/public/art tmp/game/public/old-art
     (cd tmp/game && sha256sum public/teaser >> approved.txt)
     tmp/main tmp/game --on 2027-01-07
 
-The report ends with each approval that spared a file:
+The campaign is now clear:
 
     Approved:
       public/teaser: 1 public file, 1 secret file
@@ -71,7 +96,7 @@ If one byte of the file changes, it's reported again. Approved material often ho
 
 ## Try bringing a day forward
 
-`--show-early FOLDER` counts one folder as revealed for this run, and leaves the schedule as it is. Spell FOLDER as its line does. To go on from above:
+`--show-early FOLDER` counts one folder as revealed for this run, and leaves the schedule as it is. Spell FOLDER as its line does, or there's no report. These commands link to day 9 again, and ask what would happen if it were revealed:
 
     ln -s ../private/9 tmp/game/public/art
     tmp/main tmp/game --on 2027-01-07 --show-early private/9
@@ -86,6 +111,19 @@ The report always begins by saying so:
     CLEAR on 2027-01-07: nothing secret can be reached (1 public file approved)
 
 A file in that folder stays secret if another line holds it too, as when a later day links to it. Approvals still go by the date that you gave.
+
+## Time and memory
+
+These were measured on a machine with four cores, with the files already in its cache.
+
+| Campaign | Time | Memory |
+|-|-|-|
+| 500,000 small files, all of which have to be read | 4 to 5 seconds | 340 MB |
+| 100,000 public links to harmless files | 3 to 5 seconds | 125 MB |
+| 100,000 public links that are all at risk | 4 to 7 seconds | 170 MB |
+| 100,000 lines in the schedule, and as many approvals | about 3 seconds | 105 MB |
+
+Most files needn't be read. A file is read only if one on the other side has its size, or if something is approved and the file is both public and secret, or is linked to by way of a secret folder.
 
 ## Where CLEAR can mislead
 
@@ -115,6 +153,8 @@ CLEAR is about the campaign as the survey saw it, and goes by your schedule and 
 
 The program reads the schedule and the approvals, scans the disk into a map of folders, files and links, and then judges that map. A separate audit looks for names in the private folder that have no date.
 
+Some of its rules are proved, which means that `stet prove` checks them for every possible input. Others are only tested, on examples and on random campaigns, by `stet test --scripts`.
+
 ### Proved
 
 These rules hold for the text that was read and the map that was made. That those match the disk, and that the report prints what was found, is mostly only tested.
@@ -142,15 +182,15 @@ These rules hold for the text that was read and the map that was made. That thos
 
 ### Only tested
 
-These have no proof:
+These are tested, but have no proof:
 
-- **Reading the inputs.** That the right schedule and approvals are read, and in full. That valid ones are accepted, and a bad approval is refused with its line's number. That two lines of the schedule or of the approvals that are run together are caught, and so is a date at the start of a note.
-- **Following paths.** Where a link, a line of the schedule or the public path leads, which names it passes on the way, and which name a broken one is waiting for. Also that each folder is given its own line's date.
-- **Matching the disk.** That the right folder is listed, that each size and digest is the file's own, and that each file is read whose approval matters.
-- **Noticing a change** during a survey. That includes a link on the way to something public or secret that's switched, even if it's switched back, and a folder on that way that's moved.
-- **Saving new art.** That the six rules on links are enough to keep a new file in a secret folder from the public.
-- **False alarms.** That the scan adds no name of its own, and that neither it nor the audit complains without cause.
-- **The report.** That it shows every exposure and route that was found, and that its last line gives the same verdict as the exit code. Also just which names it lists as at risk and with what dates, which of two routes that tie it gives, the approvals' notes, and the folder's name after "Showing".
+- **Reading the inputs.** The right schedule and approvals are read, and in full. Valid ones are accepted, and a bad approval is refused with its line's number. Two lines of the schedule or of the approvals that are run together are caught, and so is a date at the start of a note.
+- **Following paths.** The survey works out rightly where a link, a line of the schedule or the public path leads, which names it passes on the way, and which name a broken one is waiting for. Each folder is given its own line's date.
+- **Matching the disk.** The right folder is listed, each size and digest is the file's own, and each file is read whose approval matters.
+- **Noticing a change.** A change during a survey is noticed, apart from those under "Where CLEAR can mislead". That includes a link on the way to something public or secret that's switched, even if it's switched back, and a folder on that way that's moved.
+- **Saving new art.** The six rules on links are enough to keep a new file in a secret folder from the public.
+- **False alarms.** The scan adds no name of its own, and neither it nor the audit complains without cause.
+- **The report.** It shows every exposure and route that was found, and its last line gives the same verdict as the exit code. It lists the right names as at risk, with the right dates, and gives the right one of two routes that tie. The approvals' notes are right, and so is the folder's name after "Showing".
 
 The tests include these:
 
@@ -159,10 +199,20 @@ The tests include these:
 - test/touches.py watches the system calls of 150 surveys of campaigns with links that lead out. Each call that names a file has to be a read inside the campaign, apart from the runtime's look at /proc, /sys and standard output. It's skipped where strace can't run.
 - test/switches.py surveys a campaign 2,000 times on the real disk, while a link is switched back and forth between two releases that are both exposed. It does the same with two releases of the schedule and the approvals.
 - slow/planted_reads.py adds ten reads that could leave the campaign, one at a time, and checks that `stet prove` refuses each. It takes two minutes, so run it by hand.
-- On a simulated disk, tests move a copy or a day with no date, swap a folder for a link that leads out, switch to a new release or new approvals, switch a link and switch it back, and fail the disk, at each file operation of a survey.
+- On a simulated disk, the tests in src/end_to_end move a copy or a day with no date, swap a folder for a link that leads out, switch to a new release or new approvals, switch a link and switch it back, and fail the disk, at each file operation of a survey.
 
 ### Checked at run time, or assumed
 
 The limits in package.stet refuse any write, and any read outside the paths on the command line. Two files with the same SHA-256 digest are taken to be identical.
 
-NOTES.md has the rules that must always hold, and the choices that were made where the spec is silent.
+## Find your way around the code
+
+NOTES.md has the rules that must always hold, and the choices that were made where the spec is silent. `run` in src/main.stet shows the steps of a survey, and these modules carry them out:
+
+- schedule.stet and approvals.stet read the inputs, by way of lines.stet.
+- campaign.stet follows paths on the disk. scan.stet uses it to make the map in tree.stet, and audit.stet uses it to look for names with no date.
+- routes.stet searches the map, contents.stet reads the files, and survey.stet decides what's exposed.
+- risks.stet says what's at risk, and changes.stet says how a change during a survey is noticed.
+- report.stet words the findings, with the other routes from detours.stet.
+
+The top of src/main.tests has a map of the tests that run the whole program.
