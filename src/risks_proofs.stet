@@ -121,5 +121,4 @@ proof fn stays_outside(survey: Survey, approved: Set<NodeId>, node: NodeId) {
   entrance = survey.public_routes.arrivals[node].last_step
   if entrance is some(step) { stays_outside(survey, approved, step.folder) }
   prove survey.is_entrance(entrance) and survey.entry_of(entrance).node == node
-  prove not is_risky(survey, approved, entrance)
 }

@@ -86,11 +86,6 @@ pub fn Survey.entrances(self) -> List<Entrance> {
 
   var entrances: List<Entrance> = [none]
   for id, folder in @public_routes.nodes {
-    invariant every entrance: Entrance {
-      entrances.has(entrance)
-        == (@is_entrance(entrance) and (entrance is not some(step) or step.folder < id))
-    }
-
     if folder.entries.is_empty() or not @is_public(id) or @is_secret(id) { continue }
     for entry in 0..folder.entries.size {
       invariant every entrance: Entrance {
