@@ -219,9 +219,7 @@ fn reported_secrets(survey: Survey, approved: Set<NodeId>) -> Set<NodeId> {
 // What the entrances lead to by way of a name in a secret folder. Approving such a file makes a
 // risk, even if it's no secret.
 pub fn linked_by_secret(survey: Survey) -> List<NodeId> {
-  claim every id: NodeId {
-    if is_linked_by_secret(survey, id) { result.has(id) }
-  }
+  claim every id: NodeId { result.has(id) == is_linked_by_secret(survey, id) }
 
   folders = survey.secret_routes.folders_by_path()
   survey.entrances()

@@ -11,7 +11,7 @@ pub data Tree {
   nodes: List<Node>,
 
   // The public path, as if it were a name in a folder. Its node has a missing name, or a file that
-  // it goes on from, only if it's a link.
+  // it goes on from, only if it's a link. Any other public path that's absent is `nowhere(none)`.
   public_path: Entry,
 
   // A private path that's missing or leads nowhere has a node that's unread.
