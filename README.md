@@ -198,7 +198,7 @@ The tests include these:
 - test/locked.py compares it with a model on 2,300 that have locked folders and files, 1,300 with approvals, on the real disk. It gives up root's capabilities first, so modes bind it as they bind an ordinary user. It owns all the files, so other users' files and ACLs aren't tried.
 - test/touches.py watches the system calls of 150 surveys of campaigns with links that lead out. Each call that names a file has to be a read inside the campaign, apart from the runtime's look at /proc, /sys and standard output. It's skipped where strace can't run.
 - test/switches.py surveys a campaign 2,000 times on the real disk, while a link is switched back and forth between two releases that are both exposed. It does the same with two releases of the schedule and the approvals.
-- slow/planted_reads.py adds ten reads that could leave the campaign, one at a time, and checks that `stet prove` refuses each. It takes two minutes, so run it by hand.
+- slow/planted_reads.py adds ten reads that could leave the campaign, one at a time, and checks that `stet prove` refuses each. It takes about three minutes, so run it by hand.
 - On a simulated disk, the tests in src/end_to_end move a copy or a day with no date, swap a folder for a link that leads out, switch to a new release or new approvals, switch a link and switch it back, and fail the disk, at each file operation of a survey.
 
 ### Checked at run time, or assumed
